@@ -1,0 +1,45 @@
+# Notes
+
+## Open questions
+The brief leaves these open. Each has the answer that the app gives today.
+
+- **When does ending a trial early take effect?** At midnight. Today becomes its last day, since people have already lived part of today under it, and the next trial can begin tomorrow.
+- **Can a trial be made permanent after its last day?** No. The old wording is already back by then. Anyone can propose the same wording again.
+- **Who picks a trial's dates?** The proposer picks its length, and may ask for a first day. The steward picks the first day, so that a proposal doesn't go stale while it waits.
+- **Has a trial that's booked for next week "begun"?** Its wording is locked as soon as the steward starts or books it. Until its first day it can be called off.
+- **May a steward start and keep their own proposal?** Yes, since a house may have only one steward.
+
+## Rules that always hold
+
+### Who may see and do what
+- A **visitor** can only join, sign in or reset a password.
+- A **newcomer** has joined, and waits to be let in. They see nothing of the house, and change nothing but their own account.
+- A **housemate** reads the rule book, the proposals, the trials, the notes and the history. They propose wording, back proposals and leave notes.
+- A **steward** is a housemate who also writes rules into the book, renames and retires them, starts or declines proposals, decides trials, sets up the house, and lets people in. Only stewards see email addresses.
+- Nobody proposes, backs or leaves a note in someone else's name.
+- Only its author can reword or withdraw a proposal, or delete a note.
+
+### Trials
+- On each day of a trial, its wording applies.
+- After a trial's last day the previous wording applies, unless the trial was made permanent.
+- A rule never has two trials covering the same day, even when they're started at once.
+- Nobody can reword a trial that has begun, move its dates or erase it.
+- A trial tries exactly the wording that was proposed, as the steward saw it.
+- A trial can only be made permanent on one of its days, and a decision is final.
+- The past is never rewritten: nothing that anyone does changes which wording applied on an earlier day.
+- Notes are left and deleted only on a trial's days. After that they're part of its record.
+
+## Other rules that you'd notice
+- One server is one house. It may have several stewards.
+- A day runs from midnight to midnight in the house's time zone, which is UTC until a steward sets it. Once there are rules, the zone can't be changed to one where it's still yesterday.
+- A trial lasts from 1 to 90 days, counting its first and its last. It begins today, or up to a year ahead.
+- A trial is "about to lapse" on its last three days, unless it has been decided.
+- A trial that's made permanent ends that day, which frees the rest of its days for another.
+- A trial can't be ended early on its last day, since it lapses that night anyway.
+- The book for a future date shows what will apply if nothing more is decided.
+- A rule that a steward writes into the book applies from that day. After that, only a trial changes its wording.
+- A housemate can propose a whole new rule. If its trial lapses, there's no such rule again.
+- No two rules have the same name, unless one is retired. A rule's name and topic are labels, so renaming it shows on every date.
+- A retired rule leaves the book that day, for good, and keeps its history. It can't be retired while it has a waiting proposal, or a trial today or later.
+- How a trial is going counts each housemate once, by their latest note.
+- Nobody backs their own proposal. Changing a proposal clears its backers.
