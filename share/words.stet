@@ -1,0 +1,10 @@
+// The things that people type. A form shows the message that follows each `where`.
+import unicode
+
+pub type UserName = Text where is_within(it, 100), "Enter a name of up to 100 characters."
+pub type Title = Text where is_within(it, 60), "Name the rule, in up to 60 characters."
+pub type Wording = Text where is_within(it, 600), "Word the rule in up to 600 characters."
+
+pub fn is_within(text: Str, max_chars: Int) -> Bool {
+  not unicode.trim(text).is_empty() and text.char_count() <= max_chars
+}

@@ -1,0 +1,6 @@
+// The rows that the server saves. state.stet has their tables.
+import ../share/topics { Topic }
+import ../share/words { Title, Wording }
+
+pub data Heading { title: Title, topic: Topic }
+pub data Rule { heading: Heading, wording: Wording }
