@@ -1,7 +1,27 @@
 // Who may see and do what. Queries and mutations get their rows from here, and don't test the
 // caller themselves.
+import calls
 import server/backend { User }
+import ./roles { Role }
 import ./rows { Rule }
 import ./state { State }
 
-pub fn rules(db: State, _user: User) -> List<(Text, Rule)> { db.book.all().to_list() }
+// A caller who has been let in. Only this module can make one, so a query can't skip the test.
+pub check Housemate { pub readonly id: Text, pub readonly is_steward: Bool }
+
+pub fn housemate(user: User) -> Housemate {
+  claim succeeds == (user.role >= Role.housemate.rank())
+  claim if succeeds { result.id == user.id }
+
+  if user.role < Role.housemate.rank() {
+    fail calls.forbidden("The steward hasn't let you in yet.").with_code("not_let_in")
+  }
+
+  Housemate { id: user.id, is_steward: user.role >= Role.steward.rank() }
+}
+
+pub fn name_of(db: State, _me: Housemate, id: Str) -> Text { db.names.get(id) else "" }
+
+// ## Rules
+
+pub fn rules(db: State, _me: Housemate) -> List<(Text, Rule)> { db.book.all().to_list() }

@@ -1,23 +1,32 @@
 // Joining, signing in, and a user's own account.
-import calls
+import calls { Edit }
 import server/backend { Password, Session, User }
 import ../share/joining { anyone_may_join }
 import ../share/words
+import ./access
 import ./account_mail
-import ./roles { Role }
 import ./state { database, State }
 
 pub type UserName = words.UserName
 
-pub fn name_of(db: State, user_id: Str) -> Text { db.names.get(user_id) else "" }
+pub data Me { name: UserName, is_steward: Bool }
 
-export query my_name(user: User, db: State) -> Text { name_of(db, user.id) }
+export query me(user: User, db: State) -> Me {
+  Me { name: own_name(db, user), is_steward: access.housemate(user).is_steward }
+}
 
-export query is_staff(user: User) -> Bool { user.role >= Role.staff.rank() }
-export query is_admin(user: User) -> Bool { user.role >= Role.admin.rank() }
+export mutation rename(user: User, edit db: State, name: Edit<UserName>) -> UserName {
+  new_name = name.over(own_name(db, user))
+  db.names.put(user.id, new_name)
+  new_name
+}
+
+fn own_name(db: State, user: User) -> UserName {
+  db.names.get(user.id) else panic("every account is given a name")
+}
 
 // The page calls this twice: the first call mails a code, and the second brings it. Without that, a
-// stranger could take someone's address, and be given their records by staff who go by it. The
+// stranger could take someone's address, and be let in by a steward who goes by it. The
 // function that's passed last runs in the transaction that adds the user. It can refuse them or
 // save rows.
 export mutation join(

@@ -9,14 +9,14 @@ fn is_allowed(user_id: Str, role: Int = 0, make_edit: fn(edit State)) -> Bool {
   tx.broken_rule is none  // It's an Error, whose text() is the rule's message, or else its name.
 }
 
-test "only staff can set someone else's name" {
+test "only a steward can set someone else's name" {
   expect is_allowed("ann", current => current.names.put("ann", "Ann"))
   expect not is_allowed("bo", current => current.names.put("ann", "Ann"))
-  expect is_allowed("bo", Role.staff.rank(), current => current.names.put("ann", "Ann"))
+  expect is_allowed("bo", Role.steward.rank(), current => current.names.put("ann", "Ann"))
 }
 
-test "only staff write in the rule book" {
+test "only a steward writes in the rule book" {
   rule = Rule { heading: rows.Heading { title: "Quiet hours", topic: :noise }, wording: "Hush." }
-  expect is_allowed("ann", Role.staff.rank(), current => current.book.put("1", rule))
+  expect is_allowed("ann", Role.steward.rank(), current => current.book.put("1", rule))
   expect not is_allowed("bo", current => current.book.put("1", rule))
 }

@@ -2,10 +2,10 @@
 // import that file here.
 import calls { CallError }
 import site
-import ./layout { Layout }
+import ./layout { Porch }
 import ./account_screen
 import ./book_screen
-import ./people_screen
+import ./house_screen
 import ./reset_screens
 import ./sign_in { SignInForm }
 
@@ -14,12 +14,25 @@ const config = site.Config {}
 
 // This takes a screen's place if there's no such address, or if a query that the screen awaits is
 // refused.
-view ErrorPage(error: CallError) at else in Layout {
+view ErrorPage(error: CallError) at else in Porch {
   // If a session has just ended, the layout is already offering a sign-in.
   if error.kind is :signed_out and not Server.session_ended {
     <SignInForm/>
+  } else if error.code == "not_let_in" {
+    <Doorstep/>
   } else {
     <h1>{error.message}</h1>
     <a href="/">"Go to the rule book"</a>
   }
+}
+
+view Doorstep() {
+  <div class="card stack">
+    <h1>"You're at the door"</h1>
+    <p>"You've joined. Ask the house's steward to let you in, and the rule book will open here."</p>
+    <div class="row">
+      <button class="primary" on.click={Nav.reload()}>"Check again"</button>
+      <button on.click={Server.sign_out("/")}>"Sign out"</button>
+    </div>
+  </div>
 }

@@ -1,12 +1,11 @@
 // The rule book.
 import ../../src/book
-import ./layout { Layout }
+import ./layout { Shell }
 
-view BookScreen() at "/" in Layout {
+view BookScreen() at "/" in Shell {
   live entries = await Server.book.entries()
 
   <h1>"Rule book"</h1>
-  <button on.click={Server.sign_out("/")}>"Sign out"</button>
   if @entries.is_empty() { <p class="empty">"The book is empty"</p> }
   for entry in @entries { <p>"{entry.heading.title}: {entry.wording}"</p> }
 }

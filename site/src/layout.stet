@@ -1,4 +1,11 @@
-// What the screens share.
+// The frames that go around the screens.
+import avatar { Avatar }
+import icons { Icon }
+import router
+import widgets/dialog
+import widgets/menus
+import widgets/toasts
+import ../../src/account
 import ./sign_in { SignInAgain }
 
 // Goes around every screen.
@@ -6,13 +13,67 @@ pub view Layout(children: view()) {
   <title>"House Rules on Trial"</title>
   if Server.session_ended { <SignInAgain/> }
 
-  // Put any header in here too. An invisible screen keeps its typing and its scroll position.
-  <div class.signed-out={Server.session_ended}>
-    <main class="flow narrow">children()</main>
-  </div>
+  // An invisible screen keeps its typing and its scroll position.
+  <div class.signed-out={Server.session_ended}>children()</div>
+  <dialog.ConfirmDialog/>
+  <toasts.ToastList/>
 
   // The last title wins, and the screen's may be private.
   if Server.session_ended { <title>"Sign in again"</title> }
+}
+
+// Goes around the screens for people who aren't in the house.
+pub view Porch(children: view()) in Layout {
+  <main class="porch">
+    <div class="stack">
+      <Icon name={icons.scale} class="emblem"/>
+      <p class="name">"House Rules on Trial"</p>
+      <p class="muted">
+        "Try a new house rule for a couple of weeks. If nobody confirms it, the old one comes back by itself."
+      </p>
+    </div>
+    <div class="stack">children()</div>
+  </main>
+}
+
+// Goes around the housemates' screens.
+pub view Shell(children: view()) in Layout {
+  live me = await Server.account.me()
+
+  task live { await Server.follow_changes() }
+
+  <div class="shell">
+    <header>
+      <a class="brand" href="/"><Icon name={icons.scale}/>"House Rules"</a>
+      <nav>
+        <a href="/" aria-current={current(["", "rules"])}>
+          <Icon name={icons.book_open}/>"Rule book"
+        </a>
+        if @me.is_steward {
+          <a href="/house" aria-current={current(["house"])}><Icon name={icons.house}/>"House"</a>
+        }
+      </nav>
+      <AccountMenu name={@me.name}/>
+    </header>
+    <main class="flow">children()</main>
+  </div>
+}
+
+fn current(sections: [Str]) -> Literal? {
+  section = router.segments().first() else ""
+  if sections.has(section) { "page" } else { none }
+}
+
+view AccountMenu(name: Str) {
+  <div class="row">
+    <menus.Menu class="ghost" aria-label="Account">
+      view label() {
+        <Avatar name={name}/><span class="wide-only">{name}</span>
+      }
+      <menus.MenuLink href="/account">"Your account"</menus.MenuLink>
+      <menus.MenuItem on.click={Server.sign_out("/")}>"Sign out"</menus.MenuItem>
+    </menus.Menu>
+  </div>
 }
 
 // An input and its label. If what's typed is refused, Stet puts the reason after the label, inside

@@ -1,0 +1,89 @@
+// Where a steward runs the house. For anyone else the query is refused.
+import avatar { Avatar }
+import icons { Icon }
+import widgets/menus
+import widgets/toasts
+import ../../src/people { Person }
+import ./layout { Field, Shell }
+
+view HouseScreen() at "/house" in Shell {
+  live everyone = await Server.people.list()
+
+  <title>"The house"</title>
+  <header>
+    <hgroup>
+      <h1>"The house"</h1><p>"Only the people that you let in can read the rule book."</p>
+    </hgroup>
+  </header>
+  <div class="with-aside">
+    <section class="card stack">
+      <h2>"Who lives here"</h2>
+      <ul class="list">
+        for person in @everyone { <PersonRow person={person}/> }
+      </ul>
+    </section>
+    <aside class="stack"><InvitationForm/></aside>
+  </div>
+}
+
+view PersonRow(person: Person) {
+  <li tabindex="-1">
+    <Avatar name={person.name}/>
+    <div>{person.name}<small>{person.email}</small></div>
+    if person.is_disabled {
+      <span class="badge">"Closed"</span>
+    } else if person.is_invited {
+      <span class="badge">"Invited"</span>
+    } else if person.role is :steward {
+      <span class="badge primary">"Steward"</span>
+    } else if person.role is :newcomer {
+      <button
+        class="primary small"
+        aria-label="Let in {person.email}"
+        on.click={await Server.people.set_role(person.id, :housemate)}
+      >
+        "Let in"
+      </button>
+    }
+    if person.may_change { <PersonMenu person={person}/> }
+  </li>
+}
+
+view PersonMenu(person: Person) {
+  <menus.Menu class="ghost icon" aria-label="Change {person.email}">
+    view label() { <Icon name={icons.ellipsis}/> }
+    if person.role is :housemate {
+      <menus.MenuItem on.click={await Server.people.set_role(person.id, :steward)}>
+        "Make a steward"
+      </menus.MenuItem>
+    } else if person.role is :steward {
+      <menus.MenuItem on.click={await Server.people.set_role(person.id, :housemate)}>
+        "Make a housemate"
+      </menus.MenuItem>
+    }
+    <menus.MenuItem on.click={await Server.people.set_disabled(person.id, not person.is_disabled)}>
+      if person.is_disabled { "Reopen their account" } else { "Close their account" }
+    </menus.MenuItem>
+    if person.is_invited {
+      <menus.MenuItem on.click={await Server.people.withdraw(person.id)}>
+        "Withdraw the invitation"
+      </menus.MenuItem>
+    }
+  </menus.Menu>
+}
+
+view InvitationForm() {
+  <form
+    class="card"
+    on.submit={
+      await Server.people.invite(form)
+      form.reset()
+      toasts.show("The invitation is on its way.", kind: :success)
+    }
+  >
+    <h2>"Invite a housemate"</h2>
+    <Field label="Their name" name="name" required autocomplete="off"/>
+    <Field label="Their email" name="email" type="email" required autocomplete="off"/>
+    <footer><button>"Invite"</button></footer>
+  </form>
+}
