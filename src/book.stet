@@ -1,12 +1,14 @@
 // The rule book.
-import server/backend { User }
+import time
+import server/backend { Now, User }
 import ./access
 import ./rows { Heading }
 import ./state { State }
 
 pub data Entry { key id: Text, heading: Heading, wording: Text }
 
-export query entries(user: User, db: State) -> List<Entry> {
-  access.rules(db, access.housemate(user))
-    .map(((id, rule)) => Entry { id, heading: rule.heading, wording: rule.wording })
+export query entries(user: User, db: State, now: Now) -> List<Entry> {
+  access.rules(db, access.housemate(user)).filter_map(((id, rule)) => {
+    some(Entry { id, heading: rule.heading, wording: try rule.timeline.wording_on(time.date(now)) })
+  })
 }

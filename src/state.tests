@@ -1,5 +1,6 @@
 // These tests break each rule in `State.rules` on purpose. The mutations never do, so nothing else
 // would notice if a rule were weakened or removed. The same works for a rule that you add.
+import ./timeline
 
 fn is_allowed(user_id: Str, role: Int = 0, make_edit: fn(edit State)) -> Bool {
   before = State {}
@@ -16,7 +17,11 @@ test "only a steward can set someone else's name" {
 }
 
 test "only a steward writes in the rule book" {
-  rule = Rule { heading: rows.Heading { title: "Quiet hours", topic: :noise }, wording: "Hush." }
+  rule = Rule {
+    heading: rows.Heading { title: "Quiet hours", topic: :noise },
+    timeline: timeline.sample(),
+  }
+
   expect is_allowed("ann", Role.steward.rank(), current => current.book.put("1", rule))
   expect not is_allowed("bo", current => current.book.put("1", rule))
 }

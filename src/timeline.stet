@@ -1,0 +1,102 @@
+// A rule's wording through time. This works out which wording applies on any day. Nothing here
+// reads a clock, and no job has to run at midnight for an old wording to return.
+import time { Date }
+import ../share/words { Wording }
+import ./trial { Decision, Trial }
+
+// The wording with which a steward wrote the rule into the book.
+pub data Original { wording: Wording, since: Date }
+
+pub data Timeline {
+  original: Original? = none,  // A rule that began as a proposal has none.
+  trials: List<Trial> = [],    // in the order that they were started, whatever their dates
+  retired_on: Date? = none,
+} where are_apart(trials)
+
+fn are_apart(trials: [Trial]) -> Bool {
+  every i in 0..trials.size {
+    every j in 0..i { not trials[i].overlaps(trials[j]) }
+  }
+}
+
+// ## Which wording applies
+
+// Returns none on a day when there's no such rule.
+pub fn Timeline.wording_on(self, day: Date) -> Wording? {
+  if @is_retired_by(day) { return none }
+  if @source_on(day) is some(position) { return @trials[position].wording }
+  original = try @original
+  if original.since <= day { original.wording } else { none }
+}
+
+// The position of the trial that gives the rule its wording that day, if any does.
+pub fn Timeline.source_on(self, day: Date) -> Size? {
+  claim if result is some(found) { found < @trials.size and reaches(@trials[found], day) }
+  claim every other in @trials {
+    if reaches(other, day) {
+      result is some(found) and other.first_day <= @trials[found].first_day
+    }
+  }
+
+  var latest: Size? = none
+  for position, trial in @trials {
+    is_later = if latest is some(found) { @trials[found].first_day < trial.first_day } else { true }
+    if reaches(trial, day) and is_later { latest = position }
+  }
+
+  latest
+}
+
+// Whether the trial's wording would apply that day, if there were no later trial.
+fn reaches(trial: Trial, day: Date) -> Bool {
+  trial.covers(day) or (trial.is_kept() and trial.first_day <= day)
+}
+
+pub fn Timeline.is_retired_by(self, day: Date) -> Bool {
+  @retired_on is some(retired) and retired <= day
+}
+
+pub fn Timeline.trial_on(self, day: Date) -> Trial? {
+  @trials.first_where(trial => trial.covers(day))
+}
+
+pub fn Timeline.find(self, id: Str) -> Trial? { @trials.first_where(trial => trial.id == id) }
+
+// ## Changes
+
+pub type Refusal =
+  | retired
+  | day_has_passed
+  | overlap(Trial)
+  | unknown_trial
+  | cannot_decide(Trial)
+  | still_on_trial
+
+pub fn Timeline.start(edit self, trial: Trial, today: Date) {
+  require trial.decision is none
+  spec is_free = every other in old @trials { not other.overlaps(trial) }
+  claim succeeds == (old @retired_on is none and today <= trial.first_day and is_free)
+
+  if @retired_on is not none { fail Refusal.retired }
+  if trial.first_day < today { fail Refusal.day_has_passed }
+  if @trials.first_where(it => it.overlaps(trial)) is some(other) { fail Refusal.overlap(other) }
+  @trials.push(trial)
+}
+
+pub fn Timeline.decide(edit self, id: Str, decision: Decision) {
+  position = @trials.find_where(trial => trial.id == id) else fail Refusal.unknown_trial
+  trial = @trials[position]
+  if not trial.can_be(decision.verdict, decision.day) { fail Refusal.cannot_decide(trial) }
+  @trials[position] = Trial { ..trial, decision }
+}
+
+pub fn Timeline.retire(edit self, today: Date) {
+  if @retired_on is not none { fail Refusal.retired }
+  if @has_trial_from(today) { fail Refusal.still_on_trial }
+  @retired_on = today
+}
+
+// Whether a trial covers this day or a later one.
+pub fn Timeline.has_trial_from(self, day: Date) -> Bool {
+  @trials.any(trial => trial.covers(max(day, trial.first_day)))
+}

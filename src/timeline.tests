@@ -1,0 +1,115 @@
+import ./trial { Verdict }
+
+pub fn march(day: Int) -> Date { Date.of(2027, 3, day) else panic("there's no such day") }
+
+pub fn tried(wording: Wording, first: Int, last: Int) -> Trial {
+  Trial { id: wording, wording, first_day: march(first), planned_last_day: march(last) }
+}
+
+pub fn decided(verdict: Verdict, day: Int) -> Decision {
+  Decision { verdict, day: march(day), steward_id: "sam", remark: "" }
+}
+
+// The rule has said "o" since the 2nd, and tries "a" from the 4th to the 6th.
+pub fn sample() -> Timeline {
+  Timeline { original: Original { wording: "o", since: march(2) }, trials: [tried("a", 4, 6)] }
+}
+
+// A letter for the wording on each of the first days of March, or a dash for none.
+fn letters(timeline: Timeline, days: Int = 10) -> Text {
+  march(1).through(march(days)).map(day => timeline.wording_on(day) else "-").join("")
+}
+
+test "the previous wording returns the day after a trial's last" {
+  expect letters(sample()) == "-ooaaaoooo"
+}
+
+test "a trial that's kept stays, even if that's done on its first day or its last" {
+  var timeline = sample()
+  timeline.decide("a", decided(:kept, each(4, 5, 6)))
+  expect letters(timeline) == "-ooaaaaaaa"
+}
+
+test "a trial can't be kept before it begins or once it has lapsed" {
+  var timeline = sample()
+  expect timeline.decide("a", decided(:kept, each(3, 7))) fails :cannot_decide(_)
+}
+
+test "a trial that's ended early still covers that day, and frees the rest" {
+  var timeline = sample()
+  timeline.decide("a", decided(:ended_early, 4))
+  expect letters(timeline) == "-ooaoooooo"
+  expect timeline.decide("a", decided(:kept, 4)) fails :cannot_decide(_)
+  expect timeline.start(tried("b", 4, 5), march(4)) fails :overlap(_)
+  timeline.start(tried("b", 5, 5), march(4))
+  expect letters(timeline) == "-ooabooooo"
+}
+
+test "a trial that's called off never applies, and blocks nothing" {
+  var timeline = sample()
+  timeline.decide("a", decided(:called_off, 3))
+  expect letters(timeline) == "-ooooooooo"
+  timeline.start(tried("b", 3, 7), march(3))
+}
+
+test "trials may touch, but may not share a day" {
+  var timeline = sample()
+  (first, last) = each((3, 4), (6, 7), (5, 5), (3, 9), (4, 6))
+  expect timeline.start(tried("x", first, last), march(2)) fails :overlap(_)
+  timeline.start(tried("b", 7, 8), march(2))
+  timeline.start(tried("c", 3, 3), march(2))
+  expect letters(timeline) == "-ocaaabboo"
+}
+
+test "a trial falls back to one that was kept after it was booked" {
+  var timeline = sample()
+  timeline.start(tried("b", 2, 3), march(2))
+  timeline.decide("b", decided(:kept, 2))
+  expect letters(timeline) == "-bbaaabbbb"
+}
+
+test "a new rule whose trial lapses is no rule at all" {
+  expect letters(Timeline { trials: [tried("a", 4, 6)] }) == "---aaa----"
+}
+
+test "a rule is retired only once its trials are over" {
+  var timeline = sample()
+  expect timeline.retire(march(each(3, 6))) fails :still_on_trial
+  timeline.retire(march(8))
+  expect letters(timeline) == "-ooaaao---"
+  expect timeline.start(tried("b", 9, 9), march(8)) fails :retired
+}
+
+type Few = Int where 0 <= it <= 4
+type Step = sleep | start(Few, Few) | decide(Few, Verdict)
+
+// The model is a wall calendar with two rows, which is written on as each thing happens: the
+// standing wording for each day, and the trial on it.
+test "any run of starts and decisions matches a wall calendar" (steps: List<Step>) {
+  var timeline = Timeline { original: Original { wording: "o", since: march(1) } }
+  var standing = List.filled(31, Text("o")), on_trial = List.filled(31, Text("")), today = 1
+  for step in steps {
+    match step {
+      :sleep => today = min(today + 1, 20)
+      :start(delay, extra) => {
+        (first, last, id) = (today + delay, today + delay + extra, "<{timeline.trials.size}>")
+        is_free = on_trial[first..last + 1].all(it => it == "")
+        expect is_free != (timeline.start(tried(id, first, last), march(today)) fails _)
+        if is_free { on_trial[first..last + 1].fill(id) }
+      }
+      :decide(number, verdict) => {
+        id = "<{number}>"
+        timeline.decide(id, decided(verdict, today)) catch _ { continue }
+        for day in today + 1..31 {
+          if on_trial[day] == id { on_trial[day] = "" }
+          if verdict == :kept { standing[day] = id }
+        }
+      }
+    }
+  }
+
+  for day in 1..31 {
+    expected = if on_trial[day] == "" { standing[day] } else { on_trial[day] }
+    expect timeline.wording_on(march(day)) == expected
+  }
+}
