@@ -11,12 +11,17 @@ pub data Timeline {
   original: Original? = none,  // A rule that began as a proposal has none.
   trials: List<Trial> = [],    // in the order that they were started, whatever their dates
   retired_on: Date? = none,
-} where are_apart(trials)
+} where are_apart(trials) and not (retired_on is some(retired) and any_from(trials, retired))
 
 fn are_apart(trials: [Trial]) -> Bool {
   every i in 0..trials.size {
     every j in 0..i { not trials[i].overlaps(trials[j]) }
   }
+}
+
+// Whether a trial covers this day or a later one.
+fn any_from(trials: [Trial], day: Date) -> Bool {
+  trials.any(trial => trial.covers(max(day, trial.first_day)))
 }
 
 // ## Which wording applies
@@ -96,7 +101,4 @@ pub fn Timeline.retire(edit self, today: Date) {
   @retired_on = today
 }
 
-// Whether a trial covers this day or a later one.
-pub fn Timeline.has_trial_from(self, day: Date) -> Bool {
-  @trials.any(trial => trial.covers(max(day, trial.first_day)))
-}
+pub fn Timeline.has_trial_from(self, day: Date) -> Bool { any_from(@trials, day) }
