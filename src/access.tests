@@ -34,7 +34,7 @@ const not_for_newcomers = """
 
 const not_for_housemates = """
   /_calls/* except /_calls/account/* /_calls/reset/* /_calls/session /_calls/sign_out
-  /_calls/book/*
+  /_calls/book/* /_calls/house/details
   """
 
 // This is called twice on each server, with different names.

@@ -1,19 +1,25 @@
-// What the server saves, and the rules that it follows. Rows are held in memory, and each change is
-// synced to a log on disk before the reply is sent.
+// What the server saves. Rows are held in memory, and each change is synced to a log on disk before
+// the reply is sent.
+import time { Date }
 import server/members
 import server/saved_state
 import server/store
 import ../share/words { UserName }
+import ./guards
 import ./roles { Role }
-import ./rows { Rule }
+import ./rows { House, Rule }
 
 pub type State {
+  pub house: House = House {},
+
   // By user id. Show these to others, and not email addresses.
   pub names: store.Table<Text, UserName> = store.Table(),
   pub book: store.Table<Text, Rule> = store.Table(),  // by id
 }
 
 pub State is store.Tables
+
+pub fn State.today(self, now: Moment) -> Date { @house.date_at(now) }
 
 pub const database = saved_state.Database<State>.new()
 
@@ -32,19 +38,31 @@ pub State is saved_state.Stored {
   keeps_jobs = true
   staff_role = Role.steward.rank()  // The lowest rank for an export that takes `Staff`.
 
-  // This runs after every change, whichever mutation, job or sign-up made it. If a rule is broken,
-  // nothing is saved. To add a rule, copy one of these, and test it in state.tests.
+  // This runs after every change, and nothing is saved if a rule is broken. `stet prove` shows that
+  // no mutation breaks one, including any that's added later. state.tests breaks each on purpose.
   fn rules(before: State, after: State, edit tx: saved_state.Tx) {
-    // A new table won't compile until it's listed here. Give it a rule, or write `name: _`.
-    State { names, book } = after
+    // A new table won't compile until it's listed here, as a reminder to give it a rule.
+    State { house: _, names: _, book: _ } = after
 
-    only_own_name = names.all_changes(before.names, (member_id, _, _) => member_id == tx.user_id)
-    tx.guard_rule(
+    own_name = tx.keeps_rule(
       "only a steward can set someone else's name",
-      only_own_name or tx.role >= Role.steward.rank(),
+      guards.own_name(before, after, tx),
     )
+    proved require own_name
 
-    only_stewards = book.all_changes(before.book, (_, _, _) => tx.role >= Role.steward.rank())
-    tx.guard_rule("only a steward writes in the rule book", only_stewards)
+    by_steward = tx.keeps_rule(
+      "only a steward changes the book or the house",
+      guards.by_steward(before, after, tx),
+    )
+    proved require by_steward
+
+    trials_fixed = tx.keeps_rule(
+      "a trial is never reworded, moved or erased",
+      guards.trials_fixed(before, after),
+    )
+    proved require trials_fixed
+
+    past_fixed = tx.keeps_rule("the past is never rewritten", guards.past_fixed(before, after, tx))
+    proved require past_fixed
   }
 }

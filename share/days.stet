@@ -1,0 +1,21 @@
+// Counting days, and naming them in sentences.
+import time { Date }
+
+const weekdays: [Str; 7] = ["Mon", "Tue", "Wed", "Thu", "Fri", "Sat", "Sun"]
+
+// "Mon 1 Mar", with the year unless it's this one. The server's refusals and the page share this,
+// so that a day is always written the same way.
+pub fn name(day: Date, today: Date) -> Text {
+  text = "{weekdays[day.weekday() - 1]} {day.day} {time.month_names[day.month - 1].first_bytes(3)}"
+  if day.year == today.year { text } else { "{text} {day.year}" }
+}
+
+pub fn span(first: Date, last: Date, today: Date) -> Text {
+  if first == last { name(first, today) } else { "{name(first, today)} to {name(last, today)}" }
+}
+
+test "a day has its year only if that isn't this one" {
+  (eve, new_year) = (Date { year: 2026, month: 12, day: 31 }, Date { year: 2027, month: 1, day: 3 })
+  expect span(eve, new_year, new_year) == "Thu 31 Dec 2026 to Sun 3 Jan"
+  expect span(eve, eve, eve) == "Thu 31 Dec"
+}

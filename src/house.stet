@@ -1,0 +1,39 @@
+// The house's name and time zone.
+import calls { Edit }
+import tzdata
+import server/backend { Now, User }
+import ../share/words { HouseName }
+import ./access
+import ./rows { House }
+import ./state { State }
+
+// The time zone is none while its field is blank.
+pub data Details { name: HouseName, time_zone: Text? }
+
+fn Details.new(house: House) -> Details { Details { name: house.name, time_zone: house.time_zone } }
+
+export query details(user: User, db: State) -> Details {
+  Details(access.house(db, access.housemate(user)))
+}
+
+export query time_zones(user: User) -> List<Text> {
+  _ = access.steward(user)
+  tzdata.names().filter(name => name == "UTC" or (name.has('/') and not name.starts_with("Etc/")))
+}
+
+export mutation set_up(user: User, edit db: State, now: Now, change: Edit<Details>) -> Details {
+  chosen = change.over(Details(access.house(db, access.steward(user))))
+  house = House { name: chosen.name, time_zone: chosen.time_zone else "" }
+  if tzdata.load(house.time_zone) is none {
+    fail calls.invalid("Choose a time zone from the list.")
+  }
+
+  if db.book.size() > 0 and house.date_at(now) < db.today(now) {
+    fail calls.invalid(
+      "It's still yesterday there, and the book can't go back a day. Try again after midnight there."
+    )
+  }
+
+  db.house = house
+  chosen
+}

@@ -1,0 +1,30 @@
+// Puts a timeline's refusals into words.
+import calls { CallError }
+import time { Date }
+import ../share/days
+import ./timeline { Refusal }
+import ./trial { Trial }
+
+pub fn explain(refusal: Refusal, today: Date) -> CallError {
+  message: Text = match refusal {
+    :retired => "This rule has been retired."
+    :day_has_passed => "That day has passed. A trial can begin today at the earliest."
+    :overlap(other) => "Another trial of this rule covers {days.span(other.first_day, other.last_day(), today)}, and two can't share a day."
+    :unknown_trial => "That trial hasn't been started."
+    :cannot_decide(trial) => why_not_now(trial, today)
+    :still_on_trial => "This rule has a trial today or later. It can be retired once that's over."
+  }
+
+  calls.invalid(message)
+}
+
+fn why_not_now(trial: Trial, today: Date) -> Text {
+  if trial.decision is not none { return "This trial has already been decided." }
+  if today < trial.first_day { return "This trial hasn't begun yet." }
+  if trial.last_day() < today {
+    return "This trial lapsed after {days.name(trial.last_day(), today)}. To bring its wording back, propose it again."
+  }
+
+  if trial.last_day() == today { return "Today is already this trial's last day." }
+  "This trial has already begun. You can end it early instead."
+}

@@ -1,0 +1,53 @@
+// What a steward does to the book outside a trial. None of it rewords a rule.
+import calls { Edit }
+import unicode
+import server/backend { Now, Tx, User }
+import ../share/words { Wording }
+import ./access
+import ./access { Housemate }
+import ./refusals
+import ./rows { Heading, Rule }
+import ./state { State }
+import ./timeline { Original, Timeline }
+
+// Writes down a rule that the house has already agreed on, and returns its id.
+export mutation add(
+  user: User,
+  edit db: State,
+  edit tx: Tx,
+  heading: Heading,
+  wording: Wording,
+) -> Text {
+  id = tx.new_id()
+  check_title_is_free(db, access.steward(user), id, heading.title)
+  original = Original { wording, since: db.today(tx.now) }
+  db.book.insert(id, Rule { heading, timeline: Timeline { original } })
+  id
+}
+
+export mutation rename(user: User, edit db: State, id: Text, change: Edit<Heading>) -> Heading {
+  me = access.steward(user)
+  rule = access.rule(db, me, id)
+  heading = change.over(rule.heading)
+  check_title_is_free(db, me, id, heading.title)
+  db.book.put(id, Rule { ..rule, heading })
+  heading
+}
+
+export mutation retire(user: User, edit db: State, now: Now, id: Text) {
+  var rule = access.rule(db, access.steward(user), id)
+  today = db.today(now)
+  rule.timeline.retire(today) catch refusal { fail refusals.explain(refusal, today) }
+  db.book.put(id, rule)
+}
+
+pub fn check_title_is_free(db: State, me: Housemate, id: Str, title: Str) {
+  for (other_id, other) in access.rules(db, me) {
+    is_same = unicode.name_key(other.heading.title) == unicode.name_key(title)
+    if is_same and other_id != id and other.timeline.retired_on is none {
+      fail calls.invalid(
+        "There's already a rule called “{other.heading.title}”. Propose new wording for it, or choose another name."
+      )
+    }
+  }
+}
