@@ -1,6 +1,17 @@
 // Counting days, and naming them in sentences.
 import time { Date }
 
+// How many days a trial lasts, counting its first and its last.
+pub type Length = Int where 1 <= it <= 90, "A trial lasts from 1 to 90 days."
+
+// How far ahead a trial may begin.
+pub const max_notice = 365
+
+// This stays put at the calendar's ends, since anyone can type the year 9999.
+pub fn plus(day: Date, count: Int) -> Date { day.plus_days(count) else day }
+
+pub fn last_of(first: Date, length: Length) -> Date { plus(first, length - 1) }
+
 const weekdays: [Str; 7] = ["Mon", "Tue", "Wed", "Thu", "Fri", "Sat", "Sun"]
 
 // "Mon 1 Mar", with the year unless it's this one. The server's refusals and the page share this,

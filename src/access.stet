@@ -3,7 +3,7 @@
 import calls
 import server/backend { User }
 import ./roles { Role }
-import ./rows { House, Rule }
+import ./rows { House, Proposal, Rule }
 import ./state { State }
 
 // A caller who has been let in. Only this module can make one, so a query can't skip the test.
@@ -41,4 +41,37 @@ pub fn rules(db: State, _me: Housemate) -> List<(Text, Rule)> { db.book.all().to
 
 pub fn rule(db: State, _me: Housemate, id: Str) -> Rule {
   db.book.get(id) else fail calls.not_found("There's no such rule.")
+}
+
+// ## Proposals
+
+// These are in the order that they were made.
+pub fn proposals(db: State, _me: Housemate) -> List<(Text, Proposal)> {
+  db.proposals.all().to_list()
+}
+
+pub fn proposals_for(db: State, _me: Housemate, rule_id: Str) -> List<(Text, Proposal)> {
+  db.proposals.all_with_key(it => it.rule, rule_id).to_list()
+}
+
+pub fn proposal(db: State, _me: Housemate, id: Str) -> Proposal {
+  db.proposals.get(id) else fail calls.not_found("There's no such proposal.")
+}
+
+// Only a proposal that's waiting can be changed in any way.
+pub fn waiting_proposal(db: State, me: Housemate, id: Str) -> Proposal {
+  found = proposal(db, me, id)
+  match found.status {
+    :waiting => found
+    :withdrawn(_) => fail calls.invalid("This proposal has been withdrawn.")
+    :declined(_) => fail calls.invalid("This proposal has been declined.")
+    :started =>
+      fail calls.invalid("This trial has already been started, so its proposal is locked.")
+  }
+}
+
+pub fn own_waiting_proposal(db: State, me: Housemate, id: Str) -> Proposal {
+  found = waiting_proposal(db, me, id)
+  if found.author_id != me.id { fail calls.forbidden("That isn't your proposal.") }
+  found
 }

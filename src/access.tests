@@ -4,6 +4,7 @@ import server/two_worlds
 import ./account { joined, signed_in }
 import ./main { play }
 import ./people { id_of, invited, moved_in }
+import ./proposals { proposed_rule }
 
 // Housemates share one book, so this is a test of the roles. It finds each export by itself,
 // including any that's added later.
@@ -24,6 +25,7 @@ test "only a steward can tell what a housemate's email address is" with scenario
       () => steward.post_call(Server.people.invite("Ann", "ann@example.com")),
       () => steward.post_call(Server.people.invite("Ann", "amy@example.com")),
     )
+    _ = proposed_rule(bo, "Pets", "No snakes.")
   })
 }
 
@@ -34,7 +36,8 @@ const not_for_newcomers = """
 
 const not_for_housemates = """
   /_calls/* except /_calls/account/* /_calls/reset/* /_calls/session /_calls/sign_out
-  /_calls/book/* /_calls/house/details
+  /_calls/book/* /_calls/house/details /_calls/proposals/propose /_calls/proposals/propose_rule
+  /_calls/proposals/reword /_calls/proposals/withdraw /_calls/proposals/set_backing
   """
 
 // This is called twice on each server, with different names.

@@ -4,7 +4,9 @@ import server/saved_state { Tx }
 import ./changes
 import ./roles { Role }
 import ./state { State }
+import ./timeline { Timeline }
 
+fn is_housemate(tx: Tx) -> Bool { tx.role >= Role.housemate.rank() }
 fn is_steward(tx: Tx) -> Bool { tx.role >= Role.steward.rank() }
 
 pub fn own_name(before: State, after: State, tx: Tx) -> Bool {
@@ -15,7 +17,13 @@ pub fn own_name(before: State, after: State, tx: Tx) -> Bool {
 
 pub fn by_steward(before: State, after: State, tx: Tx) -> Bool {
   if is_steward(tx) { return true }
-  after.house == before.house and after.book.all_changes(before.book, (_, _, _) => false)
+
+  // To propose a new rule, a housemate adds one that has no wording on any day.
+  only_proposes = after.book.all_changes(before.book, (_, old_rule, new_rule) => {
+    is_housemate(tx) and old_rule is none and new_rule?.timeline == Timeline {}
+  })
+
+  only_proposes and after.house == before.house
 }
 
 pub fn trials_fixed(before: State, after: State) -> Bool {
@@ -35,5 +43,38 @@ pub fn past_fixed(before: State, after: State, tx: Tx) -> Bool {
     now = new_rule else return false
     was = old_rule else return changes.is_fresh(now.timeline, today)
     changes.only_goes_forward(was.timeline, now.timeline, today)
+  })
+}
+
+// ## Proposals
+
+pub fn own_proposal(before: State, after: State, tx: Tx) -> Bool {
+  after.proposals.all_changes(before.proposals, (_, old_proposal, new_proposal) => {
+    now = new_proposal else return false
+    is_author = is_housemate(tx) and now.author_id == tx.user_id
+    was = old_proposal else return is_author
+    is_untouched = now.terms == was.terms and now.status is not :withdrawn(_)
+    now.author_id == was.author_id and now.rule_id == was.rule_id and (is_author or is_untouched)
+  })
+}
+
+pub fn answered_once(before: State, after: State, tx: Tx) -> Bool {
+  after.proposals.all_old_rows(before.proposals, proposal => proposal.status is :waiting)
+    and after.proposals.all_new_values(
+      before.proposals,
+      proposal => proposal.status,
+      status => is_steward(tx) or status is :waiting | :withdrawn(_),
+    )
+}
+
+pub fn own_backing(before: State, after: State, tx: Tx) -> Bool {
+  after.proposals.all_changes(before.proposals, (_, old_proposal, new_proposal) => {
+    now = new_proposal else return true
+
+    // Backing doesn't carry over to terms that the backer hasn't seen.
+    now.backer_ids.all(id => {
+      (id == tx.user_id and is_housemate(tx))
+        or (old_proposal is some(was) and was.terms == now.terms and was.backer_ids.has(id))
+    })
   })
 }

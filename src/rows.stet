@@ -1,8 +1,10 @@
 // The rows that the server saves. state.stet has their tables.
 import time { Date }
 import tzdata
+import server/store
+import ../share/days { Length }
 import ../share/topics { Topic }
-import ../share/words { HouseName, Title }
+import ../share/words { HouseName, Remark, Title, Wording }
 import ./timeline { Timeline }
 
 pub data House { name: HouseName = "Our house", time_zone: Text = "UTC" }
@@ -15,3 +17,31 @@ pub fn House.date_at(self, moment: Moment) -> Date {
 
 pub data Heading { title: Title, topic: Topic }
 pub data Rule { heading: Heading, timeline: Timeline }
+
+// What a housemate asks to try.
+pub data Terms {
+  wording: Wording,
+  reason: Remark = "",
+  length: Length = 14,
+  wished_day: Date? = none,
+}
+
+pub data Answer { day: Date, steward_id: Text, remark: Remark }
+
+// Once a proposal is started, its rule's timeline has a trial with the same id.
+pub type Status = waiting | withdrawn(Date) | declined(Answer) | started
+
+pub data Proposal {
+  rule_id: Text,
+  author_id: Text,
+  made_on: Date,
+  terms: Terms,
+  backer_ids: List<Text> = [],
+  status: Status = :waiting,
+}
+
+pub data ProposalIndexes { rule: store.Index<Text> }
+
+pub ProposalIndexes is store.Indexes<Text, Proposal> {
+  fn add_keys(edit self, _id: Text, proposal: Proposal) { @rule.add(proposal.rule_id) }
+}

@@ -35,8 +35,12 @@ export mutation rename(user: User, edit db: State, id: Text, change: Edit<Headin
 }
 
 export mutation retire(user: User, edit db: State, now: Now, id: Text) {
-  var rule = access.rule(db, access.steward(user), id)
-  today = db.today(now)
+  (me, today) = (access.steward(user), db.today(now))
+  if access.proposals_for(db, me, id).any(((_, proposal)) => proposal.status is :waiting) {
+    fail calls.invalid("A proposal for this rule is waiting. Answer that first.")
+  }
+
+  var rule = access.rule(db, me, id)
   rule.timeline.retire(today) catch refusal { fail refusals.explain(refusal, today) }
   db.book.put(id, rule)
 }

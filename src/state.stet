@@ -7,7 +7,7 @@ import server/store
 import ../share/words { UserName }
 import ./guards
 import ./roles { Role }
-import ./rows { House, Rule }
+import ./rows { House, Proposal, ProposalIndexes, Rule }
 
 pub type State {
   pub house: House = House {},
@@ -15,6 +15,7 @@ pub type State {
   // By user id. Show these to others, and not email addresses.
   pub names: store.Table<Text, UserName> = store.Table(),
   pub book: store.Table<Text, Rule> = store.Table(),  // by id
+  pub proposals: store.Table<Text, Proposal, store.InMemory, ProposalIndexes> = store.Table(),
 }
 
 pub State is store.Tables
@@ -42,7 +43,7 @@ pub State is saved_state.Stored {
   // no mutation breaks one, including any that's added later. state.tests breaks each on purpose.
   fn rules(before: State, after: State, edit tx: saved_state.Tx) {
     // A new table won't compile until it's listed here, as a reminder to give it a rule.
-    State { house: _, names: _, book: _ } = after
+    State { house: _, names: _, book: _, proposals: _ } = after
 
     own_name = tx.keeps_rule(
       "only a steward can set someone else's name",
@@ -64,5 +65,23 @@ pub State is saved_state.Stored {
 
     past_fixed = tx.keeps_rule("the past is never rewritten", guards.past_fixed(before, after, tx))
     proved require past_fixed
+
+    own_proposal = tx.keeps_rule(
+      "only its author makes, rewords or withdraws a proposal",
+      guards.own_proposal(before, after, tx),
+    )
+    proved require own_proposal
+
+    answered_once = tx.keeps_rule(
+      "only a steward answers a proposal, and then it's fixed",
+      guards.answered_once(before, after, tx),
+    )
+    proved require answered_once
+
+    own_backing = tx.keeps_rule(
+      "nobody backs a proposal in someone else's name",
+      guards.own_backing(before, after, tx),
+    )
+    proved require own_backing
   }
 }

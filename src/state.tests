@@ -1,13 +1,25 @@
 // These tests break each rule in `State.rules` on purpose. The mutations never do, so nothing else
 // would notice if a rule were weakened or removed.
-import ./rows { Heading }
+import ./rows { Heading, Terms }
 import ./timeline { Original, Timeline, decided, march, sample, tried }
 
-// It's March 5, and the rule "quiet" is trying "a" from the 4th to the 6th.
+// It's March 5, and the rule "quiet" is trying "a" from the 4th to the 6th. Ann's proposal
+// "b" is waiting, and Cy backs it.
 fn sample_state() -> State {
   var db = State {}
   db.book.insert("quiet", rule_with(sample()))
+  db.proposals.insert("a", Proposal { ..by_ann("a"), status: :started })
+  db.proposals.insert("b", Proposal { ..by_ann("b"), backer_ids: ["cy"] })
   db
+}
+
+fn by_ann(wording: Str) -> Proposal {
+  Proposal {
+    rule_id: "quiet",
+    author_id: "ann",
+    made_on: march(3),
+    terms: Terms { wording, length: 3 },
+  }
 }
 
 fn rule_with(timeline: Timeline) -> Rule {
@@ -46,6 +58,8 @@ test "only a steward changes the book or the house" {
   expect broken_in_timeline("sam", it => { it.trials[0].decision = decided(:kept, 5) }) == ""
   expect broken_in_timeline("ann", it => { it.trials[0].decision = decided(:kept, 5) }) == rule
   expect broken_by("ann", db => { db.house.name = "Ann's" }) == rule
+  expect broken_by("ann", db => db.book.put("more", rule_with(Timeline {}))) == ""
+  expect broken_by("new", db => db.book.put("more", rule_with(Timeline {}))) == rule
   written = rule_with(Timeline { original: Original { wording: "x", since: march(5) } })
   expect broken_by("sam", db => db.book.put("more", written)) == ""
   expect broken_by("ann", db => db.book.put("more", written)) == rule
@@ -68,4 +82,32 @@ test "the past is never rewritten" {
     == rule
   expect broken_by("sam", db => db.book.put("more", rule_with(sample()))) == rule
   expect broken_by("sam", db => { db.house.time_zone = "America/Denver" }) == rule
+}
+
+fn broken_in_proposal(user_id: Str, id: Str, make_edit: fn(edit Proposal)) -> Text {
+  broken_by(user_id, db => { _ = db.proposals.update(id, make_edit) })
+}
+
+test "only its author makes, rewords or withdraws a proposal" {
+  rule = "only its author makes, rewords or withdraws a proposal"
+  expect broken_by("ann", db => db.proposals.put(each("b", "c"), by_ann("c"))) == ""
+  expect broken_by("sam", db => db.proposals.put(each("b", "c"), by_ann("c"))) == rule
+  expect broken_by("new", db => db.proposals.put("c", Proposal { ..by_ann("c"), author_id: "new" }))
+    == rule
+  expect broken_in_proposal("sam", "b", it => { it.status = :withdrawn(march(5)) }) == rule
+  expect broken_in_proposal("bo", "b", it => { it.author_id = "bo" }) == rule
+}
+
+test "only a steward answers a proposal, and then it's fixed" {
+  rule = "only a steward answers a proposal, and then it's fixed"
+  expect broken_in_proposal("ann", "b", it => { it.status = :started }) == rule
+  expect broken_in_proposal("ann", "a", it => { it.terms.wording = "c" }) == rule
+  expect broken_in_proposal("sam", "a", it => { it.status = :waiting }) == rule
+}
+
+test "nobody backs a proposal in someone else's name" {
+  rule = "nobody backs a proposal in someone else's name"
+  expect broken_in_proposal("bo", "b", it => it.backer_ids.push("bo")) == ""
+  expect broken_in_proposal("ann", "b", it => it.backer_ids.push("bo")) == rule
+  expect broken_in_proposal("ann", "b", it => { it.terms.wording = "c" }) == rule
 }

@@ -57,6 +57,13 @@ fn reaches(trial: Trial, day: Date) -> Bool {
   trial.covers(day) or (trial.is_kept() and trial.first_day <= day)
 }
 
+// The wording that a proposal is measured against: what would apply that day if there were no trial
+// on it, and this one had never been kept.
+pub fn Timeline.standing_wording(self, day: Date, without_id: Str = "") -> Wording? {
+  kept = @trials.filter(it => it.is_kept() and it.first_day <= day and it.id != without_id)
+  if kept.max_by(it => it.first_day) is some(latest) { latest.wording } else { @original?.wording }
+}
+
 pub fn Timeline.is_retired_by(self, day: Date) -> Bool {
   @retired_on is some(retired) and retired <= day
 }

@@ -111,5 +111,6 @@ test "any run of starts and decisions matches a wall calendar" (steps: List<Step
   for day in 1..31 {
     expected = if on_trial[day] == "" { standing[day] } else { on_trial[day] }
     expect timeline.wording_on(march(day)) == expected
+    expect timeline.standing_wording(march(day), on_trial[day]) == standing[day]
   }
 }

@@ -1,0 +1,110 @@
+// Proposing new wording, and what can happen to a proposal while it waits.
+import calls { Edit, Seen }
+import time { Date }
+import unicode
+import server/backend { Now, Tx, User }
+import ../share/days
+import ../share/words { Remark }
+import ./access
+import ./refusals
+import ./rows { Answer, Heading, Proposal, Rule, Terms }
+import ./rules
+import ./state { State }
+import ./timeline { Timeline }
+
+// A proposal as someone saw it when they chose to act on it. Its author may have reworded it since.
+pub data Offer { id: Text, terms: Terms }
+
+pub fn check_unchanged(seen: Seen<Offer>, proposal: Proposal) {
+  seen.check_unchanged(
+    Offer { id: seen.value.id, terms: proposal.terms },
+    message: "This proposal has just been changed. Read it again first.",
+  )
+}
+
+// Returns the proposal's id.
+export mutation propose(
+  user: User,
+  edit db: State,
+  edit tx: Tx,
+  rule_id: Text,
+  terms: Terms,
+) -> Text {
+  (me, today) = (access.housemate(user), db.today(tx.now))
+  check_terms(terms, access.rule(db, me, rule_id).timeline, today)
+  id = tx.new_id()
+  db.proposals.insert(id, Proposal { rule_id, author_id: me.id, made_on: today, terms })
+  id
+}
+
+// The new rule has no wording, and so isn't in the book, until its trial begins.
+export mutation propose_rule(
+  user: User,
+  edit db: State,
+  edit tx: Tx,
+  heading: Heading,
+  terms: Terms,
+) -> Text {
+  rule_id = tx.new_id()
+  rules.check_title_is_free(db, access.housemate(user), rule_id, heading.title)
+  db.book.insert(rule_id, Rule { heading, timeline: Timeline {} })
+  propose(user, edit db, edit tx, rule_id, terms)
+}
+
+export mutation reword(
+  user: User,
+  edit db: State,
+  now: Now,
+  id: Text,
+  change: Edit<Terms>,
+) -> Terms {
+  me = access.housemate(user)
+  proposal = access.own_waiting_proposal(db, me, id)
+  terms = change.over(proposal.terms)
+  if terms != proposal.terms {
+    check_terms(terms, access.rule(db, me, proposal.rule_id).timeline, db.today(now))
+    db.proposals.put(id, Proposal { ..proposal, terms, backer_ids: [] })
+  }
+
+  terms
+}
+
+fn check_terms(terms: Terms, timeline: Timeline, today: Date) {
+  if timeline.retired_on is not none { fail refusals.explain(:retired, today) }
+  if unicode.trim(terms.wording) == unicode.trim(timeline.standing_wording(today) else "") {
+    fail calls.invalid("That's what the rule already says. Change the wording first.")
+  }
+
+  if terms.wished_day is some(day) { check_first_day(day, today) }
+}
+
+pub fn check_first_day(day: Date, today: Date) {
+  if day < today { fail refusals.explain(:day_has_passed, today) }
+  if time.days_between(today, day) > days.max_notice {
+    fail calls.invalid("A trial has to begin within a year.")
+  }
+}
+
+export mutation withdraw(user: User, edit db: State, now: Now, id: Text) {
+  proposal = access.own_waiting_proposal(db, access.housemate(user), id)
+  db.proposals.put(id, Proposal { ..proposal, status: :withdrawn(db.today(now)) })
+}
+
+// Backing says "I'd try this". It's advice for the steward, and not a vote.
+export mutation set_backing(user: User, edit db: State, seen: Seen<Offer>, is_backing: Bool) {
+  me = access.housemate(user)
+  var proposal = access.waiting_proposal(db, me, seen.value.id)
+  check_unchanged(seen, proposal)
+  if proposal.author_id == me.id { fail calls.invalid("You can't back your own proposal.") }
+  proposal.backer_ids.retain(id => id != me.id)
+  if is_backing { proposal.backer_ids.push(me.id) }
+  db.proposals.put(seen.value.id, proposal)
+}
+
+export mutation decline(user: User, edit db: State, now: Now, seen: Seen<Offer>, remark: Remark) {
+  me = access.steward(user)
+  proposal = access.waiting_proposal(db, me, seen.value.id)
+  check_unchanged(seen, proposal)
+  answer = Answer { day: db.today(now), steward_id: me.id, remark }
+  db.proposals.put(seen.value.id, Proposal { ..proposal, status: :declined(answer) })
+}
