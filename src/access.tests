@@ -4,7 +4,9 @@ import server/two_worlds
 import ./account { joined, signed_in }
 import ./main { play }
 import ./people { id_of, invited, moved_in }
-import ./proposals { proposed_rule }
+import ./proposals { proposed, proposed_rule }
+import ./rules
+import ./trials { started }
 
 // Housemates share one book, so this is a test of the roles. It finds each export by itself,
 // including any that's added later.
@@ -48,6 +50,11 @@ fn set_up_people(name: Str) -> Customer {
   steward.send(Server.people.set_disabled(leaver_id, true))
   steward.send(Server.people.invite("asked-{name}", "asked-{name}@example.com"))
   steward.send(Server.people.withdraw(id_of(steward, "asked-{name}")))
+  rule_id = steward.send(Server.rules.add(rows.Heading { title: name, topic: :noise }, "Quiet."))
+  _ = started(steward, proposed(resident, rule_id, "Hush, {name}."), 1)
+  booked = started(steward, proposed(resident, rule_id, "Hum, {name}."), 20)
+  steward.send(Server.trials.decide(booked, :called_off, ""))
+  _ = proposed(resident, rule_id, "Sing, {name}.")
   Customer {
     people: [copy resident],
     staff: [steward],

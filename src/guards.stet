@@ -1,10 +1,13 @@
 // The tests behind `State.rules`, which names each of them. They compare the State before and after
 // a change, and look only at the rows that it touched.
 import server/saved_state { Tx }
+import ../share/days
 import ./changes
 import ./roles { Role }
+import ./rows { Proposal }
 import ./state { State }
 import ./timeline { Timeline }
+import ./trial { Trial }
 
 fn is_housemate(tx: Tx) -> Bool { tx.role >= Role.housemate.rank() }
 fn is_steward(tx: Tx) -> Bool { tx.role >= Role.steward.rank() }
@@ -77,4 +80,24 @@ pub fn own_backing(before: State, after: State, tx: Tx) -> Bool {
         or (old_proposal is some(was) and was.terms == now.terms and was.backer_ids.has(id))
     })
   })
+}
+
+pub fn as_proposed(before: State, after: State) -> Bool {
+  after.book.all_changes(before.book, (rule_id, old_rule, new_rule) => {
+    now = new_rule else return true
+    old_count = old_rule?.timeline.trials.size else 0
+    if now.timeline.trials.size <= old_count { return true }
+    now.timeline.trials[old_count..].all(trial => {
+      before.proposals.get(trial.id) is some(proposal)
+        and proposal.rule_id == rule_id
+        and is_trial_of(trial, proposal)
+        and after.proposals.get(trial.id)?.status == :started
+    })
+  })
+}
+
+fn is_trial_of(trial: Trial, proposal: Proposal) -> Bool {
+  proposal.status is :waiting
+    and trial.wording == proposal.terms.wording
+    and trial.planned_last_day == days.last_of(trial.first_day, proposal.terms.length)
 }

@@ -14,3 +14,6 @@ pub fn play(scene: fn()) {
 
   scenarios.run(main, settings: settings, scene)
 }
+
+// A scene starts on Monday, March 1, 2027, just after 09:00 UTC.
+pub fn skip_days(count: Int) { scenarios.move_clock(24h * count) }

@@ -83,5 +83,9 @@ pub State is saved_state.Stored {
       guards.own_backing(before, after, tx),
     )
     proved require own_backing
+
+    as_proposed =
+      tx.keeps_rule("a trial tries just what was proposed", guards.as_proposed(before, after))
+    proved require as_proposed
   }
 }

@@ -2,6 +2,7 @@
 // would notice if a rule were weakened or removed.
 import ./rows { Heading, Terms }
 import ./timeline { Original, Timeline, decided, march, sample, tried }
+import ./trial { Trial }
 
 // It's March 5, and the rule "quiet" is trying "a" from the 4th to the 6th. Ann's proposal
 // "b" is waiting, and Cy backs it.
@@ -110,4 +111,20 @@ test "nobody backs a proposal in someone else's name" {
   expect broken_in_proposal("bo", "b", it => it.backer_ids.push("bo")) == ""
   expect broken_in_proposal("ann", "b", it => it.backer_ids.push("bo")) == rule
   expect broken_in_proposal("ann", "b", it => { it.terms.wording = "c" }) == rule
+}
+
+fn broken_by_starting(started: Trial, status: rows.Status = :started) -> Text {
+  broken_by("sam", db => {
+    _ = db.book.update("quiet", rule => rule.timeline.trials.push(started))
+    _ = db.proposals.update("b", proposal => { proposal.status = status })
+  })
+}
+
+test "a trial tries just what was proposed" {
+  rule = "a trial tries just what was proposed"
+  expect broken_by_starting(tried("b", 7, 9)) == ""
+  expect broken_by_starting(tried("b", 7, 9), status: :waiting) == rule
+  expect broken_by_starting(tried("b", 7, 10)) == rule
+  expect broken_by_starting(tried("c", 7, 9)) == rule
+  expect broken_by_starting(Trial { ..tried("b", 7, 9), wording: "c" }) == rule
 }

@@ -1,0 +1,46 @@
+// Starting a trial, and deciding one. Changes are saved one at a time, so of two stewards who act
+// at once, the second meets what the first has done.
+import calls { Seen }
+import time { Date }
+import server/backend { Now, User }
+import ../share/days
+import ../share/words { Remark }
+import ./access
+import ./proposals
+import ./proposals { Offer }
+import ./refusals
+import ./rows { Proposal }
+import ./state { State }
+import ./trial { Decision, Trial, Verdict }
+
+export mutation start(user: User, edit db: State, now: Now, seen: Seen<Offer>, first_day: Date) {
+  (me, today, id) = (access.steward(user), db.today(now), seen.value.id)
+  proposal = access.waiting_proposal(db, me, id)
+  proposals.check_unchanged(seen, proposal)
+  proposals.check_first_day(first_day, today)
+
+  planned_last_day = days.last_of(first_day, proposal.terms.length)
+  trial = Trial { id, wording: proposal.terms.wording, first_day, planned_last_day }
+  var rule = access.rule(db, me, proposal.rule_id)
+  rule.timeline.start(trial, today) catch refusal { fail refusals.explain(refusal, today) }
+  db.book.put(proposal.rule_id, rule)
+  db.proposals.put(id, Proposal { ..proposal, status: :started })
+}
+
+// This needs no `Seen`. A trial's wording can't have changed, and each verdict is only accepted on
+// the days that it suits.
+export mutation decide(
+  user: User,
+  edit db: State,
+  now: Now,
+  id: Text,
+  verdict: Verdict,
+  remark: Remark,
+) {
+  (me, today) = (access.steward(user), db.today(now))
+  rule_id = access.proposal(db, me, id).rule_id
+  decision = Decision { verdict, day: today, steward_id: me.id, remark }
+  var rule = access.rule(db, me, rule_id)
+  rule.timeline.decide(id, decision) catch refusal { fail refusals.explain(refusal, today) }
+  db.book.put(rule_id, rule)
+}

@@ -1,0 +1,134 @@
+import tasks
+import server/scenarios { TestClient, kill, move_clock }
+import ./account { signed_in }
+import ./house { move_to }
+import ./main { play, skip_days }
+import ./people { invited, moved_in }
+import ./proposals { proposed, reworded }
+import ./rules { add_quiet_hours }
+import ./timeline { march }
+import ./book
+
+// Starts the trial on this day of March, and returns its id.
+pub fn started(steward: TestClient, offer: Seen<Offer>, day: Int) -> Text {
+  steward.send(Server.trials.start(offer, march(day)))
+  offer.value.id
+}
+
+fn wordings(reader: TestClient, day: Date? = none) -> List<Text> {
+  reader.send(Server.book.entries(day)).map(entry => entry.wording)
+}
+
+test "the old wording returns at the house's midnight, even if the server was down then"
+    with scenarios {
+  play(() => {
+    sam = signed_in("steward")
+    move_to(sam, "Asia/Tokyo")  // It's 18:00 there.
+    id = started(sam, proposed(sam, add_quiet_hours(sam), "Hush.", length: 2), 1)
+    move_clock(29h + 50m)
+    expect wordings(sam) == ["Hush."]
+    kill()
+    move_clock(20m)
+    scenarios.start([])
+    expect wordings(sam) == ["Quiet after 11."] and wordings(sam, march(2)) == ["Hush."]
+    expect sam.send(Server.trials.decide(id, :kept, "")) fails e
+      and e.message.starts_with("This trial lapsed after Tue 2 Mar.")
+  })
+}
+
+test "a trial that's made permanent on its last day stays" with scenarios {
+  play(() => {
+    sam = signed_in("steward")
+    id = started(sam, proposed(sam, add_quiet_hours(sam), "Hush."), 1)
+    skip_days(6)
+    expect sam.send(Server.trials.decide(id, :ended_early, "")) fails e
+      and e.message == "Today is already this trial's last day."
+    sam.send(Server.trials.decide(id, :kept, ""))
+    skip_days(1)
+    expect wordings(sam) == ["Hush."] and wordings(sam, Date.of(9999, 12, 31)) == ["Hush."]
+  })
+}
+
+test "of two stewards who start overlapping trials at once, exactly one succeeds" with scenarios {
+  play(() => {
+    (sam, (kim, _)) = (signed_in("steward"), invited("kim", :steward))
+    quiet = add_quiet_hours(sam)
+    starts = [
+      sam.new_call(Server.trials.start(proposed(sam, quiet, "Hush."), march(1))),
+      kim.new_call(Server.trials.start(proposed(kim, quiet, "Party."), march(7))),
+    ]
+    replies = simulate(only: [], () => tasks.map_index(2, i => starts[i].send()))
+    expect replies.count(reply => reply.status() == 200) == 1
+    expect replies.count(reply => reply.contains("two can't share a day")) == 1
+    expect wordings(sam, march(7)) == [if replies[0].status() == 200 { "Hush." } else { "Party." }]
+  })
+}
+
+test "if a rewording races the start, only one of them happens" with scenarios {
+  play(() => {
+    (sam, ann) = (signed_in("steward"), moved_in("ann"))
+    offer = proposed(ann, add_quiet_hours(sam), "Hush.")
+    change = calls.Edit.of(offer.value.terms, rows.Terms { wording: "Party." })
+    race = [
+      sam.new_call(Server.trials.start(offer, march(1))),
+      ann.new_call(Server.proposals.reword(offer.value.id, change)),
+    ]
+    worked = simulate(only: [], () => tasks.map_index(2, i => race[i].send().status() == 200))
+    expect worked[0] != worked[1]
+    expect wordings(sam) == [if worked[0] { "Hush." } else { "Quiet after 11." }]
+  })
+}
+
+test "if one steward keeps a trial as another ends it, only one of them decides" with scenarios {
+  play(() => {
+    (sam, (kim, _)) = (signed_in("steward"), invited("kim", :steward))
+    id = started(sam, proposed(sam, add_quiet_hours(sam), "Hush."), 1)
+    race = [
+      sam.new_call(Server.trials.decide(id, :kept, "")),
+      kim.new_call(Server.trials.decide(id, :ended_early, "")),
+    ]
+    worked = simulate(only: [], () => tasks.map_index(2, i => race[i].send().status() == 200))
+    expect worked[0] != worked[1]
+    expect wordings(sam, march(2)) == [if worked[0] { "Hush." } else { "Quiet after 11." }]
+  })
+}
+
+test "a trial that's running or booked can't be reworded, withdrawn or started again"
+    with scenarios {
+  play(() => {
+    sam = signed_in("steward")
+    offer = proposed(sam, add_quiet_hours(sam), "Hush.")
+    id = started(sam, offer, each(1, 9))
+    locked = "This trial has already been started, so its proposal is locked."
+    expect reworded(sam, offer, "Party.") fails e and e.message == locked
+    expect sam.send(Server.proposals.withdraw(id)) fails e and e.message == locked
+    expect started(sam, offer, 20) fails e and e.message == locked
+  })
+}
+
+test "only a steward starts or decides a trial, and not on a day that has passed" with scenarios {
+  play(() => {
+    (sam, ann) = (signed_in("steward"), moved_in("ann"))
+    offer = proposed(ann, add_quiet_hours(sam), "Hush.")
+    skip_days(1)
+    expect started(ann, offer, 2) fails e and e.kind is :forbidden
+    expect started(sam, offer, 1) fails e and e.message.starts_with("That day has passed.")
+    id = started(sam, offer, 2)
+    for verdict in Verdict.all {
+      expect ann.send(Server.trials.decide(id, verdict, "")) fails e and e.kind is :forbidden
+    }
+  })
+}
+
+test "a start is saved whole and once, even if the server crashes or its disk fails"
+    with scenarios {
+  play(() => {
+    sam = signed_in("steward")
+    offer = proposed(sam, add_quiet_hours(sam), "Hush.")
+    same_call = sam.with_header("idempotency-key", "the-start")
+    _ = simulate(() => same_call.post_call(Server.trials.start(offer, march(1))))
+    _ = started(same_call, offer, 1)
+    expect wordings(sam) == ["Hush."]
+    expect reworded(sam, offer, "Party.") fails e and e.message.contains("locked")
+  })
+}
