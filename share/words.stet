@@ -5,6 +5,7 @@ pub type UserName = Text where is_within(it, 100), "Enter a name of up to 100 ch
 pub type HouseName = Text where is_within(it, 30), "Name the house, in up to 30 characters."
 pub type Title = Text where is_within(it, 60), "Name the rule, in up to 60 characters."
 pub type Wording = Text where is_within(it, 600), "Word the rule in up to 600 characters."
+pub type NoteText = Text where is_within(it, 1_000), "Write a note of up to 1,000 characters."
 pub type Remark = Text where it.char_count() <= 1_000, "Keep it to 1,000 characters."
 
 pub fn is_within(text: Str, max_chars: Int) -> Bool {

@@ -2,8 +2,9 @@
 // caller themselves.
 import calls
 import server/backend { User }
+import server/private_rows { Private }
 import ./roles { Role }
-import ./rows { House, Proposal, Rule }
+import ./rows { House, Note, Proposal, Rule }
 import ./state { State }
 
 // A caller who has been let in. Only this module can make one, so a query can't skip the test.
@@ -74,4 +75,16 @@ pub fn own_waiting_proposal(db: State, me: Housemate, id: Str) -> Proposal {
   found = waiting_proposal(db, me, id)
   if found.author_id != me.id { fail calls.forbidden("That isn't your proposal.") }
   found
+}
+
+// ## Notes
+
+// This is the only way to look inside a note, and it takes a Housemate.
+pub fn read_note(_me: Housemate, stored: Private<Note>) -> Note {
+  stored.read(private_rows.read_as(stored.owner)) else panic("that's its owner's Reader")
+}
+
+pub fn check_own_note(db: State, me: Housemate, trial_id: Str, id: Str) {
+  stored = db.notes.get((trial_id, id)) else fail calls.not_found("That note has been deleted.")
+  if stored.owner != me.id { fail calls.forbidden("That isn't your note.") }
 }

@@ -7,6 +7,8 @@ import ./people { id_of, invited, moved_in }
 import ./proposals { proposed, proposed_rule }
 import ./rules
 import ./trials { started }
+import ./notes
+import ./reset
 
 // Housemates share one book, so this is a test of the roles. It finds each export by itself,
 // including any that's added later.
@@ -27,7 +29,26 @@ test "only a steward can tell what a housemate's email address is" with scenario
       () => steward.post_call(Server.people.invite("Ann", "ann@example.com")),
       () => steward.post_call(Server.people.invite("Ann", "amy@example.com")),
     )
-    _ = proposed_rule(bo, "Pets", "No snakes.")
+    id = started(steward, proposed_rule(bo, "Pets", "No snakes."), 1)
+    bo.send(Server.notes.add(id, :working, "Fine."))
+  })
+}
+
+test "nobody outside the house can tell what a note says" with scenarios {
+  set_time_limit(5m)
+  two_worlds.run(play, worlds => {
+    (steward, newcomer) = (signed_in("steward"), joined("mal"))
+    offer = proposed_rule(steward, "Pets", "No snakes.")
+    id = started(steward, offer, 1)
+    _ = worlds.secretly(
+      owner: steward,
+      outsiders: [newcomer, anonymous()],
+      () => steward.post_call(Server.notes.add(id, :not_working, "Bo has a python.")),
+    )
+    for outsider in [newcomer, anonymous()] {
+      expect outsider.send(Server.proposals.set_backing(offer, true)) fails _
+      expect outsider.send(Server.reset.set_password(id, "a-new-password")) fails _
+    }
   })
 }
 
@@ -39,7 +60,7 @@ const not_for_newcomers = """
 const not_for_housemates = """
   /_calls/* except /_calls/account/* /_calls/reset/* /_calls/session /_calls/sign_out
   /_calls/book/* /_calls/house/details /_calls/proposals/propose /_calls/proposals/propose_rule
-  /_calls/proposals/reword /_calls/proposals/withdraw /_calls/proposals/set_backing
+  /_calls/proposals/reword /_calls/proposals/withdraw /_calls/proposals/set_backing /_calls/notes/*
   """
 
 // This is called twice on each server, with different names.
@@ -51,7 +72,8 @@ fn set_up_people(name: Str) -> Customer {
   steward.send(Server.people.invite("asked-{name}", "asked-{name}@example.com"))
   steward.send(Server.people.withdraw(id_of(steward, "asked-{name}")))
   rule_id = steward.send(Server.rules.add(rows.Heading { title: name, topic: :noise }, "Quiet."))
-  _ = started(steward, proposed(resident, rule_id, "Hush, {name}."), 1)
+  running = started(steward, proposed(resident, rule_id, "Hush, {name}."), 1)
+  resident.send(Server.notes.add(running, :working, "{name} sleeps well."))
   booked = started(steward, proposed(resident, rule_id, "Hum, {name}."), 20)
   steward.send(Server.trials.decide(booked, :called_off, ""))
   _ = proposed(resident, rule_id, "Sing, {name}.")

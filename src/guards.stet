@@ -101,3 +101,20 @@ fn is_trial_of(trial: Trial, proposal: Proposal) -> Bool {
     and trial.wording == proposal.terms.wording
     and trial.planned_last_day == days.last_of(trial.first_day, proposal.terms.length)
 }
+
+// ## Notes
+
+pub fn own_note(before: State, after: State, tx: Tx) -> Bool {
+  after.notes.all_changes(before.notes, (_, was, now) => {
+    is_housemate(tx)
+      and (was is none or was?.owner == tx.user_id)
+      and (now is none or now?.owner == tx.user_id)
+  })
+}
+
+pub fn notes_in_time(before: State, after: State, tx: Tx) -> Bool {
+  today = before.today(tx.now)
+  after.notes.all_changes(before.notes, ((trial_id, _), _, _) => {
+    before.trial(trial_id) is some(trial) and trial.covers(today)
+  })
+}

@@ -5,6 +5,7 @@ import ./account
 import ./account_mail
 import ./book
 import ./house
+import ./notes
 import ./people
 import ./proposals
 import ./reset
@@ -24,6 +25,7 @@ pub fn add(edit router: backend.Router) {
   account.add_routes(edit router)
   book.add_routes(edit router)
   house.add_routes(edit router)
+  notes.add_routes(edit router)
   people.add_routes(edit router)
   proposals.add_routes(edit router)
   reset.add_routes(edit router)

@@ -4,7 +4,7 @@ import tzdata
 import server/store
 import ../share/days { Length }
 import ../share/topics { Topic }
-import ../share/words { HouseName, Remark, Title, Wording }
+import ../share/words { HouseName, NoteText, Remark, Title, Wording }
 import ./timeline { Timeline }
 
 pub data House { name: HouseName = "Our house", time_zone: Text = "UTC" }
@@ -45,3 +45,8 @@ pub data ProposalIndexes { rule: store.Index<Text> }
 pub ProposalIndexes is store.Indexes<Text, Proposal> {
   fn add_keys(edit self, _id: Text, proposal: Proposal) { @rule.add(proposal.rule_id) }
 }
+
+pub type Mood = working | mixed | not_working
+
+// A note is saved as a private row, whose owner is its author.
+pub data Note { day: Date, mood: Mood, text: NoteText }

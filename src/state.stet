@@ -2,13 +2,16 @@
 // the reply is sent.
 import time { Date }
 import server/members
+import server/private_rows { Private }
 import server/saved_state
 import server/store
 import ../share/words { UserName }
 import ./guards
 import ./roles { Role }
-import ./rows { House, Proposal, ProposalIndexes, Rule }
+import ./rows { House, Note, Proposal, ProposalIndexes, Rule }
+import ./trial { Trial }
 
+// These rows are for housemates only, so an export first gets a Housemate from access.stet.
 pub type State {
   pub house: House = House {},
 
@@ -16,11 +19,20 @@ pub type State {
   pub names: store.Table<Text, UserName> = store.Table(),
   pub book: store.Table<Text, Rule> = store.Table(),  // by id
   pub proposals: store.Table<Text, Proposal, store.InMemory, ProposalIndexes> = store.Table(),
+
+  // By trial and id. They're what housemates say about each other, so they'd hurt most to leak.
+  pub notes: store.Table<(Text, Text), Private<Note>> = store.Table(),
 }
 
 pub State is store.Tables
 
 pub fn State.today(self, now: Moment) -> Date { @house.date_at(now) }
+
+pub fn State.trial(self, id: Str) -> Trial? {
+  proposal = try @proposals.get(id)
+  rule = try @book.get(proposal.rule_id)
+  rule.timeline.find(id)
+}
 
 pub const database = saved_state.Database<State>.new()
 
@@ -43,7 +55,7 @@ pub State is saved_state.Stored {
   // no mutation breaks one, including any that's added later. state.tests breaks each on purpose.
   fn rules(before: State, after: State, edit tx: saved_state.Tx) {
     // A new table won't compile until it's listed here, as a reminder to give it a rule.
-    State { house: _, names: _, book: _, proposals: _ } = after
+    State { house: _, names: _, book: _, proposals: _, notes: _ } = after
 
     own_name = tx.keeps_rule(
       "only a steward can set someone else's name",
@@ -87,5 +99,15 @@ pub State is saved_state.Stored {
     as_proposed =
       tx.keeps_rule("a trial tries just what was proposed", guards.as_proposed(before, after))
     proved require as_proposed
+
+    own_note =
+      tx.keeps_rule("only its author leaves or deletes a note", guards.own_note(before, after, tx))
+    proved require own_note
+
+    notes_in_time = tx.keeps_rule(
+      "notes change only on their trial's days",
+      guards.notes_in_time(before, after, tx),
+    )
+    proved require notes_in_time
   }
 }

@@ -5,13 +5,18 @@ import ./timeline { Original, Timeline, decided, march, sample, tried }
 import ./trial { Trial }
 
 // It's March 5, and the rule "quiet" is trying "a" from the 4th to the 6th. Ann's proposal
-// "b" is waiting, and Cy backs it.
+// "b" is waiting, and Cy backs it. Ann has left a note.
 fn sample_state() -> State {
   var db = State {}
   db.book.insert("quiet", rule_with(sample()))
   db.proposals.insert("a", Proposal { ..by_ann("a"), status: :started })
   db.proposals.insert("b", Proposal { ..by_ann("b"), backer_ids: ["cy"] })
+  db.notes.insert(("a", "1"), note_by("ann"))
   db
+}
+
+fn note_by(author_id: Str) -> Private<Note> {
+  Private(author_id, Note { day: march(5), mood: :mixed, text: "Hm." })
 }
 
 fn by_ann(wording: Str) -> Proposal {
@@ -34,10 +39,10 @@ table role_of(user_id: Str) -> Role {
 }
 
 // The name of the first rule that this edit breaks, or "" if it's allowed.
-fn broken_by(user_id: Str, make_edit: fn(edit State)) -> Text {
+fn broken_by(user_id: Str, day: Int = 5, make_edit: fn(edit State)) -> Text {
   before = sample_state()
   var after = copy before
-  var tx = saved_state.fake_tx(user_id, march(5).start_of_day(), role_of(user_id).rank())
+  var tx = saved_state.fake_tx(user_id, march(day).start_of_day(), role_of(user_id).rank())
   make_edit(edit after)
   saved_state.run_rules(before, after, edit tx)
   if tx.broken_rule is some(rule) { "{rule.text()}" } else { "" }
@@ -127,4 +132,20 @@ test "a trial tries just what was proposed" {
   expect broken_by_starting(tried("b", 7, 10)) == rule
   expect broken_by_starting(tried("c", 7, 9)) == rule
   expect broken_by_starting(Trial { ..tried("b", 7, 9), wording: "c" }) == rule
+}
+
+test "only its author leaves or deletes a note" {
+  rule = "only its author leaves or deletes a note"
+  expect broken_by("ann", db => db.notes.remove(("a", "1"))) == ""
+  expect broken_by("sam", db => db.notes.remove(("a", "1"))) == rule
+  expect broken_by("bo", db => db.notes.put(("a", "2"), note_by("ann"))) == rule
+  expect broken_by("new", db => db.notes.put(("a", "2"), note_by("new"))) == rule
+}
+
+test "notes change only on their trial's days" {
+  rule = "notes change only on their trial's days"
+  expect broken_by("bo", day: each(4, 6), db => db.notes.put(("a", "2"), note_by("bo"))) == ""
+  expect broken_by("bo", day: each(3, 7), db => db.notes.put(("a", "2"), note_by("bo"))) == rule
+  expect broken_by("bo", db => db.notes.put(("b", "2"), note_by("bo"))) == rule
+  expect broken_by("ann", day: 7, db => db.notes.remove(("a", "1"))) == rule
 }
