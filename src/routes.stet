@@ -4,6 +4,7 @@ import server/http
 import ./account
 import ./account_mail
 import ./book
+import ./cards
 import ./house
 import ./notes
 import ./people
@@ -24,6 +25,7 @@ pub fn config() -> http.Config {
 pub fn add(edit router: backend.Router) {
   account.add_routes(edit router)
   book.add_routes(edit router)
+  cards.add_routes(edit router)
   house.add_routes(edit router)
   notes.add_routes(edit router)
   people.add_routes(edit router)

@@ -1,6 +1,7 @@
 // A rule's wording through time. This works out which wording applies on any day. Nothing here
 // reads a clock, and no job has to run at midnight for an old wording to return.
 import time { Date }
+import ../share/days { Length }
 import ../share/words { Wording }
 import ./trial { Decision, Trial }
 
@@ -109,3 +110,16 @@ pub fn Timeline.retire(edit self, today: Date) {
 }
 
 pub fn Timeline.has_trial_from(self, day: Date) -> Bool { any_from(@trials, day) }
+
+// The first day, from this one on, when a trial of this length could begin.
+pub fn Timeline.first_free_day(self, earliest: Date, length: Length) -> Date {
+  var day = earliest
+  for trial in @trials.sorted_by(it => it.first_day) {
+    shared_day = max(day, trial.first_day)
+    if trial.covers(shared_day) and shared_day <= days.last_of(day, length) {
+      day = days.plus(trial.last_day(), 1)
+    }
+  }
+
+  day
+}

@@ -93,6 +93,10 @@ test "any run of starts and decisions matches a wall calendar" (steps: List<Step
       :sleep => today = min(today + 1, 20)
       :start(delay, extra) => {
         (first, last, id) = (today + delay, today + delay + extra, "<{timeline.trials.size}>")
+        var free = first
+        while on_trial[free..min(free + extra + 1, 31)].any(it => it != "") { free += 1 }
+        expect timeline.first_free_day(march(first), extra + 1) == march(free)
+
         is_free = on_trial[first..last + 1].all(it => it == "")
         expect is_free != (timeline.start(tried(id, first, last), march(today)) fails _)
         if is_free { on_trial[first..last + 1].fill(id) }

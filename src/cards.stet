@@ -1,0 +1,169 @@
+// A card is all that the page shows about one proposal, from the day it's made to the end of its
+// trial.
+import time { Date }
+import server/backend { Now, User }
+import ../share/days
+import ./access
+import ./access { Housemate }
+import ./notes
+import ./rows { Answer, Heading, Mood, Proposal, Terms }
+import ./state { State }
+import ./timeline { Timeline }
+import ./trial { Trial }
+
+pub type Stage =
+  | waiting
+  | withdrawn
+  | declined
+  | booked
+  | called_off
+  | running
+  | about_to_lapse
+  | lapsed
+  | ended_early
+  | kept
+
+pub fn Stage.is_running(self) -> Bool { self is :running | :about_to_lapse }
+pub fn Stage.is_open(self) -> Bool { self is :waiting | :booked or @is_running() }
+
+// A trial's days. `is_followed` says that another trial of its rule begins the very next day.
+pub data Run { first_day: Date, last_day: Date, is_followed: Bool }
+
+// Who settled a proposal or a trial. One that has lapsed has none, since nobody did.
+pub data Closing { day: Date, name: Text, remark: Text }
+
+pub data Card {
+  key id: Text,
+  rule_id: Text,
+  heading: Heading,
+  author: Text,
+  made_on: Date,
+  terms: Terms,
+  previous: Text?,  // the wording that it replaces, unless it's a new rule
+  stage: Stage,
+  run: Run?,
+  closing: Closing?,
+  backers: List<Text>,
+  moods: List<Mood>,
+}
+
+pub data Cards { today: Date, cards: List<Card> }
+
+// A card, with what's needed to act on it.
+pub data Detail {
+  today: Date,
+  card: Card,
+  first_free_day: Date,
+  is_retired: Bool,
+  is_mine: Bool,
+  is_backed_by_me: Bool,
+}
+
+// The proposals that are waiting, and the trials that are booked or running.
+export query open(user: User, db: State, now: Now) -> Cards {
+  today = db.today(now)
+  Cards { today, cards: all(db, access.housemate(user), today).filter(it => it.stage.is_open()) }
+}
+
+export query settled(user: User, db: State, now: Now) -> Cards {
+  today = db.today(now)
+  Cards {
+    today,
+    cards: all(db, access.housemate(user), today).filter(it => not it.stage.is_open()),
+  }
+}
+
+export query for_rule(user: User, db: State, now: Now, rule_id: Text) -> List<Card> {
+  (me, today) = (access.housemate(user), db.today(now))
+  newest_first = access.proposals_for(db, me, rule_id).reversed()
+  newest_first.map(((id, _)) => card(db, me, id, today))
+}
+
+export query one(user: User, db: State, now: Now, id: Text) -> Detail {
+  (me, today) = (access.housemate(user), db.today(now))
+  proposal = access.proposal(db, me, id)
+  timeline = access.rule(db, me, proposal.rule_id).timeline
+  earliest = max(today, proposal.terms.wished_day else today)
+  Detail {
+    today,
+    card: card(db, me, id, today),
+    first_free_day: timeline.first_free_day(earliest, proposal.terms.length),
+    is_retired: timeline.retired_on is not none,
+    is_mine: proposal.author_id == me.id,
+    is_backed_by_me: proposal.backer_ids.has(me.id),
+  }
+}
+
+fn all(db: State, me: Housemate, today: Date) -> List<Card> {
+  access.proposals(db, me).map(((id, _)) => card(db, me, id, today))
+}
+
+pub fn card(db: State, me: Housemate, id: Str, today: Date) -> Card {
+  proposal = access.proposal(db, me, id)
+  rule = access.rule(db, me, proposal.rule_id)
+  trial = rule.timeline.find(id)
+  closing = closing_of(db, me, proposal, trial)
+
+  // Something that's settled is compared with the wording of its own time.
+  compared_on = closing?.day else (trial?.first_day else today)
+  Card {
+    id,
+    rule_id: proposal.rule_id,
+    heading: rule.heading,
+    author: access.name_of(db, me, proposal.author_id),
+    made_on: proposal.made_on,
+    terms: proposal.terms,
+    previous: rule.timeline.standing_wording(compared_on, without_id: id),
+    stage: stage_of(proposal, trial, today),
+    run: trial.map(it => run_of(it, rule.timeline)),
+    closing,
+    backers: proposal.backer_ids.map(backer_id => access.name_of(db, me, backer_id)),
+    moods: notes.moods(db, me, id),
+  }
+}
+
+fn run_of(trial: Trial, timeline: Timeline) -> Run {
+  is_followed = timeline.trial_on(days.plus(trial.last_day(), 1)) is not none
+  Run { first_day: trial.first_day, last_day: trial.last_day(), is_followed }
+}
+
+fn closing_of(db: State, me: Housemate, proposal: Proposal, trial: Trial?) -> Closing? {
+  (day, person_id, remark) = match proposal.status {
+    :waiting => return none
+    :withdrawn(withdrawn_on) => (withdrawn_on, proposal.author_id, "")
+    :declined(answer) => (answer.day, answer.steward_id, answer.remark)
+    :started => {
+      decision = try trial?.decision
+      (decision.day, decision.steward_id, decision.remark)
+    }
+  }
+
+  Closing { day, name: access.name_of(db, me, person_id), remark }
+}
+
+fn stage_of(proposal: Proposal, trial: Trial?, today: Date) -> Stage {
+  match proposal.status {
+    :waiting => :waiting
+    :withdrawn(_) => :withdrawn
+    :declined(_) => :declined
+    :started => trial_stage(trial else panic("starting a proposal saves its trial"), today)
+  }
+}
+
+// A trial is about to lapse on this many of its last days.
+const warning_days = 3
+
+fn trial_stage(trial: Trial, today: Date) -> Stage {
+  // The page never says that a trial is running when its wording doesn't apply.
+  claim result.is_running() == (trial.decision is none and trial.covers(today))
+
+  match trial.decision?.verdict {
+    some(:kept) => :kept
+    some(:ended_early) => :ended_early
+    some(:called_off) => :called_off
+    none if today < trial.first_day => :booked
+    none if trial.planned_last_day < today => :lapsed
+    none if time.days_between(today, trial.planned_last_day) < warning_days => :about_to_lapse
+    none => :running
+  }
+}

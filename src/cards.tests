@@ -1,0 +1,46 @@
+import server/scenarios
+import ./account { signed_in }
+import ./main { play, skip_days }
+import ./people { moved_in }
+import ./proposals { proposed, reworded }
+import ./rules { add_quiet_hours }
+import ./timeline { march, tried }
+import ./trials { started }
+
+test "a trial is about to lapse on its last three days" {
+  stages = [1, 2, 3, 4, 5, 6, 7].map(day => trial_stage(tried("a", 2, 6), march(day)).name)
+  expect stages.join(" ")
+    == "booked running running about_to_lapse about_to_lapse about_to_lapse lapsed"
+}
+
+test "each card is compared with the wording that stood in its own time" with scenarios {
+  play(() => {
+    sam = signed_in("steward")
+    quiet = add_quiet_hours(sam)
+    _ = started(sam, proposed(sam, quiet, "Lapses.", length: 1), 1)
+    kept = started(sam, proposed(sam, quiet, "Stays."), 2)
+    _ = started(sam, proposed(sam, quiet, "Later."), 20)
+    _ = proposed(sam, quiet, "Waits.")
+    skip_days(2)
+    sam.send(Server.trials.decide(kept, :kept, "Good."))
+
+    shown = sam.send(Server.cards.for_rule(quiet))
+    expect shown.map(it => "{it.stage.name}: {it.previous else ""}")
+      == ["waiting: Stays.", "booked: Stays.", "kept: Quiet after 11.", "lapsed: Quiet after 11."]
+    expect shown[2].closing == Closing { day: march(3), name: "Steward", remark: "Good." }
+    expect shown[2].run == Run { first_day: march(2), last_day: march(3), is_followed: false }
+    expect shown[3].run?.is_followed == true
+  })
+}
+
+test "backing counts once, and is cleared by a rewording" with scenarios {
+  play(() => {
+    (sam, ann) = (signed_in("steward"), moved_in("ann"))
+    offer = proposed(sam, add_quiet_hours(sam), "Hush.")
+    for _ in 0..2 { ann.send(Server.proposals.set_backing(offer, true)) }
+    _ = reworded(sam, offer, "Hush.")
+    expect sam.send(Server.cards.one(offer.value.id)).card.backers == ["ann"]
+    _ = reworded(sam, offer, "Party.")
+    expect sam.send(Server.cards.one(offer.value.id)).card.backers.is_empty()
+  })
+}
