@@ -7,13 +7,21 @@
   --font-heading: var(--font-serif);
   --font-size: 15px;
   --background: light-dark(#faf6ef, #191614);
+
+  /* The book is in the palette's brick red, and whatever is on trial is in blue pencil. */
+  --trial: light-dark(#2456a6, #93b8f5);
+  --trial-soft: light-dark(#eaf1fc, #1c2638);
 }
 
 h1 { font-size: 2.1rem; line-height: 1.15 }
-h2 { font-size: 1.3rem }
+h2 { font-family: var(--font-serif); font-size: 1.35rem }
+h2, h3, p { margin-block: 0 }
 main { overflow-wrap: anywhere }
 .brand { font-family: var(--font-serif); font-size: 1.2rem }
 .columns { align-items: start }
+.wording { font: 1.15rem/1.5 var(--font-serif); white-space: pre-line }
+textarea.wording { white-space: pre-wrap }
+.badge.on-trial { color: var(--trial); background: var(--trial-soft) }
 
 /* A main column, with a narrow one beside it where there's room. */
 .with-aside { display: grid; gap: 2rem; align-items: start; grid-template-columns: minmax(0, 1fr) }

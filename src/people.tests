@@ -9,7 +9,7 @@ import ./roles { Role }
 // Returns someone whom the steward has invited, and their account's id.
 pub fn invited(name: Str, role: Role = :housemate) -> (TestClient, Text) {
   (steward, since) = (signed_in("steward"), checkpoint())
-  steward.send(Server.people.invite(name, "{name}@example.com"))
+  steward.send(Server.people.invite(name, "{name.lower_ascii()}@example.com"))
   anonymous().send(Server.reset.set_password(mailed_code(name, since), "a-password"))
   id = id_of(steward, name)
   if role != :housemate { steward.send(Server.people.set_role(id, role)) }

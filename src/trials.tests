@@ -16,7 +16,7 @@ pub fn started(steward: TestClient, offer: Seen<Offer>, day: Int) -> Text {
 }
 
 fn wordings(reader: TestClient, day: Date? = none) -> List<Text> {
-  reader.send(Server.book.entries(day)).map(entry => entry.wording)
+  reader.send(Server.book.on_day(day)).entries.map(entry => entry.wording)
 }
 
 test "the old wording returns at the house's midnight, even if the server was down then"

@@ -7,6 +7,7 @@ import ./account_screen
 import ./book_screen
 import ./house_screen
 import ./reset_screens
+import ./rule_forms
 import ./sign_in { SignInForm }
 
 // The page's settings, which an ordinary app leaves as they are.

@@ -1,0 +1,45 @@
+// The words that the screens use for a card.
+import time { Date }
+import ../../share/days
+import ../../src/cards { Card, Run, Stage }
+import ../../src/rows { Mood }
+
+pub table stage_name(stage: Stage) -> Str {
+  :waiting        => "Proposed"
+  :withdrawn      => "Withdrawn"
+  :declined       => "Declined"
+  :booked         => "Booked"
+  :called_off     => "Called off"
+  :running        => "On trial"
+  :about_to_lapse => "About to lapse"
+  :lapsed         => "Lapsed"
+  :ended_early    => "Ended early"
+  :kept           => "Made permanent"
+}
+
+pub table mood_name(mood: Mood) -> Str {
+  :working     => "Working"
+  :mixed       => "Mixed"
+  :not_working => "Not working"
+}
+
+// What happens next, or what happened in the end.
+pub fn outlook(card: Card, today: Date) -> Text {
+  if card.closing is some(closing) {
+    if card.stage is :ended_early and closing.day == today { return "Ends early, tonight" }
+    return "{stage_name(card.stage)} on {days.name(closing.day, today)}"
+  }
+
+  run = card.run else return "Waiting since {days.name(card.made_on, today)}"
+  if card.stage is :booked { return "Begins {days.name(run.first_day, today)}" }
+  if card.stage is :lapsed { return "Lapsed after {days.name(run.last_day, today)}" }
+  match time.days_between(today, run.last_day) {
+    0 => "Lapses tonight"
+    1 => "Lapses tomorrow night"
+    else => "Lapses after {days.name(run.last_day, today)}"
+  }
+}
+
+pub fn day_of(run: Run, day: Date) -> Text {
+  "Day {time.days_between(run.first_day, day) + 1} of {time.days_between(run.first_day, run.last_day) + 1}"
+}

@@ -1,0 +1,101 @@
+// A house with some history, for the tests of the screens and for screenshots.
+import calls { Edit, Seen }
+import server/scenarios { TestClient }
+import ../share/topics { Topic }
+import ./account { signed_in }
+import ./main { skip_days }
+import ./notes
+import ./people { moved_in }
+import ./proposals { Offer }
+import ./rows { Heading, Terms }
+import ./rules
+import ./trials { started }
+
+pub data Household { sam: TestClient, ann: TestClient, bo: TestClient }
+
+// Leaves the clock at Wednesday, March 10. Sam is the steward.
+//
+//     Overnight guests   tried from the 1st to the 5th, and lapsed. Another is booked for the 15th
+//                        to the 28th.
+//     Quiet hours        tried from the 1st, and kept on the 5th. Another runs from the 6th to the
+//                        19th, and a third is waiting.
+//     Dishes             on trial from the 5th to the 11th.
+//     Fridge shelves     one proposal, which was declined on the 5th.
+pub fn lived_in() -> Household {
+  (sam, ann, bo) = (signed_in("steward"), moved_in("Ann"), moved_in("Bo"))
+  _ = sam.send(Server.account.rename(Edit.of("Steward", "Sam")))
+  guests = add(
+    sam,
+    "Overnight guests",
+    :guests,
+    "Guests can stay two nights a week. Tell the group chat the day before.",
+  )
+  quiet = add(sam, "Quiet hours", :noise, "Keep it down after midnight.")
+  dishes = add(sam, "Dishes", :kitchen, "Wash your dishes within a day.")
+  fridge = add(sam, "Fridge shelves", :kitchen, "Everyone has one shelf, and the door is shared.")
+
+  _ = started(sam, offer(bo, guests, "Guests can stay four nights a week.", 5), 1)
+  earlier = started(sam, offer(ann, quiet, "Keep it down after 11 pm.", 7), 1)
+  shared = offer(bo, fridge, "Anything without a name on it is shared.", 14)
+
+  skip_days(4)
+  sam.send(Server.trials.decide(earlier, :kept, "Everyone slept better."))
+  sam.send(Server.proposals.decline(shared, "Not after the cheesecake."))
+  _ = started(
+    sam,
+    offer(ann, quiet, "Keep it down after 10 pm, and use headphones for calls.", 14),
+    6,
+  )
+  sink = started(
+    sam,
+    offer(
+      ann,
+      dishes,
+      "Wash your dishes before you go to bed. Pans may soak until morning.",
+      7,
+      "The sink is full every morning, and there's no room to fill the kettle.",
+    ),
+    5,
+  )
+  bo.send(Server.notes.add(sink, :not_working, "I get home at 1 am, and washing up wakes Sam."))
+  ann.send(Server.notes.add(sink, :working, "I saw the bottom of the sink today."))
+
+  skip_days(5)
+  bo.send(
+    Server.notes.add(sink, :mixed, "It's easier now that I eat at work, but weekends are hard.")
+  )
+  sam.send(Server.notes.add(sink, :working, "The fruit flies have gone."))
+  _ = started(
+    sam,
+    offer(
+      bo,
+      guests,
+      "Guests can stay three nights a week. Tell the group chat the day before.",
+      14,
+    ),
+    15,
+  )
+  _ = offer(
+    bo,
+    quiet,
+    "Keep it down after 11 pm, or 1 am on Fridays.",
+    21,
+    "We never get to finish a film.",
+  )
+  Household { sam, ann, bo }
+}
+
+fn add(steward: TestClient, title: Str, topic: Topic, wording: Str) -> Text {
+  steward.send(Server.rules.add(Heading { title, topic }, wording))
+}
+
+fn offer(
+  author: TestClient,
+  rule_id: Str,
+  wording: Str,
+  length: Int,
+  reason: Str = "",
+) -> Seen<Offer> {
+  terms = Terms { wording, reason, length }
+  Seen.of(Offer { id: author.send(Server.proposals.propose(rule_id, terms)), terms })
+}
