@@ -20,6 +20,8 @@ main { overflow-wrap: anywhere }
 .brand { font-family: var(--font-serif); font-size: 1.2rem }
 .columns { align-items: start }
 .wording { font: 1.15rem/1.5 var(--font-serif); white-space: pre-line }
+.typed { white-space: pre-line }
+.eyebrow { font: 600 0.75rem var(--font-sans); letter-spacing: 0.06em; text-transform: uppercase; color: var(--muted-foreground) }
 textarea.wording { white-space: pre-wrap }
 .badge.on-trial { color: var(--trial); background: var(--trial-soft) }
 

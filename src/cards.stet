@@ -3,6 +3,7 @@
 import time { Date }
 import server/backend { Now, User }
 import ../share/days
+import ../share/stages { Stage }
 import ./access
 import ./access { Housemate }
 import ./notes
@@ -10,21 +11,6 @@ import ./rows { Answer, Heading, Mood, Proposal, Terms }
 import ./state { State }
 import ./timeline { Timeline }
 import ./trial { Trial }
-
-pub type Stage =
-  | waiting
-  | withdrawn
-  | declined
-  | booked
-  | called_off
-  | running
-  | about_to_lapse
-  | lapsed
-  | ended_early
-  | kept
-
-pub fn Stage.is_running(self) -> Bool { self is :running | :about_to_lapse }
-pub fn Stage.is_open(self) -> Bool { self is :waiting | :booked or @is_running() }
 
 // A trial's days. `is_followed` says that another trial of its rule begins the very next day.
 pub data Run { first_day: Date, last_day: Date, is_followed: Bool }

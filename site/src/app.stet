@@ -9,6 +9,7 @@ import ./house_screen
 import ./reset_screens
 import ./rule_forms
 import ./sign_in { SignInForm }
+import ./trial_screen
 
 // The page's settings, which an ordinary app leaves as they are.
 const config = site.Config {}

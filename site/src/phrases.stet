@@ -1,7 +1,8 @@
 // The words that the screens use for a card.
 import time { Date }
 import ../../share/days
-import ../../src/cards { Card, Run, Stage }
+import ../../share/stages { Stage }
+import ../../src/cards { Card, Run }
 import ../../src/rows { Mood }
 
 pub table stage_name(stage: Stage) -> Str {
@@ -42,4 +43,18 @@ pub fn outlook(card: Card, today: Date) -> Text {
 
 pub fn day_of(run: Run, day: Date) -> Text {
   "Day {time.days_between(run.first_day, day) + 1} of {time.days_between(run.first_day, run.last_day) + 1}"
+}
+
+// What will happen if nobody makes this trial permanent.
+pub fn fallback(card: Card, run: Run, today: Date) -> Text {
+  next_day = days.name(days.plus(run.last_day, 1), today)
+  if run.is_followed {
+    return "Another trial of this rule takes over on {next_day}."
+  }
+
+  if card.previous is none {
+    return "Unless it's made permanent, this rule leaves the book on {next_day}."
+  }
+
+  "Unless it's made permanent, the previous wording returns on {next_day}."
 }

@@ -1,8 +1,12 @@
 // Small views that several screens draw.
 import icons { Icon }
 import time { Date }
+import extra/diff_view
+import extra/prose_diff
+import ../../share/stages { Stage }
 import ../../share/topics { Topic }
-import ../../src/cards { Run, Stage }
+import ../../src/cards { Run }
+import ../../src/rows { Mood }
 import ./phrases
 
 pub view TopicIcon(topic: Topic) {
@@ -37,4 +41,35 @@ pub view DayMarks(run: Run, day: Date) {
       <span class.reached={marked <= day}></span>
     }
   </div>
+}
+
+table mood_tone(mood: Mood) -> Literal {
+  :working     => "success"
+  :mixed       => "warning"
+  :not_working => "danger"
+}
+
+pub view MoodLabel(mood: Mood) {
+  <span class="status {mood_tone(mood)}">{phrases.mood_name(mood)}</span>
+}
+
+pub view MoodTally(moods: [Mood]) {
+  <div class="row tally">
+    if moods.is_empty() { <span class="muted">"No notes"</span> }
+    for mood in Mood.all if moods.has(mood) {
+      <span class="status {mood_tone(mood)}">
+        "{moods.count(it => it == mood)} {phrases.mood_name(mood).lower_ascii()}"
+      </span>
+    }
+  </div>
+}
+
+// Marks the words that a proposal adds and removes.
+pub view Changes(previous: Str, proposed: Str) {
+  <diff_view.Prose
+    class="changes"
+    before={prose_diff.from_text(previous)}
+    after={prose_diff.from_text(proposed)}
+    whole_text={true}
+  />
 }

@@ -1,0 +1,9 @@
+/* On a phone the decision comes between the wording and the notes. Otherwise it's beside both. */
+@media (width >= 56rem) {
+  .trial { grid-template-rows: auto 1fr }
+  .trial > aside { grid-row: span 2 }
+}
+
+.proposed { font-size: 1.55rem; line-height: 1.35 }
+.eyebrow:not(:first-child) { margin-top: 0.9rem }
+section, .progress-report { gap: 0.5rem }
