@@ -1,16 +1,19 @@
 // One proposal, from the day it's made to the end of its trial.
 import time { Date }
 import ../../share/days
+import ../../src/account
 import ../../src/cards { Card }
 import ../../src/notes
 import ./layout { Shell }
 import ./phrases
 import ./pieces { Changes, DayMarks, StageBadge }
+import ./trial_actions { ProposalActions, VerdictButtons }
 import ./trial_notes { TrialNotes }
 
 view TrialScreen(id: Text) at "/trials/{id}" in Shell {
   live detail = await Server.cards.one(id)
   live written = await Server.notes.on_trial(id)
+  live me = await Server.account.me()
   live card = @detail.card
   live today = @detail.today
 
@@ -26,6 +29,11 @@ view TrialScreen(id: Text) at "/trials/{id}" in Shell {
     <Wordings card={@card}/>
     <aside class="card stack">
       <Progress card={@card} today={@today}/>
+      if @card.stage is :waiting {
+        <ProposalActions detail={@detail} is_steward={@me.is_steward}/>
+      } else if @card.stage.is_open() and @me.is_steward {
+        <VerdictButtons detail={@detail}/>
+      }
     </aside>
     if @card.run is some(run) and run.first_day <= min(@today, run.last_day) {
       <TrialNotes card={@card} written={@written} today={@today} is_open={@today <= run.last_day}/>
