@@ -4,8 +4,10 @@ import server/backend { Now, User }
 import ./access
 import ./cards
 import ./cards { Card }
-import ./rows { Heading }
+import ./rows { Heading, Rule }
 import ./state { State }
+import ./stretches
+import ./stretches { Stretch }
 
 pub data Entry { key id: Text, heading: Heading, wording: Text, trial: Card? }
 
@@ -29,4 +31,25 @@ export query on_day(user: User, db: State, now: Now, chosen_day: Date?) -> Book 
   }
 
   book
+}
+
+pub data Story {
+  today: Date,
+  heading: Heading,
+  standing_wording: Text?,
+  stretches: List<Stretch>,
+  is_retired: Bool,
+}
+
+// One rule, from its first day onward.
+export query story(user: User, db: State, now: Now, id: Text) -> Story {
+  Rule { heading, timeline } = access.rule(db, access.housemate(user), id)
+  today = db.today(now)
+  Story {
+    today,
+    heading,
+    standing_wording: timeline.standing_wording(today),
+    stretches: stretches.of(timeline),
+    is_retired: timeline.retired_on is not none,
+  }
 }

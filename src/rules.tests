@@ -1,5 +1,7 @@
+import test_tabs { css }
 import server/scenarios { TestClient }
 import ./account { signed_in }
+import ./household { lived_in }
 import ./main { play }
 import ./people { moved_in }
 
@@ -35,5 +37,49 @@ test "a housemate can't add, rename or retire a rule" with scenarios {
     expect ann.send(Server.rules.rename(quiet, Edit.of(quiet_hours, quiet_hours))) fails e
       and e.kind is :forbidden
     expect ann.send(Server.rules.retire(quiet)) fails e and e.kind is :forbidden
+  })
+}
+
+test "a rule's page has each stretch of its life, and all that was proposed"
+    with scenarios, test_tabs {
+  play(() => {
+    tab = lived_in().ann.open_tab("/")
+    tab.click("Quiet hours")
+    expect tab.texts(css(".stretches strong"))
+      == ["From Sat 20 Mar", "Sat 6 Mar to Fri 19 Mar", "Mon 1 Mar to Fri 5 Mar"]
+    on_trial = "Keep it down after 10 pm, and use headphones for calls."
+    expect tab.texts(css(".stretches .wording"))
+      == ["Keep it down after 11 pm.", on_trial, "Keep it down after 11 pm."]
+    expect tab.texts(css(".current .wording")) == [on_trial] and tab.count(css(".tried")) == 2
+    expect tab.texts(css("aside .badge")) == ["Proposed", "On trial", "Made permanent"]
+    expect not tab.is_visible("More for this rule")
+  })
+}
+
+test "the steward renames a rule and retires it, and it stays in yesterday's book"
+    with scenarios, test_tabs {
+  play(() => {
+    tab = lived_in().sam.open_tab("/")
+    tab.click("Fridge shelves")
+    tab.click("More for this rule")
+    tab.click("Rename…")
+    tab.type("Name", "The fridge")
+    tab.click("Save")
+    tab.click("More for this rule")
+    tab.click("Retire…")
+    tab.click("Retire it")
+    expect tab.texts(css(".current .wording")) == ["Not in the book."]
+    tab.click("Rule book")
+    expect tab.texts(css(".absent a")) == ["The fridge"]
+    tab.click("Day before")
+    expect tab.texts(css(".rule h3")).has("The fridge")
+  })
+}
+
+test "the steward is told why a rule that's on trial can't be retired" with scenarios, test_tabs {
+  play(() => {
+    tab = lived_in().sam.open_tab("/")
+    for step in ["Dishes", "More for this rule", "Retire…", "Retire it"] { tab.click(step) }
+    expect tab.has_text(css("body"), "This rule has a trial today or later.")
   })
 }

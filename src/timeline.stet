@@ -105,11 +105,9 @@ pub fn Timeline.decide(edit self, id: Str, decision: Decision) {
 
 pub fn Timeline.retire(edit self, today: Date) {
   if @retired_on is not none { fail Refusal.retired }
-  if @has_trial_from(today) { fail Refusal.still_on_trial }
+  if any_from(@trials, today) { fail Refusal.still_on_trial }
   @retired_on = today
 }
-
-pub fn Timeline.has_trial_from(self, day: Date) -> Bool { any_from(@trials, day) }
 
 // The first day, from this one on, when a trial of this length could begin.
 pub fn Timeline.first_free_day(self, earliest: Date, length: Length) -> Date {

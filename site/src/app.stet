@@ -8,6 +8,7 @@ import ./book_screen
 import ./house_screen
 import ./reset_screens
 import ./rule_forms
+import ./rule_screen
 import ./sign_in { SignInForm }
 import ./trial_screen
 

@@ -1,7 +1,12 @@
 // The forms with which a steward writes in the book.
+import editing { Draft }
+import icons { Icon }
 import router
+import widgets/dialog
+import widgets/menus
 import widgets/toasts
 import ../../share/topics { Topic }
+import ../../src/rows { Heading }
 import ../../src/rules
 import ./layout { Field, Shell }
 
@@ -42,4 +47,52 @@ pub view HeadingFields() {
 
 view TopicOptions() {
   for topic in Topic.all { <option value={topic.name}>{topic.label()}</option> }
+}
+
+pub view RuleMenu(id: Str, heading: Heading) {
+  var is_renaming = false
+
+  fn retire() {
+    detail = "It leaves the book today, for good. Its history stays."
+    if await dialog.confirm(
+      "Retire this rule?",
+      detail: detail,
+      accept: "Retire it",
+      is_destructive: true,
+    ) {
+      await Server.rules.retire(id)
+    }
+  }
+
+  <menus.Menu class="icon" aria-label="More for this rule">
+    view label() { <Icon name={icons.ellipsis}/> }
+    <menus.MenuItem on.click={@is_renaming = true}>"Rename…"</menus.MenuItem>
+    <menus.MenuItem on.click={await retire()}>"Retire…"</menus.MenuItem>
+  </menus.Menu>
+  if @is_renaming {
+    <RenameDialog id={id} heading={heading} on.close={@is_renaming = false}/>
+  }
+}
+
+view RenameDialog(id: Str, heading: Heading, on.close) {
+  var draft = Draft.of(heading)
+
+  <dialog.Dialog aria-label="Rename this rule" on.close={on.close()}>
+    <form
+      edits={edit @draft}
+      key={id}
+      on.submit={
+        await Server.rules.rename(id, form)
+        await on.close()
+      }
+    >
+      <h2>"Rename this rule"</h2>
+      <Field label="Name" value={edit @draft.title} required/>
+      <label>"Topic" <select value={edit @draft.topic}><TopicOptions/></select></label>
+      <footer>
+        <button type="button" on.click={on.close()}>"Cancel"</button>
+        <button class="primary">"Save"</button>
+      </footer>
+    </form>
+  </dialog.Dialog>
 }
