@@ -24,6 +24,8 @@ main { overflow-wrap: anywhere }
 .eyebrow { font: 600 0.75rem var(--font-sans); letter-spacing: 0.06em; text-transform: uppercase; color: var(--muted-foreground) }
 textarea.wording { white-space: pre-wrap }
 .badge.on-trial { color: var(--trial); background: var(--trial-soft) }
+.steps { display: grid; gap: 0.6rem; margin-block: 0.75rem 0; padding-inline-start: 1.3rem; color: var(--muted-foreground) }
+.steps ::marker { font-weight: 600; color: var(--primary-text) }
 
 /* A main column, with a narrow one beside it where there's room. */
 .with-aside { display: grid; gap: 2rem; align-items: start; grid-template-columns: minmax(0, 1fr) }

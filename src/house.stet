@@ -1,5 +1,6 @@
 // The house's name and time zone.
 import calls { Edit }
+import time { Date }
 import tzdata
 import server/backend { Now, User }
 import ../share/words { HouseName }
@@ -14,6 +15,10 @@ fn Details.new(house: House) -> Details { Details { name: house.name, time_zone:
 
 export query details(user: User, db: State) -> Details {
   Details(access.house(db, access.housemate(user)))
+}
+
+export query today(user: User, db: State, now: Now) -> Date {
+  access.house(db, access.housemate(user)).date_at(now)
 }
 
 export query time_zones(user: User) -> List<Text> {

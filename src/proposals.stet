@@ -42,8 +42,8 @@ export mutation propose_rule(
   user: User,
   edit db: State,
   edit tx: Tx,
-  heading: Heading,
   terms: Terms,
+  heading: Heading,
 ) -> Text {
   rule_id = tx.new_id()
   rules.check_title_is_free(db, access.housemate(user), rule_id, heading.title)

@@ -1,10 +1,14 @@
-import server/scenarios { TestClient }
+import test_tabs { css }
+import server/scenarios { TestClient, wait }
 import ../share/words { Wording }
 import ./account { signed_in }
-import ./main { play }
+import ./household { lived_in }
+import ./main { play, skip_days }
+import ./notes { open_dishes_trial }
 import ./people { moved_in }
 import ./rules { add_quiet_hours }
 import ./timeline { march }
+import ./trials { started }
 
 pub fn proposed(
   author: TestClient,
@@ -18,7 +22,7 @@ pub fn proposed(
 
 pub fn proposed_rule(author: TestClient, title: Str, wording: Wording) -> Seen<Offer> {
   terms = Terms { wording, length: 2 }
-  id = author.send(Server.proposals.propose_rule(Heading { title, topic: :guests }, terms))
+  id = author.send(Server.proposals.propose_rule(terms, Heading { title, topic: :guests }))
   Seen.of(Offer { id, terms })
 }
 
@@ -78,5 +82,72 @@ test "a rule isn't retired from under a waiting proposal" with scenarios {
     expect sam.send(Server.rules.retire(quiet)) fails e and e.message.contains("Answer that first.")
     sam.send(Server.proposals.decline(offer, "No."))
     sam.send(Server.rules.retire(quiet))
+  })
+}
+
+// ## Through the page
+
+test "a housemate proposes a change to the standing wording, and then edits it"
+    with scenarios, test_tabs {
+  play(() => {
+    tab = lived_in().bo.open_tab("/")
+    tab.click("Propose a change to Dishes")
+    expect tab.value("Wording to try") == "Wash your dishes within a day."
+    tab.type("Wording to try", "Wash your dishes within a week.")
+    expect tab.has_text(css(".changes del"), "day") and tab.has_text(css(".changes ins"), "week")
+    tab.type("Days on trial", each("0", "91"))
+    tab.click("Propose it")
+    expect tab.is_visible("A trial lasts from 1 to 90 days.")
+    tab.type("Days on trial", "10")
+    tab.click("Propose it")
+    expect tab.is_visible("Bo asked for 10 days.")
+
+    tab.click("Edit")
+    tab.type("First day (optional)", "2027-04-01")
+    tab.click("Save")
+    expect tab.is_visible("Bo asked for 10 days from Thu 1 Apr.")
+  })
+}
+
+test "proposing a lapsed wording again says what became of it last time" with scenarios, test_tabs {
+  play(() => {
+    bo = lived_in().bo
+    skip_days(2)
+    tab = open_dishes_trial(bo)
+    tab.click("Propose it again")
+    expect tab.is_visible("Ann has proposed these very words. Lapsed after Thu 11 Mar.")
+    tab.click("Propose it")
+    expect tab.is_visible("Waiting since Fri 12 Mar")
+      and tab.has_text(css(".proposed"), "Pans may soak")
+  })
+}
+
+test "a proposed rule is in the book only while it's on trial" with scenarios, test_tabs {
+  play(() => {
+    tab = signed_in("steward").open_tab("/")
+    tab.click("Propose a new rule")
+    tab.type("Name", "Shoes")
+    tab.type("Wording to try", "Shoes off at the door.")
+    for step in ["Propose it", "Start the trial…", "Start it today"] { tab.click(step) }
+    expect tab.has_text(css("aside"), "this rule leaves the book on Mon 15 Mar.")
+    tab.visit("/?day=2027-03-14")
+    expect tab.is_visible("Shoes off at the door.")
+    tab.click("Day after")
+    expect tab.is_visible("No rule applies on this day.")
+  })
+}
+
+test "someone who is editing when the trial starts is refused, and keeps their typing"
+    with scenarios, test_tabs {
+  play(() => {
+    (sam, ann) = (signed_in("steward"), moved_in("ann"))
+    offer = proposed(ann, add_quiet_hours(sam), "Hush.")
+    tab = ann.open_tab("/trials/{offer.value.id}/edit")
+    tab.type("Wording to try", "Party.")
+    _ = started(sam, offer, 1)
+    wait(5s)
+    tab.click("Save")
+    expect tab.has_text(css("form"), "already been started")
+      and tab.value("Wording to try") == "Party."
   })
 }

@@ -6,6 +6,7 @@ import ./layout { Porch }
 import ./account_screen
 import ./book_screen
 import ./house_screen
+import ./proposal_screens
 import ./reset_screens
 import ./rule_forms
 import ./rule_screen

@@ -9,7 +9,7 @@ import ../../src/book { Book, Entry }
 import ../../src/cards { Card }
 import ./layout { Shell }
 import ./phrases
-import ./pieces { DayMarks, TopicIcon }
+import ./pieces { DayMarks, StageBadge, TopicIcon }
 
 view BookScreen(edit day: Date? = none) at "/" in Shell {
   live book = await Server.book.on_day(@day)
@@ -39,6 +39,9 @@ view BookScreen(edit day: Date? = none) at "/" in Shell {
       for topic in Topic.all { <Chapter topic={topic} book={@book}/> }
     </div>
     <aside class="stack">
+      <a class="button primary" href="/rules/propose">
+        <Icon name={icons.lightbulb}/>"Propose a new rule"
+      </a>
       if @me.is_steward {
         <a class="button" href="/rules/new"><Icon name={icons.plus}/>"Write in an agreed rule"</a>
       }
@@ -101,7 +104,19 @@ view Rule(entry: Entry, day: Date, today: Date) {
   <article class="rule" class.tried={entry.trial is not none}>
     <div class="row">
       <h3><a href="/rules/{entry.id}">{entry.heading.title}</a></h3>
-      if entry.trial is not none { <span class="badge on-trial">"On trial"</span> }
+      if entry.trial is some(card) {
+        is_kept_by_then = card.stage is :kept and card.closing?.day == day
+        <StageBadge stage={if is_kept_by_then { :kept } else { :running }}/>
+      }
+      if day == today {
+        <a
+          class="button ghost small end"
+          href="/rules/{entry.id}/propose"
+          aria-label="Propose a change to {entry.heading.title}"
+        >
+          <Icon name={icons.pencil}/><span class="wide-only">"Propose a change"</span>
+        </a>
+      }
     </div>
     <p class="wording">{entry.wording}</p>
     if entry.trial is some(card) { <TrialSlip card={card} day={day} today={today}/> }

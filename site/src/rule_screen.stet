@@ -23,6 +23,7 @@ view RuleScreen(id: Text) at "/rules/{id}" in Shell {
       </p>
     </hgroup>
     if not @story.is_retired {
+      <a class="button primary" href="/rules/{id}/propose">"Propose new wording"</a>
       if @me.is_steward { <RuleMenu id={id} heading={@story.heading}/> }
     }
   </header>

@@ -20,6 +20,7 @@ pub view ProposalActions(detail: Detail, is_steward: Bool) {
 
   if not @card.backers.is_empty() { <p>"{locale.list(@card.backers)} would try this."</p> }
   if detail.is_mine {
+    <a class="button" href="/trials/{@card.id}/edit">"Edit"</a>
     <WithdrawButton id={@card.id}/>
   } else {
     <button
