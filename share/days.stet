@@ -17,8 +17,12 @@ const weekdays: [Str; 7] = ["Mon", "Tue", "Wed", "Thu", "Fri", "Sat", "Sun"]
 // "Mon 1 Mar", with the year unless it's this one. The server's refusals and the page share this,
 // so that a day is always written the same way.
 pub fn name(day: Date, today: Date) -> Text {
-  text = "{weekdays[day.weekday() - 1]} {day.day} {time.month_names[day.month - 1].first_bytes(3)}"
+  text = "{weekdays[day.weekday() - 1]} {short_name(day)}"
   if day.year == today.year { text } else { "{text} {day.year}" }
+}
+
+pub fn short_name(day: Date) -> Text {
+  "{day.day} {time.month_names[day.month - 1].first_bytes(3)}"
 }
 
 pub fn span(first: Date, last: Date, today: Date) -> Text {

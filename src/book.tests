@@ -49,7 +49,8 @@ test "today's book has each trial's wording, its day and what it replaces"
       == ["Day 5 of 14 · Lapses after Fri 19 Mar", "Day 6 of 7 · Lapses tomorrow night"]
     expect tab.texts(css(".previous"))
       == ["In place of “Keep it down after 11 pm.”", "In place of “Wash your dishes within a day.”"]
-    expect tab.count(css(".day-marks span")) == 14 + 7 and tab.count(css(".reached")) == 5 + 6
+    expect tab.count(css(".slip .day-marks span")) == 14 + 7
+      and tab.count(css(".slip .reached")) == 5 + 6
   })
 }
 

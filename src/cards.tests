@@ -1,5 +1,7 @@
+import test_tabs { css }
 import server/scenarios
 import ./account { signed_in }
+import ./household { lived_in }
 import ./main { play, skip_days }
 import ./people { moved_in }
 import ./proposals { proposed, reworded }
@@ -42,5 +44,42 @@ test "backing counts once, and is cleared by a rewording" with scenarios {
     expect sam.send(Server.cards.one(offer.value.id)).card.backers == ["ann"]
     _ = reworded(sam, offer, "Party.")
     expect sam.send(Server.cards.one(offer.value.id)).card.backers.is_empty()
+  })
+}
+
+// ## Through the page
+
+test "the trials that are about to lapse stand out, until they have" with scenarios, test_tabs {
+  play(() => {
+    tab = lived_in().ann.open_tab(each("/", "/trials"))
+    lapsing = css("[aria-label='About to lapse'] h3")
+    expect tab.texts(lapsing) == ["Dishes"] and tab.texts(css("nav .badge")) == ["1 about to lapse"]
+    skip_days(6)
+    tab.reload()
+    expect tab.count(lapsing) == 0 and tab.count(css("nav .badge")) == 0
+    skip_days(1)
+    tab.reload()
+    expect tab.texts(lapsing) == ["Quiet hours"]
+  })
+}
+
+test "the board and its calendar have what's running, booked and waiting"
+    with scenarios, test_tabs {
+  play(() => {
+    expect signed_in("steward").open_tab("/trials").is_visible("Nothing is on trial")
+    tab = lived_in().ann.open_tab("/trials")
+    expect tab.texts(css(".outlook")) == [
+      "Lapses tomorrow night",
+      "Lapses after Fri 19 Mar",
+      "Begins Mon 15 Mar",
+      "Waiting since Wed 10 Mar",
+    ]
+
+    // The calendar starts on March 1, so a bar goes from its first day to the one after its last.
+    expect tab.texts(css(".weeks span")) == ["1 Mar", "8 Mar", "15 Mar", "22 Mar", "29 Mar"]
+    expect tab.attribute(css(".about_to_lapse"), "style") == "grid-column: 5 / 12;"
+    expect tab.attribute(css(".running"), "style") == "grid-column: 6 / 20;"
+    expect tab.attribute(css(".booked"), "style") == "grid-column: 15 / 29;"
+    expect tab.attribute(css(".today-label"), "style") == "grid-column-start: 10;"
   })
 }

@@ -12,6 +12,7 @@ import ./rule_forms
 import ./rule_screen
 import ./sign_in { SignInForm }
 import ./trial_screen
+import ./trials_screen
 
 // The page's settings, which an ordinary app leaves as they are.
 const config = site.Config {}

@@ -1,7 +1,7 @@
 .day-picker { --gap: 0.35rem; flex-wrap: nowrap }
 .day-picker input { width: auto }
 
-.chapters { --gap: 1.75rem }
+.chapters, .margin { gap: 1.75rem }
 .chapter > h2 { display: flex; gap: 0.5rem; align-items: center; margin-bottom: 0.6rem; color: var(--primary-text) }
 .chapter > .card { padding: 0; overflow: hidden }
 

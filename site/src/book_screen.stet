@@ -6,7 +6,8 @@ import ../../share/days
 import ../../share/topics { Topic }
 import ../../src/account
 import ../../src/book { Book, Entry }
-import ../../src/cards { Card }
+import ../../src/cards { Card, Cards }
+import ./card_link { CardGroup }
 import ./layout { Shell }
 import ./phrases
 import ./pieces { DayMarks, StageBadge, TopicIcon }
@@ -14,6 +15,7 @@ import ./pieces { DayMarks, StageBadge, TopicIcon }
 view BookScreen(edit day: Date? = none) at "/" in Shell {
   live book = await Server.book.on_day(@day)
   live me = await Server.account.me()
+  live open = await Server.cards.open()
 
   <title>"Rule book"</title>
   <header>
@@ -38,20 +40,7 @@ view BookScreen(edit day: Date? = none) at "/" in Shell {
       }
       for topic in Topic.all { <Chapter topic={topic} book={@book}/> }
     </div>
-    <aside class="stack">
-      <a class="button primary" href="/rules/propose">
-        <Icon name={icons.lightbulb}/>"Propose a new rule"
-      </a>
-      if @me.is_steward {
-        <a class="button" href="/rules/new"><Icon name={icons.plus}/>"Write in an agreed rule"</a>
-      }
-      if not @book.absent.is_empty() {
-        <p class="absent muted">
-          "Not in the book on this day:"
-          for rule in @book.absent { <a href="/rules/{rule.id}">{rule.title}</a> }
-        </p>
-      }
-    </aside>
+    <Margin book={@book} open={@open} is_steward={@me.is_steward}/>
   </div>
 }
 
@@ -142,4 +131,29 @@ view TrialSlip(card: Card, day: Date, today: Date) {
       }
     </p>
   </div>
+}
+
+view Margin(book: Book, open: Cards, is_steward: Bool) {
+  <aside class="stack margin">
+    if open.cards.any(card => card.stage is :about_to_lapse) {
+      <CardGroup open={open} stage={:about_to_lapse} title="About to lapse"/>
+    }
+    if open.cards.any(card => card.stage is :waiting) {
+      <CardGroup open={open} stage={:waiting} title="Waiting to start"/>
+    }
+    <div class="stack">
+      <a class="button primary" href="/rules/propose">
+        <Icon name={icons.lightbulb}/>"Propose a new rule"
+      </a>
+      if is_steward {
+        <a class="button" href="/rules/new"><Icon name={icons.plus}/>"Write in an agreed rule"</a>
+      }
+    </div>
+    if not book.absent.is_empty() {
+      <p class="absent muted">
+        "Not in the book on this day:"
+        for rule in book.absent { <a href="/rules/{rule.id}">{rule.title}</a> }
+      </p>
+    }
+  </aside>
 }

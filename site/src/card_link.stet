@@ -1,11 +1,12 @@
 // A proposal or a trial in a list.
 import locale
 import time { Date }
-import ../../src/cards { Card }
+import ../../share/stages { Stage }
+import ../../src/cards { Card, Cards }
 import ./phrases
 import ./pieces { DayMarks, MoodTally, StageBadge }
 
-pub view CardLink(card: Card, today: Date) {
+pub view CardLink(card: Card, today: Date, shows_stage: Bool = true) {
   <article class="card card-link" class.urgent={card.stage is :about_to_lapse}>
     <div class="row">
       <h3>
@@ -13,7 +14,7 @@ pub view CardLink(card: Card, today: Date) {
           {card.heading.title}
         </a>
       </h3>
-      <span class="end"><StageBadge stage={card.stage}/></span>
+      if shows_stage { <span class="end"><StageBadge stage={card.stage}/></span> }
     </div>
     <p class="wording">{card.terms.wording}</p>
     if card.run is some(run) and card.stage.is_running() { <DayMarks run={run} day={today}/> }
@@ -27,4 +28,22 @@ pub view CardLink(card: Card, today: Date) {
       <MoodTally moods={card.moods}/>
     }
   </article>
+}
+
+// The cards at one stage, soonest first.
+pub view CardGroup(open: Cards, stage: Stage, title: Str) {
+  live cards = open.cards.filter(card => card.stage == stage).sorted_by(day_to_watch)
+
+  <section class="stack" aria-label={title}>
+    <h2>{title}</h2>
+    if @cards.is_empty() { <p class="muted">"None just now."</p> }
+    for card in @cards {
+      <CardLink card={card} today={open.today} shows_stage={false}/>
+    }
+  </section>
+}
+
+fn day_to_watch(card: Card) -> Date {
+  run = card.run else return card.made_on
+  if card.stage is :booked { run.first_day } else { run.last_day }
 }

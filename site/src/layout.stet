@@ -6,6 +6,7 @@ import widgets/dialog
 import widgets/menus
 import widgets/toasts
 import ../../src/account
+import ../../src/cards
 import ./sign_in { SignInAgain }
 
 // Goes around every screen.
@@ -39,6 +40,8 @@ pub view Porch(children: view()) in Layout {
 // Goes around the housemates' screens.
 pub view Shell(children: view()) in Layout {
   live me = await Server.account.me()
+  live open = await Server.cards.open()
+  live lapsing = @open.cards.count(card => card.stage is :about_to_lapse)
 
   task live { await Server.follow_changes() }
 
@@ -48,6 +51,14 @@ pub view Shell(children: view()) in Layout {
       <nav>
         <a href="/" aria-current={current(["", "rules"])}>
           <Icon name={icons.book_open}/>"Rule book"
+        </a>
+        <a href="/trials" aria-current={current(["trials"])}>
+          <Icon name={icons.flask_conical}/>"Trials"
+          if @lapsing > 0 {
+            <span class="badge warning">
+              "{@lapsing}" <span class="sr-only">" about to lapse"</span>
+            </span>
+          }
         </a>
         if @me.is_steward {
           <a href="/house" aria-current={current(["house"])}><Icon name={icons.house}/>"House"</a>
