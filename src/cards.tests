@@ -83,3 +83,25 @@ test "the board and its calendar have what's running, booked and waiting"
     expect tab.attribute(css(".today-label"), "style") == "grid-column-start: 10;"
   })
 }
+
+test "the history has what's settled, latest first, and can be searched" with scenarios, test_tabs {
+  play(() => {
+    expect signed_in("steward").open_tab("/history").is_visible("No trial has ended yet.")
+    ann = lived_in().ann
+    skip_days(2)
+    tab = ann.open_tab("/history")
+    expect tab.texts(css(".row-link"))
+      == ["Dishes", "Overnight guests", "Quiet hours", "Fridge shelves"]
+    expect tab.texts(css("td .badge")) == ["Lapsed", "Lapsed", "Made permanent", "Declined"]
+    expect tab.texts(css(".when")) == [
+      "Fri 5 Mar to Thu 11 Mar",
+      "Mon 1 Mar to Fri 5 Mar",
+      "Mon 1 Mar to Fri 5 Mar",
+      "Fri 5 Mar",
+    ]
+    expect tab.is_visible("Sam: “Not after the cheesecake.”")
+    tab.type(css("input[type=search]"), "four nights")
+    scenarios.wait(1s)
+    expect tab.texts(css(".row-link")) == ["Overnight guests"]
+  })
+}

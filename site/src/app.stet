@@ -5,6 +5,7 @@ import site
 import ./layout { Porch }
 import ./account_screen
 import ./book_screen
+import ./history_screen
 import ./house_screen
 import ./proposal_screens
 import ./reset_screens

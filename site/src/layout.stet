@@ -60,6 +60,9 @@ pub view Shell(children: view()) in Layout {
             </span>
           }
         </a>
+        <a href="/history" aria-current={current(["history"])}>
+          <Icon name={icons.archive}/>"History"
+        </a>
         if @me.is_steward {
           <a href="/house" aria-current={current(["house"])}><Icon name={icons.house}/>"House"</a>
         }
