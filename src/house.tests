@@ -1,3 +1,4 @@
+import test_tabs { css }
 import server/scenarios { TestClient, wait }
 import ./account { signed_in }
 import ./main { play }
@@ -19,5 +20,18 @@ test "a time zone can't take the book back a day, unless it's empty" with scenar
     expect move_to(sam, "Pacific/Honolulu") fails e and e.message.contains("still yesterday")
     wait(1h)
     move_to(sam, "Pacific/Honolulu")
+  })
+}
+
+test "the steward names the house, and the book goes by its date" with scenarios, test_tabs {
+  play(() => {
+    tab = signed_in("steward").open_tab("/house")
+    tab.type("House name", "12 Alder Road")
+    tab.type("Time zone", "pago")
+    tab.click("Pacific/Pago Pago")
+    tab.click("Save")
+    tab.click("Rule book")
+    expect tab.texts(css(".brand")) == ["12 Alder Road"]
+    expect tab.is_visible("Sunday, February 28, 2027")
   })
 }

@@ -3,11 +3,15 @@ import avatar { Avatar }
 import icons { Icon }
 import widgets/menus
 import widgets/toasts
+import ../../src/house
 import ../../src/people { Person }
+import ./house_form { HouseForm }
 import ./layout { Field, Shell }
 
 view HouseScreen() at "/house" in Shell {
   live everyone = await Server.people.list()
+  live details = await Server.house.details()
+  live time_zones = await Server.house.time_zones()
 
   <title>"The house"</title>
   <header>
@@ -22,7 +26,9 @@ view HouseScreen() at "/house" in Shell {
         for person in @everyone { <PersonRow person={person}/> }
       </ul>
     </section>
-    <aside class="stack"><InvitationForm/></aside>
+    <aside class="stack">
+      <HouseForm details={@details} time_zones={@time_zones}/><InvitationForm/>
+    </aside>
   </div>
 }
 

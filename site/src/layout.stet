@@ -7,6 +7,7 @@ import widgets/menus
 import widgets/toasts
 import ../../src/account
 import ../../src/cards
+import ../../src/house
 import ./sign_in { SignInAgain }
 
 // Goes around every screen.
@@ -40,6 +41,7 @@ pub view Porch(children: view()) in Layout {
 // Goes around the housemates' screens.
 pub view Shell(children: view()) in Layout {
   live me = await Server.account.me()
+  live details = await Server.house.details()
   live open = await Server.cards.open()
   live lapsing = @open.cards.count(card => card.stage is :about_to_lapse)
 
@@ -47,7 +49,7 @@ pub view Shell(children: view()) in Layout {
 
   <div class="shell">
     <header>
-      <a class="brand" href="/"><Icon name={icons.scale}/>"House Rules"</a>
+      <a class="brand" href="/"><Icon name={icons.scale}/>{@details.name}</a>
       <nav>
         <a href="/" aria-current={current(["", "rules"])}>
           <Icon name={icons.book_open}/>"Rule book"
