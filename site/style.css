@@ -6,7 +6,7 @@
   --font-serif: "Iowan Old Style", Charter, "Palatino Linotype", Georgia, "Liberation Serif", serif;
   --font-heading: var(--font-serif);
   --font-size: 15px;
-  --background: light-dark(#faf6ef, #191614);
+  --background: light-dark(#faf6ef, #141210);
 
   /* The book is in the palette's brick red, and whatever is on trial is in blue pencil. */
   --trial: light-dark(#2456a6, #93b8f5);
@@ -15,7 +15,9 @@
 
 h1 { font-size: 2.1rem; line-height: 1.15 }
 h2 { font-family: var(--font-serif); font-size: 1.35rem }
-h2, h3, p { margin-block: 0 }
+h2, h3, p, article > * { margin-block: 0 }
+main > hgroup { margin-bottom: 1.75rem }
+section.stack, aside.stack { gap: 0.7rem }
 main { overflow-wrap: anywhere }
 .brand { font-family: var(--font-serif); font-size: 1.2rem }
 .columns { align-items: start }
@@ -23,6 +25,7 @@ main { overflow-wrap: anywhere }
 .typed { white-space: pre-line }
 .eyebrow { font: 600 0.75rem var(--font-sans); letter-spacing: 0.06em; text-transform: uppercase; color: var(--muted-foreground) }
 textarea.wording { white-space: pre-wrap }
+nav .badge.warning { color: var(--card); background: var(--warning) }
 .badge.on-trial { color: var(--trial); background: var(--trial-soft) }
 .steps { display: grid; gap: 0.6rem; margin-block: 0.75rem 0; padding-inline-start: 1.3rem; color: var(--muted-foreground) }
 .steps ::marker { font-weight: 600; color: var(--primary-text) }
@@ -45,9 +48,11 @@ textarea.wording { white-space: pre-wrap }
   margin-inline: auto;
   padding: 1.5rem;
 }
+.porch h1 { font-size: 1.6rem }
 .porch .emblem { width: 3.5rem; height: 3.5rem; color: var(--primary-text) }
 .porch .name { font: 600 2.6rem/1.1 var(--font-serif) }
 
+.refusal { padding-block: 20vh }
 .signed-out { visibility: hidden }
 .sign-in-again { width: 26rem; border: 0; background: none; box-shadow: none }
 .sign-in-again[open] { display: grid; gap: 1rem }

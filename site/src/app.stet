@@ -2,7 +2,7 @@
 // import that file here.
 import calls { CallError }
 import site
-import ./layout { Porch }
+import ./layout { Layout, Porch }
 import ./account_screen
 import ./book_screen
 import ./history_screen
@@ -20,15 +20,17 @@ const config = site.Config {}
 
 // This takes a screen's place if there's no such address, or if a query that the screen awaits is
 // refused.
-view ErrorPage(error: CallError) at else in Porch {
+view ErrorPage(error: CallError) at else in Layout {
   // If a session has just ended, the layout is already offering a sign-in.
   if error.kind is :signed_out and not Server.session_ended {
-    <SignInForm/>
+    <Porch><SignInForm/></Porch>
   } else if error.code == "not_let_in" {
-    <Doorstep/>
+    <Porch><Doorstep/></Porch>
   } else {
-    <h1>{error.message}</h1>
-    <a href="/">"Go to the rule book"</a>
+    <div class="empty refusal">
+      <h1>{error.message}</h1>
+      <a href="/">"Go to the rule book"</a>
+    </div>
   }
 }
 

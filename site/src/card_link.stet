@@ -6,15 +6,16 @@ import ../../src/cards { Card, Cards }
 import ./phrases
 import ./pieces { DayMarks, MoodTally, StageBadge }
 
-pub view CardLink(card: Card, today: Date, shows_stage: Bool = true) {
+// A group's cards share a stage, so they name their rules. Other lists are about just one rule.
+pub view CardLink(card: Card, today: Date, is_in_group: Bool = false) {
   <article class="card card-link" class.urgent={card.stage is :about_to_lapse}>
     <div class="row">
       <h3>
         <a href="/trials/{card.id}" aria-label="{card.heading.title}: {card.terms.wording}">
-          {card.heading.title}
+          if is_in_group { "{card.heading.title}" } else { "From {card.author}" }
         </a>
       </h3>
-      if shows_stage { <span class="end"><StageBadge stage={card.stage}/></span> }
+      if not is_in_group { <span class="end"><StageBadge stage={card.stage}/></span> }
     </div>
     <p class="wording">{card.terms.wording}</p>
     if card.run is some(run) and card.stage.is_running() { <DayMarks run={run} day={today}/> }
@@ -38,7 +39,7 @@ pub view CardGroup(open: Cards, stage: Stage, title: Str) {
     <h2>{title}</h2>
     if @cards.is_empty() { <p class="muted">"None just now."</p> }
     for card in @cards {
-      <CardLink card={card} today={open.today} shows_stage={false}/>
+      <CardLink card={card} today={open.today} is_in_group={true}/>
     }
   </section>
 }

@@ -20,15 +20,16 @@ view HouseScreen() at "/house" in Shell {
     </hgroup>
   </header>
   <div class="with-aside">
-    <section class="card stack">
-      <h2>"Who lives here"</h2>
-      <ul class="list">
-        for person in @everyone { <PersonRow person={person}/> }
-      </ul>
-    </section>
-    <aside class="stack">
-      <HouseForm details={@details} time_zones={@time_zones}/><InvitationForm/>
-    </aside>
+    <div class="stack">
+      <section class="card stack">
+        <h2>"Who lives here"</h2>
+        <ul class="list">
+          for person in @everyone { <PersonRow person={person}/> }
+        </ul>
+      </section>
+      <InvitationForm/>
+    </div>
+    <aside><HouseForm details={@details} time_zones={@time_zones}/></aside>
   </div>
 }
 
@@ -88,8 +89,10 @@ view InvitationForm() {
     }
   >
     <h2>"Invite a housemate"</h2>
-    <Field label="Their name" name="name" required autocomplete="off"/>
-    <Field label="Their email" name="email" type="email" required autocomplete="off"/>
+    <div class="columns">
+      <Field label="Their name" name="name" required autocomplete="off"/>
+      <Field label="Their email" name="email" type="email" required autocomplete="off"/>
+    </div>
     <footer><button>"Invite"</button></footer>
   </form>
 }

@@ -25,7 +25,7 @@ pub view Layout(children: view()) {
 }
 
 // Goes around the screens for people who aren't in the house.
-pub view Porch(children: view()) in Layout {
+pub view Porch(children: view()) {
   <main class="porch">
     <div class="stack">
       <Icon name={icons.scale} class="emblem"/>

@@ -1,9 +1,11 @@
 // A form that asks for a link by email, and the form that a reset link or an invitation opens.
 import router
 import ../../src/reset
-import ./layout { Field, Porch }
+import ./layout { Field, Layout, Porch }
 
-view ForgotPassword() at "/forgot-password" in Porch {
+view ResetLayout(children: view()) in Layout { <Porch>children()</Porch> }
+
+view ForgotPassword() at "/forgot-password" in ResetLayout {
   var is_sent = false
 
   <title>"Forgot your password?"</title>
@@ -28,7 +30,7 @@ view ForgotPassword() at "/forgot-password" in Porch {
 }
 
 // The mailed link is /reset#CODE. Opening a second one in the same tab changes only the code.
-view ChoosePassword() at "/reset" in Porch {
+view ChoosePassword() at "/reset" in ResetLayout {
   var is_set = false
 
   <title>"Choose a password"</title>

@@ -1,3 +1,5 @@
+form { max-width: none }
+
 .moods { display: flex; flex-flow: row wrap; gap: 0.5rem }
 .moods label { padding: 0.4rem 0.8rem; border: 1px solid var(--border); border-radius: 2rem; cursor: pointer }
 .moods label:has(:checked) { border-color: var(--ring); background: var(--selected) }

@@ -16,7 +16,10 @@ pub view TrialNotes(card: Card, written: [SignedNote], today: Date, is_open: Boo
       <h2>
         if is_open { "How it's going" } else { "How it went" }
       </h2>
-      <div class="end"><MoodTally moods={card.moods}/></div>
+      <div class="row end">
+        if not card.moods.is_empty() { <small class="muted">"Everyone's latest:"</small> }
+        <MoodTally moods={card.moods}/>
+      </div>
     </div>
     if is_open { <NoteForm trial_id={card.id}/> }
     <ul class="notes" tabindex="-1">
@@ -43,17 +46,16 @@ view NoteForm(trial_id: Str) {
     <label>
       "Your note" <textarea name="text" required placeholder="What have you noticed?"></textarea>
     </label>
-    <fieldset name="mood" class="moods" aria-label="How it's going for you">
-      for mood in Mood.all {
-        <label>
-          <input type="radio" name="mood" value={mood.name} required/>{phrases.mood_name(mood)}
-        </label>
-      }
-    </fieldset>
-    <footer>
-      <button>"Leave a note"</button>
-      <small class="muted">"The tally counts each person's latest note."</small>
-    </footer>
+    <div class="row">
+      <fieldset name="mood" class="moods" aria-label="How it's going for you">
+        for mood in Mood.all {
+          <label>
+            <input type="radio" name="mood" value={mood.name} required/>{phrases.mood_name(mood)}
+          </label>
+        }
+      </fieldset>
+      <button class="end">"Leave a note"</button>
+    </div>
   </form>
 }
 

@@ -7,3 +7,4 @@
 .proposed { font-size: 1.55rem; line-height: 1.35 }
 .eyebrow:not(:first-child) { margin-top: 0.9rem }
 section, .progress-report { gap: 0.5rem }
+aside > :global(:is(button, .button)) { width: 100% }

@@ -23,7 +23,7 @@ view TrialScreen(id: Text) at "/trials/{id}" in Shell {
       <h1>{@card.heading.title}</h1>
       <p>"{@card.author} proposed this on {days.name(@card.made_on, @today)}"</p>
     </hgroup>
-    <a class="button ghost" href="/rules/{@card.rule_id}">"This rule's history"</a>
+    <a href="/rules/{@card.rule_id}">"This rule's history"</a>
   </header>
   <div class="with-aside trial">
     <Wordings card={@card}/>

@@ -1,0 +1,3 @@
+form { max-width: none }
+li { gap: 0.75rem; align-items: center }
+li > * { align-self: center }
