@@ -1,4 +1,4 @@
-import test_tabs { BrowserTab, open_tab }
+import test_tabs { BrowserTab, css, open_tab }
 import server/scenarios { TestClient, anonymous, checkpoint }
 import ./account { join_by_form, mailed_code, signed_in }
 import ./main { play }
@@ -28,7 +28,10 @@ test "a newcomer waits at the door until the steward lets them in" with scenario
     newcomer = open_tab("/")
     join_by_form(newcomer, "bo")
     expect newcomer.is_visible("You're at the door")
-    signed_in("steward").open_tab("/house").click("Let in bo@example.com")
+    office = signed_in("steward").open_tab("/house")
+    expect office.texts(css("nav .badge")) == ["1 at the door"]
+    office.click("Let in bo@example.com")
+    expect office.count(css("nav .badge")) == 0
     newcomer.click("Check again")
     expect newcomer.is_visible("The book is empty")
   })

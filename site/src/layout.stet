@@ -1,13 +1,13 @@
 // The frames that go around the screens.
 import avatar { Avatar }
 import icons { Icon }
-import router
 import widgets/dialog
 import widgets/menus
 import widgets/toasts
 import ../../src/account
 import ../../src/cards
 import ../../src/house
+import ./navigation { Navigation }
 import ./sign_in { SignInAgain }
 
 // Goes around every screen.
@@ -50,34 +50,11 @@ pub view Shell(children: view()) in Layout {
   <div class="shell">
     <header>
       <a class="brand" href="/"><Icon name={icons.scale}/>{@details.name}</a>
-      <nav>
-        <a href="/" aria-current={current(["", "rules"])}>
-          <Icon name={icons.book_open}/>"Rule book"
-        </a>
-        <a href="/trials" aria-current={current(["trials"])}>
-          <Icon name={icons.flask_conical}/>"Trials"
-          if @lapsing > 0 {
-            <span class="badge warning">
-              "{@lapsing}" <span class="sr-only">" about to lapse"</span>
-            </span>
-          }
-        </a>
-        <a href="/history" aria-current={current(["history"])}>
-          <Icon name={icons.archive}/>"History"
-        </a>
-        if @me.is_steward {
-          <a href="/house" aria-current={current(["house"])}><Icon name={icons.house}/>"House"</a>
-        }
-      </nav>
+      <Navigation is_steward={@me.is_steward} lapsing={@lapsing}/>
       <AccountMenu name={@me.name}/>
     </header>
     <main class="flow">children()</main>
   </div>
-}
-
-fn current(sections: [Str]) -> Literal? {
-  section = router.segments().first() else ""
-  if sections.has(section) { "page" } else { none }
 }
 
 view AccountMenu(name: Str) {
