@@ -57,7 +57,7 @@ pub proof fn nothing_unconfirmed_outstays_its_days(timeline: Timeline, day: Date
     any trial in timeline.trials {
       trial.wording == wording and trial.first_day <= day and match trial.decision {
         none => day <= trial.planned_last_day
-        some(decision) => decision.verdict == :kept or day <= decision.day
+        some(decision) => decision.verdict == :kept or day <= decision.day <= trial.planned_last_day
       }
     }
   }

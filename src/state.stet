@@ -29,6 +29,9 @@ pub State is store.Tables
 pub fn State.today(self, now: Moment) -> Date { @house.date_at(now) }
 
 pub fn State.trial(self, id: Str) -> Trial? {
+  // The rule about notes and the code that saves them both call this.
+  claim if result is some(found) { found.id == id }
+
   proposal = try @proposals.get(id)
   rule = try @book.get(proposal.rule_id)
   rule.timeline.find(id)

@@ -3,6 +3,7 @@
 import time { Date }
 import ../share/days { Length }
 import ../share/words { Wording }
+import ./changes
 import ./trial { Decision, Trial }
 
 // The wording with which a steward wrote the rule into the book.
@@ -76,6 +77,8 @@ pub fn Timeline.trial_on(self, day: Date) -> Trial? {
 pub fn Timeline.find(self, id: Str) -> Trial? { @trials.first_where(trial => trial.id == id) }
 
 // ## Changes
+// Breaking a type's `where` would be a panic, so `never panics` says that these can't make two
+// trials overlap.
 
 pub type Refusal =
   | retired
@@ -89,6 +92,8 @@ pub fn Timeline.start(edit self, trial: Trial, today: Date) {
   require trial.decision is none
   spec is_free = every other in old @trials { not other.overlaps(trial) }
   claim succeeds == (old @retired_on is none and today <= trial.first_day and is_free)
+  claim if succeeds { @trials.last() == trial }
+  claim never panics
 
   if @retired_on is not none { fail Refusal.retired }
   if trial.first_day < today { fail Refusal.day_has_passed }
@@ -97,6 +102,12 @@ pub fn Timeline.start(edit self, trial: Trial, today: Date) {
 }
 
 pub fn Timeline.decide(edit self, id: Str, decision: Decision) {
+  claim succeeds
+    == ((old self).find(id) is some(found) and found.can_be(decision.verdict, decision.day))
+  claim if succeeds { @find(id)?.decision == decision }
+  claim changes.only_goes_forward(old self, self, decision.day)
+  claim never panics
+
   position = @trials.find_where(trial => trial.id == id) else fail Refusal.unknown_trial
   trial = @trials[position]
   if not trial.can_be(decision.verdict, decision.day) { fail Refusal.cannot_decide(trial) }
@@ -104,6 +115,8 @@ pub fn Timeline.decide(edit self, id: Str, decision: Decision) {
 }
 
 pub fn Timeline.retire(edit self, today: Date) {
+  claim never panics
+
   if @retired_on is not none { fail Refusal.retired }
   if any_from(@trials, today) { fail Refusal.still_on_trial }
   @retired_on = today

@@ -30,6 +30,10 @@ fn is_timely(verdict: Verdict, day: Date, first_day: Date, last_day: Date) -> Bo
 }
 
 pub fn Trial.can_be(self, verdict: Verdict, today: Date) -> Bool {
+  // A trial that has lapsed can't be brought back, and one that's running can always be kept.
+  claim if @planned_last_day < today { not result }
+  claim if verdict == :kept { result == (@decision is none and @covers(today)) }
+
   @decision is none and is_timely(verdict, today, @first_day, @planned_last_day)
 }
 
@@ -47,6 +51,10 @@ pub fn Trial.covers(self, day: Date) -> Bool {
 }
 
 pub fn Trial.overlaps(self, other: Trial) -> Bool {
+  claim if result {
+    any day: Date { @covers(day) and other.covers(day) }
+  }
+
   claim if not result {
     every day: Date { not (@covers(day) and other.covers(day)) }
   }
