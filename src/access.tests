@@ -8,7 +8,6 @@ import ./proposals { proposed, proposed_rule }
 import ./rules
 import ./trials { started }
 import ./notes
-import ./reset
 
 // Housemates share one book, so this is a test of the roles. It finds each export by itself,
 // including any that's added later.
@@ -29,8 +28,13 @@ test "only a steward can tell what a housemate's email address is" with scenario
       () => steward.post_call(Server.people.invite("Ann", "ann@example.com")),
       () => steward.post_call(Server.people.invite("Ann", "amy@example.com")),
     )
+
+    // The test can't make up the arguments for these calls by itself.
     id = started(steward, proposed_rule(bo, "Pets", "No snakes."), 1)
     bo.send(Server.notes.add(id, :working, "Fine."))
+    offer = proposed_rule(steward, "Shoes", "Shoes off.")
+    bo.send(Server.proposals.set_backing(offer, true))
+    expect bo.send(Server.proposals.decline(offer, "")) fails e and e.kind is :forbidden
   })
 }
 
@@ -45,9 +49,10 @@ test "nobody outside the house can tell what a note says" with scenarios {
       outsiders: [newcomer, anonymous()],
       () => steward.post_call(Server.notes.add(id, :not_working, "Bo has a python.")),
     )
+    _ = moved_in("ann")  // This has a visitor set a password.
     for outsider in [newcomer, anonymous()] {
       expect outsider.send(Server.proposals.set_backing(offer, true)) fails _
-      expect outsider.send(Server.reset.set_password(id, "a-new-password")) fails _
+      expect outsider.send(Server.proposals.decline(offer, "")) fails _
     }
   })
 }
