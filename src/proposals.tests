@@ -20,8 +20,13 @@ pub fn proposed(
   Seen.of(Offer { id: author.send(Server.proposals.propose(rule_id, terms)), terms })
 }
 
-pub fn proposed_rule(author: TestClient, title: Str, wording: Wording) -> Seen<Offer> {
-  terms = Terms { wording, length: 2 }
+pub fn proposed_rule(
+  author: TestClient,
+  title: Str,
+  wording: Wording,
+  length: Int = 2,
+) -> Seen<Offer> {
+  terms = Terms { wording, length }
   id = author.send(Server.proposals.propose_rule(terms, Heading { title, topic: :guests }))
   Seen.of(Offer { id, terms })
 }

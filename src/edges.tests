@@ -1,0 +1,77 @@
+// What the screens show on the days when one thing gives way to another.
+import test_tabs { css }
+import server/scenarios
+import ./account { signed_in }
+import ./household { lived_in }
+import ./main { play, skip_days }
+import ./proposals { proposed, proposed_rule }
+import ./rows { Terms }
+import ./rules { add_quiet_hours }
+import ./timeline { march }
+import ./trials { started }
+
+test "a trial that another follows doesn't promise the old wording back" with scenarios, test_tabs {
+  play(() => {
+    sam = signed_in("steward")
+    quiet = add_quiet_hours(sam)
+    first = started(sam, proposed(sam, quiet, "Hush."), 1)
+    _ = started(sam, proposed(sam, quiet, "Party."), 8)
+    skip_days(6)
+    tab = sam.open_tab("/trials/{first}")
+    expect tab.is_visible("Day 7 of 7. Another trial of this rule takes over on Mon 8 Mar.")
+    tab.click("This rule's history")
+    expect tab.texts(css(".current .wording")) == ["Hush."]
+    skip_days(1)
+    tab.reload()
+    expect tab.texts(css(".current .wording")) == ["Party."]
+  })
+}
+
+test "the steward is offered the day that was asked for, unless it has passed"
+    with scenarios, test_tabs {
+  play(() => {
+    sam = signed_in("steward")
+    terms = Terms { wording: "Hush.", wished_day: march(4) }
+    id = sam.send(Server.proposals.propose(add_quiet_hours(sam), terms))
+    (delay, offered) = each((1, "2027-03-04"), (5, "2027-03-06"))
+    skip_days(delay)
+    tab = sam.open_tab("/trials/{id}")
+    tab.click("Start the trial…")
+    expect tab.value("First day") == offered
+  })
+}
+
+test "the book says that a wording is permanent from the day that was decided"
+    with scenarios, test_tabs {
+  play(() => {
+    tab = lived_in().ann.open_tab("/?day=2027-03-04")
+    expect tab.texts(css(".rule .badge")) == ["On trial", "On trial"]
+    tab.click("Day after")
+    expect tab.texts(css(".rule .badge")) == ["On trial", "Made permanent", "On trial"]
+  })
+}
+
+test "a long trial fills the calendar, and is listed after one that lapses sooner"
+    with scenarios, test_tabs {
+  play(() => {
+    sam = signed_in("steward")
+    _ = started(sam, proposed(sam, add_quiet_hours(sam), "Hush.", length: 90), 1)
+    _ = started(sam, proposed_rule(sam, "Pets", "No snakes.", length: 10), 15)
+    skip_days(14)
+    tab = sam.open_tab("/trials")
+    expect tab.texts(css("[aria-label=Running] h3")) == ["Pets", "Quiet hours"]
+    expect tab.attribute("Quiet hours, Mon 1 Mar to Sat 29 May", "style") == "grid-column: 1 / 36;"
+  })
+}
+
+test "a retired rule's wording isn't offered again" with scenarios, test_tabs {
+  play(() => {
+    sam = signed_in("steward")
+    quiet = add_quiet_hours(sam)
+    offer = proposed(sam, quiet, "Hush.")
+    sam.send(Server.proposals.decline(offer, ""))
+    sam.send(Server.rules.retire(quiet))
+    tab = sam.open_tab("/trials/{offer.value.id}")
+    expect tab.is_visible("Declined on Mon 1 Mar") and not tab.is_visible("Propose it again")
+  })
+}
