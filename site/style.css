@@ -23,11 +23,22 @@ main { overflow-wrap: anywhere }
 .columns { align-items: start }
 .wording { font: 1.15rem/1.5 var(--font-serif); white-space: pre-line }
 .typed { white-space: pre-line }
-.eyebrow { font: 600 0.75rem var(--font-sans); letter-spacing: 0.06em; text-transform: uppercase; color: var(--muted-foreground) }
+.eyebrow {
+  font: 600 0.75rem var(--font-sans);
+  letter-spacing: 0.06em;
+  text-transform: uppercase;
+  color: var(--muted-foreground);
+}
 textarea.wording { white-space: pre-wrap }
 nav .badge.warning { color: var(--card); background: var(--warning) }
 .badge.on-trial { color: var(--trial); background: var(--trial-soft) }
-.steps { display: grid; gap: 0.6rem; margin-block: 0.75rem 0; padding-inline-start: 1.3rem; color: var(--muted-foreground) }
+.steps {
+  display: grid;
+  gap: 0.6rem;
+  margin-block: 0.75rem 0;
+  padding-inline-start: 1.3rem;
+  color: var(--muted-foreground);
+}
 .steps ::marker { font-weight: 600; color: var(--primary-text) }
 
 /* A main column, with a narrow one beside it where there's room. */

@@ -3,7 +3,13 @@
 
 .chapters, .stack.margin { gap: 1.75rem }
 .margin > div { gap: 0.5rem }
-.chapter > h2 { display: flex; gap: 0.5rem; align-items: center; margin-bottom: 0.7rem; color: var(--primary-text) }
+.chapter > h2 {
+  display: flex;
+  gap: 0.5rem;
+  align-items: center;
+  margin-bottom: 0.7rem;
+  color: var(--primary-text);
+}
 .chapter > .card { padding: 0; overflow: hidden }
 
 .rule { display: grid; gap: 0.45rem; padding: 1rem 1.25rem 1.15rem; break-inside: avoid }
@@ -13,7 +19,15 @@
 .rule .button { color: var(--muted-foreground) }
 .rule h3 a { color: inherit; text-decoration-color: var(--input) }
 
-.slip { display: grid; gap: 0.5rem; margin-top: 0.4rem; padding: 0.75rem 0.9rem; border-radius: var(--radius); background: var(--trial-soft); font-size: 0.875rem }
+.slip {
+  display: grid;
+  gap: 0.5rem;
+  margin-top: 0.4rem;
+  padding: 0.75rem 0.9rem;
+  border-radius: var(--radius);
+  background: var(--trial-soft);
+  font-size: 0.875rem;
+}
 .slip :is(strong, a) { color: var(--trial) }
 .previous { color: var(--muted-foreground) }
 
