@@ -31,7 +31,7 @@ The brief leaves these open. Each has the answer that the app gives today.
 
 ## Other rules that you'd notice
 - One server is one house. It may have several stewards.
-- A day runs from midnight to midnight in the house's time zone, which is UTC until a steward sets it. Once there are rules, the zone can't be changed to one where it's still yesterday.
+- A day runs from midnight to midnight in the house's time zone, which is UTC until a steward sets it. Once there are rules, the zone can't be changed to one where it's still yesterday. Changing to one where it's already tomorrow ends today at once.
 - A trial lasts from 1 to 90 days, counting its first and its last. It begins today, or up to a year ahead.
 - A trial is "about to lapse" on its last three days, unless it has been decided.
 - A trial that's made permanent ends that day, which frees the rest of its days for another.
@@ -43,3 +43,7 @@ The brief leaves these open. Each has the answer that the app gives today.
 - A retired rule leaves the book that day, for good, and keeps its history. It can't be retired while it has a waiting proposal, or a trial today or later.
 - How a trial is going counts each housemate once, by their latest note.
 - Nobody backs their own proposal. Changing a proposal clears its backers.
+- A proposal has to differ from the rule's standing wording. It may repeat an earlier proposal, and the form then says what became of that.
+- A rule's name has up to 60 characters, its wording 600, and a note or a reason 1,000.
+- People can change their own names, which then show on all that they've written. The first steward is called "Steward" until they do.
+- Closing someone's account signs them out. Their proposals, backing and notes stay.
