@@ -28,6 +28,7 @@ The proofs take Stet's store on trust, and the server's clock too: setting that 
 - Working out today's date in the house's time zone, and a trial's last day from its length.
 - That visitors, newcomers and closed accounts see nothing of the house, and that only stewards see email addresses and give roles.
 - That nobody starts, declines or backs a proposal that has changed since they saw it.
+- That the server accepts each fair request, and saves what was asked for.
 - Two people acting at once, lost replies, crashes and restarts.
 - All that the queries send and the screens show, including what's about to lapse, the wording that a trial replaces, the suggested first day and the tally of notes.
 

@@ -59,6 +59,8 @@ test "the book can be read on any day" with scenarios, test_tabs {
     tab = lived_in().bo.open_tab("/?day=2027-03-05")
     expect tab.is_visible("Guests can stay four nights a week.")
     expect tab.is_visible("Day 5 of 5 · Lapsed after Fri 5 Mar")
+    expect tab.is_visible("Day 1 of 7 · Lapses after Thu 11 Mar")
+    expect not tab.has_text(css("main"), "tomorrow")
     tab.click("Day after")
     expect not tab.is_visible("Guests can stay four nights a week.")
 

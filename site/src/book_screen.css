@@ -2,6 +2,7 @@
 .day-picker input { width: auto }
 
 .chapters, .stack.margin { gap: 1.75rem }
+.alert { max-width: none }
 .margin > div { gap: 0.5rem }
 .chapter > h2 {
   display: flex;

@@ -29,11 +29,11 @@ view BookScreen(edit day: Date? = none) at "/" in Shell {
   <div class="with-aside">
     <div class="stack chapters">
       if @book.day > @book.today {
-        <p class="alert">
+        <p class="alert primary">
           "You're looking ahead. This is what will apply if nothing more is decided."
         </p>
       } else if @book.day < @book.today {
-        <p class="alert">"You're looking back. This is what applied that day."</p>
+        <p class="alert primary">"You're looking back. This is what applied that day."</p>
       }
       if @book.entries.is_empty() {
         <EmptyBook is_today={@book.day == @book.today} is_steward={@me.is_steward}/>
@@ -117,7 +117,9 @@ view TrialSlip(card: Card, day: Date, today: Date) {
 
   <div class="slip">
     <div class="row">
-      <strong>"{phrases.day_of(run, day)} · {phrases.outlook(card, today)}"</strong>
+      <strong>
+        "{phrases.day_of(run, day)} · {phrases.outlook(card, today, is_relative: day == today)}"
+      </strong>
       <a class="end" href="/trials/{card.id}" aria-label="See the trial of {card.heading.title}">
         "See the trial"
       </a>
@@ -135,10 +137,10 @@ view TrialSlip(card: Card, day: Date, today: Date) {
 
 view Margin(book: Book, open: Cards, is_steward: Bool) {
   <aside class="stack margin">
-    if open.cards.any(card => card.stage is :about_to_lapse) {
+    if book.day == book.today and open.cards.any(card => card.stage is :about_to_lapse) {
       <CardGroup open={open} stage={:about_to_lapse} title="About to lapse"/>
     }
-    if open.cards.any(card => card.stage is :waiting) {
+    if book.day == book.today and open.cards.any(card => card.stage is :waiting) {
       <CardGroup open={open} stage={:waiting} title="Waiting to start"/>
     }
     <div class="stack">

@@ -24,8 +24,9 @@ pub table mood_name(mood: Mood) -> Str {
   :not_working => "Not working"
 }
 
-// What happens next, or what happened in the end.
-pub fn outlook(card: Card, today: Date) -> Text {
+// What happens next, or what happened in the end. A screen that shows some other day turns off
+// `is_relative`, since "tomorrow" would mislead there.
+pub fn outlook(card: Card, today: Date, is_relative: Bool = true) -> Text {
   if card.closing is some(closing) {
     if card.stage is :ended_early and closing.day == today { return "Ends early, tonight" }
     return "{stage_name(card.stage)} on {days.name(closing.day, today)}"
@@ -35,8 +36,8 @@ pub fn outlook(card: Card, today: Date) -> Text {
   if card.stage is :booked { return "Begins {days.name(run.first_day, today)}" }
   if card.stage is :lapsed { return "Lapsed after {days.name(run.last_day, today)}" }
   match time.days_between(today, run.last_day) {
-    0 => "Lapses tonight"
-    1 => "Lapses tomorrow night"
+    0 if is_relative => "Lapses tonight"
+    1 if is_relative => "Lapses tomorrow night"
     else => "Lapses after {days.name(run.last_day, today)}"
   }
 }
