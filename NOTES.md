@@ -43,6 +43,7 @@ The brief leaves these open. Each has the answer that the app gives today.
 - A retired rule leaves the book that day, for good, and keeps its history. It can't be retired while it has a waiting proposal, or a trial today or later.
 - How a trial is going counts each housemate once, by their latest note.
 - Nobody backs their own proposal. Changing a proposal clears its backers.
+- "In place of" is the last wording to have been made permanent, or else the original. That's as of today for a waiting proposal, its own days for a trial, and the day it was settled for one that never ran.
 - A proposal has to differ from the rule's standing wording. It may repeat an earlier proposal, and the form then says what became of that.
 - A rule's name has up to 60 characters, its wording 600, and a note or a reason 1,000.
 - People can change their own names, which then show on all that they've written. The first steward is called "Steward" until they do.

@@ -35,6 +35,22 @@ test "each card is compared with the wording that stood in its own time" with sc
   })
 }
 
+test "a settled card keeps its comparison when a trial that was running then is kept later"
+    with scenarios {
+  play(() => {
+    sam = signed_in("steward")
+    quiet = add_quiet_hours(sam)
+    running = started(sam, proposed(sam, quiet, "Hush."), 1)
+    repeated = proposed(sam, quiet, "Hush.")
+    sam.send(Server.proposals.decline(repeated, "We're trying that already."))
+    reading = Server.cards.one(repeated.value.id)
+    expect sam.send(reading).card.previous == "Quiet after 11."
+    skip_days(1)
+    sam.send(Server.trials.decide(running, :kept, ""))
+    expect sam.send(reading).card.previous == "Quiet after 11."
+  })
+}
+
 test "backing counts once, and is cleared by a rewording" with scenarios {
   play(() => {
     (sam, ann) = (signed_in("steward"), moved_in("ann"))

@@ -59,10 +59,10 @@ fn reaches(trial: Trial, day: Date) -> Bool {
   trial.covers(day) or (trial.is_kept() and trial.first_day <= day)
 }
 
-// The wording that a proposal is measured against: what would apply that day if there were no trial
-// on it, and this one had never been kept.
+// The wording that a proposal is measured against: the last that had been made permanent by that
+// day, leaving out the proposal's own, or else the original.
 pub fn Timeline.standing_wording(self, day: Date, without_id: Str = "") -> Wording? {
-  kept = @trials.filter(it => it.is_kept() and it.first_day <= day and it.id != without_id)
+  kept = @trials.filter(it => it.is_kept() and it.last_day() <= day and it.id != without_id)
   if kept.max_by(it => it.first_day) is some(latest) { latest.wording } else { @original?.wording }
 }
 
