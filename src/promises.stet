@@ -49,6 +49,29 @@ pub proof fn a_kept_wording_stands(timeline: Timeline, i: Size, day: Date) {
   claim timeline.wording_on(day) == timeline.trials[i].wording
 }
 
+// ## "In place of"
+
+// On a day with no trial, a proposal is measured against what the book says.
+pub proof fn the_standing_wording_applies_between_trials(timeline: Timeline, day: Date, id: Str) {
+  require every trial in timeline.trials { not trial.covers(day) and trial.id != id }
+  require (timeline.original?.since else day) <= day and not timeline.is_retired_by(day)
+  claim timeline.standing_wording(day, without_id: id) == timeline.wording_on(day)
+}
+
+// What a trial is said to replace, on any of its days, comes back if nothing is made permanent.
+pub proof fn what_was_replaced_returns(timeline: Timeline, i: Size, day: Date, later: Date) {
+  require i < timeline.trials.size and timeline.trials[i].covers(day) and day < later
+  require every other in timeline.trials {
+    not other.covers(later)
+      and if other.is_kept() {
+        other.id != timeline.trials[i].id and (other.last_day() < day or later < other.first_day)
+      }
+  }
+
+  require (timeline.original?.since else day) <= day and not timeline.is_retired_by(later)
+  claim timeline.wording_on(later) == timeline.standing_wording(day, timeline.trials[i].id)
+}
+
 // ## Harms
 
 // Nobody is held to an experiment that has run out. This reads the saved fields, and no helper.
@@ -68,6 +91,19 @@ pub proof fn the_past_is_never_rewritten(was: Timeline, now: Timeline, today: Da
   require changes.keeps_trials(was, now) and changes.only_goes_forward(was, now, today)
   require day < today
   claim now.wording_on(day) == was.wording_on(day)
+}
+
+// Nor does the history come to say that a proposal would have replaced something else.
+pub proof fn what_stood_is_never_rewritten(
+  was: Timeline,
+  now: Timeline,
+  today: Date,
+  day: Date,
+  id: Str,
+) {
+  require changes.keeps_trials(was, now) and changes.only_goes_forward(was, now, today)
+  require day < today
+  claim now.standing_wording(day, without_id: id) == was.standing_wording(day, without_id: id)
 }
 
 pub proof fn a_new_rule_has_no_past(timeline: Timeline, today: Date, day: Date) {

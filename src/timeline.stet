@@ -62,8 +62,27 @@ fn reaches(trial: Trial, day: Date) -> Bool {
 // The wording that a proposal is measured against: the last that had been made permanent by that
 // day, leaving out the proposal's own, or else the original.
 pub fn Timeline.standing_wording(self, day: Date, without_id: Str = "") -> Wording? {
+  claim if @trials.any(it => it.id != without_id and was_kept_by(it, day)) {
+    any last in @trials {
+      last.id != without_id
+        and was_kept_by(last, day)
+        and result == last.wording
+        and every other in @trials {
+          if other.id != without_id and was_kept_by(other, day) {
+            other.first_day <= last.first_day
+          }
+        }
+    }
+  } else {
+    result == @original?.wording
+  }
+
   kept = @trials.filter(it => it.is_kept() and it.last_day() <= day and it.id != without_id)
   if kept.max_by(it => it.first_day) is some(latest) { latest.wording } else { @original?.wording }
+}
+
+spec fn was_kept_by(trial: Trial, day: Date) -> Bool {
+  trial.decision is some(decision) and decision.verdict == :kept and decision.day <= day
 }
 
 pub fn Timeline.is_retired_by(self, day: Date) -> Bool {

@@ -68,6 +68,17 @@ test "a trial falls back to one that was kept after it was booked" {
   expect letters(timeline) == "-bbaaabbbb"
 }
 
+test "the wording that was kept last stands, even if its trial was booked first" {
+  var timeline = sample()
+  timeline.start(tried("b", 2, 3), march(2))
+  timeline.decide("b", decided(:kept, 2))
+  timeline.decide("a", decided(:kept, 5))
+  timeline.start(tried("c", 7, 8), march(5))
+  expect letters(timeline) == "-bbaaaccaa"
+  expect timeline.standing_wording(march(7), without_id: "c") == "a"
+  expect timeline.standing_wording(march(5), without_id: "a") == "b"
+}
+
 test "a new rule whose trial lapses is no rule at all" {
   expect letters(Timeline { trials: [tried("a", 4, 6)] }) == "---aaa----"
 }
