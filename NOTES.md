@@ -17,6 +17,7 @@ The brief leaves these open. Each has the answer that the app gives today.
 - A **housemate** reads the rule book, the proposals, the trials, the notes and the history. They propose wording, back proposals and leave notes.
 - A **steward** is a housemate who also writes rules into the book, renames and retires them, starts or declines proposals, decides trials, sets up the house, and lets people in. Only stewards see email addresses.
 - Nobody proposes, backs or leaves a note in someone else's name.
+- Nobody backs their own proposal, or takes back someone else's backing. Changing a proposal clears its backers.
 - Only its author can reword or withdraw a proposal, or delete a note.
 
 ### Trials
@@ -42,7 +43,6 @@ The brief leaves these open. Each has the answer that the app gives today.
 - No two rules have the same name, unless one is retired. A rule's name and topic are labels, so renaming it shows on every date.
 - A retired rule leaves the book that day, for good, and keeps its history. It can't be retired while it has a waiting proposal, or a trial today or later.
 - How a trial is going counts each housemate once, by their latest note.
-- Nobody backs their own proposal. Changing a proposal clears its backers.
 - "In place of" is the last wording to have been made permanent, or else the original. That's as of today for a waiting proposal, its own days for a trial, and the day it was settled for one that never ran.
 - A proposal has to differ from the rule's standing wording. It may repeat an earlier proposal, and the form then says what became of that.
 - A rule's name has up to 60 characters, its wording 600, and a note or a reason 1,000.

@@ -63,6 +63,18 @@ test "backing counts once, and is cleared by a rewording" with scenarios {
   })
 }
 
+test "taking back your backing leaves everyone else's" with scenarios {
+  play(() => {
+    (sam, ann, bo) = (signed_in("steward"), moved_in("ann"), moved_in("bo"))
+    offer = proposed(sam, add_quiet_hours(sam), "Hush.")
+    for backer in [ann, bo] { backer.send(Server.proposals.set_backing(offer, true)) }
+    ann.send(Server.proposals.set_backing(offer, false))
+    reading = Server.cards.one(offer.value.id)
+    expect sam.send(reading).card.backers == ["bo"]
+    expect bo.send(reading).is_backed_by_me and not ann.send(reading).is_backed_by_me
+  })
+}
+
 // ## Through the page
 
 test "the trials that are about to lapse stand out, until they have" with scenarios, test_tabs {

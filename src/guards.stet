@@ -82,6 +82,22 @@ pub fn own_backing(before: State, after: State, tx: Tx) -> Bool {
   })
 }
 
+pub fn backing_stays(before: State, after: State, tx: Tx) -> Bool {
+  after.proposals.all_changes(before.proposals, (_, old_proposal, new_proposal) => {
+    was = old_proposal else return true
+    now = new_proposal else return false
+    was.terms != now.terms or was.backer_ids.all(id => id == tx.user_id or now.backer_ids.has(id))
+  })
+}
+
+pub fn no_self_backing(before: State, after: State) -> Bool {
+  after.proposals.all_new_values(
+    before.proposals,
+    proposal => proposal.backer_ids.has(proposal.author_id),
+    is_backed_by_author => not is_backed_by_author,
+  )
+}
+
 pub fn as_proposed(before: State, after: State) -> Bool {
   after.book.all_changes(before.book, (rule_id, old_rule, new_rule) => {
     now = new_rule else return true

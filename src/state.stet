@@ -99,6 +99,16 @@ pub State is saved_state.Stored {
     )
     proved require own_backing
 
+    backing_stays = tx.keeps_rule(
+      "only a rewording takes away someone else's backing",
+      guards.backing_stays(before, after, tx),
+    )
+    proved require backing_stays
+
+    no_self_backing =
+      tx.keeps_rule("nobody backs their own proposal", guards.no_self_backing(before, after))
+    proved require no_self_backing
+
     as_proposed =
       tx.keeps_rule("a trial tries just what was proposed", guards.as_proposed(before, after))
     proved require as_proposed

@@ -118,6 +118,18 @@ test "nobody backs a proposal in someone else's name" {
   expect broken_in_proposal("ann", "b", it => { it.terms.wording = "c" }) == rule
 }
 
+test "only a rewording takes away someone else's backing" {
+  rule = "only a rewording takes away someone else's backing"
+  expect broken_in_proposal("cy", "b", it => it.backer_ids.clear()) == ""
+  expect broken_in_proposal(each("ann", "bo", "sam"), "b", it => it.backer_ids.clear()) == rule
+  expect broken_in_proposal("bo", "b", it => { it.backer_ids = ["bo"] }) == rule
+}
+
+test "nobody backs their own proposal" {
+  expect broken_in_proposal("ann", "b", it => it.backer_ids.push("ann"))
+    == "nobody backs their own proposal"
+}
+
 fn broken_by_starting(started: Trial, status: rows.Status = :started) -> Text {
   broken_by("sam", db => {
     _ = db.book.update("quiet", rule => rule.timeline.trials.push(started))
