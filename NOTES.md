@@ -25,7 +25,7 @@ The brief leaves these open. Each has the answer that the app gives today.
 - After a trial's last day the previous wording applies, unless the trial was made permanent.
 - A rule never has two trials covering the same day, even when they're started at once.
 - Nobody can reword a trial that has begun, move its dates or erase it.
-- A trial tries exactly the wording that was proposed, as the steward saw it.
+- A trial tries exactly the wording that was proposed, for as many days, as the steward saw it.
 - A trial can only be made permanent on one of its days, and a decision is final.
 - The past is never rewritten: nothing that anyone does changes which wording applied on an earlier day.
 - Notes are left and deleted only on a trial's days. After that they're part of its record.
@@ -33,7 +33,7 @@ The brief leaves these open. Each has the answer that the app gives today.
 ## Other rules that you'd notice
 - One server is one house. It may have several stewards.
 - A day runs from midnight to midnight in the house's time zone, which is UTC until a steward sets it. Once there are rules, the zone can't be changed to one where it's still yesterday. Changing to one where it's already tomorrow ends today at once.
-- A trial lasts from 1 to 90 days, counting its first and its last. It begins today, or up to a year ahead.
+- A trial lasts from 1 to 90 days, counting its first and its last. It begins today, or up to 365 days ahead.
 - A trial is "about to lapse" on its last three days, unless it has been decided.
 - A trial that's made permanent ends that day, which frees the rest of its days for another.
 - A trial can't be ended early on its last day, since it lapses that night anyway.

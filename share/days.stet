@@ -10,7 +10,11 @@ pub const max_notice = 365
 // This stays put at the calendar's ends, since anyone can type the year 9999.
 pub fn plus(day: Date, count: Int) -> Date { day.plus_days(count) else day }
 
-pub fn last_of(first: Date, length: Length) -> Date { plus(first, length - 1) }
+pub fn last_of(first: Date, length: Length) -> Date {
+  claim if first.year < 9999 { time.days_between(first, result) + 1 == length }
+
+  plus(first, length - 1)
+}
 
 const weekdays: [Str; 7] = ["Mon", "Tue", "Wed", "Thu", "Fri", "Sat", "Sun"]
 

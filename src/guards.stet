@@ -1,7 +1,7 @@
 // The tests behind `State.rules`, which names each of them. They compare the State before and after
 // a change, and look only at the rows that it touched.
+import time
 import server/saved_state { Tx }
-import ../share/days
 import ./changes
 import ./roles { Role }
 import ./rows { Proposal }
@@ -115,7 +115,7 @@ pub fn as_proposed(before: State, after: State) -> Bool {
 fn is_trial_of(trial: Trial, proposal: Proposal) -> Bool {
   proposal.status is :waiting
     and trial.wording == proposal.terms.wording
-    and trial.planned_last_day == days.last_of(trial.first_day, proposal.terms.length)
+    and time.days_between(trial.first_day, trial.planned_last_day) + 1 == proposal.terms.length
 }
 
 // ## Notes

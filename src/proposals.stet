@@ -79,6 +79,9 @@ fn check_terms(terms: Terms, timeline: Timeline, today: Date) {
 }
 
 pub fn check_first_day(day: Date, today: Date) {
+  // The limit is written out, so that a slip in `max_notice` can't move it.
+  claim succeeds == (today <= day and day.day_number() - today.day_number() <= 365)
+
   if day < today { fail refusals.explain(:day_has_passed, today) }
   if time.days_between(today, day) > days.max_notice {
     fail calls.invalid("A trial has to begin within a year.")

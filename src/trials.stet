@@ -18,6 +18,9 @@ export mutation start(user: User, edit db: State, now: Now, seen: Seen<Offer>, f
   proposal = access.waiting_proposal(db, me, id)
   proposals.check_unchanged(seen, proposal)
   proposals.check_first_day(first_day, today)
+  if first_day.year == 9999 {
+    fail calls.invalid("That's too near the end of the calendar.")
+  }
 
   planned_last_day = days.last_of(first_day, proposal.terms.length)
   trial = Trial { id, wording: proposal.terms.wording, first_day, planned_last_day }

@@ -49,6 +49,23 @@ test "a trial that's made permanent on its last day stays" with scenarios {
   })
 }
 
+test "a trial can be asked for and booked 365 days ahead, and no further" with scenarios {
+  play(() => {
+    sam = signed_in("steward")
+    (furthest, too_far) =
+      (Date { year: 2028, month: 2, day: 29 }, Date { year: 2028, month: 3, day: 1 })
+    terms = rows.Terms { wording: "Hush.", length: 90, wished_day: furthest }
+    id = sam.send(Server.proposals.propose(add_quiet_hours(sam), terms))
+    offer = Seen.of(Offer { id, terms })
+    expect sam.send(Server.trials.start(offer, too_far)) fails e
+      and e.message.contains("within a year")
+    sam.send(Server.trials.start(offer, furthest))
+    edges = [(2, 28), (2, 29), (5, 28), (5, 29)]
+    expect edges.flat_map(((month, day)) => wordings(sam, Date.of(2028, month, day)))
+      == ["Quiet after 11.", "Hush.", "Hush.", "Quiet after 11."]
+  })
+}
+
 test "of two stewards who start overlapping trials at once, exactly one succeeds" with scenarios {
   play(() => {
     (sam, (kim, _)) = (signed_in("steward"), invited("kim", :steward))
