@@ -28,6 +28,7 @@ The brief leaves these open. Each has the answer that the app gives today.
 - A trial tries exactly the wording that was proposed, for as many days, as the steward saw it.
 - A trial can only be made permanent on one of its days, and a decision is final.
 - The past is never rewritten: nothing that anyone does changes which wording applied on an earlier day.
+- A proposal, a withdrawal, a decision and a note each have the date on which they were made, and the name of whoever made them.
 - Notes are left and deleted only on a trial's days. After that they're part of its record.
 
 ## Other rules that you'd notice

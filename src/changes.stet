@@ -27,6 +27,14 @@ pub fn only_goes_forward(was: Timeline, now: Timeline, today: Date) -> Bool {
     }
 }
 
+// Each new decision is in this steward's name.
+pub fn is_decided_by(was: Timeline, now: Timeline, steward_id: Str) -> Bool {
+  every i in 0..min(was.trials.size, now.trials.size) {
+    now.trials[i].decision == was.trials[i].decision
+      or now.trials[i].decision?.steward_id == steward_id
+  }
+}
+
 // What a rule has to be like when it's first saved.
 pub fn is_fresh(timeline: Timeline, today: Date) -> Bool {
   timeline.trials.is_empty() and (timeline.original?.since else today) == today

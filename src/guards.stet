@@ -118,6 +118,35 @@ fn is_trial_of(trial: Trial, proposal: Proposal) -> Bool {
     and time.days_between(trial.first_day, trial.planned_last_day) + 1 == proposal.terms.length
 }
 
+// ## When things happened, and who did them
+
+// `past_fixed` has the dates in a rule's timeline.
+pub fn dated_today(before: State, after: State, tx: Tx) -> Bool {
+  today = before.today(tx.now)
+  after.proposals.all_changes(before.proposals, (_, old_proposal, new_proposal) => {
+    now = new_proposal else return true
+    now.made_on == (old_proposal?.made_on else today) and match now.status {
+      :withdrawn(day) => day == today
+      :declined(answer) => answer.day == today
+      :waiting | :started => true
+    }
+  })
+}
+
+pub fn own_decision(before: State, after: State, tx: Tx) -> Bool {
+  answers_are_own = after.proposals.all_new_values(
+    before.proposals,
+    proposal => proposal.status,
+    status => if status is :declined(answer) { answer.steward_id == tx.user_id } else { true },
+  )
+
+  answers_are_own and after.book.all_changes(before.book, (_, old_rule, new_rule) => {
+    was = old_rule else return true
+    now = new_rule else return true
+    changes.is_decided_by(was.timeline, now.timeline, tx.user_id)
+  })
+}
+
 // ## Notes
 
 pub fn own_note(before: State, after: State, tx: Tx) -> Bool {

@@ -113,6 +113,18 @@ pub State is saved_state.Stored {
       tx.keeps_rule("a trial tries just what was proposed", guards.as_proposed(before, after))
     proved require as_proposed
 
+    dated_today = tx.keeps_rule(
+      "what happens to a proposal is dated that day",
+      guards.dated_today(before, after, tx),
+    )
+    proved require dated_today
+
+    own_decision = tx.keeps_rule(
+      "nobody declines or decides in someone else's name",
+      guards.own_decision(before, after, tx),
+    )
+    proved require own_decision
+
     own_note =
       tx.keeps_rule("only its author leaves or deletes a note", guards.own_note(before, after, tx))
     proved require own_note

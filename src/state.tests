@@ -33,9 +33,9 @@ fn rule_with(timeline: Timeline) -> Rule {
 }
 
 table role_of(user_id: Str) -> Role {
-  "sam" => :steward
-  "new" => :newcomer
-  else  => :housemate
+  "sam" or "kim" => :steward
+  "new"          => :newcomer
+  else           => :housemate
 }
 
 // The name of the first rule that this edit breaks, or "" if it's allowed.
@@ -96,7 +96,7 @@ fn broken_in_proposal(user_id: Str, id: Str, make_edit: fn(edit Proposal)) -> Te
 
 test "only its author makes, rewords or withdraws a proposal" {
   rule = "only its author makes, rewords or withdraws a proposal"
-  expect broken_by("ann", db => db.proposals.put(each("b", "c"), by_ann("c"))) == ""
+  expect broken_by("ann", day: 3, db => db.proposals.put(each("b", "c"), by_ann("c"))) == ""
   expect broken_by("sam", db => db.proposals.put(each("b", "c"), by_ann("c"))) == rule
   expect broken_by("new", db => db.proposals.put("c", Proposal { ..by_ann("c"), author_id: "new" }))
     == rule
@@ -144,6 +144,27 @@ test "a trial tries just what was proposed" {
   expect broken_by_starting(tried("b", 7, 10)) == rule
   expect broken_by_starting(tried("c", 7, 9)) == rule
   expect broken_by_starting(Trial { ..tried("b", 7, 9), wording: "c" }) == rule
+}
+
+fn declined_by(steward_id: Str, day: Int) -> rows.Status {
+  :declined(rows.Answer { day: march(day), steward_id, remark: "" })
+}
+
+test "what happens to a proposal is dated that day" {
+  rule = "what happens to a proposal is dated that day"
+  (day, broken) = each((3, rule), (5, ""), (6, rule))
+  made = Proposal { ..by_ann("c"), made_on: march(day) }
+  expect broken_by("ann", db => db.proposals.put("c", made)) == broken
+  expect broken_in_proposal("ann", "b", it => { it.status = :withdrawn(march(day)) }) == broken
+  expect broken_in_proposal("sam", "b", it => { it.status = declined_by("sam", day) }) == broken
+  expect broken_in_proposal("ann", "b", it => { it.made_on = march(5) }) == rule
+}
+
+test "nobody declines or decides in someone else's name" {
+  (steward, broken) =
+    each(("sam", ""), ("kim", "nobody declines or decides in someone else's name"))
+  expect broken_in_proposal(steward, "b", it => { it.status = declined_by("sam", 5) }) == broken
+  expect broken_in_timeline(steward, it => { it.trials[0].decision = decided(:kept, 5) }) == broken
 }
 
 test "only its author leaves or deletes a note" {
