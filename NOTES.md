@@ -26,6 +26,7 @@ The brief leaves these open. Each has the answer that the app gives today.
 - A rule never has two trials covering the same day, even when they're started at once.
 - Nobody can reword a trial that has begun, move its dates or erase it.
 - A trial tries exactly the wording that was proposed, for as many days, as the steward saw it.
+- Each started proposal has exactly one trial, in its own rule, and no other proposal has any.
 - A trial can only be made permanent on one of its days, and a decision is final.
 - The past is never rewritten: nothing that anyone does changes which wording applied on an earlier day.
 - A proposal, a withdrawal, a decision and a note each have the date on which they were made, and the name of whoever made them.

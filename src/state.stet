@@ -7,6 +7,7 @@ import server/saved_state
 import server/store
 import ../share/words { UserName }
 import ./guards
+import ./links
 import ./roles { Role }
 import ./rows { House, Note, Proposal, ProposalIndexes, Rule }
 import ./trial { Trial }
@@ -134,5 +135,24 @@ pub State is saved_state.Stored {
       guards.notes_in_time(before, after, tx),
     )
     proved require notes_in_time
+
+    // No mutation breaks a link, even without the guards in `invariants`.
+    if not tx.skips_proof {
+      proved require if links.are_sound(before) { links.are_sound(after) }
+    }
+  }
+
+  // This runs after every change too, and on all the rows that a new build finds when it starts.
+  fn invariants(before: State, after: State, edit checks: saved_state.Checks) {
+    proposals_fit = links.proposals_fit_rules(before, after)
+    checks.guard_rule(
+      "a proposal has a trial just if it's started, and never waits on a retired rule",
+      proposals_fit,
+    )
+
+    trials_proposed = links.trials_have_proposals(before, after)
+    checks.guard_rule("each trial has a proposal of its own", trials_proposed)
+
+    proved require if links.are_sound(before) and checks.have_passed() { links.are_sound(after) }
   }
 }

@@ -6,7 +6,7 @@ import ./trial { Trial }
 
 // It's March 5, and the rule "quiet" is trying "a" from the 4th to the 6th. Ann's proposal
 // "b" is waiting, and Cy backs it. Ann has left a note.
-fn sample_state() -> State {
+pub fn sample_state() -> State {
   var db = State {}
   db.book.insert("quiet", rule_with(sample()))
   db.proposals.insert("a", Proposal { ..by_ann("a"), status: :started })
@@ -19,7 +19,7 @@ fn note_by(author_id: Str) -> Private<Note> {
   Private(author_id, Note { day: march(5), mood: :mixed, text: "Hm." })
 }
 
-fn by_ann(wording: Str) -> Proposal {
+pub fn by_ann(wording: Str) -> Proposal {
   Proposal {
     rule_id: "quiet",
     author_id: "ann",
@@ -28,7 +28,7 @@ fn by_ann(wording: Str) -> Proposal {
   }
 }
 
-fn rule_with(timeline: Timeline) -> Rule {
+pub fn rule_with(timeline: Timeline) -> Rule {
   Rule { heading: Heading { title: "Quiet hours", topic: :noise }, timeline }
 }
 

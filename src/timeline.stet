@@ -124,6 +124,7 @@ pub fn Timeline.decide(edit self, id: Str, decision: Decision) {
   claim succeeds
     == ((old self).find(id) is some(found) and found.can_be(decision.verdict, decision.day))
   claim if succeeds { @find(id)?.decision == decision }
+  claim changes.keeps_trials(old self, self) and @trials.size == (old @trials).size
   claim changes.only_goes_forward(old self, self, decision.day)
   claim never panics
 

@@ -6,6 +6,7 @@ import server/backend { Now, User }
 import ../share/days
 import ../share/words { Remark }
 import ./access
+import ./links
 import ./proposals
 import ./proposals { Offer }
 import ./refusals
@@ -40,10 +41,15 @@ export mutation decide(
   verdict: Verdict,
   remark: Remark,
 ) {
+  claim if links.are_sound(old db) { links.are_sound(db) }
+
   (me, today) = (access.steward(user), db.today(now))
   rule_id = access.proposal(db, me, id).rule_id
   decision = Decision { verdict, day: today, steward_id: me.id, remark }
   var rule = access.rule(db, me, rule_id)
+  spec was = rule.timeline
   rule.timeline.decide(id, decision) catch refusal { fail refusals.explain(refusal, today) }
+  prove every i in 0..was.trials.size { rule.timeline.trials[i].id == was.trials[i].id }
+  prove if links.has_distinct_ids(was) { links.has_distinct_ids(rule.timeline) }
   db.book.put(rule_id, rule)
 }
