@@ -6,7 +6,9 @@ import ../share/days
 import ../share/stages { Stage }
 import ./access
 import ./access { Housemate }
+import ./links
 import ./notes
+import ./promises
 import ./rows { Answer, Heading, Mood, Proposal, Terms }
 import ./state { State }
 import ./timeline { Timeline }
@@ -85,13 +87,47 @@ fn all(db: State, me: Housemate, today: Date) -> List<Card> {
 }
 
 pub fn card(db: State, me: Housemate, id: Str, today: Date) -> Card {
+  claim if links.are_sound(db) { succeeds == db.proposals.has(id) }
+  claim if succeeds {
+    db.proposals.row(id) is some(saved)
+      and result.id == id
+      and result.rule_id == saved.rule_id
+      and result.terms == saved.terms
+  }
+
+  // A trial's card has its days and its stage, and the wording that it replaces.
+  claim if succeeds and db.trial(id) is some(tried) {
+    result.run?.first_day == tried.first_day and result.run?.last_day == tried.last_day()
+  }
+
+  claim if succeeds and links.are_sound(db) and db.trial(id) is some(tried) {
+    result.stage == trial_stage(tried, today)
+      and if tried.covers(tried.first_day) {
+        db.book.row(result.rule_id) is some(saved)
+          and result.previous == saved.timeline.standing_wording(tried.first_day, without_id: id)
+      }
+  }
+
   proposal = access.proposal(db, me, id)
   rule = access.rule(db, me, proposal.rule_id)
   trial = rule.timeline.find(id)
+
+  // So `stage_of` can't panic.
+  prove if links.are_sound(db) and proposal.status is :started { trial is not none }
   closing = closing_of(db, me, proposal, trial)
 
   // Something that's settled is compared with the wording of its own time.
   compared_on = closing?.day else (trial?.first_day else today)
+  proof {
+    if links.are_sound(db) and trial is some(tried) and tried.covers(tried.first_day) {
+      prove proposal.status is :started
+      prove tried.covers(compared_on)
+      promises.a_trial_replaces_one_wording(rule.timeline, tried, tried.first_day, compared_on)
+      prove rule.timeline.standing_wording(compared_on, id)
+        == rule.timeline.standing_wording(tried.first_day, id)
+    }
+  }
+
   Card {
     id,
     rule_id: proposal.rule_id,
@@ -142,6 +178,8 @@ const warning_days = 3
 fn trial_stage(trial: Trial, today: Date) -> Stage {
   // The page never says that a trial is running when its wording doesn't apply.
   claim result.is_running() == (trial.decision is none and trial.covers(today))
+  claim (result == :about_to_lapse)
+    == (result.is_running() and trial.planned_last_day.day_number() - today.day_number() <= 2)
 
   match trial.decision?.verdict {
     some(:kept) => :kept

@@ -3,6 +3,7 @@
 import time { Date }
 import ./changes
 import ./timeline { Timeline }
+import ./trial { Trial }
 
 pub proof fn no_day_has_two_trials(timeline: Timeline, i: Size, j: Size, day: Date) {
   require i < j < timeline.trials.size
@@ -56,6 +57,11 @@ pub proof fn the_standing_wording_applies_between_trials(timeline: Timeline, day
   require every trial in timeline.trials { not trial.covers(day) and trial.id != id }
   require (timeline.original?.since else day) <= day and not timeline.is_retired_by(day)
   claim timeline.standing_wording(day, without_id: id) == timeline.wording_on(day)
+}
+
+pub proof fn a_trial_replaces_one_wording(timeline: Timeline, trial: Trial, a: Date, b: Date) {
+  require timeline.trials.has(trial) and trial.covers(a) and trial.covers(b)
+  claim timeline.standing_wording(a, trial.id) == timeline.standing_wording(b, trial.id)
 }
 
 // What a trial is said to replace, on any of its days, comes back if nothing is made permanent.

@@ -93,7 +93,15 @@ pub fn Timeline.trial_on(self, day: Date) -> Trial? {
   @trials.first_where(trial => trial.covers(day))
 }
 
-pub fn Timeline.find(self, id: Str) -> Trial? { @trials.first_where(trial => trial.id == id) }
+pub fn Timeline.find(self, id: Str) -> Trial? {
+  claim if result is some(found) {
+    found.id == id and @trials.has(found)
+  } else {
+    every trial in @trials { trial.id != id }
+  }
+
+  @trials.first_where(trial => trial.id == id)
+}
 
 // ## Changes
 // Breaking a type's `where` would be a panic, so `never panics` says that these can't make two

@@ -46,6 +46,7 @@ pub fn Trial.covers(self, day: Date) -> Bool {
   }
 
   claim if @decision is none and @first_day <= day <= @planned_last_day { result }
+  claim if @decision is some(made) { result == (@first_day <= day <= made.day) }
 
   @first_day <= day <= @last_day()
 }
