@@ -4,6 +4,8 @@ import server/backend { Now, User }
 import ./access
 import ./cards
 import ./cards { Card }
+import ./links
+import ./roles { Role }
 import ./rows { Heading, Rule }
 import ./state { State }
 import ./stretches
@@ -18,10 +20,32 @@ pub data Book { today: Date, day: Date, entries: List<Entry> = [], absent: List<
 
 // With no day, this is today's.
 export query on_day(user: User, db: State, now: Now, chosen_day: Date?) -> Book {
+  claim if links.are_sound(db) { succeeds == (user.role >= Role.housemate.rank()) }
+  claim if succeeds { result.day == (chosen_day else db.today(now)) }
+
+  // It has each rule that applies that day, with that day's wording, and it has no others.
+  claim if succeeds {
+    every entry in result.entries { is_faithful(entry, db, result.day) }
+  }
+
+  claim if succeeds {
+    every id: Text {
+      if db.book.row(id) is some(rule) and rule.timeline.wording_on(result.day) is not none {
+        result.entries.any(entry => entry.id == id)
+      }
+    }
+  }
+
   (me, today) = (access.housemate(user), db.today(now))
   day = chosen_day else today
+  rules = access.rules(db, me)
   var book = Book { today, day }
-  for (id, rule) in access.rules(db, me) {
+  for done, (id, rule) in rules {
+    invariant every entry in book.entries { is_faithful(entry, db, day) }
+    invariant every i in 0..done {
+      rules[i].1.timeline.wording_on(day) is none or book.entries.any(it => it.id == rules[i].0)
+    }
+
     if rule.timeline.wording_on(day) is some(wording) {
       trial = rule.timeline.trial_on(day).map(it => cards.card(db, me, it.id, today))
       book.entries.push(Entry { id, heading: rule.heading, wording, trial })
@@ -31,6 +55,17 @@ export query on_day(user: User, db: State, now: Now, chosen_day: Date?) -> Book 
   }
 
   book
+}
+
+spec fn is_faithful(entry: Entry, db: State, day: Date) -> Bool {
+  rule = db.book.row(entry.id) else return false
+  entry.heading == rule.heading
+    and rule.timeline.wording_on(day) == entry.wording
+    and if entry.trial is some(card) {
+      rule.timeline.trials.any(trial => trial.covers(day) and trial.id == card.id)
+    } else {
+      not rule.timeline.trials.any(trial => trial.covers(day))
+    }
 }
 
 pub data Story {
