@@ -6,6 +6,7 @@ import server/private_rows { Private }
 import ../share/words { NoteText }
 import ./access
 import ./access { Housemate }
+import ./roles { Role }
 import ./rows { Mood, Note }
 import ./state { State }
 
@@ -50,6 +51,11 @@ export mutation add(
   mood: Mood,
   text: NoteText,
 ) {
+  claim succeeds
+    == (user.role >= Role.housemate.rank()
+      and (old db).trial(trial_id) is some(trial)
+      and trial.covers((old db).today(old tx.now)))
+
   (me, today) = (access.housemate(user), db.today(tx.now))
   check_is_running(db, trial_id, today)
   db.notes.insert((trial_id, tx.new_id()), Private(me.id, Note { day: today, mood, text }))

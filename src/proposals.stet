@@ -7,6 +7,7 @@ import ../share/days
 import ../share/words { Remark }
 import ./access
 import ./refusals
+import ./roles { Role }
 import ./rows { Answer, Heading, Proposal, Rule, Terms }
 import ./rules
 import ./state { State }
@@ -20,6 +21,12 @@ pub fn check_unchanged(seen: Seen<Offer>, proposal: Proposal) {
     Offer { id: seen.value.id, terms: proposal.terms },
     message: "This proposal has just been changed. Read it again first.",
   )
+}
+
+spec fn is_waiting_as_seen(db: State, offer: Offer) -> Bool {
+  db.proposals.row(offer.id) is some(saved)
+    and saved.status is :waiting
+    and saved.terms == offer.terms
 }
 
 // Returns the proposal's id.
@@ -89,12 +96,29 @@ pub fn check_first_day(day: Date, today: Date) {
 }
 
 export mutation withdraw(user: User, edit db: State, now: Now, id: Text) {
+  claim succeeds
+    == (user.role >= Role.housemate.rank()
+      and (old db).proposals.row(id) is some(saved)
+      and saved.status is :waiting
+      and saved.author_id == user.id)
+  claim if succeeds {
+    db.proposals.row(id)?.status == :withdrawn((old db).today(now))
+  }
+
   proposal = access.own_waiting_proposal(db, access.housemate(user), id)
   db.proposals.put(id, Proposal { ..proposal, status: :withdrawn(db.today(now)) })
 }
 
 // Backing says "I'd try this". It's advice for the steward, and not a vote.
 export mutation set_backing(user: User, edit db: State, seen: Seen<Offer>, is_backing: Bool) {
+  claim succeeds
+    == (user.role >= Role.housemate.rank()
+      and is_waiting_as_seen(old db, seen.value)
+      and (old db).proposals.row(seen.value.id)?.author_id != user.id)
+  claim if succeeds {
+    db.proposals.row(seen.value.id)?.backer_ids.has(user.id) == is_backing
+  }
+
   me = access.housemate(user)
   var proposal = access.waiting_proposal(db, me, seen.value.id)
   check_unchanged(seen, proposal)
@@ -105,6 +129,11 @@ export mutation set_backing(user: User, edit db: State, seen: Seen<Offer>, is_ba
 }
 
 export mutation decline(user: User, edit db: State, now: Now, seen: Seen<Offer>, remark: Remark) {
+  claim succeeds == (user.role >= Role.steward.rank() and is_waiting_as_seen(old db, seen.value))
+  claim if succeeds {
+    db.proposals.row(seen.value.id)?.status is some(:declined(_))
+  }
+
   me = access.steward(user)
   proposal = access.waiting_proposal(db, me, seen.value.id)
   check_unchanged(seen, proposal)

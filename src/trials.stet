@@ -10,11 +10,27 @@ import ./links
 import ./proposals
 import ./proposals { Offer }
 import ./refusals
+import ./roles { Role }
 import ./rows { Proposal }
 import ./state { State }
 import ./trial { Decision, Trial, Verdict }
 
 export mutation start(user: User, edit db: State, now: Now, seen: Seen<Offer>, first_day: Date) {
+  claim if links.are_sound(old db) {
+    succeeds
+      == (user.role >= Role.steward.rank()
+        and can_start(old db, seen.value, first_day, (old db).today(now)))
+  }
+
+  // The trial is the one that the steward saw, from the day that they chose.
+  claim if succeeds and links.are_sound(old db) {
+    db.trial(seen.value.id) is some(saved)
+      and saved.wording == seen.value.terms.wording
+      and saved.first_day == first_day
+      and saved.planned_last_day.day_number()
+        == first_day.day_number() + seen.value.terms.length - 1
+  }
+
   (me, today, id) = (access.steward(user), db.today(now), seen.value.id)
   proposal = access.waiting_proposal(db, me, id)
   proposals.check_unchanged(seen, proposal)
@@ -31,6 +47,21 @@ export mutation start(user: User, edit db: State, now: Now, seen: Seen<Offer>, f
   db.proposals.put(id, Proposal { ..proposal, status: :started })
 }
 
+spec fn can_start(db: State, offer: Offer, first_day: Date, today: Date) -> Bool {
+  proposal = db.proposals.row(offer.id) else return false
+  rule = db.book.row(proposal.rule_id) else return false
+  first = first_day.day_number()
+  proposal.status is :waiting
+    and proposal.terms == offer.terms
+    and 0 <= first - today.day_number() <= 365
+    and first_day.year < 9999
+    and every other in rule.timeline.trials {
+      other.decision?.verdict == :called_off
+        or other.last_day().day_number() < first
+        or first + offer.terms.length <= other.first_day.day_number()
+    }
+}
+
 // This needs no `Seen`. A trial's wording can't have changed, and each verdict is only accepted on
 // the days that it suits.
 export mutation decide(
@@ -42,6 +73,11 @@ export mutation decide(
   remark: Remark,
 ) {
   claim if links.are_sound(old db) { links.are_sound(db) }
+  claim succeeds
+    == (user.role >= Role.steward.rank()
+      and (old db).trial(id) is some(tried)
+      and tried.can_be(verdict, (old db).today(now)))
+  claim if succeeds { db.trial(id)?.decision?.verdict == verdict }
 
   (me, today) = (access.steward(user), db.today(now))
   rule_id = access.proposal(db, me, id).rule_id
