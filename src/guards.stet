@@ -49,6 +49,30 @@ pub fn past_fixed(before: State, after: State, tx: Tx) -> Bool {
   })
 }
 
+// A retired rule never comes back, so only a new name can clash.
+pub fn titles_differ(before: State, after: State) -> Bool {
+  after.book.all_changes(before.book, (id, old_rule, new_rule) => {
+    title = new_rule?.heading.title else return true
+    old_rule?.heading.title == title or not is_title_taken(after, id, title)
+  })
+}
+
+fn is_title_taken(db: State, id: Str, title: Str) -> Bool {
+  claim if result {
+    any other_id: Text {
+      other_id != id and db.book.row(other_id) is some(other) and other.holds_title(title)
+    }
+  }
+
+  db.book.all()
+    .keys()
+    .any(
+      other_id => other_id != id
+        and db.book.get(other_id) is some(other)
+        and other.holds_title(title)
+    )
+}
+
 // ## Proposals
 
 pub fn own_proposal(before: State, after: State, tx: Tx) -> Bool {

@@ -1,6 +1,7 @@
 // The rows that the server saves. state.stet has their tables.
 import time { Date }
 import tzdata
+import unicode
 import server/store
 import ../share/days { Length }
 import ../share/topics { Topic }
@@ -17,6 +18,11 @@ pub fn House.date_at(self, moment: Moment) -> Date {
 
 pub data Heading { title: Title, topic: Topic }
 pub data Rule { heading: Heading, timeline: Timeline }
+
+// Retiring a rule frees its name.
+pub fn Rule.holds_title(self, title: Str) -> Bool {
+  @timeline.retired_on is none and unicode.name_key(@heading.title) == unicode.name_key(title)
+}
 
 // What a housemate asks to try.
 pub data Terms {

@@ -1,6 +1,5 @@
 // What a steward does to the book outside a trial. None of it rewords a rule.
 import calls { Edit }
-import unicode
 import server/backend { Now, Tx, User }
 import ../share/words { Wording }
 import ./access
@@ -46,9 +45,11 @@ export mutation retire(user: User, edit db: State, now: Now, id: Text) {
 }
 
 pub fn check_title_is_free(db: State, me: Housemate, id: Str, title: Str) {
+  claim fails
+    == db.book.entries().any(((other_id, other)) => other_id != id and other.holds_title(title))
+
   for (other_id, other) in access.rules(db, me) {
-    is_same = unicode.name_key(other.heading.title) == unicode.name_key(title)
-    if is_same and other_id != id and other.timeline.retired_on is none {
+    if other_id != id and other.holds_title(title) {
       fail calls.invalid(
         "There's already a rule called “{other.heading.title}”. Propose new wording for it, or choose another name."
       )

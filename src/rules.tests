@@ -4,6 +4,7 @@ import ./account { signed_in }
 import ./household { lived_in }
 import ./main { play }
 import ./people { moved_in }
+import ./proposals { proposed_rule }
 
 const quiet_hours = Heading { title: "Quiet hours", topic: :noise }
 
@@ -18,6 +19,8 @@ test "two rules can't have the same name until one is retired" with scenarios {
     (quiet, shouted) = (add_quiet_hours(sam), Heading { title: " QUIET hours", topic: :other })
     expect sam.send(Server.rules.add(shouted, "Hush.")) fails e
       and e.message.starts_with("There's already a rule called “Quiet hours”.")
+    expect proposed_rule(sam, "quiet hours", "Hush.") fails e
+      and e.message.contains("already a rule")
 
     dishes = Heading { title: "Dishes", topic: :kitchen }
     renaming =

@@ -82,6 +82,10 @@ pub State is saved_state.Stored {
     past_fixed = tx.keeps_rule("the past is never rewritten", guards.past_fixed(before, after, tx))
     proved require past_fixed
 
+    titles_differ =
+      tx.keeps_rule("no two rules have the same name", guards.titles_differ(before, after))
+    proved require titles_differ
+
     own_proposal = tx.keeps_rule(
       "only its author makes, rewords or withdraws a proposal",
       guards.own_proposal(before, after, tx),

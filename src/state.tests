@@ -28,8 +28,8 @@ pub fn by_ann(wording: Str) -> Proposal {
   }
 }
 
-pub fn rule_with(timeline: Timeline) -> Rule {
-  Rule { heading: Heading { title: "Quiet hours", topic: :noise }, timeline }
+pub fn rule_with(timeline: Timeline, title: Str = "Quiet hours") -> Rule {
+  Rule { heading: Heading { title, topic: :noise }, timeline }
 }
 
 table role_of(user_id: Str) -> Role {
@@ -64,9 +64,9 @@ test "only a steward changes the book or the house" {
   expect broken_in_timeline("sam", it => { it.trials[0].decision = decided(:kept, 5) }) == ""
   expect broken_in_timeline("ann", it => { it.trials[0].decision = decided(:kept, 5) }) == rule
   expect broken_by("ann", db => { db.house.name = "Ann's" }) == rule
-  expect broken_by("ann", db => db.book.put("more", rule_with(Timeline {}))) == ""
-  expect broken_by("new", db => db.book.put("more", rule_with(Timeline {}))) == rule
-  written = rule_with(Timeline { original: Original { wording: "x", since: march(5) } })
+  expect broken_by("ann", db => db.book.put("more", rule_with(Timeline {}, "Pets"))) == ""
+  expect broken_by("new", db => db.book.put("more", rule_with(Timeline {}, "Pets"))) == rule
+  written = rule_with(Timeline { original: Original { wording: "x", since: march(5) } }, "Pets")
   expect broken_by("sam", db => db.book.put("more", written)) == ""
   expect broken_by("ann", db => db.book.put("more", written)) == rule
 }
@@ -88,6 +88,11 @@ test "the past is never rewritten" {
     == rule
   expect broken_by("sam", db => db.book.put("more", rule_with(sample()))) == rule
   expect broken_by("sam", db => { db.house.time_zone = "America/Denver" }) == rule
+}
+
+test "no two rules have the same name" {
+  expect broken_by("ann", db => db.book.put("more", rule_with(Timeline {}, " QUIET hours")))
+    == "no two rules have the same name"
 }
 
 fn broken_in_proposal(user_id: Str, id: Str, make_edit: fn(edit Proposal)) -> Text {
