@@ -1,0 +1,243 @@
+// Plays random weeks in a house, on the real server and in a plain diary. They have to accept the
+// same requests, and tell the same story. The diary follows NOTES.md, and calls none of the
+// server's code. Its days count from March 1, which is day 0.
+import calls { Seen }
+import random
+import time { Date }
+import server/scenarios { TestClient, kill }
+import ../share/stages { Stage }
+import ./account { signed_in }
+import ./book
+import ./cards { Card, Closing, Run }
+import ./main { play, skip_days }
+import ./notes
+import ./people { moved_in }
+import ./proposals { Offer, proposed, reworded }
+import ./rows { Heading, Mood }
+import ./rules { add_quiet_hours }
+import ./timeline { march }
+import ./trial { Verdict }
+import ./trials
+
+const names: [Str; 3] = ["Steward", "ann", "bo"]
+const steward = 0
+
+fn date(day: Int) -> Date { march(1).plus_days(day) else panic("a run lasts only weeks") }
+
+data Jotting { person: Int, day: Int, mood: Mood }
+data Ending { stage: Stage, day: Int, person: Int, remark: Text }
+
+data Idea {
+  offer: Offer,
+  author: Int,
+  made_on: Int,
+  backers: List<Int> = [],
+  first_day: Int? = none,
+  days: List<Int> = [],  // every day that its trial covers
+  ending: Ending? = none,
+  jottings: List<Jotting> = [],  // newest first
+}
+
+data Diary {
+  rule_id: Text,
+  today: Int = 0,
+  ideas: List<Idea> = [],
+  kept: List<(Int, Offer)> = [],  // with the day, in the order that they were made permanent
+}
+
+fn Diary.on_trial(self, day: Int) -> Offer? { @ideas.first_where(it => it.days.has(day))?.offer }
+
+fn Diary.standing(self, day: Int, without_id: Str = "") -> Text {
+  latest = @kept.last_where(((kept_on, offer)) => kept_on <= day and offer.id != without_id)
+  if latest is some((_, offer)) { offer.terms.wording } else { "Quiet after 11." }
+}
+
+fn Diary.stage(self, idea: Idea) -> Stage {
+  if idea.ending is some(ending) { return ending.stage }
+  first_day = idea.first_day else return :waiting
+  if @today < first_day { return :booked }
+  match idea.days.count(day => day >= @today) {
+    0 => :lapsed
+    1..=3 => :about_to_lapse
+    else => :running
+  }
+}
+
+fn Diary.card(self, idea: Idea) -> Card {
+  last_day = idea.days.last() else (idea.ending?.day else @today)
+  var moods = List<Mood>(), counted = Set<Int>()
+  for jotting in idea.jottings {
+    if not counted.has(jotting.person) { moods.push(jotting.mood) }
+    counted.add(jotting.person)
+  }
+
+  Card {
+    id: idea.offer.id,
+    rule_id: @rule_id,
+    heading: Heading { title: "Quiet hours", topic: :noise },
+    author: names[idea.author],
+    made_on: date(idea.made_on),
+    terms: idea.offer.terms,
+    previous: @standing(last_day, without_id: idea.offer.id),
+    stage: @stage(idea),
+    run: idea.first_day.map(first_day => Run {
+      first_day: date(first_day),
+      last_day: date(last_day),
+      is_followed: @on_trial(last_day + 1) is not none,
+    }),
+    closing: idea.ending.map(it => Closing {
+      day: date(it.day),
+      name: names[it.person],
+      remark: it.remark,
+    }),
+    backers: idea.backers.map(person => Text(names[person])),
+    moods,
+  }
+}
+
+// ## Acting on a proposal
+
+type Act =
+  | reword
+  | withdraw
+  | back(Bool)
+  | decline
+  | start(delay: Int)
+  | decide(Verdict)
+  | note(Mood)
+
+fn Diary.allows(self, idea: Idea, person: Int, act: Act) -> Bool {
+  stage = @stage(idea)
+  is_running = idea.ending is none and idea.days.has(@today)
+  match act {
+    :reword | :withdraw => stage is :waiting and person == idea.author
+    :back(_) => stage is :waiting and person != idea.author
+    :note(_) => idea.days.has(@today)
+    _ if person != steward => false
+    :decline => stage is :waiting
+    :start(delay) =>
+      stage is :waiting and delay >= 0 and @days_for(idea, delay).all(day => @on_trial(day) is none)
+    :decide(:kept) => is_running
+    :decide(:ended_early) => is_running and idea.days.has(@today + 1)
+    :decide(:called_off) => stage is :booked
+  }
+}
+
+fn Diary.days_for(self, idea: Idea, delay: Int) -> List<Int> {
+  List.filled_by(idea.offer.terms.length, i => @today + delay + i)
+}
+
+fn Diary.record(edit self, position: Int, person: Int, act: Act) {
+  var idea = @ideas[position]
+  ending = Ending { stage: :declined, day: @today, person, remark: "We talked." }
+  match act {
+    :reword => {
+      idea.offer.terms.wording = "{idea.offer.terms.wording}!"
+      idea.backers.clear()
+    }
+    :withdraw => idea.ending = Ending { ..ending, stage: :withdrawn, remark: "" }
+    :back(is_backing) => {
+      idea.backers.retain(other => other != person)
+      if is_backing { idea.backers.push(person) }
+    }
+    :decline => idea.ending = ending
+    :start(delay) => {
+      idea.first_day = @today + delay
+      idea.days = @days_for(idea, delay)
+    }
+    :decide(verdict) => {
+      stage = Stage.from_name(verdict.name) else panic("each verdict has a stage of its name")
+      idea.ending = Ending { ..ending, stage }
+      idea.days.retain(day => day <= @today)
+      if verdict is :kept { @kept.push((@today, idea.offer)) }
+    }
+    :note(mood) => idea.jottings.insert(0, Jotting { person, day: @today, mood })
+  }
+
+  @ideas[position] = idea
+}
+
+fn send(client: TestClient, offer: Offer, act: Act, today: Int) {
+  seen = Seen.of(offer)
+  match act {
+    :reword => _ = reworded(client, seen, "{offer.terms.wording}!")
+    :withdraw => client.send(Server.proposals.withdraw(offer.id))
+    :back(is_backing) => client.send(Server.proposals.set_backing(seen, is_backing))
+    :decline => client.send(Server.proposals.decline(seen, "We talked."))
+    :start(delay) => client.send(Server.trials.start(seen, date(today + delay)))
+    :decide(verdict) => client.send(Server.trials.decide(offer.id, verdict, "We talked."))
+    :note(mood) => client.send(Server.notes.add(offer.id, mood, "Hm."))
+  }
+}
+
+// ## Comparing
+
+fn expect_same_cards(diary: Diary, reader: TestClient) {
+  expected = diary.ideas.map(idea => diary.card(idea))
+  open: [Stage] = [:waiting, :booked, :running, :about_to_lapse]
+  expect reader.send(Server.cards.open()).cards == expected.filter(it => open.has(it.stage))
+  expect reader.send(Server.cards.settled()).cards == expected.filter(it => not open.has(it.stage))
+}
+
+fn expect_same_notes(diary: Diary, reader: TestClient) {
+  for idea in diary.ideas {
+    expect reader.send(Server.notes.on_trial(idea.offer.id)).map(it => (it.author, it.day, it.mood))
+      == idea.jottings.map(it => (Text(names[it.person]), date(it.day), it.mood))
+  }
+}
+
+fn expect_same_book(diary: Diary, reader: TestClient) {
+  story = reader.send(Server.book.story(diary.rule_id))
+  expect story.standing_wording == diary.standing(diary.today)
+  for day in 0..diary.today + 12 {
+    tried = diary.on_trial(day)
+    wording: Text = tried?.terms.wording else diary.standing(day)
+    entries = reader.send(Server.book.on_day(date(day))).entries
+    expect entries.map(it => (it.wording, it.trial?.id)) == [(wording, tried?.id)]
+
+    stretches =
+      story.stretches.filter(it => it.first_day <= date(day) <= (it.last_day else date(day)))
+    expect stretches.map(it => (it.wording, it.is_trial)) == [(some(wording), tried is not none)]
+  }
+}
+
+const acts: List<Act> = [
+  :reword, :withdraw, :back(true), :back(true), :back(false), :decline,
+  :start(-1), :start(0), :start(0), :start(1), :start(2), :start(5),
+  :decide(:kept), :decide(:kept), :decide(:ended_early), :decide(:called_off),
+  :note(:working), :note(:not_working),
+]
+
+test "the server agrees with a plain diary" (seed: u32) with scenarios {
+  set_time_limit(5m)
+  play(() => {
+    clients = [signed_in("steward"), moved_in("ann"), moved_in("bo")]
+    var diary = Diary { rule_id: add_quiet_hours(clients[steward]) }, dice = random.new(seed)
+    for day in 0..12 {
+      author = dice.below(3)
+      offer = proposed(clients[author], diary.rule_id, "Idea {day}", 1 + dice.below(5)).value
+      diary.ideas.push(Idea { offer, author, made_on: day })
+      for _ in 0..40 {
+        (person, position) = (dice.below(3), dice.below(diary.ideas.size))
+        (idea, act) = (diary.ideas[position], acts[dice.below(acts.size)])
+        if diary.allows(idea, person, act) {
+          send(clients[person], idea.offer, act, day)
+          diary.record(position, person, act)
+        } else if dice.below(10) == 0 {  // Most draws aren't allowed, so this tries only some.
+          expect send(clients[person], idea.offer, act, day) fails e
+            and e.kind is :invalid | :forbidden
+        }
+      }
+
+      expect_same_cards(diary, clients[author])
+      skip_days(1)
+      diary.today += 1
+    }
+
+    kill()
+    scenarios.start([])
+    expect_same_cards(diary, clients[1])
+    expect_same_notes(diary, clients[1])
+    expect_same_book(diary, clients[1])
+  })
+}
