@@ -11,3 +11,13 @@ pub type Remark = Text where it.char_count() <= 1_000, "Keep it to 1,000 charact
 pub fn is_within(text: Str, max_chars: Int) -> Bool {
   not unicode.trim(text).is_empty() and text.char_count() <= max_chars
 }
+
+test "each limit counts characters, and allows its last" {
+  (extra, fits) = each((0, true), (1, false))
+  expect (UserName.of("é".repeat(100 + extra)) is not none) == fits
+  expect (HouseName.of("é".repeat(30 + extra)) is not none) == fits
+  expect (Title.of("é".repeat(60 + extra)) is not none) == fits
+  expect (Wording.of("é".repeat(600 + extra)) is not none) == fits
+  expect (NoteText.of("é".repeat(1_000 + extra)) is not none) == fits
+  expect (Remark.of("é".repeat(1_000 + extra)) is not none) == fits
+}

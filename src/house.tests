@@ -1,8 +1,14 @@
 import test_tabs { css }
 import server/scenarios { TestClient, wait }
 import ./account { signed_in }
-import ./main { play }
+import ./book
+import ./cards
+import ./main { play, skip_days }
+import ./notes
+import ./proposals { proposed }
 import ./rules { add_quiet_hours }
+import ./timeline { march }
+import ./trials { started }
 
 pub fn move_to(steward: TestClient, time_zone: Str) {
   was = steward.send(Server.house.details())
@@ -20,6 +26,51 @@ test "a time zone can't take the book back a day, unless it's empty" with scenar
     expect move_to(sam, "Pacific/Honolulu") fails e and e.message.contains("still yesterday")
     wait(1h)
     move_to(sam, "Pacific/Honolulu")
+  })
+}
+
+test "moving to where it's already tomorrow ends today's trial at once" with scenarios {
+  play(() => {
+    sam = signed_in("steward")
+    id = started(sam, proposed(sam, add_quiet_hours(sam), "Hush.", length: 1), 1)
+    scenarios.move_clock(7h)
+    move_to(sam, "Asia/Tokyo")
+    expect sam.send(Server.house.today()) == march(2)
+    expect sam.send(Server.cards.one(id)).card.stage is :lapsed
+    expect move_to(sam, "UTC") fails e and e.message.contains("still yesterday")
+  })
+}
+
+// New York's clocks go forward on March 14, so that day runs from 05:00 to 04:00 UTC.
+test "a day ends at the house's midnight when the clocks change" with scenarios {
+  play(() => {
+    sam = signed_in("steward")
+    move_to(sam, "America/New_York")
+    skip_days(12)
+    (delay, day) = each((19h + 55m, 13), (20h, 14), (42h + 55m, 14), (43h, 15))
+    scenarios.move_clock(delay)
+    expect sam.send(Server.house.today()) == march(day)
+  })
+}
+
+test "everything goes by the house's date while UTC has another" with scenarios {
+  play(() => {
+    sam = signed_in("steward")
+    move_to(sam, "Asia/Tokyo")
+    scenarios.move_clock(7h)
+    quiet = add_quiet_hours(sam)
+    id = started(sam, proposed(sam, quiet, "Hush."), 2)
+    sam.send(Server.notes.add(id, :working, "Fine."))
+    dates = [
+      sam.send(Server.notes.on_trial(id))[0].day,
+      sam.send(Server.book.on_day(none)).today,
+      sam.send(Server.book.story(quiet)).today,
+      sam.send(Server.cards.open()).today,
+      sam.send(Server.cards.settled()).today,
+      sam.send(Server.cards.one(id)).today,
+    ]
+    expect dates.all(date => date == march(2))
+    expect sam.send(Server.cards.for_rule(quiet))[0].stage is :running
   })
 }
 

@@ -1,10 +1,15 @@
+import calls
 import test_tabs { BrowserTab, css, open_tab }
 import server/scenarios { TestClient, anonymous, checkpoint }
 import ./account { join_by_form, mailed_code, signed_in }
+import ./cards
 import ./main { play }
+import ./notes
 import ./people
+import ./proposals { proposed_rule }
 import ./reset
 import ./roles { Role }
+import ./trials { started }
 
 // Returns someone whom the steward has invited, and their account's id.
 pub fn invited(name: Str, role: Role = :housemate) -> (TestClient, Text) {
@@ -67,6 +72,23 @@ test "a housemate can't invite, give a role or close an account" with scenarios 
     expect ann.send(Server.people.invite("cy", "cy@example.com")) fails e and e.kind is :forbidden
     expect ann.send(Server.people.set_role(ann_id, :steward)) fails e and e.kind is :forbidden
     expect ann.send(Server.people.set_disabled(bo_id, true)) fails e and e.kind is :forbidden
+  })
+}
+
+test "what someone wrote stays, under their latest name, once their account is closed"
+    with scenarios {
+  play(() => {
+    (sam, (ann, ann_id)) = (signed_in("steward"), invited("ann"))
+    hers = started(sam, proposed_rule(ann, "Pets", "No snakes."), 1)
+    his = proposed_rule(sam, "Shoes", "Shoes off.")
+    ann.send(Server.notes.add(hers, :working, "Fine."))
+    ann.send(Server.proposals.set_backing(his, true))
+    _ = ann.send(Server.account.rename(calls.Edit.of("ann", "Annie")))
+    sam.send(Server.people.set_disabled(ann_id, true))
+    expect sam.send(Server.cards.one(hers)).card.author == "Annie"
+    expect sam.send(Server.cards.one(his.value.id)).card.backers == ["Annie"]
+    expect sam.send(Server.notes.on_trial(hers)).map(it => "{it.author}: {it.text}")
+      == ["Annie: Fine."]
   })
 }
 

@@ -54,6 +54,39 @@ test "a proposal has to change something, on a day to come, in a rule that isn't
   })
 }
 
+test "a proposal or a rewording has to differ from the wording that was last kept" with scenarios {
+  play(() => {
+    sam = signed_in("steward")
+    quiet = add_quiet_hours(sam)
+    sam.send(Server.trials.decide(started(sam, proposed(sam, quiet, "Hush."), 1), :kept, ""))
+    expect proposed(sam, quiet, "Hush.") fails e and e.message.contains("already says")
+    going_back = proposed(sam, quiet, "Quiet after 11.")
+    expect reworded(sam, going_back, "Hush.") fails e and e.message.contains("already says")
+  })
+}
+
+test "a form that was opened before a rewording can't undo it" with scenarios {
+  play(() => {
+    sam = signed_in("steward")
+    stale = proposed(sam, add_quiet_hours(sam), "Hush.")
+    _ = reworded(sam, stale, "Party.")
+    expect reworded(sam, stale, "Hum.") fails e and e.code == "changed_elsewhere"
+  })
+}
+
+test "a new rule whose terms are refused doesn't take up its name" with scenarios {
+  play(() => {
+    sam = signed_in("steward")
+    terms = Terms { wording: "No snakes.", wished_day: march(1).plus_days(-1) }
+    expect sam.send(Server.proposals.propose_rule(terms, Heading {
+      title: "Pets",
+      topic: :other,
+    })) fails e and e.message.contains("has passed")
+
+    _ = proposed_rule(sam, "Pets", "No snakes.")
+  })
+}
+
 test "not even a steward can reword or withdraw someone else's proposal" with scenarios {
   play(() => {
     (sam, ann) = (signed_in("steward"), moved_in("ann"))
