@@ -57,6 +57,28 @@ test "nobody outside the house can tell what a note says" with scenarios {
   })
 }
 
+test "nobody outside the house can tell what a rule or a proposal says" with scenarios {
+  set_time_limit(5m)
+  two_worlds.run(play, worlds => {
+    (steward, newcomer) = (signed_in("steward"), joined("mal"))
+    _ = moved_in("ann")  // This has a visitor set a password.
+    offer = proposed_rule(steward, "Shoes", "Shoes off.")
+    (heading, terms) =
+      (rows.Heading { title: "Pets", topic: :other }, rows.Terms { wording: "No snakes." })
+    _ = worlds.secretly(owner: steward, outsiders: [newcomer, anonymous()], () => {
+      rule_id = steward.send(Server.rules.add(heading, "Bo's python stays upstairs."))
+      steward.post_call(Server.proposals.propose(rule_id, terms))
+    })
+
+    for outsider in [newcomer, anonymous()] {
+      expect outsider.send(Server.proposals.propose_rule(terms, heading)) fails _
+      expect outsider.send(Server.proposals.set_backing(offer, true)) fails _
+      expect outsider.send(Server.proposals.decline(offer, "")) fails _
+      expect started(outsider, offer, 1) fails _
+    }
+  })
+}
+
 // These list what a role may use, so that a route that's added later has to refuse it.
 const not_for_newcomers = """
   /_calls/* except /_calls/account/* /_calls/reset/* /_calls/session /_calls/sign_out
