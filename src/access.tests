@@ -75,6 +75,7 @@ test "nobody outside the house can tell what a rule or a proposal says" with sce
       expect outsider.send(Server.proposals.set_backing(offer, true)) fails _
       expect outsider.send(Server.proposals.decline(offer, "")) fails _
       expect started(outsider, offer, 1) fails _
+      expect outsider.send(Server.notes.add(offer.value.id, :working, "Fine.")) fails _
     }
   })
 }
