@@ -92,6 +92,17 @@ test "what someone wrote stays, under their latest name, once their account is c
   })
 }
 
+test "someone whose account was closed can't sign in until it's reopened" with scenarios {
+  play(() => {
+    (sam, (_, ann_id)) = (signed_in("steward"), invited("ann"))
+    sam.send(Server.people.set_disabled(ann_id, true))
+    signing_in = Server.account.sign_in("ann@example.com", "a-password")
+    expect anonymous().send(signing_in) fails _
+    sam.send(Server.people.set_disabled(ann_id, false))
+    expect signed_in("ann").send(Server.account.me()).name == "ann"
+  })
+}
+
 test "a steward can disable another, even the first, but not themselves" with scenarios {
   play(() => {
     ((ann, ann_id), first) = (invited("ann", :steward), signed_in("steward"))

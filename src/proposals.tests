@@ -2,6 +2,7 @@ import test_tabs { css }
 import server/scenarios { TestClient, wait }
 import ../share/words { Wording }
 import ./account { signed_in }
+import ./cards
 import ./household { lived_in }
 import ./main { play, skip_days }
 import ./notes { open_dishes_trial }
@@ -62,6 +63,23 @@ test "a proposal or a rewording has to differ from the wording that was last kep
     expect proposed(sam, quiet, "Hush.") fails e and e.message.contains("already says")
     going_back = proposed(sam, quiet, "Quiet after 11.")
     expect reworded(sam, going_back, "Hush.") fails e and e.message.contains("already says")
+  })
+}
+
+test "a change to any of a proposal's terms is saved, and clears its backers" with scenarios {
+  play(() => {
+    (sam, ann) = (signed_in("steward"), moved_in("ann"))
+    offer = proposed(ann, add_quiet_hours(sam), "Hush.")
+    sam.send(Server.proposals.set_backing(offer, true))
+    Offer { id, terms } = offer.value
+    changed = each(
+      Terms { ..terms, length: 90 },
+      Terms { ..terms, reason: "Exams." },
+      Terms { ..terms, wished_day: march(9) },
+    )
+    _ = ann.send(Server.proposals.reword(id, Edit.of(terms, changed)))
+    card = sam.send(Server.cards.one(id)).card
+    expect card.terms == changed and card.backers.is_empty()
   })
 }
 

@@ -1,10 +1,12 @@
 import test_tabs { css }
 import server/scenarios { TestClient }
 import ./account { signed_in }
+import ./book
 import ./household { lived_in }
-import ./main { play }
+import ./main { play, skip_days }
 import ./people { moved_in }
 import ./proposals { proposed_rule }
+import ./timeline { march }
 
 const quiet_hours = Heading { title: "Quiet hours", topic: :noise }
 
@@ -30,6 +32,19 @@ test "two rules can't have the same name until one is retired" with scenarios {
     expect sam.send(renaming) == shouted
     expect sam.send(Server.rules.retire(quiet)) fails e
       and e.message == "This rule has been retired."
+  })
+}
+
+test "a new name and topic show on earlier days too, and retiring doesn't" with scenarios {
+  play(() => {
+    sam = signed_in("steward")
+    (quiet, parties) = (add_quiet_hours(sam), Heading { title: "Parties", topic: :guests })
+    skip_days(1)
+    _ = sam.send(Server.rules.rename(quiet, Edit.of(quiet_hours, parties)))
+    sam.send(Server.rules.retire(quiet))
+    expect sam.send(Server.book.story(quiet)).is_retired
+    expect sam.send(Server.book.on_day(none)).entries.is_empty()
+    expect sam.send(Server.book.on_day(march(1))).entries.map(it => it.heading) == [parties]
   })
 }
 
