@@ -120,6 +120,10 @@ pub fn Timeline.start(edit self, trial: Trial, today: Date) {
   spec is_free = every other in old @trials { not other.overlaps(trial) }
   claim succeeds == (old @retired_on is none and today <= trial.first_day and is_free)
   claim if succeeds { @trials.last() == trial }
+  claim if succeeds {
+    changes.keeps_trials(old self, self) and @trials.size == (old @trials).size + 1
+  }
+
   claim never panics
 
   if @retired_on is not none { fail Refusal.retired }

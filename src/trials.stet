@@ -16,6 +16,7 @@ import ./state { State }
 import ./trial { Decision, Trial, Verdict }
 
 export mutation start(user: User, edit db: State, now: Now, seen: Seen<Offer>, first_day: Date) {
+  claim if links.are_sound(old db) { links.are_sound(db) }
   claim if links.are_sound(old db) {
     succeeds
       == (user.role >= Role.steward.rank()
@@ -43,6 +44,9 @@ export mutation start(user: User, edit db: State, now: Now, seen: Seen<Offer>, f
   trial = Trial { id, wording: proposal.terms.wording, first_day, planned_last_day }
   var rule = access.rule(db, me, proposal.rule_id)
   rule.timeline.start(trial, today) catch refusal { fail refusals.explain(refusal, today) }
+
+  // The proposal was waiting, so no other trial has its id.
+  prove if links.are_sound(db) { links.has_distinct_ids(rule.timeline) }
   db.book.put(proposal.rule_id, rule)
   db.proposals.put(id, Proposal { ..proposal, status: :started })
 }
@@ -85,6 +89,8 @@ export mutation decide(
   var rule = access.rule(db, me, rule_id)
   spec was = rule.timeline
   rule.timeline.decide(id, decision) catch refusal { fail refusals.explain(refusal, today) }
+
+  // A decision changes no ids, so it breaks no links.
   prove every i in 0..was.trials.size { rule.timeline.trials[i].id == was.trials[i].id }
   prove if links.has_distinct_ids(was) { links.has_distinct_ids(rule.timeline) }
   db.book.put(rule_id, rule)
