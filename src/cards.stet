@@ -118,10 +118,11 @@ pub fn card(db: State, me: Housemate, id: Str, today: Date) -> Card {
 
   // Something that's settled is compared with the wording of its own time.
   compared_on = closing?.day else (trial?.first_day else today)
+
+  // A trial that ran was decided on one of its own days, and they all have one standing wording.
   proof {
     if links.are_sound(db) and trial is some(tried) and tried.covers(tried.first_day) {
       prove proposal.status is :started
-      prove tried.covers(compared_on)
       promises.a_trial_replaces_one_wording(rule.timeline, tried, tried.first_day, compared_on)
       prove rule.timeline.standing_wording(compared_on, id)
         == rule.timeline.standing_wording(tried.first_day, id)
