@@ -7,6 +7,7 @@ The brief leaves these open. Each has the answer that the app gives today.
 - **Can a trial be made permanent after its last day?** No. The old wording is already back by then. Anyone can propose the same wording again.
 - **Who picks a trial's dates?** The proposer picks its length, and may ask for a first day. The steward picks the first day, so that a proposal doesn't go stale while it waits.
 - **Has a trial that's booked for next week "begun"?** Its wording is locked as soon as the steward starts or books it. Until its first day it can be called off.
+- **What is a proposal "in place of" if it's declined or withdrawn during a trial that's later made permanent?** The wording that stood on the day it was settled, so that the history doesn't change afterward. If both happen on the same day, it's the newly permanent wording.
 - **May a steward start and keep their own proposal?** Yes, since a house may have only one steward.
 
 ## Rules that always hold
@@ -45,7 +46,7 @@ The brief leaves these open. Each has the answer that the app gives today.
 - No two rules have the same name, unless one is retired. A rule's name and topic are labels, so renaming it shows on every date.
 - A retired rule leaves the book that day, for good, and keeps its history. It can't be retired while it has a waiting proposal, or a trial today or later.
 - How a trial is going counts each housemate once, by their latest note.
-- "In place of" is the last wording to have been made permanent, or else the original. That's as of today for a waiting proposal, its own days for a trial, and the day it was settled for one that never ran.
+- "In place of" is the last wording to have been made permanent, or else the original. That's as of today for a waiting proposal, as of its own days for a trial, and as of the day it was settled for one that never ran.
 - A proposal has to differ from the rule's standing wording. It may repeat an earlier proposal, and the form then says what became of that.
 - A rule's name has up to 60 characters, its wording 600, and a note or a reason 1,000.
 - People can change their own names, which then show on all that they've written. The first steward is called "Steward" until they do.

@@ -13,27 +13,45 @@ To check a change, run `stet prove --thorough` and `stet test --thorough --scrip
 About a rule's wording, for any trials and any day (src/promises.stet and src/timeline.stet):
 - No two trials of a rule cover the same day, and a trial is only refused for overlapping if it really would.
 - A trial's wording applies on each of its days. Afterward the previous wording applies, unless the trial was made permanent.
+- What a trial is "in place of" is the wording on the next day that has no trial, unless something is made permanent first, or the rule is retired.
 - A trial can be made permanent on any of its days until it's decided, and never once it has lapsed.
 
-About every change that the server saves (src/state.stet and src/guards.stet):
-- A trial is never reworded or erased, and its planned dates and its decision never change. It has the wording of its proposal.
-- Nothing changes which wording applied before today.
+About every change that the server saves, by any route (src/state.stet, src/guards.stet and src/links.stet):
+- A trial is never reworded or erased, and its planned dates and its decision never change. It has the wording of its proposal, and is planned for as many days as were proposed.
+- Each started proposal has exactly one trial, and there are no others. No proposal waits on a retired rule.
+- Nothing changes which wording applied before today, or which was the standing one.
 - Only a steward puts wording in the book, answers a proposal, decides a trial or sets up the house.
 - Only housemates propose, back proposals and leave notes, and only in their own names. Only its author rewords or withdraws a proposal, or deletes a note.
+- Nobody backs their own proposal. Changing a proposal clears its backers, and nothing else takes away another person's backing.
+- Proposing, withdrawing, declining and deciding are dated that day, and are in the name of whoever did them.
+- No rule is given another's name, unless that one is retired. Telling whether two names are the same is only tested.
 - Notes change only on their trial's days.
 
-The proofs take Stet's store on trust, and the server's clock too: setting that back a day would reopen that day. The compiler also checks that only `access.read_note`, which needs a housemate, can look inside a saved note.
+About single calls (the claims on each, in src/book.stet, cards.stet, trials.stet, proposals.stet and notes.stet):
+- Any housemate can read the book for any day, and nobody else can. It has just the rules that apply that day, each with that day's wording and that day's trial.
+- Every proposal has a card. A trial's card has its days and the wording that it replaces, and says that it's running, or about to lapse, just when it is.
+- A start is accepted just when a steward asks, the proposal is waiting as they saw it, its days are free, and it begins from today to 365 days ahead (and before the year 9999). The trial then begins on the chosen day.
+- Deciding, declining, withdrawing, backing and leaving a note are accepted just when NOTES.md allows. The verdict, the status or the backing that was asked for is then saved. Nobody declines or backs a proposal that has changed since they saw it.
+
+The compiler also checks that only `access.read_note`, which needs a housemate, can look inside a saved note, and that no change skips its proof.
+
+### Where the proofs stop
+They begin once sign-in has said who is calling and today's date is known, and end at what a query or a mutation returns. Most say nothing about a call that panics, though that saves nothing. They take Stet's store on trust, and the server's clock too: setting that back a day would reopen that day.
+
+## What's checked as it runs
+Each rule about changes is also checked before every save. Rows that another build saved aren't covered by the proofs, so a new build checks the links between their proposals, trials and rules, and won't start if one is broken. The proofs about single calls rest on those links.
 
 ## What's only tested
-- Working out today's date in the house's time zone, and a trial's last day from its length.
-- That visitors, newcomers and closed accounts see nothing of the house, and that only stewards see email addresses and give roles.
-- That nobody starts, declines or backs a proposal that has changed since they saw it.
-- That the server accepts each fair request, and saves what was asked for.
+- Working out today's date in the house's time zone, and dating a note.
+- That visitors, newcomers and closed accounts see nothing of the house by any other call, and that only stewards see email addresses and give roles.
+- That the other fair requests are accepted, and save what was asked for: proposing, rewording, deleting a note, and changes to rules, the house and accounts. So is saving the words of a note or a remark.
+- That a proposal differs from the standing wording, and that each backer counts once.
+- The rest of what the queries send: which cards each list has and their other stages, "In place of" for a proposal that never ran, a rule's wording over time, the suggested first day, and the notes and their tally.
 - Two people acting at once, lost replies, crashes and restarts.
-- All that the queries send and the screens show, including what's about to lapse, the wording that a trial replaces, the suggested first day and the tally of notes.
+- All that the screens show.
 
 ## Reading the code
-Start with src/trial.stet and src/timeline.stet, which work out the wording. src/rows.stet and src/state.stet have what's saved, and src/access.stet says who may see it. src/routes.stet lists the files whose queries and mutations the screens in site/src/ call. Both sides use share/. src/household.tests builds the lived-in house that most page tests open.
+Start with src/trial.stet and src/timeline.stet, which work out the wording. src/rows.stet and src/state.stet have what's saved, and src/access.stet says who may see it. src/routes.stet lists the files whose queries and mutations the screens in site/src/ call. Both sides use share/. src/household.tests builds the lived-in house that most page tests open, and src/model.tests compares the server with a plain diary over random weeks.
 
 The page uses Stet's look, data table, prose diff, dialogs, menus, toasts, tooltips and combobox. It leaves out tabs, since each view has its own address; shortcuts, since a visit is only a few taps; and relative times, since everything goes by the house's date. The calendar of trials is drawn by hand, as Stet has no part for one.
 
