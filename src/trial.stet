@@ -33,6 +33,10 @@ pub fn Trial.can_be(self, verdict: Verdict, today: Date) -> Bool {
   // A trial that has lapsed can't be brought back, and one that's running can always be kept.
   claim if @planned_last_day < today { not result }
   claim if verdict == :kept { result == (@decision is none and @covers(today)) }
+  claim if verdict == :called_off { result == (@decision is none and today < @first_day) }
+  claim if verdict == :ended_early {
+    result == (@decision is none and @covers(today) and today != @planned_last_day)
+  }
 
   @decision is none and is_timely(verdict, today, @first_day, @planned_last_day)
 }
