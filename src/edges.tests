@@ -75,3 +75,20 @@ test "a retired rule's wording isn't offered again" with scenarios, test_tabs {
     expect tab.is_visible("Declined on Mon 1 Mar") and not tab.is_visible("Propose it again")
   })
 }
+
+test "a trial that's ended early is on the board until midnight, and then in the history"
+    with scenarios, test_tabs {
+  play(() => {
+    sam = signed_in("steward")
+    id = started(sam, proposed(sam, add_quiet_hours(sam), "Hush."), 1)
+    sam.send(Server.trials.decide(id, :ended_early, ""))
+    tab = sam.open_tab("/trials")
+    expect tab.texts(css("[aria-label=Running] .outlook")) == ["Ends early, tonight"]
+    tab.visit("/trials/{id}")
+    expect tab.is_visible("Day 1 of 1. The previous wording returns on Tue 2 Mar.")
+    expect tab.count(css("aside button")) == 0
+    skip_days(1)
+    expect sam.open_tab("/trials").is_visible("Nothing is on trial")
+    expect sam.open_tab("/history").texts(css("td .badge")) == ["Ended early"]
+  })
+}
