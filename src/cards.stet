@@ -177,10 +177,19 @@ fn stage_of(proposal: Proposal, trial: Trial?, today: Date) -> Stage {
 const warning_days = 3
 
 fn trial_stage(trial: Trial, today: Date) -> Stage {
-  // The page never says that a trial is running when its wording doesn't apply.
-  claim result.is_running() == (trial.decision is none and trial.covers(today))
+  // A trial is running for just as long as people are held to a wording that isn't permanent.
+  claim result.is_running() == (trial.covers(today) and trial.decision?.verdict != :kept)
   claim (result == :about_to_lapse)
-    == (result.is_running() and trial.planned_last_day.day_number() - today.day_number() <= 2)
+    == (trial.decision is none
+      and result.is_running()
+      and trial.planned_last_day.day_number() - today.day_number() <= 2)
+
+  // It's on the board until then, and the history says what became of it.
+  claim result.is_open()
+    == (result.is_running() or (trial.decision is none and today < trial.first_day))
+  claim (result == :kept) == (trial.decision?.verdict == :kept)
+  claim (result == :called_off) == (trial.decision?.verdict == :called_off)
+  claim (result == :lapsed) == (trial.decision is none and trial.planned_last_day < today)
 
   match trial.decision?.verdict {
     some(:kept) => :kept
