@@ -39,6 +39,7 @@ The brief leaves these open. Each has the answer that the app gives today.
 - A trial lasts from 1 to 90 days, counting its first and its last. It begins today, or up to 365 days ahead.
 - A trial is "about to lapse" on its last three days, unless it has been decided.
 - A trial that's made permanent ends that day, which frees the rest of its days for another.
+- A trial that's ended early is listed as running until midnight, and then goes into the history.
 - A trial can't be ended early on its last day, since it lapses that night anyway.
 - The book for a future date shows what will apply if nothing more is decided.
 - A rule that a steward writes into the book applies from that day. After that, only a trial changes its wording.

@@ -29,7 +29,7 @@ About every change that the server saves, by any route (src/state.stet, src/guar
 
 About single calls (the claims on each, in src/book.stet, cards.stet, trials.stet, proposals.stet and notes.stet):
 - Any housemate can read the book for any day, and nobody else can. It has just the rules that apply that day, each with that day's wording and that day's trial.
-- Every proposal has a card. A trial's card has its days and the wording that it replaces, and says that it's running, or about to lapse, just when it is.
+- Every proposal has a card. A trial's card has its days and the wording that it replaces, and says that it's running, about to lapse, lapsed, called off or permanent just when it is.
 - A start is accepted just when a steward asks, the proposal is waiting as they saw it, its days are free, and it begins from today to 365 days ahead (and before the year 9999). The trial then begins on the chosen day.
 - Deciding, declining, withdrawing, backing and leaving a note are accepted just when NOTES.md allows. The verdict, the status or the backing that was asked for is then saved. Nobody declines or backs a proposal that has changed since they saw it.
 

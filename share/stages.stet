@@ -7,9 +7,10 @@ pub type Stage =
   | called_off
   | running
   | about_to_lapse
+  | ending_early  // It was ended today, and applies until midnight.
   | lapsed
   | ended_early
   | kept
 
-pub fn Stage.is_running(self) -> Bool { self is :running | :about_to_lapse }
+pub fn Stage.is_running(self) -> Bool { self is :running | :about_to_lapse | :ending_early }
 pub fn Stage.is_open(self) -> Bool { self is :waiting | :booked or @is_running() }

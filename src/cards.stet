@@ -193,6 +193,7 @@ fn trial_stage(trial: Trial, today: Date) -> Stage {
 
   match trial.decision?.verdict {
     some(:kept) => :kept
+    some(:ended_early) if trial.covers(today) => :ending_early
     some(:ended_early) => :ended_early
     some(:called_off) => :called_off
     none if today < trial.first_day => :booked

@@ -53,6 +53,7 @@ fn Diary.standing(self, day: Int, without_id: Str = "") -> Text {
 }
 
 fn Diary.stage(self, idea: Idea) -> Stage {
+  if idea.ending?.stage == :ended_early and idea.days.has(@today) { return :ending_early }
   if idea.ending is some(ending) { return ending.stage }
   first_day = idea.first_day else return :waiting
   if @today < first_day { return :booked }
@@ -174,7 +175,7 @@ fn send(client: TestClient, offer: Offer, act: Act, today: Int) {
 
 fn expect_same_cards(diary: Diary, reader: TestClient) {
   expected = diary.ideas.map(idea => diary.card(idea))
-  open: [Stage] = [:waiting, :booked, :running, :about_to_lapse]
+  open: [Stage] = [:waiting, :booked, :running, :about_to_lapse, :ending_early]
   expect reader.send(Server.cards.open()).cards == expected.filter(it => open.has(it.stage))
   expect reader.send(Server.cards.settled()).cards == expected.filter(it => not open.has(it.stage))
 }

@@ -33,7 +33,7 @@ pub view CardLink(card: Card, today: Date, is_in_group: Bool = false) {
 
 // The cards at one stage, soonest first.
 pub view CardGroup(open: Cards, stage: Stage, title: Str) {
-  live cards = open.cards.filter(card => card.stage == stage).sorted_by(day_to_watch)
+  live cards = open.cards.filter(card => group_of(card) == stage).sorted_by(day_to_watch)
 
   <section class="stack" aria-label={title}>
     <h2>{title}</h2>
@@ -43,6 +43,8 @@ pub view CardGroup(open: Cards, stage: Stage, title: Str) {
     }
   </section>
 }
+
+fn group_of(card: Card) -> Stage { if card.stage is :ending_early { :running } else { card.stage } }
 
 fn day_to_watch(card: Card) -> Date {
   run = card.run else return card.made_on

@@ -13,6 +13,7 @@ pub table stage_name(stage: Stage) -> Str {
   :called_off     => "Called off"
   :running        => "On trial"
   :about_to_lapse => "About to lapse"
+  :ending_early   => "Ending early"
   :lapsed         => "Lapsed"
   :ended_early    => "Ended early"
   :kept           => "Made permanent"
@@ -28,7 +29,7 @@ pub table mood_name(mood: Mood) -> Str {
 // `is_relative`, since "tomorrow" would mislead there.
 pub fn outlook(card: Card, today: Date, is_relative: Bool = true) -> Text {
   if card.closing is some(closing) {
-    if card.stage is :ended_early and closing.day == today { return "Ends early, tonight" }
+    if card.stage is :ending_early { return "Ends early, tonight" }
     return "{stage_name(card.stage)} on {days.name(closing.day, today)}"
   }
 
@@ -53,9 +54,10 @@ pub fn fallback(card: Card, run: Run, today: Date) -> Text {
     return "Another trial of this rule takes over on {next_day}."
   }
 
-  if card.previous is none {
-    return "Unless it's made permanent, this rule leaves the book on {next_day}."
+  match (card.stage, card.previous) {
+    (:ending_early, none) => "This rule leaves the book on {next_day}."
+    (:ending_early, some(_)) => "The previous wording returns on {next_day}."
+    (_, none) => "Unless it's made permanent, this rule leaves the book on {next_day}."
+    (_, some(_)) => "Unless it's made permanent, the previous wording returns on {next_day}."
   }
-
-  "Unless it's made permanent, the previous wording returns on {next_day}."
 }

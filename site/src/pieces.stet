@@ -26,6 +26,7 @@ table tone(stage: Stage) -> Literal {
   :booked         => "on-trial"
   :about_to_lapse => "warning"
   :kept           => "success"
+  :ending_early   => "danger"
   :ended_early    => "danger"
   else            => "quiet"
 }

@@ -31,7 +31,7 @@ view TrialScreen(id: Text) at "/trials/{id}" in Shell {
       <Progress card={@card} today={@today}/>
       if @card.stage is :waiting {
         <ProposalActions detail={@detail} is_steward={@me.is_steward}/>
-      } else if @card.stage.is_open() and @me.is_steward {
+      } else if @card.stage.is_open() and @card.closing is none and @me.is_steward {
         <VerdictButtons detail={@detail}/>
       } else if not (@card.stage.is_open() or @card.stage is :kept or @detail.is_retired) {
         <a class="button" href="/rules/{@card.rule_id}/propose?again={id}">"Propose it again"</a>
