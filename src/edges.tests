@@ -92,3 +92,14 @@ test "a trial that's ended early is on the board until midnight, and then in the
     expect sam.open_tab("/history").texts(css("td .badge")) == ["Ended early"]
   })
 }
+
+test "an earlier day's book doesn't say that a trial ends that night" with scenarios, test_tabs {
+  play(() => {
+    sam = signed_in("steward")
+    id = started(sam, proposed(sam, add_quiet_hours(sam), "Hush."), 1)
+    skip_days(3)
+    sam.send(Server.trials.decide(id, :ended_early, ""))
+    expect sam.open_tab("/?day=2027-03-02").texts(css(".slip strong"))
+      == ["Day 2 of 4 · Ending early on Thu 4 Mar"]
+  })
+}
