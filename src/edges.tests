@@ -8,6 +8,7 @@ import ./proposals { proposed, proposed_rule }
 import ./rows { Terms }
 import ./rules { add_quiet_hours }
 import ./timeline { march }
+import ./trial { Verdict }
 import ./trials { started }
 
 test "a trial that another follows doesn't promise the old wording back" with scenarios, test_tabs {
@@ -101,5 +102,21 @@ test "an earlier day's book doesn't say that a trial ends that night" with scena
     sam.send(Server.trials.decide(id, :ended_early, ""))
     expect sam.open_tab("/?day=2027-03-02").texts(css(".slip strong"))
       == ["Day 2 of 4 · Ending early on Thu 4 Mar"]
+  })
+}
+
+test "only today's book speaks of tonight or tomorrow, whatever becomes of a trial"
+    with scenarios, test_tabs {
+  play(() => {
+    sam = signed_in("steward")
+    id = started(sam, proposed(sam, add_quiet_hours(sam), "Hush.", length: 3), 2)
+    endings: [(Int, Verdict?)] = [
+      (1, none), (3, none), (4, none), (5, none), (3, :kept), (3, :ended_early),
+    ]
+    (today, ending) = endings[each(0..endings.size)]
+    skip_days(today - 1)
+    if ending is some(verdict) { sam.send(Server.trials.decide(id, verdict, "")) }
+    slips = sam.open_tab("/?day=2027-03-02").texts(css(".slip strong"))
+    expect slips is [slip] and not ["today", "tonight", "tomorrow"].any(word => slip.contains(word))
   })
 }
