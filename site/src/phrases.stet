@@ -29,7 +29,7 @@ pub table mood_name(mood: Mood) -> Str {
 // `is_relative`, since "tomorrow" would mislead there.
 pub fn outlook(card: Card, today: Date, is_relative: Bool = true) -> Text {
   if card.closing is some(closing) {
-    if card.stage is :ending_early { return "Ends early, tonight" }
+    if card.stage is :ending_early and is_relative { return "Ends early, tonight" }
     return "{stage_name(card.stage)} on {days.name(closing.day, today)}"
   }
 
