@@ -2,6 +2,7 @@
 import time { Date }
 import tzdata
 import unicode
+import server/private_rows { Private }
 import server/store
 import ../share/days { Length }
 import ../share/topics { Topic }
@@ -46,13 +47,28 @@ pub data Proposal {
   status: Status = :waiting,
 }
 
-pub data ProposalIndexes { rule: store.Index<Text> }
+pub data ProposalIndexes { rule: store.Index<Text>, author_and_day: store.Index<(Text, Date)> }
 
 pub ProposalIndexes is store.Indexes<Text, Proposal> {
-  fn add_keys(edit self, _id: Text, proposal: Proposal) { @rule.add(proposal.rule_id) }
+  fn add_keys(edit self, _id: Text, proposal: Proposal) {
+    @rule.add(proposal.rule_id)
+    @author_and_day.add((proposal.author_id, proposal.made_on))
+  }
 }
 
 pub type Mood = working | mixed | not_working
 
 // A note is saved as a private row, whose owner is its author.
 pub data Note { day: Date, mood: Mood, text: NoteText }
+
+pub data NoteIndexes { trial_and_author: store.Index<(Text, Text)> }
+
+pub NoteIndexes is store.Indexes<(Text, Text), Private<Note>> {
+  fn add_keys(edit self, key: (Text, Text), note: Private<Note>) {
+    @trial_and_author.add((key.0, note.owner))
+  }
+}
+
+// Every screen reads the proposals and their notes, so one person mustn't be able to flood them.
+pub const max_daily_proposals = 50
+pub const max_notes_per_trial = 300

@@ -9,7 +9,7 @@ import ../share/words { UserName }
 import ./guards
 import ./links
 import ./roles { Role }
-import ./rows { House, Note, Proposal, ProposalIndexes, Rule }
+import ./rows { House, Note, NoteIndexes, Proposal, ProposalIndexes, Rule }
 import ./trial { Trial }
 
 // These rows are for housemates only, so an export first gets a Housemate from access.stet.
@@ -22,7 +22,7 @@ pub type State {
   pub proposals: store.Table<Text, Proposal, store.InMemory, ProposalIndexes> = store.Table(),
 
   // By trial and id. They're what housemates say about each other, so they'd hurt most to leak.
-  pub notes: store.Table<(Text, Text), Private<Note>> = store.Table(),
+  pub notes: store.Table<(Text, Text), Private<Note>, store.InMemory, NoteIndexes> = store.Table(),
 }
 
 pub State is store.Tables
@@ -139,6 +139,12 @@ pub State is saved_state.Stored {
       guards.notes_in_time(before, after, tx),
     )
     proved require notes_in_time
+
+    no_flood = tx.keeps_rule(
+      "nobody floods the house with proposals or notes",
+      guards.no_flood(before, after),
+    )
+    proved require no_flood
 
     // No mutation breaks a link, even without the guards in `invariants`.
     if not tx.skips_proof {

@@ -187,3 +187,15 @@ test "notes change only on their trial's days" {
   expect broken_by("bo", db => db.notes.put(("b", "2"), note_by("bo"))) == rule
   expect broken_by("ann", day: 7, db => db.notes.remove(("a", "1"))) == rule
 }
+
+test "nobody floods the house with proposals or notes" {
+  (extra, broken) = each((0, ""), (1, "nobody floods the house with proposals or notes"))
+  made_today = Proposal { ..by_ann("c"), made_on: march(5) }
+  expect broken == broken_by("ann", db => {
+    for i in 0..50 + extra { db.proposals.put("{i}", made_today) }
+  })
+
+  expect broken == broken_by("bo", db => {
+    for i in 0..300 + extra { db.notes.put(("a", "bo {i}"), note_by("bo")) }
+  })
+}
