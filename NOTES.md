@@ -50,5 +50,6 @@ The brief leaves these open. Each has the answer that the app gives today.
 - "In place of" is the last wording to have been made permanent, or else the original. That's as of today for a waiting proposal, as of its own days for a trial, and as of the day it was settled for one that never ran.
 - A proposal has to differ from the rule's standing wording. It may repeat an earlier proposal, and the form then says what became of that.
 - A rule's name has up to 60 characters, its wording 600, and a note or a reason 1,000.
+- One person can make 50 proposals in a day, and have 300 notes on a trial.
 - People can change their own names, which then show on all that they've written. The first steward is called "Steward" until they do.
 - Closing someone's account signs them out. Their proposals, backing and notes stay.

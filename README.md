@@ -26,6 +26,7 @@ About every change that the server saves, by any route (src/state.stet, src/guar
 - Proposing, withdrawing, declining and deciding are dated that day, and are in the name of whoever did them.
 - No rule is given another's name, unless that one is retired. Telling whether two names are the same is only tested.
 - Notes change only on their trial's days.
+- Nobody makes more than 50 proposals in a day, or adds a note beyond their 300th on a trial.
 
 About single calls (the claims on each, in src/book.stet, cards.stet, trials.stet, proposals.stet and notes.stet):
 - Any housemate can read the book for any day, and nobody else can. It has just the rules that apply that day, each with that day's wording and that day's trial.

@@ -4,7 +4,7 @@ import time
 import server/saved_state { Tx }
 import ./changes
 import ./roles { Role }
-import ./rows { Proposal, max_daily_proposals, max_notes_per_trial }
+import ./rows { Proposal }
 import ./state { State }
 import ./timeline { Timeline }
 import ./trial { Trial }
@@ -190,15 +190,16 @@ pub fn notes_in_time(before: State, after: State, tx: Tx) -> Bool {
 
 // ## How much one person adds
 
+// The limits are written out, so that a slip in a mutation's constant can't move them.
 pub fn no_flood(before: State, after: State) -> Bool {
   has_few_proposals = after.proposals.all_new_values(
     before.proposals,
     proposal => (proposal.author_id, proposal.made_on),
-    key => after.proposals.count_by(it => it.author_and_day, key) <= max_daily_proposals,
+    key => after.proposals.count_by(it => it.author_and_day, key) <= 50,
   )
 
   has_few_proposals and after.notes.all_changes(before.notes, ((trial_id, _), _, new_note) => {
     note = new_note else return true
-    after.notes.count_by(it => it.trial_and_author, (trial_id, note.owner)) <= max_notes_per_trial
+    after.notes.count_by(it => it.trial_and_author, (trial_id, note.owner)) <= 300
   })
 }

@@ -43,6 +43,9 @@ pub fn moods(db: State, me: Housemate, trial_id: Str) -> List<Mood> {
   newest_first(db, me, trial_id).filter(note => note.is_authors_latest).map(note => note.mood)
 }
 
+// For each person. Every screen reads the notes, for their tally.
+const max_notes_per_trial = 300
+
 export mutation add(
   user: User,
   edit db: State,
@@ -54,10 +57,17 @@ export mutation add(
   claim succeeds
     == (user.role >= Role.housemate.rank()
       and (old db).trial(trial_id) is some(trial)
-      and trial.covers((old db).today(old tx.now)))
+      and trial.covers((old db).today(old tx.now))
+      and (old db).notes.count_by(it => it.trial_and_author, (trial_id, user.id)) < 300)
 
   (me, today) = (access.housemate(user), db.today(tx.now))
   check_is_running(db, trial_id, today)
+  if db.notes.count_by(it => it.trial_and_author, (trial_id, me.id)) >= max_notes_per_trial {
+    fail calls.invalid(
+      "You have {max_notes_per_trial} notes on this trial. Delete one to leave another."
+    )
+  }
+
   db.notes.insert((trial_id, tx.new_id()), Private(me.id, Note { day: today, mood, text }))
 }
 

@@ -29,6 +29,9 @@ spec fn is_waiting_as_seen(db: State, offer: Offer) -> Bool {
     and saved.terms == offer.terms
 }
 
+// Every screen reads the proposals, so one person mustn't be able to flood them.
+const max_daily_proposals = 50
+
 // Returns the proposal's id.
 export mutation propose(
   user: User,
@@ -39,6 +42,10 @@ export mutation propose(
 ) -> Text {
   (me, today) = (access.housemate(user), db.today(tx.now))
   check_terms(terms, access.rule(db, me, rule_id).timeline, today)
+  if db.proposals.count_by(it => it.author_and_day, (me.id, today)) >= max_daily_proposals {
+    fail calls.invalid("You've made {max_daily_proposals} proposals today. You can make more tomorrow.")
+  }
+
   id = tx.new_id()
   db.proposals.insert(id, Proposal { rule_id, author_id: me.id, made_on: today, terms })
   id

@@ -68,7 +68,3 @@ pub NoteIndexes is store.Indexes<(Text, Text), Private<Note>> {
     @trial_and_author.add((key.0, note.owner))
   }
 }
-
-// Every screen reads the proposals and their notes, so one person mustn't be able to flood them.
-pub const max_daily_proposals = 50
-pub const max_notes_per_trial = 300
