@@ -101,3 +101,12 @@ test "the steward is told why a rule that's on trial can't be retired" with scen
     expect tab.has_text(css("body"), "This rule has a trial today or later.")
   })
 }
+
+test "an extra space doesn't make a name a new one" with scenarios {
+  play(() => {
+    sam = signed_in("steward")
+    _ = add_quiet_hours(sam)
+    expect proposed_rule(sam, "Quiet  hours", "Party.") fails e
+      and e.message.starts_with("There's already a rule called “Quiet hours”.")
+  })
+}
