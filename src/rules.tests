@@ -1,4 +1,6 @@
+import random
 import test_tabs { css }
+import unicode
 import server/scenarios { TestClient }
 import ./account { signed_in }
 import ./book
@@ -109,4 +111,35 @@ test "an extra space doesn't make a name a new one" with scenarios {
     expect proposed_rule(sam, "Quiet  hours", "Party.") fails e
       and e.message.starts_with("There's already a rule called “Quiet hours”.")
   })
+}
+
+const gaps: [Str] = [" ", "  ", "\t", "\n", "\u{a0}", "\u{3000}", " \u{200b} "]
+const unseen: [Str] = ["", "\u{ad}", "\u{200b}", "\u{200d}", "\u{2060}", "\u{feff}"]
+
+// Types a name in some other way that reads the same.
+fn disguised(name: Str, edit dice: random.Rng) -> Text {
+  var typed = ""
+  for letter in " {name} ".chars {
+    typed.add(unseen[dice.below(unseen.size)])
+    if letter == ' ' {
+      typed.add(gaps[dice.below(gaps.size)])
+    } else {
+      forms = ["{letter}", unicode.upper("{letter}"), unicode.nfd("{letter}")]
+      typed.add(forms[dice.below(forms.size)])
+    }
+  }
+
+  typed
+}
+
+test "two names are the same just if they read the same" (seed: u32) {
+  var dice = random.new(seed)
+  titles: [Str] = ["A part", "Apart", "Café", "Cafe", "Bins", "Bins 2"]
+  for held in titles {
+    heading = Heading { title: disguised(held, edit dice), topic: :other }
+    rule = Rule { heading, timeline: Timeline {} }
+    for asked in titles {
+      expect rule.holds_title(disguised(asked, edit dice)) == (asked == held)
+    }
+  }
 }
