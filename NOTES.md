@@ -45,6 +45,7 @@ The brief leaves these open. Each has the answer that the app gives today.
 - A rule that a steward writes into the book applies from that day. After that, only a trial changes its wording.
 - A housemate can propose a whole new rule. If its trial lapses, there's no such rule again.
 - No two rules have the same name, unless one is retired. A rule's name and topic are labels, so renaming it shows on every date.
+- Two names are the same if they differ only in case, spacing or invisible characters. Look-alike letters from another alphabet count as different.
 - A retired rule leaves the book that day, for good, and keeps its history. It can't be retired while it has a waiting proposal, or a trial today or later.
 - How a trial is going counts each housemate once, by their latest note.
 - "In place of" is the last wording to have been made permanent, or else the original. That's as of today for a waiting proposal, as of its own days for a trial, and as of the day it was settled for one that never ran.

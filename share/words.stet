@@ -12,6 +12,12 @@ pub fn is_within(text: Str, max_chars: Int) -> Bool {
   not unicode.trim(text).is_empty() and text.char_count() <= max_chars
 }
 
+// Names that read the same have the same key, whatever their case, spacing and unseen characters.
+pub fn name_key(name: Str) -> Text {
+  seen = unicode.split_where(name, unicode.is_default_ignorable).join("")
+  unicode.name_key(unicode.words(seen).join(" "))
+}
+
 test "each limit counts characters, and allows its last" {
   (extra, fits) = each((0, true), (1, false))
   expect (UserName.of("é".repeat(100 + extra)) is not none) == fits

@@ -1,12 +1,11 @@
 // The rows that the server saves. state.stet has their tables.
 import time { Date }
 import tzdata
-import unicode
 import server/private_rows { Private }
 import server/store
 import ../share/days { Length }
 import ../share/topics { Topic }
-import ../share/words { HouseName, NoteText, Remark, Title, Wording }
+import ../share/words { HouseName, NoteText, Remark, Title, Wording, name_key }
 import ./timeline { Timeline }
 
 pub data House { name: HouseName = "Our house", time_zone: Text = "UTC" }
@@ -22,7 +21,7 @@ pub data Rule { heading: Heading, timeline: Timeline }
 
 // Retiring a rule frees its name.
 pub fn Rule.holds_title(self, title: Str) -> Bool {
-  @timeline.retired_on is none and unicode.name_key(@heading.title) == unicode.name_key(title)
+  @timeline.retired_on is none and name_key(@heading.title) == name_key(title)
 }
 
 // What a housemate asks to try.
