@@ -2,8 +2,9 @@
 // a change, and look only at the rows that it touched.
 import time
 import server/saved_state { Tx }
+import ../share/words { name_key }
 import ./changes
-import ./roles { Role }
+import ./roles { Role, was_let_in }
 import ./rows { Proposal }
 import ./state { State }
 import ./timeline { Timeline }
@@ -14,6 +15,19 @@ fn is_steward(tx: Tx) -> Bool { tx.role >= Role.steward.rank() }
 
 pub fn own_name(before: State, after: State, tx: Tx) -> Bool {
   is_steward(tx) or after.names.all_changes(before.names, (id, _, _) => id == tx.user_id)
+}
+
+// Two names can come to clash by a new name, or by someone's being let in.
+pub fn names_differ(before: State, after: State, tx: Tx) -> Bool {
+  after.names.all_changes(before.names, (id, _, _) => not has_namesake(after, tx, id))
+    and tx.members.new_roles().all(given => not has_namesake(after, tx, given.id))
+}
+
+fn has_namesake(db: State, tx: Tx, id: Str) -> Bool {
+  name = db.names.get(id) else return false
+  was_let_in(tx, id) and db.names.all().to_list().any(((other_id, other)) => {
+    other_id != id and was_let_in(tx, other_id) and name_key(other) == name_key(name)
+  })
 }
 
 // ## The book

@@ -1,10 +1,11 @@
 // A name is all that housemates have to tell each other by.
 import calls { Edit }
-import server/scenarios
-import ./account { signed_in }
+import tasks
+import server/scenarios { TestClient }
+import ./account { joined, signed_in }
 import ./main { play }
 import ./notes
-import ./people { moved_in }
+import ./people { id_of, invited, moved_in }
 import ./proposals { proposed_rule }
 import ./trials { started }
 
@@ -16,5 +17,59 @@ test "nobody can sign a note with another housemate's name" with scenarios {
     _ = bo.send(Server.account.rename(Edit.of("Bo", "Ann")))
     bo.send(Server.notes.add(id, :working, "I've changed my mind."))
     expect sam.send(Server.notes.on_trial(id)).map(it => it.author) == ["Ann (2)", "Ann"]
+  })
+}
+
+fn everyone(steward: TestClient) -> List<Text> {
+  steward.send(Server.people.list()).map(person => person.name)
+}
+
+test "a namesake who is invited gets a number, even if the first has left" with scenarios {
+  play(() => {
+    (sam, (_, ann_id)) = (signed_in("steward"), invited("Ann"))
+    sam.send(Server.people.set_disabled(ann_id, true))
+    longest = "é".repeat(100)
+    for (name, address) in [
+      ("Ann", "a"),
+      ("Ann", "a"),
+      ("ANN", "b"),
+      (longest, "c"),
+      (longest, "d"),
+    ] {
+      sam.send(Server.people.invite(name, "{address}@example.com"))
+    }
+
+    expect everyone(sam)
+      == ["Steward", "Ann", "Ann (2)", "ANN (3)", longest, "{"é".repeat(96)} (2)"]
+  })
+}
+
+test "a newcomer can't hold a name or find one out, and gets a number when they're let in"
+    with scenarios {
+  play(() => {
+    (sam, mal) = (signed_in("steward"), joined("ann"))
+    mal_id = id_of(sam, "ann")
+    expect sam.send(Server.account.rename(Edit.of("Steward", "Ann"))) == "Ann"
+    expect mal.send(Server.account.rename(Edit.of("ann", "Ann"))) == "Ann"
+    sam.send(Server.people.set_role(mal_id, :housemate))
+    expect everyone(sam) == ["Ann", "Ann (2)"]
+  })
+}
+
+test "a second steward from the settings gets a number" with scenarios {
+  play(() => {
+    scenarios.start(["ADMIN_EMAIL=kim@example.com", "ADMIN_PASSWORD=a-password"])
+    expect everyone(signed_in("kim")) == ["Steward", "Steward (2)"]
+  })
+}
+
+test "of two people who take a name at once, one gets a number" with scenarios {
+  play(() => {
+    race = [
+      signed_in("steward").new_call(Server.account.rename(Edit.of("Steward", "Sam"))),
+      moved_in("Bo").new_call(Server.account.rename(Edit.of("Bo", "Sam"))),
+    ]
+    _ = simulate(only: [], () => tasks.map_index(2, i => race[i].send()))
+    expect everyone(signed_in("steward")).sorted() == ["Sam", "Sam (2)"]
   })
 }

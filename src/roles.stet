@@ -1,5 +1,6 @@
 // Each account has one role, which is saved as its rank (`user.role`). An export that takes `Staff`
 // in place of `User` refuses anyone but a steward.
+import server/saved_state { Tx }
 
 // Everyone who joins is a newcomer until a steward lets them in.
 pub type Role = newcomer | housemate | steward
@@ -13,4 +14,9 @@ pub table Role.rank(self) -> Int {
 
 pub fn with_rank(rank: Int) -> Role {
   Role.all.filter(role => role.rank() <= rank).max_by(role => role.rank()) else :newcomer
+}
+
+// This stays true once their account is closed.
+pub fn was_let_in(tx: Tx, id: Str) -> Bool {
+  tx.members.get(id) is some(member) and member.role >= Role.housemate.rank()
 }

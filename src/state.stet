@@ -67,6 +67,9 @@ pub State is saved_state.Stored {
     )
     proved require own_name
 
+    // This one is only checked as it runs.
+    tx.guard_rule("no two housemates have the same name", guards.names_differ(before, after, tx))
+
     by_steward = tx.keeps_rule(
       "only a steward changes the book or the house",
       guards.by_steward(before, after, tx),

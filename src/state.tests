@@ -44,6 +44,10 @@ fn broken_by(user_id: Str, day: Int = 5, make_edit: fn(edit State)) -> Text {
   var after = copy before
   var tx = saved_state.fake_tx(user_id, march(day).start_of_day(), role_of(user_id).rank())
   make_edit(edit after)
+  first_broken(before, after, edit tx)
+}
+
+fn first_broken(before: State, after: State, edit tx: saved_state.Tx) -> Text {
   saved_state.run_rules(before, after, edit tx)
   if tx.broken_rule is some(rule) { "{rule.text()}" } else { "" }
 }
@@ -57,6 +61,20 @@ fn broken_in_timeline(user_id: Str, make_edit: fn(edit Timeline)) -> Text {
 test "only a steward can set someone else's name" {
   expect broken_by(each("ann", "sam"), db => db.names.put("ann", "Ann")) == ""
   expect broken_by("bo", db => db.names.put("ann", "Ann")).contains("someone else's name")
+}
+
+test "no two housemates have the same name" {
+  (role, broken) =
+    each((Role.newcomer, ""), (Role.housemate, "no two housemates have the same name"))
+  var after = State {}
+  var tx = saved_state.fake_tx("sam", march(5).start_of_day(), Role.steward.rank())
+  for (name, given) in [("ann", Role.housemate), ("bo", role)] {
+    id = members.add_account(edit tx, "{name}@example.com", members.no_password(), database).id
+    members.set_role(edit tx, id, given.rank(), members.allowed_by_app(), database)
+    after.names.put(id, "Ann")
+  }
+
+  expect first_broken(each(State {}, copy after), after, edit tx) == broken
 }
 
 test "only a steward changes the book or the house" {
