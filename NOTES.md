@@ -17,7 +17,7 @@ The brief leaves these open. Each has the answer that the app gives today.
 - A **newcomer** has joined, and waits to be let in. They see nothing of the house, and change nothing but their own account.
 - A **housemate** reads the rule book, the proposals, the trials, the notes and the history. They propose wording, back proposals and leave notes.
 - A **steward** is a housemate who also writes rules into the book, renames and retires them, starts or declines proposals, decides trials, sets up the house, and lets people in. Only stewards see email addresses.
-- Nobody proposes, backs or leaves a note in someone else's name.
+- Nobody proposes, backs or leaves a note in someone else's name. Nobody in the house is given a name that another has.
 - Nobody backs their own proposal, or takes back someone else's backing. Changing a proposal clears its backers.
 - Only its author can reword or withdraw a proposal, or delete a note.
 
@@ -53,4 +53,5 @@ The brief leaves these open. Each has the answer that the app gives today.
 - A rule's name has up to 60 characters, its wording 600, and a note or a reason 1,000.
 - One person can make 50 proposals in a day, and have 300 notes on a trial.
 - People can change their own names, which then show on all that they've written. The first steward is called "Steward" until they do.
+- Someone whose name is taken gets a number, as in "Sam (2)", when they choose it or are let in. A closed account keeps its name.
 - Closing someone's account signs them out. Their proposals, backing and notes stay.

@@ -42,6 +42,8 @@ They begin once sign-in has said who is calling and today's date is known, and e
 ## What's checked as it runs
 Each rule about changes is also checked before every save. Rows that another build saved aren't covered by the proofs, so a new build checks the links between their proposals, trials and rules, and won't start if one is broken. The proofs about single calls rest on those links.
 
+That nobody in the house is given another's name is checked before every save, and isn't proved. The proofs about people's own names go by their accounts.
+
 ## What's only tested
 - Working out today's date in the house's time zone, and dating a note.
 - That visitors, newcomers and closed accounts see nothing of the house by any other call, and that only stewards see email addresses and give roles.

@@ -1,10 +1,11 @@
 // Joining, signing in, and a user's own account.
 import calls { Edit }
-import server/backend { Password, Session, User }
+import server/backend { Password, Session, Tx, User }
 import ../share/joining { anyone_may_join }
 import ../share/words
 import ./access
 import ./account_mail
+import ./names
 import ./state { database, State }
 
 pub type UserName = words.UserName
@@ -12,17 +13,12 @@ pub type UserName = words.UserName
 pub data Me { name: UserName, is_steward: Bool }
 
 export query me(user: User, db: State) -> Me {
-  Me { name: own_name(db, user), is_steward: access.housemate(user).is_steward }
+  Me { name: names.of(db, user.id), is_steward: access.housemate(user).is_steward }
 }
 
-export mutation rename(user: User, edit db: State, name: Edit<UserName>) -> UserName {
-  new_name = name.over(own_name(db, user))
-  db.names.put(user.id, new_name)
-  new_name
-}
-
-fn own_name(db: State, user: User) -> UserName {
-  db.names.get(user.id) else panic("every account is given a name")
+export mutation rename(user: User, edit db: State, edit tx: Tx, name: Edit<UserName>) -> UserName {
+  wanted = name.over(names.of(db, user.id))
+  names.give(edit db, tx, user.id, wanted)
 }
 
 // The page calls this twice: the first call mails a code, and the second brings it. Without that, a

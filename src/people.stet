@@ -8,6 +8,7 @@ import server/members
 import server/password_reset
 import ../share/words { UserName }
 import ./account_mail
+import ./names
 import ./roles
 import ./roles { Role }
 import ./state { database, State }
@@ -20,7 +21,9 @@ pub fn add_first_steward() {
     "ADMIN_PASSWORD",
     database,
     Role.steward.rank(),
-    (draft, steward) => { draft.state.names.insert(steward.id, "Steward") },
+    (draft, steward) => {
+      _ = names.give(edit draft.state, draft.tx, steward.id, "Steward")
+    },
   )
 }
 
@@ -60,7 +63,7 @@ Invitation is backend.Change {
   fn save(self, staff: Staff, edit db: State, edit tx: Tx) {
     member = password_reset.invite(edit tx, @email, members.as_staff(staff), database)
     members.set_role(edit tx, member.id, Role.housemate.rank(), members.as_staff(staff), database)
-    db.names.put(member.id, @name)
+    _ = names.give(edit db, tx, member.id, @name)
   }
 }
 
@@ -70,8 +73,10 @@ export mutation withdraw(staff: Staff, edit db: State, edit tx: Tx, id: Text) {
   db.names.remove(id)
 }
 
-export mutation set_role(staff: Staff, edit _db: State, edit tx: Tx, id: Text, role: Role) {
+export mutation set_role(staff: Staff, edit db: State, edit tx: Tx, id: Text, role: Role) {
   members.set_role(edit tx, id, role.rank(), members.as_staff(staff), database)
+  name = names.of(db, id)
+  _ = names.give(edit db, tx, id, name)
 }
 
 // For someone who has left. They're signed out and can't sign in, and their rows stay.
