@@ -12,6 +12,9 @@ pub table Role.rank(self) -> Int {
   :steward   => 5
 }
 
+// The other claims say who may do what by these ranks. Whoever joins is given 0.
+claim Role.newcomer.rank() == 0 and 0 < Role.housemate.rank() < Role.steward.rank()
+
 pub fn with_rank(rank: Int) -> Role {
   Role.all.filter(role => role.rank() <= rank).max_by(role => role.rank()) else :newcomer
 }
