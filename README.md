@@ -14,6 +14,7 @@ About a rule's wording, for any trials and any day (src/promises.stet and src/ti
 - No two trials of a rule cover the same day, and a trial is only refused for overlapping if it really would.
 - A trial's wording applies on each of its days. Afterward the previous wording applies, unless the trial was made permanent.
 - What a trial is "in place of" is the wording on the next day that has no trial, unless something is made permanent first, or the rule is retired.
+- A retired rule has no wording from the day that it's retired.
 - A trial can be made permanent on any of its days until it's decided, and never once it has lapsed.
 
 About every change that the server saves, by any route (src/state.stet, src/guards.stet and src/links.stet):

@@ -92,6 +92,15 @@ pub proof fn nothing_unconfirmed_outstays_its_days(timeline: Timeline, day: Date
   }
 }
 
+// Nobody is held to a rule from the day that it's retired, and it doesn't go missing before that.
+pub proof fn a_rule_applies_until_it_is_retired(timeline: Timeline, day: Date) {
+  claim if timeline.retired_on is some(retired) and retired <= day {
+    timeline.wording_on(day) is none
+  } else {
+    not timeline.is_retired_by(day)
+  }
+}
+
 // Nobody who kept to yesterday's rules turns out to have broken them.
 pub proof fn the_past_is_never_rewritten(was: Timeline, now: Timeline, today: Date, day: Date) {
   require changes.keeps_trials(was, now) and changes.only_goes_forward(was, now, today)
