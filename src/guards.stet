@@ -146,6 +146,7 @@ pub fn as_proposed(before: State, after: State) -> Bool {
         and proposal.rule_id == rule_id
         and is_trial_of(trial, proposal)
         and after.proposals.get(trial.id)?.status == :started
+        and after.proposals.get(trial.id)?.terms == proposal.terms
     })
   })
 }

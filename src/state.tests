@@ -169,6 +169,16 @@ test "a trial tries just what was proposed" {
   expect broken_by_starting(Trial { ..tried("b", 7, 9), wording: "c" }) == rule
 }
 
+test "a steward's own proposal isn't reworded as it's started" {
+  var before = sample_state()
+  before.proposals.put("b", Proposal { ..by_ann("b"), author_id: "sam" })
+  var after = copy before
+  _ = after.book.update("quiet", rule => rule.timeline.trials.push(tried("b", 7, 9)))
+  after.proposals.put("b", Proposal { ..by_ann("c"), author_id: "sam", status: :started })
+  var tx = saved_state.fake_tx("sam", march(5).start_of_day(), Role.steward.rank())
+  expect first_broken(before, after, edit tx) == "a trial tries just what was proposed"
+}
+
 fn declined_by(steward_id: Str, day: Int) -> rows.Status {
   :declined(rows.Answer { day: march(day), steward_id, remark: "" })
 }
