@@ -1,4 +1,5 @@
 import calls
+import tasks
 import test_tabs { BrowserTab, css, open_tab }
 import server/scenarios { TestClient, anonymous, checkpoint }
 import ./account { join_by_form, mailed_code, signed_in }
@@ -109,5 +110,19 @@ test "a steward can disable another, even the first, but not themselves" with sc
     ann.send(Server.people.set_disabled(id_of(ann, "Steward"), true))
     expect first.send(Server.people.list()) fails e and e.kind is :signed_out
     expect ann.send(Server.people.set_disabled(ann_id, true)) fails e and e.kind is :forbidden
+  })
+}
+
+test "if two stewards remove each other at once, one of them is left" with scenarios {
+  play(() => {
+    (sam, (kim, kim_id)) = (signed_in("steward"), invited("kim", :steward))
+    race = [
+      sam.new_call(Server.people.set_disabled(kim_id, true)),
+      kim.new_call(Server.people.set_role(id_of(sam, "Steward"), :housemate)),
+    ]
+    worked = simulate(only: [], () => tasks.map_index(2, i => race[i].send().status() == 200))
+    expect worked[0] != worked[1]
+    everyone = (if worked[0] { sam } else { kim }).send(Server.people.list())
+    expect everyone.count(it => it.role is :steward and not it.is_disabled) == 1
   })
 }
