@@ -9,6 +9,11 @@ The brief leaves these open. Each has the answer that the app gives today.
 - **Has a trial that's booked for next week "begun"?** Its wording is locked as soon as the steward starts or books it. Until its first day it can be called off.
 - **What is a proposal "in place of" if it's declined or withdrawn during a trial that's later made permanent?** The wording that stood on the day it was settled, so that the history doesn't change afterward. If both happen on the same day, it's the newly permanent wording.
 - **May a steward start and keep their own proposal?** Yes, since a house may have only one steward.
+- **What if the server's clock is set back?** The app follows it. A lapsed trial can then be made permanent, which changes the book for good on the days since. Refusing changes until the clock catches up would stop most of that, but a clock that once ran a year fast would lock the book for a year.
+- **Should a new time zone wait until both zones have the same date?** It doesn't. A move to where it's already tomorrow ends today with no warning, so a trial on its last day can't be kept, and a move across the date line can skip a whole day. Going back by 24 hours or more takes two steps.
+- **May a steward retire a rule and write it in again with other wording?** Yes, at once, which mends a typo but also gets round a trial. The two have separate histories.
+- **Should a proposed rule that's withdrawn, declined or lapsed give up its name?** It keeps it until a steward retires it, so that the next try joins its history. Until then nobody can write in a rule of that name.
+- **Are 50 proposals a day and 300 notes on a trial the right limits for one person?** They keep anyone from flooding the house. Nothing limits or deletes what builds up over months, so that's left to a steward who closes the account.
 
 ## Rules that always hold
 
@@ -49,9 +54,10 @@ The brief leaves these open. Each has the answer that the app gives today.
 - A retired rule leaves the book that day, for good, and keeps its history. It can't be retired while it has a waiting proposal, or a trial today or later.
 - How a trial is going counts each housemate once, by their latest note.
 - "In place of" is the last wording to have been made permanent, or else the original. That's as of today for a waiting proposal, as of its own days for a trial, and as of the day it was settled for one that never ran.
-- A proposal has to differ from the rule's standing wording. It may repeat an earlier proposal, and the form then says what became of that.
+- A proposal has to differ from the rule's standing wording when it's made or changed. It may repeat an earlier proposal, and the form then says what became of that.
 - A rule's name has up to 60 characters, its wording 600, and a note or a reason 1,000.
 - One person can make 50 proposals in a day, and have 300 notes on a trial.
 - People can change their own names, which then show on all that they've written. The first steward is called "Steward" until they do.
 - Someone whose name is taken gets a number, as in "Sam (2)", when they choose it or are let in. A closed account keeps its name.
+- Inviting someone again sends a new link, and makes them a housemate even if they'd been made a steward.
 - Closing someone's account signs them out. Their proposals, backing and notes stay.

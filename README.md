@@ -38,7 +38,7 @@ About single calls (the claims on each, in src/book.stet, cards.stet, trials.ste
 The compiler also checks that only `access.read_note`, which needs a housemate, can look inside a saved note, and that no change skips its proof.
 
 ### Where the proofs stop
-They begin once sign-in has said who is calling and today's date is known, and end at what a query or a mutation returns. Most say nothing about a call that panics, though that saves nothing. They take Stet's store on trust, and the server's clock too: setting that back a day would reopen that day.
+They begin once sign-in has said who is calling and today's date is known, and end at what a query or a mutation returns. Most say nothing about a call that panics, though that saves nothing. They take Stet's store on trust, and the server's clock too: setting that back reopens earlier days, and what's decided on them lasts.
 
 ## What's checked as it runs
 Each rule about changes is also checked before every save. Rows that another build saved aren't covered by the proofs, so a new build checks the links between their proposals, trials and rules, and won't start if one is broken. The proofs about single calls rest on those links.
@@ -55,7 +55,7 @@ That nobody in the house is given another's name is checked before every save, a
 - All that the screens show.
 
 ## Reading the code
-Start with src/trial.stet and src/timeline.stet, which work out the wording. src/rows.stet and src/state.stet have what's saved, and src/access.stet says who may see it. src/routes.stet lists the files whose queries and mutations the screens in site/src/ call. Both sides use share/. src/household.tests builds the lived-in house that most page tests open, and src/model.tests compares the server with a plain diary over random weeks.
+Start with src/trial.stet and src/timeline.stet, which work out the wording. src/rows.stet and src/state.stet have what's saved, and src/access.stet says who may see it. src/names.stet keeps people's names apart. src/routes.stet lists the files whose queries and mutations the screens in site/src/ call. Both sides use share/. src/household.tests builds the lived-in house that most page tests open, and src/model.tests compares the server with a plain diary over random weeks.
 
 The page uses Stet's look, data table, prose diff, dialogs, menus, toasts, tooltips and combobox. It leaves out tabs, since each view has its own address; shortcuts, since a visit is only a few taps; and relative times, since everything goes by the house's date. The calendar of trials is drawn by hand, as Stet has no part for one.
 
