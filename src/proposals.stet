@@ -43,7 +43,9 @@ export mutation propose(
   (me, today) = (access.housemate(user), db.today(tx.now))
   check_terms(terms, access.rule(db, me, rule_id).timeline, today)
   if db.proposals.count_by(it => it.author_and_day, (me.id, today)) >= max_daily_proposals {
-    fail calls.invalid("You've made {max_daily_proposals} proposals today. You can make more tomorrow.")
+    fail calls.invalid(
+      "You've made {max_daily_proposals} proposals today. You can make more tomorrow."
+    )
   }
 
   id = tx.new_id()

@@ -44,7 +44,9 @@ pub view CardGroup(open: Cards, stage: Stage, title: Str) {
   </section>
 }
 
-fn group_of(card: Card) -> Stage { if card.stage is :ending_early { :running } else { card.stage } }
+fn group_of(card: Card) -> Stage {
+  if card.stage is :ending_early { :running } else { card.stage }
+}
 
 fn day_to_watch(card: Card) -> Date {
   run = card.run else return card.made_on
