@@ -61,6 +61,13 @@ export mutation propose_rule(
   terms: Terms,
   heading: Heading,
 ) -> Text {
+  spec today = (old db).today(old tx.now)
+  claim succeeds
+    == (user.role >= Role.housemate.rank()
+      and rules.is_available(old db, heading.title, today)
+      and 0 <= (terms.wished_day else today).day_number() - today.day_number() <= 365
+      and (old db).proposals.count_by(it => it.author_and_day, (user.id, today)) < 50)
+
   rule_id = tx.new_id()
   rules.check_title_is_free(db, access.housemate(user), rule_id, heading.title)
   db.book.insert(rule_id, Rule { heading, timeline: Timeline {} })

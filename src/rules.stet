@@ -1,10 +1,12 @@
 // What a steward does to the book outside a trial. None of it rewords a rule.
 import calls { Edit }
+import time { Date }
 import server/backend { Now, Tx, User }
 import ../share/words { Wording }
 import ./access
 import ./access { Housemate }
 import ./refusals
+import ./roles { Role }
 import ./rows { Heading, Rule }
 import ./state { State }
 import ./timeline { Original, Timeline }
@@ -17,6 +19,14 @@ export mutation add(
   heading: Heading,
   wording: Wording,
 ) -> Text {
+  spec day = (old db).today(old tx.now)
+  claim succeeds == (user.role >= Role.steward.rank() and is_available(old db, heading.title, day))
+  claim if succeeds {
+    db.book.row(result) is some(saved)
+      and saved.heading == heading
+      and saved.timeline.wording_on(day) == wording
+  }
+
   id = tx.new_id()
   check_title_is_free(db, access.steward(user), id, heading.title)
   original = Original { wording, since: db.today(tx.now) }
@@ -53,6 +63,22 @@ pub fn check_title_is_free(db: State, me: Housemate, id: Str, title: Str) {
       fail calls.invalid(
         "There's already a rule called “{other.heading.title}”. Propose new wording for it, or choose another name."
       )
+    }
+  }
+}
+
+// Whether a new rule may be called this. Any rule that has the name is the only one, and is in use
+// neither today nor later.
+pub spec fn is_available(db: State, title: Str, today: Date) -> Bool {
+  every id: Text {
+    if db.book.row(id) is some(rule) and rule.holds_title(title) {
+      (every day: Date { day < today or rule.timeline.wording_on(day) is none })
+        and (every key: Text {
+          if db.proposals.row(key) is some(it) { it.rule_id != id or it.status is not :waiting }
+        })
+        and every key: Text {
+          if db.book.row(key) is some(other) { key == id or not other.holds_title(title) }
+        }
     }
   }
 }
