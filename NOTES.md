@@ -12,7 +12,6 @@ The brief leaves these open. Each has the answer that the app gives today.
 - **What if the server's clock is set back?** The app follows it. A lapsed trial can then be made permanent, which changes the book for good on the days since. Refusing changes until the clock catches up would stop most of that, but a clock that once ran a year fast would lock the book for a year.
 - **Should a new time zone wait until both zones have the same date?** It doesn't. A move to where it's already tomorrow ends today with no warning, so a trial on its last day can't be kept, and a move across the date line can skip a whole day. Going back by 24 hours or more takes two steps.
 - **May a steward retire a rule and write it in again with other wording?** Yes, at once, which mends a typo but also gets round a trial. The two have separate histories.
-- **Should a proposed rule that's withdrawn, declined or lapsed give up its name?** It keeps it until a steward retires it, so that the next try joins its history. Until then nobody can write in a rule of that name.
 - **Are 50 proposals a day and 300 notes on a trial the right limits for one person?** They keep anyone from flooding the house. Nothing limits or deletes what builds up over months, so that's left to a steward who closes the account.
 
 ## Rules that always hold
@@ -35,6 +34,8 @@ The brief leaves these open. Each has the answer that the app gives today.
 - Each started proposal has exactly one trial, in its own rule, and no other proposal has any.
 - A trial can only be made permanent on one of its days, and a decision is final.
 - The past is never rewritten: nothing that anyone does changes which wording applied on an earlier day.
+- Writing in a rule never replaces wording that's in the book.
+- No two rules have the same name unless one is retired, even when two people ask for it at once.
 - A proposal, a withdrawal, a decision and a note each have the date on which they were made, and the name of whoever made them.
 - Notes are left and deleted only on a trial's days. After that they're part of its record.
 
@@ -49,7 +50,9 @@ The brief leaves these open. Each has the answer that the app gives today.
 - The book for a future date shows what will apply if nothing more is decided.
 - A rule that a steward writes into the book applies from that day. After that, only a trial changes its wording.
 - A housemate can propose a whole new rule. If its trial lapses, there's no such rule again.
-- No two rules have the same name, unless one is retired. A rule's name and topic are labels, so renaming it shows on every date.
+- Proposing a new rule, or writing one in, carries on the unretired rule of that name if that isn't in today's book and has no waiting proposal or booked trial. Otherwise it's refused, and so is a name that an earlier build gave to two rules, until one is renamed or retired.
+- A proposal leaves such a rule's name and topic as they were. Writing it in sets them, and its earlier tries are still in place of no rule.
+- A rule's name and topic are labels, so renaming it shows on every date.
 - Two names are the same if they differ only in case, spacing or invisible characters. Look-alike letters from another alphabet count as different.
 - A retired rule leaves the book that day, for good, and keeps its history. It can't be retired while it has a waiting proposal, or a trial today or later.
 - How a trial is going counts each housemate once, by their latest note.

@@ -13,14 +13,14 @@ To check a change, run `stet prove --thorough` and `stet test --thorough --scrip
 About a rule's wording, for any trials and any day (src/promises.stet and src/timeline.stet):
 - No two trials of a rule cover the same day, and a trial is only refused for overlapping if it really would.
 - A trial's wording applies on each of its days. Afterward the previous wording applies, unless the trial was made permanent.
-- What a trial is "in place of" is the wording on the next day that has no trial, unless something is made permanent first, or the rule is retired.
+- What a trial is "in place of" is the wording on the next day that has no trial, unless something is made permanent first, or the rule is written in or retired.
 - A retired rule has no wording from the day that it's retired.
 - A trial can be made permanent on any of its days until it's decided, and never once it has lapsed.
 
 About every change that the server saves, by any route (src/state.stet, src/guards.stet and src/links.stet):
 - A trial is never reworded or erased, and its planned dates and its decision never change. It has the wording of its proposal, and is planned for as many days as were proposed.
 - Each started proposal has exactly one trial, and there are no others. No proposal waits on a retired rule.
-- Nothing changes which wording applied before today, or which was the standing one.
+- Nothing changes which wording applied before today, or which was the standing one. A rule is only written in if it has no wording for today or any later day.
 - Only a steward puts wording in the book, answers a proposal, decides a trial or sets up the house.
 - Only housemates propose, back proposals and leave notes, and only in their own names. Only its author rewords or withdraws a proposal, or deletes a note.
 - Nobody backs their own proposal. Changing a proposal clears its backers, and nothing else takes away another person's backing.
@@ -33,6 +33,7 @@ About single calls (the claims on each, in src/book.stet, cards.stet, trials.ste
 - Any housemate can read the book for any day, and nobody else can. It has just the rules that apply that day, each with that day's wording and that day's trial.
 - Every proposal has a card. A trial's card has its days and the wording that it replaces, and says that it's running, about to lapse, lapsed, called off or permanent just when it is.
 - A start is accepted just when a steward asks, the proposal is waiting as they saw it, its days are free, and it begins from today to 365 days ahead (and before the year 9999). The trial then begins on the chosen day.
+- Writing in a rule and proposing a new one are accepted just when NOTES.md allows, so a name is only refused while it's in use. A rule that's written in has the steward's name, topic and wording that day.
 - Deciding, declining, withdrawing, backing and leaving a note are accepted just when NOTES.md allows. The verdict, the status or the backing that was asked for is then saved. Nobody declines or backs a proposal that has changed since they saw it.
 
 The compiler also checks that only `access.read_note`, which needs a housemate, can look inside a saved note, and that no change skips its proof.
@@ -48,7 +49,7 @@ That nobody in the house is given another's name is checked before every save, a
 ## What's only tested
 - Working out today's date in the house's time zone, and dating a note.
 - That visitors, newcomers and closed accounts see nothing of the house by any other call, and that only stewards see email addresses and give roles.
-- That the other fair requests are accepted, and save what was asked for: proposing, rewording, deleting a note, and changes to rules, the house and accounts. So is saving the words of a note or a remark.
+- That the other fair requests are accepted, and save what was asked for: proposing new wording, rewording, deleting a note, renaming and retiring a rule, and changes to the house and accounts. So are what a proposal for a new rule saves, the words of a note or a remark, and which message a refusal has.
 - That a proposal differs from the standing wording, and that each backer counts once.
 - The rest of what the queries send: which cards each list has and their other stages, "In place of" for a proposal that never ran, a rule's wording over time, the suggested first day, and the notes and their tally.
 - Two people acting at once, lost replies, crashes and restarts.

@@ -8,7 +8,6 @@ import ./access
 import ./access { Housemate }
 import ./links
 import ./notes
-import ./promises
 import ./rows { Answer, Heading, Mood, Proposal, Terms }
 import ./state { State }
 import ./timeline { Timeline }
@@ -115,20 +114,6 @@ pub fn card(db: State, me: Housemate, id: Str, today: Date) -> Card {
   // So `stage_of` can't panic.
   prove if links.are_sound(db) and proposal.status is :started { trial is not none }
   closing = closing_of(db, me, proposal, trial)
-
-  // Something that's settled is compared with the wording of its own time.
-  compared_on = closing?.day else (trial?.first_day else today)
-
-  // A trial that ran was decided on one of its own days, and they all have one standing wording.
-  proof {
-    if links.are_sound(db) and trial is some(tried) and tried.covers(tried.first_day) {
-      prove proposal.status is :started
-      promises.a_trial_replaces_one_wording(rule.timeline, tried, tried.first_day, compared_on)
-      prove rule.timeline.standing_wording(compared_on, id)
-        == rule.timeline.standing_wording(tried.first_day, id)
-    }
-  }
-
   Card {
     id,
     rule_id: proposal.rule_id,
@@ -136,13 +121,22 @@ pub fn card(db: State, me: Housemate, id: Str, today: Date) -> Card {
     author: access.name_of(db, me, proposal.author_id),
     made_on: proposal.made_on,
     terms: proposal.terms,
-    previous: rule.timeline.standing_wording(compared_on, without_id: id),
+    previous: replaced_wording(rule.timeline, id, trial, closing?.day else today),
     stage: stage_of(proposal, trial, today),
     run: trial.map(it => run_of(it, rule.timeline)),
     closing,
     backers: proposal.backer_ids.map(backer_id => access.name_of(db, me, backer_id)),
     moods: notes.moods(db, me, id),
   }
+}
+
+// A trial is compared with the wording of its own days, and anything else with that of `day`.
+fn replaced_wording(timeline: Timeline, id: Str, trial: Trial?, day: Date) -> Text? {
+  if trial is some(tried) and tried.covers(tried.first_day) {
+    return timeline.standing_wording(tried.first_day, without_id: id)
+  }
+
+  timeline.standing_wording(day, without_id: id)
 }
 
 fn run_of(trial: Trial, timeline: Timeline) -> Run {

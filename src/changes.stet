@@ -15,7 +15,7 @@ pub fn keeps_trials(was: Timeline, now: Timeline) -> Bool {
 
 // Nothing that was settled is undone, and nothing new is dated before today.
 pub fn only_goes_forward(was: Timeline, now: Timeline, today: Date) -> Bool {
-  now.original == was.original
+  (now.original == was.original or (is_vacant(was, today) and now.original?.since == today))
     and (now.retired_on == was.retired_on or (was.retired_on is none and now.retired_on == today))
     and every i in 0..now.trials.size {
       if i < was.trials.size {
@@ -25,6 +25,13 @@ pub fn only_goes_forward(was: Timeline, now: Timeline, today: Date) -> Bool {
         today <= now.trials[i].first_day and now.trials[i].decision is none
       }
     }
+}
+
+// The rule has no wording from today on, so writing it in replaces none.
+fn is_vacant(timeline: Timeline, today: Date) -> Bool {
+  timeline.original is none and timeline.retired_on is none and timeline.trials.all(trial => {
+    trial.decision?.verdict == :called_off or (not trial.is_kept() and trial.last_day() < today)
+  })
 }
 
 // Each new decision is in this steward's name.

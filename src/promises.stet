@@ -23,8 +23,12 @@ pub proof fn the_previous_wording_returns(timeline: Timeline, i: Size, earlier: 
     j == i or timeline.trials[j].last_day() < earlier or later < timeline.trials[j].first_day
   }
 
-  require (timeline.original?.since else earlier) <= earlier and not timeline.is_retired_by(later)
+  require not is_written_in_between(timeline, earlier, later) and not timeline.is_retired_by(later)
   claim timeline.wording_on(later) == timeline.wording_on(earlier)
+}
+
+spec fn is_written_in_between(timeline: Timeline, earlier: Date, later: Date) -> Bool {
+  timeline.original is some(original) and earlier < original.since <= later
 }
 
 // However many trials there have been, the original applies between them until one is kept.
@@ -55,12 +59,13 @@ pub proof fn a_kept_wording_stands(timeline: Timeline, i: Size, day: Date) {
 // On a day with no trial, a proposal is measured against what the book says.
 pub proof fn the_standing_wording_applies_between_trials(timeline: Timeline, day: Date, id: Str) {
   require every trial in timeline.trials { not trial.covers(day) and trial.id != id }
-  require (timeline.original?.since else day) <= day and not timeline.is_retired_by(day)
+  require not timeline.is_retired_by(day)
   claim timeline.standing_wording(day, without_id: id) == timeline.wording_on(day)
 }
 
 pub proof fn a_trial_replaces_one_wording(timeline: Timeline, trial: Trial, a: Date, b: Date) {
   require timeline.trials.has(trial) and trial.covers(a) and trial.covers(b)
+  require not is_written_in_between(timeline, trial.first_day, trial.last_day())
   claim timeline.standing_wording(a, trial.id) == timeline.standing_wording(b, trial.id)
 }
 
@@ -74,7 +79,7 @@ pub proof fn what_was_replaced_returns(timeline: Timeline, i: Size, day: Date, l
       }
   }
 
-  require (timeline.original?.since else day) <= day and not timeline.is_retired_by(later)
+  require not is_written_in_between(timeline, day, later) and not timeline.is_retired_by(later)
   claim timeline.wording_on(later) == timeline.standing_wording(day, timeline.trials[i].id)
 }
 
@@ -119,6 +124,13 @@ pub proof fn what_stood_is_never_rewritten(
   require changes.keeps_trials(was, now) and changes.only_goes_forward(was, now, today)
   require day < today
   claim now.standing_wording(day, without_id: id) == was.standing_wording(day, without_id: id)
+}
+
+// A steward can't write over wording that's in the book, or that's due to be.
+pub proof fn writing_in_replaces_nothing(was: Timeline, now: Timeline, today: Date, day: Date) {
+  require changes.only_goes_forward(was, now, today) and now.original != was.original
+  require today <= day
+  claim was.wording_on(day) is none
 }
 
 pub proof fn a_new_rule_has_no_past(timeline: Timeline, today: Date, day: Date) {

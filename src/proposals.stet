@@ -53,7 +53,8 @@ export mutation propose(
   id
 }
 
-// The new rule has no wording, and so isn't in the book, until its trial begins.
+// The new rule has no wording, and so isn't in the book, until its trial begins. One that has been
+// proposed before keeps its heading.
 export mutation propose_rule(
   user: User,
   edit db: State,
@@ -68,8 +69,16 @@ export mutation propose_rule(
       and 0 <= (terms.wished_day else today).day_number() - today.day_number() <= 365
       and (old db).proposals.count_by(it => it.author_and_day, (user.id, today)) < 50)
 
+  me = access.housemate(user)
+  if rules.id_to_reuse(db, me, heading.title, db.today(tx.now)) is some(rule_id) {
+    // That rule has no wording, so any is a change.
+    prove db.book.row(rule_id) is some(rule)
+      and rule.timeline.retired_on is none
+      and rule.timeline.standing_wording(today) is none
+    return propose(user, edit db, edit tx, rule_id, terms)
+  }
+
   rule_id = tx.new_id()
-  rules.check_title_is_free(db, access.housemate(user), rule_id, heading.title)
   db.book.insert(rule_id, Rule { heading, timeline: Timeline {} })
   propose(user, edit db, edit tx, rule_id, terms)
 }

@@ -1,14 +1,17 @@
 // Asking for the name of a rule that was proposed, and isn't in the book.
+import tasks
+import test_tabs { css }
 import server/scenarios { TestClient }
 import ./account { signed_in }
 import ./book
 import ./cards
 import ./main { play, skip_days }
-import ./people { moved_in }
-import ./proposals { proposed_rule }
-import ./rows { Heading }
+import ./people { invited, moved_in }
+import ./proposals { proposed, proposed_rule }
+import ./rows { Heading, Terms }
 import ./rules
 import ./timeline { march }
+import ./trial { Verdict }
 import ./trials { started }
 
 const pets = Heading { title: "Pets", topic: :other }
@@ -45,5 +48,96 @@ test "a rule whose trial lapsed can be written in, and its past stays as it was"
       and card.stage is :lapsed
       and card.previous is none
     expect sam.send(Server.rules.add(pets, "Any pets.")) fails e and e.message == is_in_book
+  })
+}
+
+test "a name is in use while its trial is booked or running, and for good once it's kept"
+    with scenarios {
+  play(() => {
+    sam = signed_in("steward")
+    id = started(sam, proposed_rule(sam, "Pets", "One cat."), 2)
+    expect_both_refused(sam, is_proposed)
+    skip_days(1)
+    waiting = proposed(sam, sam.send(Server.cards.one(id)).card.rule_id, "One dog.")
+    expect_both_refused(sam, is_in_book)
+    sam.send(Server.proposals.decline(waiting, ""))
+    verdict = each(Verdict.kept, Verdict.ended_early)
+    sam.send(Server.trials.decide(id, verdict, ""))
+    expect_both_refused(sam, is_in_book)
+    skip_days(1)
+    if verdict is :kept {
+      expect_both_refused(sam, is_in_book)
+    } else {
+      _ = sam.send(Server.rules.add(pets, "No pets."))
+    }
+  })
+}
+
+fn expect_both_refused(steward: TestClient, refusal: Str) {
+  expect proposed_rule(steward, "PETS", "No pets.") fails e and e.message == refusal
+  expect steward.send(Server.rules.add(pets, "No pets.")) fails e and e.message == refusal
+}
+
+test "a proposal keeps the rule's name and topic, and writing it in sets them"
+    with scenarios, test_tabs {
+  play(() => {
+    sam = signed_in("steward")
+    _ = started(sam, proposed_rule(sam, "pets", "One cat.", length: 3), 1)
+    skip_days(4)
+    again = sam.send(Server.proposals.propose_rule(Terms { wording: "One dog." }, pets))
+    expect sam.send(Server.cards.one(again)).card.heading
+      == Heading { title: "pets", topic: :guests }
+    sam.send(Server.proposals.withdraw(again))
+    skip_days(1)
+
+    tab = sam.open_tab("/rules/new")
+    tab.type("Name", "Pets")
+    tab.type("Topic", "Noise")
+    tab.type("Wording", "No pets.")
+    for step in ["Add to the book", "Pets"] { tab.click(step) }
+    expect tab.texts(css("hgroup > *")) == ["Pets", "Noise"]
+    expect tab.texts(css(".stretches strong"))
+      == ["From Sat 6 Mar", "Thu 4 Mar to Fri 5 Mar", "Mon 1 Mar to Wed 3 Mar"]
+    expect tab.texts(css(".stretches .wording")) == ["No pets.", "Not in the book.", "One cat."]
+    expect tab.texts(css("aside .badge")) == ["Withdrawn", "Lapsed"]
+    tab.click("Pets: One cat.")
+    expect tab.texts(css(".eyebrow")) == ["A new rule"]
+  })
+}
+
+// ## At once
+
+test "of two stewards who write in a declined rule at once, exactly one succeeds" with scenarios {
+  play(() => {
+    stewards = [signed_in("steward"), invited("kim", :steward).0]
+    stewards[0].send(
+      Server.proposals.decline(proposed_rule(moved_in("Ann"), "Pets", "One cat."), "")
+    )
+    skip_days(1)
+    wordings: [Str] = ["No pets.", "Any pets."]
+    race = List.filled_by(2, i => stewards[i].new_call(Server.rules.add(pets, wordings[i])))
+    worked = simulate(only: [], () => tasks.map_index(2, i => race[i].send().status() == 200))
+    expect worked[0] != worked[1]
+    expect wordings_on(stewards[0], 2) == [wordings[if worked[0] { 0 } else { 1 }]]
+    expect stewards[0].send(Server.book.on_day(none)).absent.is_empty()
+  })
+}
+
+test "if a proposal races another request for its name, exactly one succeeds" with scenarios {
+  play(() => {
+    (sam, ann) = (signed_in("steward"), moved_in("Ann"))
+    if each(false, true) {
+      sam.send(Server.proposals.decline(proposed_rule(ann, "Pets", "One cat."), ""))
+    }
+
+    proposing = Server.proposals.propose_rule(Terms { wording: "One dog." }, pets)
+    race = [
+      ann.new_call(proposing),
+      sam.new_call(each(proposing, Server.rules.add(pets, "No pets."))),
+    ]
+    worked = simulate(only: [], () => tasks.map_index(2, i => race[i].send().status() == 200))
+    expect worked[0] != worked[1]
+    today = sam.send(Server.book.on_day(none))
+    expect today.entries.size + today.absent.size == 1
   })
 }

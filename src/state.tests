@@ -108,6 +108,29 @@ test "the past is never rewritten" {
   expect broken_by("sam", db => { db.house.time_zone = "America/Denver" }) == rule
 }
 
+fn broken_by_writing_in(was: Timeline, today: Int, since: Int) -> Text {
+  var before = sample_state(), after = sample_state()
+  before.book.put("quiet", rule_with(was))
+  original = Original { wording: "x", since: march(since) }
+  after.book.put("quiet", rule_with(Timeline { ..was, original }))
+  var tx = saved_state.fake_tx("sam", march(today).start_of_day(), Role.steward.rank())
+  first_broken(before, after, edit tx)
+}
+
+test "a rule is written in only from today, and only if that replaces no wording" {
+  (rule, trial) = ("the past is never rewritten", tried("a", 4, 6))
+  undecided = Timeline { trials: [trial] }
+  expect broken_by_writing_in(undecided, 8, 8) == ""
+  for (today, since) in [(8, 7), (8, 9), (3, 3), (6, 6)] {
+    expect broken_by_writing_in(undecided, today, since) == rule
+  }
+
+  kept = Timeline { trials: [Trial { ..trial, decision: decided(:kept, 5) }] }
+  for was in [kept, sample(), Timeline { retired_on: march(7) }] {
+    expect broken_by_writing_in(was, 8, 8) == rule
+  }
+}
+
 test "no two rules have the same name" {
   expect broken_by("ann", db => db.book.put("more", rule_with(Timeline {}, " QUIET hours")))
     == "no two rules have the same name"

@@ -10,7 +10,7 @@ import ./trial { Decision, Trial }
 pub data Original { wording: Wording, since: Date }
 
 pub data Timeline {
-  original: Original? = none,  // A rule that began as a proposal has none.
+  original: Original? = none,  // A rule that began as a proposal has none at first.
   trials: List<Trial> = [],    // in the order that they were started, whatever their dates
   retired_on: Date? = none,
 } where are_apart(trials) and not (retired_on is some(retired) and any_from(trials, retired))
@@ -32,8 +32,21 @@ fn any_from(trials: [Trial], day: Date) -> Bool {
 pub fn Timeline.wording_on(self, day: Date) -> Wording? {
   if @is_retired_by(day) { return none }
   if @source_on(day) is some(position) { return @trials[position].wording }
+  @original_on(day)
+}
+
+fn Timeline.original_on(self, day: Date) -> Wording? {
   original = try @original
   if original.since <= day { original.wording } else { none }
+}
+
+// Whether the rule has wording on this day or a later one, unless it's retired.
+pub fn Timeline.applies_from(self, day: Date) -> Bool {
+  claim if @retired_on is none {
+    result == any later: Date { day <= later and @wording_on(later) is not none }
+  }
+
+  @original is not none or @trials.any(it => it.is_kept()) or any_from(@trials, day)
 }
 
 // The position of the trial that gives the rule its wording that day, if any does.
@@ -60,7 +73,7 @@ fn reaches(trial: Trial, day: Date) -> Bool {
 }
 
 // The wording that a proposal is measured against: the last that had been made permanent by that
-// day, leaving out the proposal's own, or else the original.
+// day, leaving out the proposal's own, or else the original if it had been written in.
 pub fn Timeline.standing_wording(self, day: Date, without_id: Str = "") -> Wording? {
   claim if @trials.any(it => it.id != without_id and was_kept_by(it, day)) {
     any last in @trials {
@@ -73,12 +86,14 @@ pub fn Timeline.standing_wording(self, day: Date, without_id: Str = "") -> Wordi
           }
         }
     }
+  } else if @original is some(original) and original.since <= day {
+    result == original.wording
   } else {
-    result == @original?.wording
+    result is none
   }
 
   kept = @trials.filter(it => it.is_kept() and it.last_day() <= day and it.id != without_id)
-  if kept.max_by(it => it.first_day) is some(latest) { latest.wording } else { @original?.wording }
+  if kept.max_by(it => it.first_day) is some(latest) { latest.wording } else { @original_on(day) }
 }
 
 spec fn was_kept_by(trial: Trial, day: Date) -> Bool {
