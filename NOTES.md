@@ -51,7 +51,7 @@ The brief leaves these open. Each has the answer that the app gives today.
 - A rule that a steward writes into the book applies from that day. After that, only a trial changes its wording.
 - A housemate can propose a whole new rule. If its trial lapses, there's no such rule again.
 - Proposing a new rule, or writing one in, carries on the unretired rule of that name if that isn't in today's book and has no waiting proposal or booked trial. Otherwise it's refused, and so is a name that an earlier build gave to two rules, until one is renamed or retired.
-- A proposal leaves such a rule's name and topic as they were. Writing it in sets them, and its earlier tries are still in place of no rule.
+- A proposal leaves such a rule's name and topic as they were. Writing it in sets them, and its earlier tries are still in place of no rule, even one that was dropped earlier that day.
 - A rule's name and topic are labels, so renaming it shows on every date.
 - Two names are the same if they differ only in case, spacing or invisible characters. Look-alike letters from another alphabet count as different.
 - A retired rule leaves the book that day, for good, and keeps its history. It can't be retired while it has a waiting proposal, or a trial today or later.

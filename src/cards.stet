@@ -136,6 +136,8 @@ fn replaced_wording(timeline: Timeline, id: Str, trial: Trial?, day: Date) -> Te
     return timeline.standing_wording(tried.first_day, without_id: id)
   }
 
+  // It may have been dropped on the very day that the rule was then written in.
+  if timeline.original?.last_try_id is some(last_id) and id <= last_id { return none }
   timeline.standing_wording(day, without_id: id)
 }
 

@@ -28,8 +28,9 @@ export mutation add(
   }
 
   (me, today) = (access.steward(user), db.today(tx.now))
-  original = Original { wording, since: today }
+  var original = Original { wording, since: today }
   if id_to_reuse(db, me, heading.title, today) is some(id) {
+    original.last_try_id = access.proposals_for(db, me, id).last().map(((key, _)) => key)
     timeline = Timeline { ..access.rule(db, me, id).timeline, original }
     db.book.put(id, Rule { heading, timeline })
     return id

@@ -105,6 +105,20 @@ test "a proposal keeps the rule's name and topic, and writing it in sets them"
   })
 }
 
+test "a try that's dropped on the day of the writing in is in place of no rule, if it came first"
+    with scenarios {
+  play(() => {
+    sam = signed_in("steward")
+    sam.send(Server.proposals.withdraw(proposed_rule(sam, "Pets", "One cat.").value.id))
+    booked = started(sam, proposed_rule(sam, "Pets", "One dog."), 2)
+    sam.send(Server.trials.decide(booked, :called_off, ""))
+    id = sam.send(Server.rules.add(pets, "No pets."))
+    sam.send(Server.proposals.decline(proposed(sam, id, "One fish."), ""))
+    expect sam.send(Server.cards.for_rule(id)).map(it => "{it.stage.name}: {it.previous else "-"}")
+      == ["declined: No pets.", "called_off: -", "withdrawn: -"]
+  })
+}
+
 // ## At once
 
 test "of two stewards who write in a declined rule at once, exactly one succeeds" with scenarios {

@@ -7,7 +7,11 @@ import ./changes
 import ./trial { Decision, Trial }
 
 // The wording with which a steward wrote the rule into the book.
-pub data Original { wording: Wording, since: Date }
+pub data Original {
+  wording: Wording,
+  since: Date,
+  last_try_id: Text? = none,  // The rule's latest proposal until then. Later ids sort after it.
+}
 
 pub data Timeline {
   original: Original? = none,  // A rule that began as a proposal has none at first.
