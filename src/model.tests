@@ -12,7 +12,7 @@ import ./cards { Card, Closing, Run }
 import ./main { play, skip_days }
 import ./notes
 import ./people { moved_in }
-import ./proposals { Offer, proposed, reworded }
+import ./proposals { Offer, proposed, proposed_rule, reworded }
 import ./rows { Heading, Mood }
 import ./rules { add_quiet_hours }
 import ./timeline { march }
@@ -27,6 +27,8 @@ fn date(day: Int) -> Date { march(1).plus_days(day) else panic("a run lasts only
 data Jotting { person: Int, day: Int, mood: Mood }
 data Ending { stage: Stage, day: Int, person: Int, remark: Text }
 
+data Writing { day: Int, earlier_ids: List<Text> }
+
 data Idea {
   offer: Offer,
   author: Int,
@@ -39,7 +41,9 @@ data Idea {
 }
 
 data Diary {
-  rule_id: Text,
+  rule_id: Text = "",
+  heading: Heading? = none,
+  written: Writing? = none,
   today: Int = 0,
   ideas: List<Idea> = [],
   kept: List<(Int, Offer)> = [],  // with the day, in the order that they were made permanent
@@ -47,9 +51,19 @@ data Diary {
 
 fn Diary.on_trial(self, day: Int) -> Offer? { @ideas.first_where(it => it.days.has(day))?.offer }
 
-fn Diary.standing(self, day: Int, without_id: Str = "") -> Text {
+fn Diary.standing(self, day: Int, without_id: Str = "") -> Text? {
   latest = @kept.last_where(((kept_on, offer)) => kept_on <= day and offer.id != without_id)
-  if latest is some((_, offer)) { offer.terms.wording } else { "Quiet after 11." }
+  if latest is some((_, offer)) { return offer.terms.wording }
+  written = try @written
+  if written.day <= day and not written.earlier_ids.has(without_id) {
+    "Quiet after 11."
+  } else {
+    none
+  }
+}
+
+fn Diary.wording(self, day: Int) -> Text? {
+  if @on_trial(day) is some(offer) { offer.terms.wording } else { @standing(day) }
 }
 
 fn Diary.stage(self, idea: Idea) -> Stage {
@@ -75,7 +89,7 @@ fn Diary.card(self, idea: Idea) -> Card {
   Card {
     id: idea.offer.id,
     rule_id: @rule_id,
-    heading: Heading { title: "Quiet hours", topic: :noise },
+    heading: @heading else panic("the first idea names the rule"),
     author: names[idea.author],
     made_on: date(idea.made_on),
     terms: idea.offer.terms,
@@ -94,6 +108,46 @@ fn Diary.card(self, idea: Idea) -> Card {
     backers: idea.backers.map(person => Text(names[person])),
     moods,
   }
+}
+
+// ## Asking for the rule's name
+
+fn Diary.why_name_is_held(self) -> Text? {
+  if @wording(@today) is not none { return "already a rule called" }
+  if @ideas.any(idea => @stage(idea) is :waiting | :booked) {
+    "already been proposed"
+  } else {
+    none
+  }
+}
+
+fn Diary.try_writing_in(edit self, client: TestClient) {
+  if @why_name_is_held() is some(reason) {
+    expect add_quiet_hours(client) fails e and e.message.contains(reason)
+    return
+  }
+
+  id = add_quiet_hours(client)
+  if @heading is none { @rule_id = id }
+  @heading = Heading { title: "Quiet hours", topic: :noise }
+  @written = Writing { day: @today, earlier_ids: @ideas.map(idea => idea.offer.id) }
+}
+
+// Proposes a new rule, or new wording if that's refused.
+fn Diary.propose(edit self, client: TestClient, wording: Str, length: Int) -> Offer {
+  title = "quiet{" ".repeat(@today + 1)}hours"
+  if @why_name_is_held() is some(reason) {
+    expect proposed_rule(client, title, wording) fails e and e.message.contains(reason)
+    return proposed(client, @rule_id, wording, length).value
+  }
+
+  offer = proposed_rule(client, title, wording, length).value
+  if @heading is none {
+    @rule_id = client.send(Server.cards.one(offer.id)).card.rule_id
+    @heading = Heading { title, topic: :guests }
+  }
+
+  offer
 }
 
 // ## Acting on a proposal
@@ -192,13 +246,15 @@ fn expect_same_book(diary: Diary, reader: TestClient) {
   expect story.standing_wording == diary.standing(diary.today)
   for day in 0..diary.today + 12 {
     tried = diary.on_trial(day)
-    wording: Text = tried?.terms.wording else diary.standing(day)
+    expected = [diary.wording(day)].filter_map(it => it)  // It's empty while there's no such rule.
     entries = reader.send(Server.book.on_day(date(day))).entries
-    expect entries.map(it => (it.wording, it.trial?.id)) == [(wording, tried?.id)]
+    expect entries.map(it => (it.wording, it.trial?.id)) == expected.map(it => (it, tried?.id))
 
     stretches =
       story.stretches.filter(it => it.first_day <= date(day) <= (it.last_day else date(day)))
-    expect stretches.map(it => (it.wording, it.is_trial)) == [(some(wording), tried is not none)]
+    has_begun = any earlier in 0..=day { diary.wording(earlier) is not none }
+    expect stretches.size == (if has_begun { 1 } else { 0 })
+    expect stretches.all(it => (it.wording, it.is_trial) == (diary.wording(day), tried is not none))
   }
 }
 
@@ -213,10 +269,12 @@ test "the server agrees with a plain diary" (seed: u32) with scenarios {
   set_time_limit(5m)
   play(() => {
     clients = [signed_in("steward"), moved_in("ann"), moved_in("bo")]
-    var diary = Diary { rule_id: add_quiet_hours(clients[steward]) }, dice = random.new(seed)
+    var diary = Diary {}, dice = random.new(seed)
+    first_writing_day = each(0, 1 + Int(seed % 6))
     for day in 0..12 {
+      if day >= first_writing_day { diary.try_writing_in(clients[steward]) }
       author = dice.below(3)
-      offer = proposed(clients[author], diary.rule_id, "Idea {day}", 1 + dice.below(5)).value
+      offer = diary.propose(clients[author], "Idea {day}", 1 + dice.below(5))
       diary.ideas.push(Idea { offer, author, made_on: day })
       for _ in 0..40 {
         (person, position) = (dice.below(3), dice.below(diary.ideas.size))
@@ -230,6 +288,7 @@ test "the server agrees with a plain diary" (seed: u32) with scenarios {
         }
       }
 
+      if day >= first_writing_day { diary.try_writing_in(clients[steward]) }
       expect_same_cards(diary, clients[author])
       skip_days(1)
       diary.today += 1
