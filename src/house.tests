@@ -29,15 +29,64 @@ test "a time zone can't take the book back a day, unless it's empty" with scenar
   })
 }
 
-test "moving to where it's already tomorrow ends today's trial at once" with scenarios {
+const would_lapse =
+  "That would make the trial of “Dishes” lapse. Decide it first, or change the time zone later."
+
+fn dishes_trial(steward: TestClient, first_day: Int, length: Int) -> Text {
+  dishes =
+    steward.send(Server.rules.add(rows.Heading { title: "Dishes", topic: :kitchen }, "Wash up."))
+  started(steward, proposed(steward, dishes, "Dry up too.", length: length), first_day)
+}
+
+test "nothing is saved if the new zone would make a running trial lapse" with scenarios {
   play(() => {
     sam = signed_in("steward")
-    id = started(sam, proposed(sam, add_quiet_hours(sam), "Hush.", length: 1), 1)
+    (id, was) = (dishes_trial(sam, 1, 1), sam.send(Server.house.details()))
+    scenarios.move_clock(7h)
+    wanted = Details { name: "12 Alder Road", time_zone: "Asia/Tokyo" }
+    moving = Server.house.set_up(Edit.of(was, wanted))
+    expect sam.send(moving) fails e and e.message == would_lapse
+    expect sam.send(Server.house.details()) == was
+    sam.send(Server.trials.decide(id, :kept, ""))
+    _ = sam.send(moving)
+    expect sam.send(Server.house.details()) == wanted
+  })
+}
+
+test "moving to where it's already tomorrow ends today at once" with scenarios {
+  play(() => {
+    sam = signed_in("steward")
+    id = dishes_trial(sam, 1, 2)
     scenarios.move_clock(7h)
     move_to(sam, "Asia/Tokyo")
     expect sam.send(Server.house.today()) == march(2)
-    expect sam.send(Server.cards.one(id)).card.stage is :lapsed
+    expect sam.send(Server.cards.one(id)).card.stage is :about_to_lapse
     expect move_to(sam, "UTC") fails e and e.message.contains("still yesterday")
+  })
+}
+
+test "a move across the date line can't skip a booked trial" with scenarios {
+  play(() => {
+    sam = signed_in("steward")
+    move_to(sam, "Pacific/Pago_Pago")
+    scenarios.move_clock(25h + 30m)  // It's 23:30 on March 1 there.
+    id = dishes_trial(sam, 2, 1)
+    expect move_to(sam, "Pacific/Kiritimati") fails e and e.message == would_lapse
+    sam.send(Server.trials.decide(id, :called_off, ""))
+    move_to(sam, "Pacific/Kiritimati")
+    expect sam.send(Server.house.today()) == march(3)
+  })
+}
+
+test "a trial that has lapsed or been ended early doesn't hold up a new zone" with scenarios {
+  play(() => {
+    sam = signed_in("steward")
+    _ = dishes_trial(sam, 1, 1)
+    id = started(sam, proposed(sam, add_quiet_hours(sam), "Hush."), 1)
+    scenarios.move_clock(31h)
+    sam.send(Server.trials.decide(id, :ended_early, ""))
+    move_to(sam, "Asia/Tokyo")
+    expect sam.send(Server.house.today()) == march(3)
   })
 }
 
