@@ -63,6 +63,18 @@ pub fn past_fixed(before: State, after: State, tx: Tx) -> Bool {
   })
 }
 
+// A new time zone moves the date for every rule, so this looks at rows that weren't touched too.
+pub fn nothing_lapses(before: State, after: State, tx: Tx) -> Bool {
+  (old_today, new_today) = (before.today(tx.now), after.today(tx.now))
+  new_today == old_today or after.book.all().to_list().all(((_, rule)) => {
+    rule.timeline.trials.all(trial => has_lapsed(trial, old_today) or not has_lapsed(trial, new_today))
+  })
+}
+
+fn has_lapsed(trial: Trial, today: time.Date) -> Bool {
+  trial.decision is none and trial.planned_last_day < today
+}
+
 // A retired rule never comes back, so only a new name can clash.
 pub fn titles_differ(before: State, after: State) -> Bool {
   after.book.all_changes(before.book, (id, old_rule, new_rule) => {

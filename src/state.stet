@@ -85,6 +85,10 @@ pub State is saved_state.Stored {
     past_fixed = tx.keeps_rule("the past is never rewritten", guards.past_fixed(before, after, tx))
     proved require past_fixed
 
+    nothing_lapses =
+      tx.keeps_rule("no change makes a trial lapse", guards.nothing_lapses(before, after, tx))
+    proved require nothing_lapses
+
     titles_differ =
       tx.keeps_rule("no two rules have the same name", guards.titles_differ(before, after))
     proved require titles_differ

@@ -131,6 +131,15 @@ test "a rule is written in only from today, and only if that replaces no wording
   }
 }
 
+// At 16:00 UTC it's the next day in Tokyo.
+test "no change makes a trial lapse" {
+  (day, broken) = each((5, ""), (6, "no change makes a trial lapse"), (7, ""))
+  var after = sample_state()
+  after.house.time_zone = "Asia/Tokyo"
+  var tx = saved_state.fake_tx("sam", march(day).start_of_day() + 16h, Role.steward.rank())
+  expect first_broken(sample_state(), after, edit tx) == broken
+}
+
 test "no two rules have the same name" {
   expect broken_by("ann", db => db.book.put("more", rule_with(Timeline {}, " QUIET hours")))
     == "no two rules have the same name"
