@@ -10,7 +10,6 @@ The brief leaves these open. Each has the answer that the app gives today.
 - **What is a proposal "in place of" if it's declined or withdrawn during a trial that's later made permanent?** The wording that stood on the day it was settled, so that the history doesn't change afterward. If both happen on the same day, it's the newly permanent wording.
 - **May a steward start and keep their own proposal?** Yes, since a house may have only one steward.
 - **What if the server's clock is set back?** The app follows it. A lapsed trial can then be made permanent, which changes the book for good on the days since. Refusing changes until the clock catches up would stop most of that, but a clock that once ran a year fast would lock the book for a year.
-- **Should a new time zone wait until both zones have the same date?** It doesn't. A move to where it's already tomorrow ends today with no warning, so a trial on its last day can't be kept, and a move across the date line can skip a whole day. Going back by 24 hours or more takes two steps.
 - **May a steward retire a rule and write it in again with other wording?** Yes, at once, which mends a typo but also gets round a trial. The two have separate histories.
 - **Are 50 proposals a day and 300 notes on a trial the right limits for one person?** They keep anyone from flooding the house. Nothing limits or deletes what builds up over months, so that's left to a steward who closes the account.
 
@@ -34,6 +33,7 @@ The brief leaves these open. Each has the answer that the app gives today.
 - Each started proposal has exactly one trial, in its own rule, and no other proposal has any.
 - A trial can only be made permanent on one of its days, and a decision is final.
 - The past is never rewritten: nothing that anyone does changes which wording applied on an earlier day.
+- Changing the time zone never makes a trial lapse.
 - Writing in a rule never replaces wording that's in the book.
 - No two rules have the same name unless one is retired, even when two people ask for it at once.
 - A proposal, a withdrawal, a decision and a note each have the date on which they were made, and the name of whoever made them.
@@ -41,7 +41,7 @@ The brief leaves these open. Each has the answer that the app gives today.
 
 ## Other rules that you'd notice
 - One server is one house. It may have several stewards.
-- A day runs from midnight to midnight in the house's time zone, which is UTC until a steward sets it. Once there are rules, the zone can't be changed to one where it's still yesterday. Changing to one where it's already tomorrow ends today at once.
+- A day runs from midnight to midnight in the house's time zone, which is UTC until a steward sets it. Once there are rules, the zone can't be changed to one where it's still yesterday. Changing to one where it's already tomorrow ends today at once, so it's refused if an undecided trial would lapse, whether that's running or booked. None of the form is then saved. Going back by 24 hours or more takes two steps.
 - A trial lasts from 1 to 90 days, counting its first and its last. It begins today, or up to 365 days ahead.
 - A trial is "about to lapse" on its last three days, unless it has been decided.
 - A trial that's made permanent ends that day, which frees the rest of its days for another.

@@ -21,6 +21,7 @@ About every change that the server saves, by any route (src/state.stet, src/guar
 - A trial is never reworded or erased, and its planned dates and its decision never change. It has the wording of its proposal, and is planned for as many days as were proposed.
 - Each started proposal has exactly one trial, and there are no others. No proposal waits on a retired rule.
 - Nothing changes which wording applied before today, or which was the standing one. A rule is only written in if it has no wording for today or any later day.
+- No change makes a trial lapse, not even a new time zone.
 - Only a steward puts wording in the book, answers a proposal, decides a trial or sets up the house.
 - Only housemates propose, back proposals and leave notes, and only in their own names. Only its author rewords or withdraws a proposal, or deletes a note.
 - Nobody backs their own proposal. Changing a proposal clears its backers, and nothing else takes away another person's backing.

@@ -67,7 +67,9 @@ pub fn past_fixed(before: State, after: State, tx: Tx) -> Bool {
 pub fn nothing_lapses(before: State, after: State, tx: Tx) -> Bool {
   (old_today, new_today) = (before.today(tx.now), after.today(tx.now))
   new_today == old_today or after.book.all().to_list().all(((_, rule)) => {
-    rule.timeline.trials.all(trial => has_lapsed(trial, old_today) or not has_lapsed(trial, new_today))
+    rule.timeline.trials.all(
+      trial => has_lapsed(trial, old_today) or not has_lapsed(trial, new_today)
+    )
   })
 }
 

@@ -27,15 +27,28 @@ export query time_zones(user: User) -> List<Text> {
 }
 
 export mutation set_up(user: User, edit db: State, now: Now, change: Edit<Details>) -> Details {
-  chosen = change.over(Details(access.house(db, access.steward(user))))
+  me = access.steward(user)
+  chosen = change.over(Details(access.house(db, me)))
   house = House { name: chosen.name, time_zone: chosen.time_zone else "" }
   if tzdata.load(house.time_zone) is none {
     fail calls.invalid("Choose a time zone from the list.")
   }
 
-  if db.book.size() > 0 and house.date_at(now) < db.today(now) {
+  (here, there) = (db.today(now), house.date_at(now))
+  if db.book.size() > 0 and there < here {
     fail calls.invalid(
       "It's still yesterday there, and the book can't go back a day. Try again after midnight there."
+    )
+  }
+
+  rules = access.rules(db, me)
+  lapsing = rules.first_where(((_, rule)) => {
+    rule.timeline.trials.any(it => it.decision is none and here <= it.planned_last_day < there)
+  })
+
+  if lapsing is some((_, rule)) {
+    fail calls.invalid(
+      "That would make the trial of “{rule.heading.title}” lapse. Decide it first, or change the time zone later."
     )
   }
 
