@@ -67,6 +67,18 @@ fn choose_for_ann(office: BrowserTab, choice: Str) {
   office.click(choice)
 }
 
+test "a second invitation sends a new link, and doesn't demote a steward" with scenarios {
+  play(() => {
+    sam = signed_in("steward")
+    sam.send(Server.people.invite("Tess", "tess@example.com"))
+    sam.send(Server.people.invite("Uma", "uma@example.com"))
+    sam.send(Server.people.set_role(id_of(sam, "Tess"), :steward))
+    scenarios.wait(1m)  // The first links are mailed.
+    expect moved_in("Tess").send(Server.account.me()).is_steward
+    expect not moved_in("Uma").send(Server.account.me()).is_steward
+  })
+}
+
 test "a housemate can't invite, give a role or close an account" with scenarios {
   play(() => {
     ((ann, ann_id), (_, bo_id)) = (invited("ann"), invited("bo"))
