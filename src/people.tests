@@ -79,6 +79,37 @@ test "a second invitation sends a new link, and doesn't demote a steward" with s
   })
 }
 
+type AccountStep = invite | invite_in_capitals | close | reopen | set_password | give(Role)
+
+fn take_step(steward: TestClient, id: Str, step: AccountStep, since: scenarios.Checkpoint) {
+  match step {
+    :invite => steward.send(Server.people.invite("Tess", "tess@example.com"))
+    :invite_in_capitals => steward.send(Server.people.invite("TESS", "TESS@example.com"))
+    :close => steward.send(Server.people.set_disabled(id, true))
+    :reopen => steward.send(Server.people.set_disabled(id, false))
+    :set_password =>
+      anonymous().send(Server.reset.set_password(mailed_code("tess", since), "a-password"))
+    :give(role) => steward.send(Server.people.set_role(id, role))
+  }
+}
+
+test "whatever is done to an account, it has the role that it was last given" (
+  steps: [AccountStep; 8],
+) with scenarios {
+  play(() => {
+    (sam, since) = (signed_in("steward"), checkpoint())
+    sam.send(Server.people.invite("Tess", "tess@example.com"))
+    (id, _) = (id_of(sam, "Tess"), mailed_code("tess", since))
+    var given = Role.all[each(0..Role.all.size)]
+    sam.send(Server.people.set_role(id, given))
+    for step in steps {
+      _ = take_step(sam, id, step, since) fails _  // This has to hold even if the step is refused.
+      if step is :give(role) { given = role }
+      expect sam.send(Server.people.list()).map(it => it.role) == [Role.steward, given]
+    }
+  })
+}
+
 test "a housemate can't invite, give a role or close an account" with scenarios {
   play(() => {
     ((ann, ann_id), (_, bo_id)) = (invited("ann"), invited("bo"))
