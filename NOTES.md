@@ -62,5 +62,5 @@ The brief leaves these open. Each has the answer that the app gives today.
 - One person can make 50 proposals in a day, and have 300 notes on a trial.
 - People can change their own names, which then show on all that they've written. The first steward is called "Steward" until they do.
 - Someone whose name is taken gets a number, as in "Sam (2)", when they choose it or are let in. A closed account keeps its name.
-- Inviting someone again sends a new link, and makes them a housemate even if they'd been made a steward.
+- Inviting someone again sends a new link, and leaves their role alone.
 - Closing someone's account signs them out. Their proposals, backing and notes stay.

@@ -51,6 +51,7 @@ That nobody in the house is given another's name is checked before every save, a
 - Working out today's date in the house's time zone, and dating a note.
 - That visitors, newcomers and closed accounts see nothing of the house by any other call, and that only stewards see email addresses and give roles.
 - That the other fair requests are accepted, and save what was asked for: proposing new wording, rewording, deleting a note, renaming and retiring a rule, and changes to the house and accounts. So are what a proposal for a new rule saves, the words of a note or a remark, and which message a refusal has.
+- That an account keeps its role until a steward gives it another.
 - That a proposal differs from the standing wording, and that each backer counts once.
 - The rest of what the queries send: which cards each list has and their other stages, "In place of" for a proposal that never ran, a rule's wording over time, the suggested first day, and the notes and their tally.
 - Two people acting at once, lost replies, crashes and restarts.

@@ -50,8 +50,8 @@ export query list(staff: Staff) -> List<Person> {
 }
 
 // Adds a housemate, and mails them a link. Until they've used it, inviting them again sends a new
-// one. Checking the mail settings needs a port, which a transaction can't use. So this returns
-// `After`, and Invitation's `save` is the transaction.
+// one, and leaves their role alone. Checking the mail settings needs a port, which a transaction
+// can't use. So this returns `After`, and Invitation's `save` is the transaction.
 export mutation invite(_: Staff, name: UserName, email: Text) -> After<Invitation, ()> {
   account_mail.check_can_send()
   After(Invitation { name, email })
@@ -62,7 +62,11 @@ data Invitation { name: UserName, email: Text }
 Invitation is backend.Change {
   fn save(self, staff: Staff, edit db: State, edit tx: Tx) {
     member = password_reset.invite(edit tx, @email, members.as_staff(staff), database)
-    members.set_role(edit tx, member.id, Role.housemate.rank(), members.as_staff(staff), database)
+    is_new = not db.names.has(member.id)  // Every account is given a name as it's made.
+    if is_new {
+      members.set_role(edit tx, member.id, Role.housemate.rank(), members.as_staff(staff), database)
+    }
+
     _ = names.give(edit db, tx, member.id, @name)
   }
 }
