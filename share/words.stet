@@ -12,6 +12,11 @@ pub fn is_within(text: Str, max_chars: Int) -> Bool {
   not unicode.trim(text).is_empty() and text.char_count() <= max_chars
 }
 
+// Whether there's nothing to see in it.
+pub fn is_blank(text: Str) -> Bool {
+  text.chars.all(char => char.is_space() or unicode.is_default_ignorable(char))
+}
+
 // Names that read the same have the same key, whatever their case, spacing and unseen characters.
 pub fn name_key(name: Str) -> Text {
   seen = unicode.split_where(name, unicode.is_default_ignorable).join("")
@@ -26,4 +31,12 @@ test "each limit counts characters, and allows its last" {
   expect (Wording.of("é".repeat(600 + extra)) is not none) == fits
   expect (NoteText.of("é".repeat(1_000 + extra)) is not none) == fits
   expect (Remark.of("é".repeat(1_000 + extra)) is not none) == fits
+}
+
+test "a character is blank just if comparing names ignores it" {
+  set_time_limit(2m)
+  for code in 0..=0x10ffff {
+    char = Char.of(code) else continue
+    expect is_blank(" {char} ") == name_key("{char}").is_empty()
+  }
 }

@@ -2,7 +2,7 @@
 // a change, and look only at the rows that it touched.
 import time
 import server/saved_state { Tx }
-import ../share/words { name_key }
+import ../share/words { is_blank, name_key }
 import ./changes
 import ./roles { Role, was_let_in }
 import ./rows { Proposal }
@@ -215,6 +215,26 @@ pub fn notes_in_time(before: State, after: State, tx: Tx) -> Bool {
   after.notes.all_changes(before.notes, ((trial_id, _), _, _) => {
     before.trial(trial_id) is some(trial) and trial.covers(today)
   })
+}
+
+// ## What people type
+
+// Blank text that an earlier build saved may stay. Notes are private, so `notes.add` has a claim.
+pub fn nothing_blank(before: State, after: State) -> Bool {
+  is_filled_in(before.house.name, after.house.name)
+    and after.names.all_changes(before.names, (_, was, now) => is_filled_in(was, now))
+    and after.book.all_changes(before.book, (_, was, now) => {
+      is_filled_in(was?.heading.title, now?.heading.title)
+        and is_filled_in(was?.timeline.original?.wording, now?.timeline.original?.wording)
+    })
+    and after.proposals.all_changes(before.proposals, (_, was, now) => {
+      is_filled_in(was?.terms.wording, now?.terms.wording)
+    })
+}
+
+fn is_filled_in(old_text: Str?, new_text: Str?) -> Bool {
+  text = new_text else return true
+  old_text == text or not is_blank(text)
 }
 
 // ## How much one person adds

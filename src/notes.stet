@@ -56,6 +56,7 @@ export mutation add(
 ) {
   claim succeeds
     == (user.role >= Role.housemate.rank()
+      and not words.is_blank(text)
       and (old db).trial(trial_id) is some(trial)
       and trial.covers((old db).today(old tx.now))
       and (old db).notes.count_by(it => it.trial_and_author, (trial_id, user.id)) < 300)

@@ -147,6 +147,10 @@ pub State is saved_state.Stored {
     )
     proved require notes_in_time
 
+    nothing_blank =
+      tx.keeps_rule("no new name or wording is blank", guards.nothing_blank(before, after))
+    proved require nothing_blank
+
     no_flood = tx.keeps_rule(
       "nobody floods the house with proposals or notes",
       guards.no_flood(before, after),

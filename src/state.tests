@@ -248,6 +248,16 @@ test "notes change only on their trial's days" {
   expect broken_by("ann", day: 7, db => db.notes.remove(("a", "1"))) == rule
 }
 
+test "no new name or wording is blank" {
+  (text, broken) = each(("x", ""), ("\u{200b}", "no new name or wording is blank"))
+  expect broken_by("sam", db => { db.house.name = text }) == broken
+  expect broken_by("ann", db => db.names.put("ann", text)) == broken
+  expect broken_by("ann", db => db.book.put("more", rule_with(Timeline {}, text))) == broken
+  written = rule_with(Timeline { original: Original { wording: text, since: march(5) } }, "Pets")
+  expect broken_by("sam", db => db.book.put("more", written)) == broken
+  expect broken_by("ann", day: 3, db => db.proposals.put(each("b", "c"), by_ann(text))) == broken
+}
+
 test "nobody floods the house with proposals or notes" {
   (extra, broken) = each((0, ""), (1, "nobody floods the house with proposals or notes"))
   made_today = Proposal { ..by_ann("c"), made_on: march(5) }
