@@ -59,6 +59,7 @@ The brief leaves these open. Each has the answer that the app gives today.
 - "In place of" is the last wording to have been made permanent, or else the original. That's as of today for a waiting proposal, as of its own days for a trial, and as of the day it was settled for one that never ran.
 - A proposal has to differ from the rule's standing wording when it's made or changed. It may repeat an earlier proposal, and the form then says what became of that.
 - A rule's name has up to 60 characters, its wording 600, and a note or a reason 1,000.
+- A name, a wording or a note can't be blank, which is to have only spaces and invisible characters. One that was saved earlier stays, but a form that edits it has to fill it in. A blank reason is shown as none.
 - One person can make 50 proposals in a day, and have 300 notes on a trial.
 - People can change their own names, which then show on all that they've written. The first steward is called "Steward" until they do.
 - Someone whose name is taken gets a number, as in "Sam (2)", when they choose it or are let in. A closed account keeps its name.

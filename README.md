@@ -27,6 +27,7 @@ About every change that the server saves, by any route (src/state.stet, src/guar
 - Nobody backs their own proposal. Changing a proposal clears its backers, and nothing else takes away another person's backing.
 - Proposing, withdrawing, declining and deciding are dated that day, and are in the name of whoever did them.
 - No rule is given another's name, unless that one is retired. Telling whether two names are the same is only tested.
+- No name or wording is made blank. Telling which characters are invisible is only tested.
 - Notes change only on their trial's days.
 - Nobody makes more than 50 proposals in a day, or adds a note beyond their 300th on a trial.
 

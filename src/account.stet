@@ -5,6 +5,7 @@ import ../share/joining { anyone_may_join }
 import ../share/words
 import ./access
 import ./account_mail
+import ./blanks
 import ./names
 import ./state { database, State }
 
@@ -18,6 +19,7 @@ export query me(user: User, db: State) -> Me {
 
 export mutation rename(user: User, edit db: State, edit tx: Tx, name: Edit<UserName>) -> UserName {
   wanted = name.over(names.of(db, user.id))
+  blanks.refuse(wanted, :user_name, "name")
   names.give(edit db, tx, user.id, wanted)
 }
 
@@ -34,6 +36,7 @@ export mutation join(
 ) by anyone {
   safe to repeat
 
+  blanks.refuse(name, :user_name, "name")
   if not anyone_may_join { fail calls.forbidden("You need an invitation to join.") }
   account_mail.check_can_send()
   backend.sign_up_with_code(edit session, email, password, code, database, (draft, user) => {

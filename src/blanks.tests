@@ -4,11 +4,17 @@ import ./account { signed_in }
 import ./household { lived_in }
 import ./main { play }
 import ./notes { open_dishes_trial }
+import ./proposals { Offer, proposed, proposed_rule }
+import ./rows { Terms }
+import ./rules { add_quiet_hours }
+import ./trials { started }
 
 test "each form says that a zero-width space is blank, as it does of a space"
     with scenarios, test_tabs {
   play(() => {
-    (tab, blank) = (lived_in().sam.open_tab("/"), each(" ", "\u{200b}", " \u{200b} "))
+    sam = lived_in().sam
+    _ = proposed_rule(sam, "Shoes", "Shoes off.")
+    (tab, blank) = (sam.open_tab("/"), each(" ", "\u{200b}", " \u{200b} "))
     for form in forms {
       tab.visit(form.address)
       for step in form.steps { tab.click(step) }
@@ -16,8 +22,10 @@ test "each form says that a zero-width space is blank, as it does of a space"
       for (label, message) in form.fields {
         tab.type(label, blank)
         tab.click(form.button)
-        expect tab.texts(css(".field-error")) == [message]
-        expect tab.attribute(label, "aria-invalid") == "true"
+        expect tab.texts(css(".field-error, .form-error")) == [message]
+
+        // A server's message can't name a field that's a whole draft, so it ends that form.
+        if label != "Your name" { expect tab.attribute(label, "aria-invalid") == "true" }
         tab.type(label, "Pets")
       }
     }
@@ -36,6 +44,18 @@ const no_note = "Write a note of up to 1,000 characters."
 const forms: List<Form> = [
   Form { address: "/account", fields: [("Your name", no_name)], button: "Change name" },
   Form { address: "/house", fields: [("House name", no_house_name)], button: "Save" },
+  Form {
+    address: "/",
+    steps: ["Propose a change to Dishes"],
+    fields: [("Wording to try", no_wording)],
+    button: "Propose it",
+  },
+  Form {
+    address: "/",
+    steps: ["Shoes: Shoes off.", "Edit"],
+    fields: [("Wording to try", no_wording)],
+    button: "Save",
+  },
   Form {
     address: "/rules/new",
     fields: [("Name", no_title), ("Wording", no_wording)],
@@ -66,5 +86,61 @@ test "an emoji with a joiner inside it is a note, and is saved as typed" with sc
     tab.type("Your note", cook)
     for step in ["Mixed", "Leave a note"] { tab.click(step) }
     expect tab.texts(css(".notes .typed"))[0] == cook
+  })
+}
+
+test "a reason that nobody can see is shown as no reason" with scenarios, test_tabs {
+  play(() => {
+    (sam, terms) = (signed_in("steward"), Terms { wording: "Hush.", reason: "\u{200b}" })
+    id = sam.send(Server.proposals.propose(add_quiet_hours(sam), terms))
+    sam.send(Server.proposals.decline(calls.Seen.of(Offer { id, terms }), "\u{200b}"))
+    tab = sam.open_tab("/trials/{id}")
+    expect tab.is_visible("Steward decided this.") and not tab.is_visible("Steward's reason")
+    tab.visit("/history")
+    expect tab.texts(css(".tried")) == ["Hush."]
+  })
+}
+
+// Every call that takes text which can't be blank. Each has the text in place of $.
+const requests: [(Str, Str)] = [
+  ("account/join", `{"name":"$","email":"cy@example.com","password":"a-password"}`),
+  ("account/rename", `{"name":{"was":"Steward","now":"$"}}`),
+  ("people/invite", `{"name":"$","email":"cy@example.com"}`),
+  (
+    "house/set_up",
+    `{"change":{"was":{"name":"Our house","time_zone":"UTC"},"now":{"name":"$","time_zone":"UTC"}}}`,
+  ),
+  ("rules/add", `{"heading":{"title":"$","topic":"other"},"wording":"x"}`),
+  ("rules/add", `{"heading":{"title":"x","topic":"other"},"wording":"$"}`),
+  (
+    "rules/rename",
+    `{"id":"RULE","change":{"was":{"title":"Quiet hours","topic":"noise"},"now":{"title":"$","topic":"noise"}}}`,
+  ),
+  ("proposals/propose", `{"rule_id":"RULE","terms":{"wording":"$"}}`),
+  ("proposals/propose_rule", `{"heading":{"title":"$","topic":"other"},"terms":{"wording":"x"}}`),
+  ("proposals/propose_rule", `{"heading":{"title":"x","topic":"other"},"terms":{"wording":"$"}}`),
+  (
+    "proposals/reword",
+    `{"id":"WAITING","change":{"was":{"wording":"Hum."},"now":{"wording":"$"}}}`,
+  ),
+  ("notes/add", `{"trial_id":"TRIAL","mood":"mixed","text":"$"}`),
+]
+
+test "each call refuses invisible text with its message for a space" with scenarios {
+  play(() => {
+    sam = signed_in("steward")
+    rule_id = add_quiet_hours(sam)
+    trial_id = started(sam, proposed(sam, rule_id, "Hush."), 1)
+    waiting_id = proposed(sam, rule_id, "Hum.", length: 14).value.id
+    for (name, pattern) in requests {
+      body =
+        pattern.replace("RULE", rule_id).replace("TRIAL", trial_id).replace("WAITING", waiting_id)
+      for_space = sam.post("/_calls/{name}", body.replace("$", " ")).text_at("message")
+      expect for_space.ends_with(" characters.")
+      for blank in ["\u{200b}", " \u{200b} ", "\u{ad}\u{3000}\u{2060}\u{3164}\u{fe0f}"] {
+        reply = sam.post("/_calls/{name}", body.replace("$", blank))
+        expect (reply.status(), reply.text_at("message")) == (400, for_space)
+      }
+    }
   })
 }

@@ -1,6 +1,6 @@
 // The page shows people only by name, so no two in the house may have the same one.
 import server/backend { Tx }
-import ../share/words { UserName, name_key }
+import ../share/words { UserName, is_blank, name_key }
 import ./roles { was_let_in }
 import ./state { State }
 
@@ -22,6 +22,8 @@ fn keys_of_others(db: State, tx: Tx, id: Str) -> Set<Text> {
 }
 
 fn first_free(wanted: UserName, taken: Set<Text>) -> UserName {
+  claim result == wanted or not is_blank(result)
+
   var name = wanted, number = 1
   while taken.has(name_key(name)) {
     number += 1
@@ -33,6 +35,8 @@ fn first_free(wanted: UserName, taken: Set<Text>) -> UserName {
 
 // This shortens a name that has no room for its number.
 fn numbered(name: UserName, number: Int) -> UserName {
+  claim not is_blank(result)
+
   suffix = " ({number})"
   "{name.first_chars(100 - suffix.size)}{suffix}"
 }

@@ -8,6 +8,7 @@ import server/members
 import server/password_reset
 import ../share/words { UserName }
 import ./account_mail
+import ./blanks
 import ./names
 import ./roles
 import ./roles { Role }
@@ -61,6 +62,7 @@ data Invitation { name: UserName, email: Text }
 
 Invitation is backend.Change {
   fn save(self, staff: Staff, edit db: State, edit tx: Tx) {
+    blanks.refuse(@name, :user_name, "name")
     member = password_reset.invite(edit tx, @email, members.as_staff(staff), database)
     is_new = not db.names.has(member.id)  // Every account is given a name as it's made.
     if is_new {

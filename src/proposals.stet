@@ -6,6 +6,7 @@ import server/backend { Now, Tx, User }
 import ../share/days
 import ../share/words { Remark }
 import ./access
+import ./blanks
 import ./refusals
 import ./roles { Role }
 import ./rows { Answer, Heading, Proposal, Rule, Terms }
@@ -41,6 +42,7 @@ export mutation propose(
   terms: Terms,
 ) -> Text {
   (me, today) = (access.housemate(user), db.today(tx.now))
+  blanks.refuse(terms.wording, :wording, "terms.wording")
   check_terms(terms, access.rule(db, me, rule_id).timeline, today)
   if db.proposals.count_by(it => it.author_and_day, (me.id, today)) >= max_daily_proposals {
     fail calls.invalid(
@@ -65,11 +67,13 @@ export mutation propose_rule(
   spec today = (old db).today(old tx.now)
   claim succeeds
     == (user.role >= Role.housemate.rank()
+      and not (words.is_blank(heading.title) or words.is_blank(terms.wording))
       and rules.is_available(old db, heading.title, today)
       and 0 <= (terms.wished_day else today).day_number() - today.day_number() <= 365
       and (old db).proposals.count_by(it => it.author_and_day, (user.id, today)) < 50)
 
   me = access.housemate(user)
+  blanks.refuse(heading.title, :title, "heading.title")
   if rules.id_to_reuse(db, me, heading.title, db.today(tx.now)) is some(rule_id) {
     // That rule has no wording, so any is a change.
     prove db.book.row(rule_id) is some(rule)
@@ -93,6 +97,7 @@ export mutation reword(
   me = access.housemate(user)
   proposal = access.own_waiting_proposal(db, me, id)
   terms = change.over(proposal.terms)
+  blanks.refuse(terms.wording, :wording, "change.wording")
   if terms != proposal.terms {
     check_terms(terms, access.rule(db, me, proposal.rule_id).timeline, db.today(now))
     db.proposals.put(id, Proposal { ..proposal, terms, backer_ids: [] })

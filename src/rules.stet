@@ -5,6 +5,8 @@ import server/backend { Now, Tx, User }
 import ../share/words { Wording }
 import ./access
 import ./access { Housemate }
+import ./blanks
+import ./changes
 import ./refusals
 import ./roles { Role }
 import ./rows { Heading, Rule }
@@ -20,7 +22,10 @@ export mutation add(
   wording: Wording,
 ) -> Text {
   spec day = (old db).today(old tx.now)
-  claim succeeds == (user.role >= Role.steward.rank() and is_available(old db, heading.title, day))
+  claim succeeds
+    == (user.role >= Role.steward.rank()
+      and not (words.is_blank(heading.title) or words.is_blank(wording))
+      and is_available(old db, heading.title, day))
   claim if succeeds {
     db.book.row(result) is some(saved)
       and saved.heading == heading
@@ -28,10 +33,15 @@ export mutation add(
   }
 
   (me, today) = (access.steward(user), db.today(tx.now))
+  blanks.refuse(heading.title, :title, "heading.title")
+  blanks.refuse(wording, :wording, "wording")
   var original = Original { wording, since: today }
   if id_to_reuse(db, me, heading.title, today) is some(id) {
     original.last_try_id = access.proposals_for(db, me, id).last().map(((key, _)) => key)
     timeline = Timeline { ..access.rule(db, me, id).timeline, original }
+
+    // That rule has no wording from today on, so this replaces none.
+    prove db.book.row(id) is some(was) and changes.only_goes_forward(was.timeline, timeline, today)
     db.book.put(id, Rule { heading, timeline })
     return id
   }
@@ -45,6 +55,7 @@ export mutation rename(user: User, edit db: State, id: Text, change: Edit<Headin
   me = access.steward(user)
   rule = access.rule(db, me, id)
   heading = change.over(rule.heading)
+  blanks.refuse(heading.title, :title, "change.title")
   check_title_is_free(db, me, id, heading.title)
   db.book.put(id, Rule { ..rule, heading })
   heading

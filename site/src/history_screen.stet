@@ -3,6 +3,7 @@ import fields
 import time { Date }
 import extra/data_table
 import ../../share/days
+import ../../share/words
 import ../../src/cards { Card }
 import ./layout { Shell }
 import ./phrases
@@ -60,7 +61,7 @@ view Cell(card: Card, row: Row, field: Str, today: Date) {
     "wording" => {
       <div class="tried">
         <p class="wording">{row.wording}</p>
-        if card.closing is some(closing) and not closing.remark.is_blank() {
+        if card.closing is some(closing) and not words.is_blank(closing.remark) {
           <small class="muted">"{closing.name}: “{closing.remark}”"</small>
         }
         if not card.moods.is_empty() { <MoodTally moods={card.moods}/> }

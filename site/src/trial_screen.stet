@@ -1,6 +1,7 @@
 // One proposal, from the day it's made to the end of its trial.
 import time { Date }
 import ../../share/days
+import ../../share/words
 import ../../src/account
 import ../../src/cards { Card }
 import ../../src/notes
@@ -57,7 +58,7 @@ view Wordings(card: Card) {
         <Changes previous={previous} proposed={card.terms.wording}/>
       </details>
     }
-    if not card.terms.reason.is_blank() {
+    if not words.is_blank(card.terms.reason) {
       <h2 class="eyebrow">"{card.author}'s reason"</h2>
       <p class="typed">{card.terms.reason}</p>
     }
@@ -83,7 +84,7 @@ view Progress(card: Card, today: Date) {
     }
     if card.closing is some(closing) {
       <p class="typed">
-        if closing.remark.is_blank() {
+        if words.is_blank(closing.remark) {
           "{closing.name} decided this."
         } else {
           "{closing.name}: “{closing.remark}”"
