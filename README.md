@@ -55,7 +55,7 @@ That nobody in the house is given another's name is checked before every save, a
 - That an account keeps its role until a steward gives it another.
 - That a proposal differs from the standing wording, and that each backer counts once.
 - The rest of what the queries send: which cards each list has and their other stages, "In place of" for a proposal that never ran, a rule's wording over time, the suggested first day, and the notes and their tally.
-- Two people acting at once, lost replies, crashes and restarts.
+- Two people acting at once, lost replies, crashes and restarts, and starting on blank text that was saved earlier.
 - All that the screens show.
 
 ## Reading the code

@@ -1,0 +1,125 @@
+// A house that saved invisible text, before that was refused.
+import test_tabs { css }
+import server/members
+import server/password_reset
+import server/private_rows { Private }
+import server/rules
+import server/saved_state
+import server/scenarios
+import server/store
+import ../share/words { UserName }
+import ./account { mailed_code, signed_in }
+import ./main { scene_settings }
+import ./people { id_of }
+import ./reset
+import ./roles { Role }
+import ./rows { Heading, House, Note, NoteIndexes, Proposal, ProposalIndexes, Rule, Terms }
+import ./state
+import ./timeline { Original, Timeline, march, tried }
+import ./trial { Trial }
+
+const unseen = "\u{200b}"
+
+// The same tables as State, with none of its rules.
+type LaxState {
+  house: House = House {},
+  names: store.Table<Text, UserName> = store.Table(),
+  book: store.Table<Text, Rule> = store.Table(),
+  proposals: store.Table<Text, Proposal, store.InMemory, ProposalIndexes> = store.Table(),
+  notes: store.Table<(Text, Text), Private<Note>, store.InMemory, NoteIndexes> = store.Table(),
+}
+
+LaxState is store.Tables
+
+LaxState is saved_state.Stored {
+  keeps_members = true
+  keeps_jobs = true
+  fn rules(_before: LaxState, _after: LaxState, edit _tx: saved_state.Tx) {}
+}
+
+const lax_database = saved_state.Database<LaxState>.new()
+
+// Bo has been invited. His proposal "tried" is on trial, and has his note, and "waiting" waits.
+fn add_old_rows(edit db: LaxState, edit tx: saved_state.Tx) {
+  bo_id =
+    password_reset.invite(edit tx, "bo@example.com", members.allowed_by_app(), lax_database).id
+  members.set_role(edit tx, bo_id, Role.housemate.rank(), members.allowed_by_app(), lax_database)
+  db.house.name = unseen
+  db.names.insert(bo_id, unseen)
+
+  timeline = Timeline {
+    original: Original { wording: unseen, since: march(1) },
+    trials: [Trial { ..tried(unseen, 1, 14), id: "tried" }],
+  }
+
+  db.book.insert("rule", Rule { heading: Heading { title: unseen, topic: :noise }, timeline })
+
+  proposal = Proposal {
+    rule_id: "rule",
+    author_id: bo_id,
+    made_on: march(1),
+    terms: Terms { wording: unseen },
+  }
+
+  db.proposals.insert("tried", Proposal { ..proposal, status: :started })
+  db.proposals.insert("waiting", proposal)
+  db.notes.insert(("tried", "1"), Private(bo_id, Note {
+    day: march(1),
+    mood: :mixed,
+    text: unseen,
+  }))
+}
+
+fn save_old_rows() {
+  with saved_state.Store = lax_database.open(state.store_options) {
+    lax_database.change(rules.no_caller(), (db, tx) => add_old_rows(edit db, edit tx))
+    lax_database.close()
+  }
+}
+
+fn main_on_old_data() -> u8 {
+  save_old_rows() catch e { panic("{e}") }
+  main.main()
+}
+
+test "every page opens on invisible text, and people can put it right" with scenarios, test_tabs {
+  scenarios.run(main_on_old_data, settings: scene_settings(), () => {
+    code = mailed_code("bo", scenarios.Checkpoint {})
+    scenarios.anonymous().send(Server.reset.set_password(code, "a-password"))
+    (sam, bo) = (signed_in("steward"), signed_in("bo"))
+    tab = sam.open_tab("/")
+    pages: List<(Text, Text)> = [
+      ("/", "Rule book"),
+      ("/trials", "Trials"),
+      ("/history", "History"),
+      ("/house", "The house"),
+      ("/account", "Your account"),
+      ("/rules/new", "Write in an agreed rule"),
+      ("/rules/propose", "Propose a new rule"),
+      ("/rules/rule/propose", "Propose new wording"),
+      ("/trials/waiting/edit", "Edit your proposal"),
+      ("/trials/tried", "How it's going"),
+      ("/trials/waiting", "Waiting since Mon 1 Mar"),
+    ]
+    for (address, heading) in pages {
+      tab.visit(address)
+      expect tab.texts(css("h1, h2")).has(heading)
+    }
+
+    for step in ["Decline…", "Decline", "This rule's history", "More for this rule", "Rename…"] {
+      tab.click(step)
+    }
+
+    expect tab.value("Name") == unseen
+    tab.type("Name", "Noise")
+    tab.click("Save")
+    expect tab.texts(css("h1")) == ["Noise"]
+
+    sam.send(Server.people.set_role(id_of(sam, unseen), :steward))
+    his_tab = bo.open_tab("/account")
+    expect his_tab.value("Your name") == unseen
+    his_tab.type("Your name", "Bo")
+    his_tab.click("Change name")
+    expect bo.send(Server.account.me()).name == "Bo"
+  })
+}
