@@ -19,3 +19,23 @@ test "a long name stays inside the header's margin, and leaves the house's name 
     expect long_menu.x + long_menu.width == menu.x + menu.width
   })
 }
+
+test "the header holds the longest names, in a window of any width" with scenarios, test_tabs {
+  play(() => {
+    sam = signed_in("steward")
+    name = each("W".repeat(100), "Wolfgang A".repeat(10))
+    _ = sam.send(Server.account.rename(Edit.of("Steward", name)))
+    tab = sam.open_tab("/house")
+    tab.type("House name", "The Old Vicarage, Market Drove")
+    tab.click("Save")
+    for width in [390, 800, 1024, 1280, 1920] {
+      tab.resize(width, 800)
+      expect not tab.overflows_horizontally(css(".shell > header"))
+      bar = tab.bounding_box(css(".shell > header"))
+      (brand, menu) = (tab.bounding_box(css(".brand")), tab.bounding_box("Account"))
+      expect brand.height < bar.height and menu.height < bar.height
+      expect menu.x + menu.width <= bar.width - brand.x  // The margins are equal.
+      expect not menu.overlaps(brand) and not menu.overlaps(tab.bounding_box(css("nav")))
+    }
+  })
+}
