@@ -62,6 +62,7 @@ The brief leaves these open. Each has the answer that the app gives today.
 - A name, a wording or a note can't be blank, which is to have only spaces and invisible characters. One that was saved earlier stays, but a form that edits it has to fill it in. A blank reason is shown as none.
 - One person can make 50 proposals in a day, and have 300 notes on a trial.
 - People can change their own names, which then show on all that they've written. The first steward is called "Steward" until they do.
+- The header cuts a long name short with an ellipsis, and the house's name too if there's no room for it.
 - Someone whose name is taken gets a number, as in "Sam (2)", when they choose it or are let in. A closed account keeps its name.
 - Inviting someone again sends a new link, and leaves their role alone.
 - Closing someone's account signs them out. Their proposals, backing and notes stay.

@@ -19,7 +19,7 @@ h2, h3, p, article > * { margin-block: 0 }
 main > hgroup { margin-bottom: 1.75rem }
 section.stack, aside.stack { gap: 0.7rem }
 main { overflow-wrap: anywhere }
-.brand { font-family: var(--font-serif); font-size: 1.2rem }
+.brand { font-family: var(--font-serif); font-size: 1.2rem; min-width: 0 }
 .columns { align-items: start }
 .wording { font: 1.15rem/1.5 var(--font-serif); white-space: pre-line }
 .typed { white-space: pre-line }
@@ -40,6 +40,12 @@ nav .badge.warning { color: var(--card); background: var(--warning) }
   color: var(--muted-foreground);
 }
 .steps ::marker { font-weight: 600; color: var(--primary-text) }
+
+/* In the header, a person's name has the room that's left, so it's cut short before the house's. */
+.cut-short { overflow: hidden; text-overflow: ellipsis; white-space: nowrap }
+.shell > header > nav { flex-shrink: 0 }
+.account { flex: 1 0 3.6rem; min-width: 0; justify-content: end }
+.account > button { max-width: min(100%, 20rem) }
 
 /* A main column, with a narrow one beside it where there's room. */
 .with-aside { display: grid; gap: 2rem; align-items: start; grid-template-columns: minmax(0, 1fr) }

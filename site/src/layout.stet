@@ -49,7 +49,7 @@ pub view Shell(children: view()) in Layout {
 
   <div class="shell">
     <header>
-      <a class="brand" href="/"><Icon name={icons.scale}/>{@details.name}</a>
+      <a class="brand" href="/"><Icon name={icons.scale}/><span class="cut-short">{@details.name}</span></a>
       <Navigation is_steward={@me.is_steward} lapsing={@lapsing}/>
       <AccountMenu name={@me.name}/>
     </header>
@@ -58,10 +58,10 @@ pub view Shell(children: view()) in Layout {
 }
 
 view AccountMenu(name: Str) {
-  <div class="row">
+  <div class="row account">
     <menus.Menu class="ghost" aria-label="Account">
       view label() {
-        <Avatar name={name}/><span class="wide-only">{name}</span>
+        <Avatar name={name}/><span class="wide-only cut-short">{name}</span>
       }
       <menus.MenuLink href="/account">"Your account"</menus.MenuLink>
       <menus.MenuItem on.click={Server.sign_out("/")}>"Sign out"</menus.MenuItem>
