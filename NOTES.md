@@ -1,17 +1,7 @@
 # Notes
 
 ## Open questions
-The brief leaves these open. Each has the answer that the app gives today.
-
-- **When does ending a trial early take effect?** At midnight. Today becomes its last day, since people have already lived part of today under it, and the next trial can begin tomorrow.
-- **Can a trial be made permanent after its last day?** No. The old wording is already back by then. Anyone can propose the same wording again.
-- **Who picks a trial's dates?** The proposer picks its length, and may ask for a first day. The steward picks the first day, so that a proposal doesn't go stale while it waits.
-- **Has a trial that's booked for next week "begun"?** Its wording is locked as soon as the steward starts or books it. Until its first day it can be called off.
-- **What is a proposal "in place of" if it's declined or withdrawn during a trial that's later made permanent?** The wording that stood on the day it was settled, so that the history doesn't change afterward. If both happen on the same day, it's the newly permanent wording.
-- **May a steward start and keep their own proposal?** Yes, since a house may have only one steward.
-- **What if the server's clock is set back?** The app follows it. A lapsed trial can then be made permanent, which changes the book for good on the days since. Refusing changes until the clock catches up would stop most of that, but a clock that once ran a year fast would lock the book for a year.
-- **May a steward retire a rule and write it in again with other wording?** Yes, at once, which mends a typo but also gets round a trial. The two have separate histories.
-- **Are 50 proposals a day and 300 notes on a trial the right limits for one person?** They keep anyone from flooding the house. Nothing limits or deletes what builds up over months, so that's left to a steward who closes the account.
+None. The owner's answers are under "Settled by the owner", below.
 
 ## Rules that always hold
 
@@ -41,7 +31,7 @@ The brief leaves these open. Each has the answer that the app gives today.
 
 ## Other rules that you'd notice
 - One server is one house. It may have several stewards.
-- A day runs from midnight to midnight in the house's time zone, which is UTC until a steward sets it. Once there are rules, the zone can't be changed to one where it's still yesterday. Changing to one where it's already tomorrow ends today at once, so it's refused if an undecided trial would lapse, whether that's running or booked. None of the form is then saved. Going back by 24 hours or more takes two steps.
+- A day runs from midnight to midnight in the house's time zone, which is UTC until a steward sets it. Once there are rules, the zone can't be changed to one where it's still yesterday.
 - A trial lasts from 1 to 90 days, counting its first and its last. It begins today, or up to 365 days ahead.
 - A trial is "about to lapse" on its last three days, unless it has been decided.
 - A trial that's made permanent ends that day, which frees the rest of its days for another.
@@ -50,19 +40,32 @@ The brief leaves these open. Each has the answer that the app gives today.
 - The book for a future date shows what will apply if nothing more is decided.
 - A rule that a steward writes into the book applies from that day. After that, only a trial changes its wording.
 - A housemate can propose a whole new rule. If its trial lapses, there's no such rule again.
-- Proposing a new rule, or writing one in, carries on the unretired rule of that name if that isn't in today's book and has no waiting proposal or booked trial. Otherwise it's refused, and so is a name that an earlier build gave to two rules, until one is renamed or retired.
-- A proposal leaves such a rule's name and topic as they were. Writing it in sets them, and its earlier tries are still in place of no rule, even one that was dropped earlier that day.
+- If an earlier build gave two rules one name, no new rule can have it until one is renamed or retired.
 - A rule's name and topic are labels, so renaming it shows on every date.
-- Two names are the same if they differ only in case, spacing or invisible characters. Look-alike letters from another alphabet count as different.
+- Two names are the same if they differ only in case, spacing or invisible characters.
 - A retired rule leaves the book that day, for good, and keeps its history. It can't be retired while it has a waiting proposal, or a trial today or later.
 - How a trial is going counts each housemate once, by their latest note.
-- "In place of" is the last wording to have been made permanent, or else the original. That's as of today for a waiting proposal, as of its own days for a trial, and as of the day it was settled for one that never ran.
+- "In place of" is the last wording to have been made permanent, or else the original if it had been written in. That's as of today for a waiting proposal, as of its own days for a trial, and as of the day it was settled for one that never ran.
 - A proposal has to differ from the rule's standing wording when it's made or changed. It may repeat an earlier proposal, and the form then says what became of that.
 - A rule's name has up to 60 characters, its wording 600, and a note or a reason 1,000.
 - A name, a wording or a note can't be blank, which is to have only spaces and invisible characters. One that was saved earlier stays, but a form that edits it has to fill it in. A blank reason is shown as none.
-- One person can make 50 proposals in a day, and have 300 notes on a trial.
 - People can change their own names, which then show on all that they've written. The first steward is called "Steward" until they do.
 - The header cuts a long name short with an ellipsis, and the house's name too if there's no room for it.
 - Someone whose name is taken gets a number, as in "Sam (2)", when they choose it or are let in. A closed account keeps its name.
 - Inviting someone again sends a new link, and leaves their role alone.
 - Closing someone's account signs them out. Their proposals, backing and notes stay.
+
+### Settled by the owner
+- Proposing a new rule, or writing one in, carries on the unretired rule of that name if that isn't in today's book and has no waiting proposal or booked trial. Otherwise it's refused.
+- A proposal leaves such a rule's name and topic as they were. Writing it in sets them, and its earlier tries are still in place of no rule, even one that was dropped earlier that day.
+- A move to a time zone where it's already tomorrow ends today at once. So it's refused if an undecided trial would lapse, whether that's running or booked, and none of the form is saved. Going back by 24 hours or more takes two steps.
+- Ending a trial early takes effect at midnight. Today becomes its last day, and the next trial can begin tomorrow.
+- A trial can't be made permanent after its last day. Anyone can propose the same wording again.
+- The proposer picks a trial's length, and may ask for a first day. The steward picks the first day.
+- A trial's wording is locked as soon as the steward starts or books it. Until its first day it can be called off.
+- A proposal that's declined or withdrawn during a trial that's later made permanent stays "in place of" the wording that stood on the day it was settled. If both happen on the same day, that's the newly permanent wording.
+- A steward may start and keep their own proposal.
+- The app follows the server's clock, even if that's set back. A lapsed trial can then be made permanent, which changes the book for good on the days since.
+- A steward may retire a rule and write it in again at once, with other wording. The two have separate histories.
+- One person can make 50 proposals in a day, and have 300 notes on a trial. Nothing limits or deletes what builds up over months.
+- Names with look-alike letters from another alphabet count as different.

@@ -59,7 +59,7 @@ That nobody in the house is given another's name is checked before every save, a
 - All that the screens show.
 
 ## Reading the code
-Start with src/trial.stet and src/timeline.stet, which work out the wording. src/rows.stet and src/state.stet have what's saved, and src/access.stet says who may see it. src/names.stet keeps people's names apart. src/routes.stet lists the files whose queries and mutations the screens in site/src/ call. Both sides use share/. src/household.tests builds the lived-in house that most page tests open, and src/model.tests compares the server with a plain diary over random weeks.
+Start with src/trial.stet and src/timeline.stet, which work out the wording. src/rows.stet and src/state.stet have what's saved, and src/access.stet says who may see it. src/names.stet keeps people's names apart, and src/blanks.stet refuses invisible text. src/routes.stet lists the files whose queries and mutations the screens in site/src/ call. Both sides use share/. src/household.tests builds the lived-in house that most page tests open, and src/model.tests compares the server with a plain diary over random weeks.
 
 The page uses Stet's look, data table, prose diff, dialogs, menus, toasts, tooltips and combobox. It leaves out tabs, since each view has its own address; shortcuts, since a visit is only a few taps; and relative times, since everything goes by the house's date. The calendar of trials is drawn by hand, as Stet has no part for one.
 
