@@ -49,7 +49,9 @@ pub view Shell(children: view()) in Layout {
 
   <div class="shell">
     <header>
-      <a class="brand" href="/"><Icon name={icons.scale}/><span class="cut-short">{@details.name}</span></a>
+      <a class="brand" href="/">
+        <Icon name={icons.scale}/><span class="cut-short">{@details.name}</span>
+      </a>
       <Navigation is_steward={@me.is_steward} lapsing={@lapsing}/>
       <AccountMenu name={@me.name}/>
     </header>
