@@ -47,6 +47,11 @@ export query on_day(user: User, db: State, now: Now, chosen_day: Date?) -> Book 
     }
 
     if rule.timeline.wording_on(day) is some(wording) {
+      // Each trial has a proposal, so it has a card.
+      prove if links.are_sound(db) {
+        every it in rule.timeline.trials { db.proposals.has(it.id) }
+      }
+
       trial = rule.timeline.trial_on(day).map(it => cards.card(db, me, it.id, today))
       book.entries.push(Entry { id, heading: rule.heading, wording, trial })
     } else {
