@@ -1,14 +1,16 @@
 # Notes
 
 ## Open questions
-None. The owner's answers are under "Settled by the owner", below.
+The owner's earlier answers are under "Settled by the owner", below.
+1. Should a mail give an item that has left the News? It doesn't now. So after more than 30 days with no mail, as when the server is stopped or the mail is off, the older items are never mailed.
+2. What if the relay's reply is lost twice for one mail? The ticket allows two copies, so there's no third try that day, and its items go in the next mail.
 
 ## Rules that always hold
 
 ### Who may see and do what
 - A **visitor** can only join, sign in or reset a password.
 - A **newcomer** has joined, and waits to be let in. They see nothing of the house, and change nothing but their own account.
-- A **housemate** reads the rule book, the proposals, the trials, the notes and the history. They propose wording, back proposals and leave notes.
+- A **housemate** reads the rule book, the proposals, the trials, the notes, the history and the news. They propose wording, back proposals and leave notes.
 - A **steward** is a housemate who also writes rules into the book, renames and retires them, starts or declines proposals, decides trials, sets up the house, and lets people in. Only stewards see email addresses.
 - Nobody proposes, backs or leaves a note in someone else's name. Nobody in the house is given a name that another has.
 - Nobody backs their own proposal, or takes back someone else's backing. Changing a proposal clears its backers.
@@ -28,6 +30,13 @@ None. The owner's answers are under "Settled by the owner", below.
 - No two rules have the same name unless one is retired, even when two people ask for it at once.
 - A proposal, a withdrawal, a decision and a note each have the date on which they were made, and the name of whoever made them.
 - Notes are left and deleted only on a trial's days. After that they're part of its record.
+
+### News and the morning mail
+- The wording that an item gives after a trial is the book's for that day.
+- Only a person themselves marks their items read, or turns their mail off or on. Mailing an item doesn't mark it read.
+- A morning mail goes only to someone who, when it's sent, is a housemate or steward, has accepted any invitation, has an open account and has the mail on.
+- Nobody gets two morning mails for one date, even after a restart or a new time zone, unless a crash or a lost reply leaves it unknown whether the relay took the first.
+- A mail has one recipient, and never the words of a note.
 
 ## Other rules that you'd notice
 - One server is one house. It may have several stewards.
@@ -54,6 +63,29 @@ None. The owner's answers are under "Settled by the owner", below.
 - Someone whose name is taken gets a number, as in "Sam (2)", when they choose it or are let in. A closed account keeps its name.
 - Inviting someone again sends a new link, and leaves their role alone.
 - Closing someone's account signs them out. Their proposals, backing and notes stay.
+- A rule's page shows the wording that it was written in with, even if that never applied for a day.
+- On a phone, "About to lapse" is above the book.
+
+### News
+- News has the items of the last 30 days, counting today, newest day first. Each has its date, its rule's name, and a link to its proposal or rule. These are the only items:
+  - A proposal is made, with its author and wording, or declined, with the remark.
+  - A rule is written in, with its wording, or retired.
+  - A trial begins, dated its first day, with its wording and planned last day.
+  - A trial is made permanent.
+  - A trial has lapsed or was ended early, dated the day after its last. It gives the book's wording for that day, or says that there's no such rule. If another trial begins that day, it says so.
+- Every item is unread for each person, apart from the making of their own proposal, until they press "Mark all as read". That marks just the items that their page was showing. The navigation counts the unread ones.
+- A new housemate, or a house from before there was News, starts with the last 30 days unread.
+- An item follows later changes, such as a reworded proposal or a new name, and doesn't become unread again.
+- Times of day aren't kept. So within a day, the trials that ended overnight count as oldest, and the rest go by when their proposal or rule was made.
+
+### The morning mail
+- Each date has one round, at the first moment when the server is running and it's 08:00 or later at the house. Whoever has nothing due then waits for the next day.
+- A mail first warns of each trial that's about to lapse, with its wording, last day, tally and link. Stewards get that on each of those days, and others only while they have no note on that trial.
+- It then gives their unread items that no earlier mail covered, oldest day first, with links. Beyond 20, it gives the newest 20 and counts the rest, which are then covered too.
+- Its subject is "A trial is about to lapse" if it has a warning, and otherwise "News from your house's rule book".
+- If the relay is down, a mail is tried until midnight. It says what's true when it's sent, and is dropped for the day if a try finds nothing left, or that the person may no longer be mailed.
+- A missed day's mail is never sent, and nor is one that the relay refuses for good. Its items go in the next one.
+- Each person's mail starts on. They turn it off or on under Your account, and each mail says so.
 
 ### Settled by the owner
 - Proposing a new rule, or writing one in, carries on the unretired rule of that name if that isn't in today's book and has no waiting proposal or booked trial. Otherwise it's refused.
