@@ -73,9 +73,13 @@ spec fn is_faithful(entry: Entry, db: State, day: Date) -> Bool {
     }
 }
 
+// A trial may replace this wording on its first day, and then no stretch has it.
+pub data WrittenIn { day: Date, wording: Text }
+
 pub data Story {
   today: Date,
   heading: Heading,
+  written_in: WrittenIn?,
   standing_wording: Text?,
   stretches: List<Stretch>,
   is_retired: Bool,
@@ -88,6 +92,7 @@ export query story(user: User, db: State, now: Now, id: Text) -> Story {
   Story {
     today,
     heading,
+    written_in: timeline.original.map(it => WrittenIn { day: it.since, wording: it.wording }),
     standing_wording: timeline.standing_wording(today),
     stretches: stretches.of(timeline),
     is_retired: timeline.retired_on is not none,

@@ -76,6 +76,16 @@ test "a rule's page has each stretch of its life, and all that was proposed"
   })
 }
 
+test "a rule's page has the wording that it was written in with, though a trial replaced it that day"
+    with scenarios, test_tabs {
+  play(() => {
+    tab = lived_in().ann.open_tab("/")
+    tab.click("Quiet hours")
+    expect tab.texts(css(".written-in"))
+      == ["Written in on Mon 1 Mar as “Keep it down after midnight.”"]
+  })
+}
+
 test "the steward renames a rule and retires it, and it stays in yesterday's book"
     with scenarios, test_tabs {
   play(() => {

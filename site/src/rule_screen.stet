@@ -38,6 +38,11 @@ view RuleScreen(id: Text) at "/rules/{id}" in Shell {
           <StretchRow stretch={stretch} today={@story.today}/>
         }
       </ol>
+      if @story.written_in is some(written) {
+        <p class="written-in typed muted">
+          "Written in on {days.name(written.day, @story.today)} as “{written.wording}”"
+        </p>
+      }
     </section>
     <aside class="stack">
       <h2>"Proposed and tried"</h2>
