@@ -3,6 +3,7 @@ import calls { Edit }
 import test_tabs { css }
 import server/scenarios
 import ./account { signed_in }
+import ./household { lived_in }
 import ./main { play }
 
 test "a long name stays inside the header's margin, and leaves the house's name on one line"
@@ -37,5 +38,22 @@ test "the header holds the longest names, in a window of any width" with scenari
       expect menu.x + menu.width <= bar.width - brand.x  // The margins are equal.
       expect not menu.overlaps(brand) and not menu.overlaps(tab.bounding_box(css("nav")))
     }
+  })
+}
+
+test "what's about to lapse is above the book on a phone, and beside it on a wide screen"
+    with scenarios, test_tabs {
+  play(() => {
+    tab = lived_in().bo.open_tab("/")
+    (lapsing, book) = (css("[aria-label='About to lapse']"), css(".chapters"))
+    tab.resize(390, 800)
+    above = tab.bounding_box(lapsing)
+    expect above.y + above.height <= tab.bounding_box(book).y
+
+    tab.resize(1280, 800)
+    (beside, pages) = (tab.bounding_box(lapsing), tab.bounding_box(book))
+    expect beside.y == pages.y and pages.x + pages.width <= beside.x
+    waiting = tab.bounding_box(css("[aria-label='Waiting to start']"))
+    expect waiting.x == beside.x and 0.0 < waiting.y - (beside.y + beside.height) < 40.0
   })
 }

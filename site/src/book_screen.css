@@ -2,6 +2,13 @@
 .day-picker input { width: auto }
 
 .chapters, .stack.margin { gap: 1.75rem }
+
+/* What's about to lapse is above the book, or heads the margin where there's room for one. */
+@media (width >= 56rem) {
+  .with-aside:has(.lapsing) { grid-template-rows: auto 1fr; row-gap: 1.75rem }
+  .lapsing + .chapters { grid-area: 1 / 1 / span 2 }
+}
+
 .alert { max-width: none }
 .margin > div { gap: 0.5rem }
 .chapter > h2 {

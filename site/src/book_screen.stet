@@ -27,6 +27,11 @@ view BookScreen(edit day: Date? = none) at "/" in Shell {
     />
   </header>
   <div class="with-aside">
+    if @book.day == @book.today and @open.cards.any(card => card.stage is :about_to_lapse) {
+      <aside class="lapsing">
+        <CardGroup open={@open} stage={:about_to_lapse} title="About to lapse"/>
+      </aside>
+    }
     <div class="stack chapters">
       if @book.day > @book.today {
         <p class="alert primary">
@@ -137,9 +142,6 @@ view TrialSlip(card: Card, day: Date, today: Date) {
 
 view Margin(book: Book, open: Cards, is_steward: Bool) {
   <aside class="stack margin">
-    if book.day == book.today and open.cards.any(card => card.stage is :about_to_lapse) {
-      <CardGroup open={open} stage={:about_to_lapse} title="About to lapse"/>
-    }
     if book.day == book.today and open.cards.any(card => card.stage is :waiting) {
       <CardGroup open={open} stage={:waiting} title="Waiting to start"/>
     }
