@@ -89,7 +89,7 @@ const not_for_housemates = """
   /_calls/* except /_calls/account/* /_calls/reset/* /_calls/session /_calls/sign_out
   /_calls/book/* /_calls/house/details /_calls/proposals/propose /_calls/proposals/propose_rule
   /_calls/proposals/reword /_calls/proposals/withdraw /_calls/proposals/set_backing /_calls/notes/*
-  /_calls/cards/* /_calls/house/today
+  /_calls/cards/* /_calls/house/today /_calls/news/*
   """
 
 // This is called twice on each server, with different names.

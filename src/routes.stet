@@ -6,6 +6,7 @@ import ./account_mail
 import ./book
 import ./cards
 import ./house
+import ./news
 import ./notes
 import ./people
 import ./proposals
@@ -27,6 +28,7 @@ pub fn add(edit router: backend.Router) {
   book.add_routes(edit router)
   cards.add_routes(edit router)
   house.add_routes(edit router)
+  news.add_routes(edit router)
   notes.add_routes(edit router)
   people.add_routes(edit router)
   proposals.add_routes(edit router)

@@ -7,6 +7,7 @@ import ./account_screen
 import ./book_screen
 import ./history_screen
 import ./house_screen
+import ./news_screen
 import ./proposal_screens
 import ./reset_screens
 import ./rule_forms

@@ -9,6 +9,7 @@ pub view Navigation(is_steward: Bool, lapsing: Int) {
     <a href="/trials" aria-current={current(["trials"])}>
       <Icon name={icons.flask_conical}/>"Trials"<Count count={lapsing} meaning="about to lapse"/>
     </a>
+    <a href="/news" aria-current={current(["news"])}><Icon name={icons.newspaper}/>"News"</a>
     <a href="/history" aria-current={current(["history"])}><Icon name={icons.archive}/>"History"</a>
     if is_steward { <HouseLink/> }
   </nav>

@@ -1,0 +1,43 @@
+// What has changed in the last 30 days.
+import icons { Icon }
+import time { Date }
+import ../../share/days
+import ../../src/items { Item }
+import ../../src/news
+import ./layout { Shell }
+
+view NewsScreen() at "/news" in Shell {
+  live news = await Server.news.latest()
+
+  <title>"News"</title>
+  <header>
+    <hgroup><h1>"News"</h1><p>"What has changed in the last 30 days."</p></hgroup>
+  </header>
+  if @news.items.is_empty() {
+    <div class="empty card">
+      <Icon name={icons.newspaper}/>
+      <h2>"There's no news"</h2>
+      <p>"Proposals, trials and changes to the book will show up here."</p>
+    </div>
+  } else {
+    <ol class="card news">
+      for item in @news.items { <ItemRow item={item} today={@news.today}/> }
+    </ol>
+  }
+}
+
+view ItemRow(item: Item, today: Date) {
+  <li>
+    <div class="row">
+      <h2>
+        if item.proposal_id is some(id) {
+          <a href="/trials/{id}">{item.title}</a>
+        } else {
+          <a href="/rules/{item.rule_id}">{item.title}</a>
+        }
+      </h2>
+      <small class="muted end">{days.name(item.day, today)}</small>
+    </div>
+    <p class="typed">{item.event.tell(item.title, today)}</p>
+  </li>
+}

@@ -1,0 +1,174 @@
+import calls { Edit }
+import test_tabs { css }
+import server/scenarios { TestClient, checkpoint, move_clock, wait }
+import ../share/days
+import ./account { signed_in }
+import ./main { play }
+import ./people { moved_in }
+import ./proposals { proposed, proposed_rule, reworded }
+import ./rows { Heading }
+import ./rules
+import ./timeline { march }
+import ./trial { Verdict }
+import ./trials { started }
+
+// Sam is the steward, and `trial` is the id of Ann's proposal.
+pub data Kitchen { sam: TestClient, ann: TestClient, bo: TestClient, dishes: Text, trial: Text }
+
+// Leaves the clock at 10:00 on March 1. Dishes tries "Before bed." from the 1st to the 7th.
+pub fn dishes_on_trial() -> Kitchen {
+  (sam, ann, bo) = (signed_in("steward"), moved_in("Ann"), moved_in("Bo"))
+  _ = sam.send(Server.account.rename(Edit.of("Steward", "Sam")))
+  jump_to(1, 10h)
+  dishes = write_in(sam, "Dishes", "Within a day.")
+  trial = started(sam, proposed(ann, dishes, "Before bed."), 1)
+  Kitchen { sam, ann, bo, dishes, trial }
+}
+
+pub fn write_in(steward: TestClient, title: Str, wording: Str) -> Text {
+  steward.send(Server.rules.add(Heading { title, topic: :kitchen }, wording))
+}
+
+// Sets the clock to this day of March, and this time in UTC.
+pub fn jump_to(day: Int, time_of_day: Duration) {
+  move_clock(Duration.from_ms((march(day).start_of_day() + time_of_day).ms() - checkpoint().at))
+}
+
+fn headlines(reader: TestClient) -> List<Text> {
+  News { today, items: shown } = reader.send(Server.news.latest())
+  shown.map(it => "{days.short_name(it.day)}, {it.title}: {it.event.tell(it.title, today)}")
+}
+
+const first_three: List<Text> = [
+  "1 Mar, Dishes: A trial began, planned to run until Sun 7 Mar: “Before bed.”",
+  "1 Mar, Dishes: Ann proposed “Before bed.”",
+  "1 Mar, Dishes: The rule was written in as “Within a day.”",
+]
+
+const lapse = "8 Mar, Dishes: The trial lapsed. Dishes reads “Within a day.”"
+
+test "a lapse is news from the day after the trial's last, and an item is news for 30 days"
+    with scenarios {
+  play(() => {
+    bo = dishes_on_trial().bo
+    expect headlines(bo) == first_three
+    jump_to(7, 23h + 59m)
+    expect headlines(bo) == first_three
+    for day in [8, 30] {
+      jump_to(day, 0s)
+      expect headlines(bo) == [Text(lapse)] + first_three
+    }
+
+    jump_to(31, 0s)
+    expect headlines(bo) == [lapse]
+  })
+}
+
+test "a lapse says so if another trial begins that day, but not if that was called off"
+    with scenarios {
+  play(() => {
+    Kitchen { sam, bo, dishes, .. } = dishes_on_trial()
+    next = started(sam, proposed(bo, dishes, "At once.", 3), 8)
+    older = [Text("1 Mar, Dishes: Bo proposed “At once.”")] + first_three
+    jump_to(6, 10h)
+    expect headlines(bo) == older
+
+    is_called_off = each(false, true)
+    if is_called_off { sam.send(Server.trials.decide(next, :called_off, "")) }
+    jump_to(8, 10h)
+    newer: List<Text> = if is_called_off {
+      [lapse]
+    } else {
+      [
+        "8 Mar, Dishes: A trial began, planned to run until Wed 10 Mar: “At once.”",
+        "8 Mar, Dishes: The trial lapsed. Another trial has begun, so Dishes reads “At once.”",
+      ]
+    }
+
+    expect headlines(bo) == newer + older
+  })
+}
+
+test "a lapse gives the book's wording for its own day, whatever is done then or later"
+    with scenarios {
+  play(() => {
+    sam = signed_in("steward")
+    _ = started(sam, proposed_rule(sam, "Pets", "No snakes."), 1)
+    no_rule = "3 Mar, Pets: The trial lapsed. There's no such rule in the book."
+    jump_to(3, 10h)
+    expect headlines(sam)[0] == no_rule
+
+    (day, told) = each((3, "3 Mar, Pets: The trial lapsed. Pets reads “Cats only.”"), (4, no_rule))
+    jump_to(day, 11h)
+    _ = write_in(sam, "Pets", "Cats only.")
+    expect headlines(sam)[..2] == ["{day} Mar, Pets: The rule was written in as “Cats only.”", told]
+  })
+}
+
+test "a trial that's kept is news at once, and one that's ended early is news at midnight"
+    with scenarios {
+  play(() => {
+    Kitchen { sam, trial, .. } = dishes_on_trial()
+    jump_to(3, 10h)
+    (verdict, added_today, told) = each(
+      (Verdict.kept, 1, "3 Mar, Dishes: The trial was made permanent."),
+      (
+        Verdict.ended_early,
+        0,
+        "4 Mar, Dishes: The trial was ended early. Dishes reads “Within a day.”",
+      ),
+    )
+    sam.send(Server.trials.decide(trial, verdict, "We talked."))
+    jump_to(3, 23h + 59m)
+    expect headlines(sam).size == 3 + added_today
+    for day in [4, 9] {
+      jump_to(day, 0s)
+      expect headlines(sam) == [Text(told)] + first_three
+    }
+  })
+}
+
+test "declining and retiring are news, and rewording and withdrawing aren't" with scenarios {
+  play(() => {
+    (sam, bo) = (signed_in("steward"), moved_in("Bo"))
+    bins = write_in(sam, "Bins", "Sundays.")
+    sam.send(Server.proposals.decline(proposed(bo, bins, "Never."), "They smell."))
+    sam.send(Server.proposals.decline(proposed(bo, bins, "Later."), "\u{200b}"))
+    offer = reworded(bo, proposed(bo, bins, "Mondays."), "Fridays.")
+    bo.send(Server.proposals.withdraw(offer.value.id))
+    sam.send(Server.rules.retire(bins))
+    _ = write_in(sam, "Bins", "Daily.")
+    expect headlines(bo).reversed() == [
+      "1 Mar, Bins: The rule was written in as “Sundays.”",
+      "1 Mar, Bins: Bo proposed “Never.”",
+      "1 Mar, Bins: Bo's proposal was declined: “They smell.”",
+      "1 Mar, Bins: Bo proposed “Later.”",
+      "1 Mar, Bins: Bo's proposal was declined.",
+      "1 Mar, Bins: Bo proposed “Fridays.”",
+      "1 Mar, Bins: The rule was retired.",
+      "1 Mar, Bins: The rule was written in as “Daily.”",
+    ]
+  })
+}
+
+test "the News page has each item's rule, date and link" with scenarios, test_tabs {
+  play(() => {
+    tab = signed_in("steward").open_tab("/")
+    tab.click("News")
+    expect tab.is_visible("There's no news")
+
+    Kitchen { dishes, trial, .. } = dishes_on_trial()
+    jump_to(8, 10h)
+    tab.reload()
+    expect tab.texts(css(".news h2")) == ["Dishes", "Dishes", "Dishes", "Dishes"]
+    expect tab.texts(css(".news small")) == ["Mon 8 Mar", "Mon 1 Mar", "Mon 1 Mar", "Mon 1 Mar"]
+    expect tab.texts(css(".news p")) == [
+      "The trial lapsed. Dishes reads “Within a day.”",
+      "A trial began, planned to run until Sun 7 Mar: “Before bed.”",
+      "Ann proposed “Before bed.”",
+      "The rule was written in as “Within a day.”",
+    ]
+    expect tab.attribute(css(".news li:first-child a"), "href") == "/trials/{trial}"
+    expect tab.attribute(css(".news li:last-child a"), "href") == "/rules/{dishes}"
+  })
+}
