@@ -4,7 +4,7 @@ import calls
 import server/backend { User }
 import server/private_rows { Private }
 import ./roles { Role }
-import ./rows { House, Note, Proposal, Rule }
+import ./rows { House, Mark, Note, Proposal, Rule }
 import ./state { State }
 
 // A caller who has been let in. Only this module can make one, so a query can't skip the test.
@@ -88,3 +88,8 @@ pub fn check_own_note(db: State, me: Housemate, trial_id: Str, id: Str) {
   stored = db.notes.get((trial_id, id)) else fail calls.not_found("That note has been deleted.")
   if stored.owner != me.id { fail calls.forbidden("That isn't your note.") }
 }
+
+// ## News
+
+// People see only their own marks.
+pub fn mark(db: State, me: Housemate, item_id: Str) -> Mark? { db.marks.get((me.id, item_id)) }

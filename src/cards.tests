@@ -81,10 +81,11 @@ test "the trials that are about to lapse stand out, until they have" with scenar
   play(() => {
     tab = lived_in().ann.open_tab(each("/", "/trials"))
     lapsing = css("[aria-label='About to lapse'] h3")
-    expect tab.texts(lapsing) == ["Dishes"] and tab.texts(css("nav .badge")) == ["1 about to lapse"]
+    expect tab.texts(lapsing) == ["Dishes"]
+    expect tab.texts(css("nav .badge")) == ["1 about to lapse", "15 unread"]
     skip_days(6)
     tab.reload()
-    expect tab.count(lapsing) == 0 and tab.count(css("nav .badge")) == 0
+    expect tab.count(lapsing) == 0 and tab.texts(css("nav .badge")) == ["17 unread"]
     skip_days(1)
     tab.reload()
     expect tab.texts(lapsing) == ["Quiet hours"]

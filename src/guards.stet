@@ -217,6 +217,18 @@ pub fn notes_in_time(before: State, after: State, tx: Tx) -> Bool {
   })
 }
 
+// ## News
+
+pub fn own_reading(before: State, after: State, tx: Tx) -> Bool {
+  after.marks.all_changes(before.marks, ((user_id, _), was, now) => {
+    now != :read or was == :read or (is_housemate(tx) and user_id == tx.user_id)
+  })
+}
+
+pub fn marks_stay(before: State, after: State) -> Bool {
+  after.marks.all_changes(before.marks, (_, was, now) => was is none or now == was or now == :read)
+}
+
 // ## What people type
 
 // Blank text that an earlier build saved may stay. Notes are private, so `notes.add` has a claim.

@@ -17,6 +17,7 @@ pub data Item {
   title: Text,
   proposal_id: Text?,
   event: Event,
+  is_unread: Bool,
 }
 
 // For how many days an item is news, counting its own.
@@ -44,7 +45,7 @@ fn id_to_follow(db: State, me: Housemate, item: Item) -> Text {
 }
 
 // One thing that has happened to a rule, or will if nothing more is decided.
-data Happening { day: Date, proposal_id: Text? = none, event: Event }
+data Happening { day: Date, proposal_id: Text? = none, event: Event, is_my_proposal: Bool = false }
 
 fn of_rule(db: State, me: Housemate, rule_id: Str, rule: Rule) -> List<Item> {
   proposals = access.proposals_for(db, me, rule_id)
@@ -52,16 +53,15 @@ fn of_rule(db: State, me: Housemate, rule_id: Str, rule: Rule) -> List<Item> {
     + rule.timeline.trials.flat_map(trial => of_trial(trial, rule.timeline))
     + outside_trials(rule.timeline)
 
-  happenings.map(it => Item {
-    id: "{kind_of(it.event)}-{it.proposal_id else rule_id}",
-    day: it.day,
-    rule_id,
-    title: rule.heading.title,
-    proposal_id: it.proposal_id,
-    event: it.event,
+  happenings.map(it => {
+    Happening { day, proposal_id, event, is_my_proposal } = it
+    id: Text = "{kind_of(event)}-{proposal_id else rule_id}"
+    is_unread = not is_my_proposal and access.mark(db, me, id) != :read
+    Item { id, day, rule_id, title: rule.heading.title, proposal_id, event, is_unread }
   })
 }
 
+// Marks are saved under an item's id, so these words can't change.
 table kind_of(event: Event) -> Str {
   :proposed(_, _) => "proposed"
   :declined(_, _) => "declined"
@@ -79,6 +79,7 @@ fn of_proposal(db: State, me: Housemate, proposal_id: Str, proposal: Proposal) -
     day: proposal.made_on,
     proposal_id,
     event: :proposed(author, proposal.terms.wording),
+    is_my_proposal: proposal.author_id == me.id,
   }
 
   :declined(answer) = proposal.status else return [made]

@@ -13,3 +13,16 @@ export query latest(user: User, db: State, now: Now) -> News {
   (me, today) = (access.housemate(user), db.today(now))
   News { today, items: items.recent(db, me, today).reversed() }
 }
+
+export query unread_count(user: User, db: State, now: Now) -> Int {
+  items.recent(db, access.housemate(user), db.today(now)).count(item => item.is_unread)
+}
+
+// The page names the items that it was showing, so one that has come since then stays unread. An id
+// that isn't in the news is passed over, since its item may have dropped out overnight.
+export mutation mark_read(user: User, edit db: State, now: Now, shown_ids: List<Text>) {
+  (me, shown) = (access.housemate(user), Set.of(shown_ids))
+  for item in items.recent(db, me, db.today(now)) {
+    if item.is_unread and shown.has(item.id) { db.marks.put((me.id, item.id), :read) }
+  }
+}

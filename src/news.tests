@@ -1,8 +1,9 @@
 import calls { Edit }
+import tasks
 import test_tabs { css }
 import server/scenarios { TestClient, checkpoint, move_clock, wait }
 import ../share/days
-import ./account { signed_in }
+import ./account { joined, signed_in }
 import ./main { play }
 import ./people { moved_in }
 import ./proposals { proposed, proposed_rule, reworded }
@@ -170,5 +171,80 @@ test "the News page has each item's rule, date and link" with scenarios, test_ta
     ]
     expect tab.attribute(css(".news li:first-child a"), "href") == "/trials/{trial}"
     expect tab.attribute(css(".news li:last-child a"), "href") == "/rules/{dishes}"
+  })
+}
+
+// ## Unread items
+
+// Sam's, Ann's and Bo's.
+pub fn Kitchen.unread(self) -> List<Int> {
+  [@sam, @ann, @bo].map(reader => reader.send(Server.news.unread_count()))
+}
+
+pub fn shown_ids(reader: TestClient) -> List<Text> {
+  reader.send(Server.news.latest()).items.map(item => item.id)
+}
+
+test "every item is unread but the making of one's own proposal, even for someone new"
+    with scenarios {
+  play(() => {
+    kitchen = dishes_on_trial()
+    expect kitchen.unread() == [3, 2, 3]
+    kitchen.sam.send(Server.proposals.decline(proposed(kitchen.bo, kitchen.dishes, "Never."), ""))
+    expect kitchen.unread() == [5, 4, 4]
+    jump_to(30, 10h)
+    expect moved_in("Cy").send(Server.news.unread_count()) == 6
+    jump_to(31, 10h)
+    for name in ["steward", "ann", "bo"] {  // Their sessions have run out by now.
+      expect signed_in(name).send(Server.news.unread_count()) == 1
+    }
+  })
+}
+
+test "marking all as read leaves an item that came while the press was on its way"
+    with scenarios, test_tabs {
+  play(() => {
+    kitchen = dishes_on_trial()
+    tab = kitchen.bo.open_tab("/news")
+    expect tab.count(css(".unread")) == 3 and tab.texts(css("nav .badge")) == ["3 unread"]
+    tab.set_network(:late_request(5s))
+    tab.click("Mark all as read")
+    _ = proposed(kitchen.ann, kitchen.dishes, "At once.")
+    tab.set_network(:ok)
+    wait(1m)
+    expect kitchen.unread() == [4, 2, 1]
+    expect tab.texts(css(".unread p")) == ["Ann proposed “At once.”"]
+    expect tab.texts(css("nav .badge")) == ["1 unread"]
+
+    tab.click("Mark all as read")
+    expect tab.count(css(".unread, nav .badge")) == 0 and tab.count(css(".news li")) == 4
+    expect tab.is_disabled("Mark all as read")
+  })
+}
+
+test "people who mark their news at once each keep their own marks, through a restart"
+    with scenarios {
+  play(() => {
+    kitchen = dishes_on_trial()
+    ids = shown_ids(kitchen.bo)
+    _ = tasks.all(
+      () => kitchen.bo.send(Server.news.mark_read(ids[..1])),
+      () => kitchen.bo.send(Server.news.mark_read(ids[1..2])),
+      () => kitchen.ann.send(Server.news.mark_read(ids)),
+    )
+    scenarios.start([])
+    expect kitchen.unread() == [3, 0, 1]
+  })
+}
+
+test "an item can't be marked before it's news, or by someone who hasn't been let in"
+    with scenarios {
+  play(() => {
+    (kitchen, mal) = (dishes_on_trial(), joined("mal"))
+    kitchen.bo.send(Server.news.mark_read(["lapsed-{kitchen.trial}", "nonsense"]))
+    expect scenarios.stored_rows("marks").is_empty()
+    expect mal.send(Server.news.latest()) fails e and e.code == "not_let_in"
+    expect mal.send(Server.news.unread_count()) fails e and e.code == "not_let_in"
+    expect mal.send(Server.news.mark_read(shown_ids(kitchen.bo))) fails e and e.code == "not_let_in"
   })
 }

@@ -67,3 +67,6 @@ pub NoteIndexes is store.Indexes<(Text, Text), Private<Note>> {
     @trial_and_author.add((key.0, note.owner))
   }
 }
+
+// How far an item of news has got with one person. Until it's mailed or read, it has no mark.
+pub type Mark = mailed | read

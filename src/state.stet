@@ -9,7 +9,7 @@ import ../share/words { UserName }
 import ./guards
 import ./links
 import ./roles { Role }
-import ./rows { House, Note, NoteIndexes, Proposal, ProposalIndexes, Rule }
+import ./rows { House, Mark, Note, NoteIndexes, Proposal, ProposalIndexes, Rule }
 import ./trial { Trial }
 
 // These rows are for housemates only, so an export first gets a Housemate from access.stet.
@@ -23,6 +23,9 @@ pub type State {
 
   // By trial and id. They're what housemates say about each other, so they'd hurt most to leak.
   pub notes: store.Table<(Text, Text), Private<Note>, store.InMemory, NoteIndexes> = store.Table(),
+
+  // By user id and item id.
+  pub marks: store.Table<(Text, Text), Mark> = store.Table(),
 }
 
 pub State is store.Tables
@@ -59,7 +62,7 @@ pub State is saved_state.Stored {
   // no mutation breaks one, including any that's added later. state.tests breaks each on purpose.
   fn rules(before: State, after: State, edit tx: saved_state.Tx) {
     // A new table won't compile until it's listed here, as a reminder to give it a rule.
-    State { house: _, names: _, book: _, proposals: _, notes: _ } = after
+    State { house: _, names: _, book: _, proposals: _, notes: _, marks: _ } = after
 
     own_name = tx.keeps_rule(
       "only a steward can set someone else's name",
@@ -156,6 +159,16 @@ pub State is saved_state.Stored {
       guards.no_flood(before, after),
     )
     proved require no_flood
+
+    own_reading = tx.keeps_rule(
+      "nobody marks news as read for someone else",
+      guards.own_reading(before, after, tx),
+    )
+    proved require own_reading
+
+    marks_stay =
+      tx.keeps_rule("what was read or mailed is never forgotten", guards.marks_stay(before, after))
+    proved require marks_stay
 
     // No mutation breaks a link, even without the guards in `invariants`.
     if not tx.skips_proof {

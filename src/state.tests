@@ -248,6 +248,29 @@ test "notes change only on their trial's days" {
   expect broken_by("ann", day: 7, db => db.notes.remove(("a", "1"))) == rule
 }
 
+fn broken_by_marking(user_id: Str, was: Mark?, now: Mark?) -> Text {
+  var before = State {}, after = State {}
+  if was is some(mark) { before.marks.put(("ann", "item"), mark) }
+  if now is some(mark) { after.marks.put(("ann", "item"), mark) }
+  var tx = saved_state.fake_tx(user_id, march(5).start_of_day(), role_of(user_id).rank())
+  first_broken(before, after, edit tx)
+}
+
+test "nobody marks news as read for someone else" {
+  rule = "nobody marks news as read for someone else"
+  was: Mark? = each(none, :mailed)
+  expect broken_by_marking("ann", was, :read) == ""
+  expect broken_by_marking(each("sam", ""), was, :read) == rule
+  expect broken_by("new", db => db.marks.put(("new", "item"), :read)) == rule
+}
+
+test "what was read or mailed is never forgotten" {
+  rule = "what was read or mailed is never forgotten"
+  expect broken_by_marking("", none, :mailed) == ""
+  expect broken_by_marking("", :read, :mailed) == rule
+  expect broken_by_marking("ann", each(Mark.read, Mark.mailed), none) == rule
+}
+
 test "no new name or wording is blank" {
   (text, broken) = each(("x", ""), ("\u{200b}", "no new name or wording is blank"))
   expect broken_by("sam", db => { db.house.name = text }) == broken

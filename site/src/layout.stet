@@ -7,6 +7,7 @@ import widgets/toasts
 import ../../src/account
 import ../../src/cards
 import ../../src/house
+import ../../src/news
 import ./navigation { Navigation }
 import ./sign_in { SignInAgain }
 
@@ -44,6 +45,7 @@ pub view Shell(children: view()) in Layout {
   live details = await Server.house.details()
   live open = await Server.cards.open()
   live lapsing = @open.cards.count(card => card.stage is :about_to_lapse)
+  live unread = await Server.news.unread_count()
 
   task live { await Server.follow_changes() }
 
@@ -52,7 +54,7 @@ pub view Shell(children: view()) in Layout {
       <a class="brand" href="/">
         <Icon name={icons.scale}/><span class="cut-short">{@details.name}</span>
       </a>
-      <Navigation is_steward={@me.is_steward} lapsing={@lapsing}/>
+      <Navigation is_steward={@me.is_steward} lapsing={@lapsing} unread={@unread}/>
       <AccountMenu name={@me.name}/>
     </header>
     <main class="flow">children()</main>

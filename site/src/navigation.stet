@@ -3,13 +3,15 @@ import icons { Icon }
 import router
 import ../../src/people
 
-pub view Navigation(is_steward: Bool, lapsing: Int) {
+pub view Navigation(is_steward: Bool, lapsing: Int, unread: Int) {
   <nav>
     <a href="/" aria-current={current(["", "rules"])}><Icon name={icons.book_open}/>"Rule book"</a>
     <a href="/trials" aria-current={current(["trials"])}>
       <Icon name={icons.flask_conical}/>"Trials"<Count count={lapsing} meaning="about to lapse"/>
     </a>
-    <a href="/news" aria-current={current(["news"])}><Icon name={icons.newspaper}/>"News"</a>
+    <a href="/news" aria-current={current(["news"])}>
+      <Icon name={icons.newspaper}/>"News"<Count count={unread} meaning="unread"/>
+    </a>
     <a href="/history" aria-current={current(["history"])}><Icon name={icons.archive}/>"History"</a>
     if is_steward { <HouseLink/> }
   </nav>

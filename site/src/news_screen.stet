@@ -8,10 +8,14 @@ import ./layout { Shell }
 
 view NewsScreen() at "/news" in Shell {
   live news = await Server.news.latest()
+  live unread_ids = @news.items.filter(item => item.is_unread).map(item => item.id)
 
   <title>"News"</title>
   <header>
     <hgroup><h1>"News"</h1><p>"What has changed in the last 30 days."</p></hgroup>
+    <button disabled={@unread_ids.is_empty()} on.click={await Server.news.mark_read(@unread_ids)}>
+      <Icon name={icons.check_check}/>"Mark all as read"
+    </button>
   </header>
   if @news.items.is_empty() {
     <div class="empty card">
@@ -27,7 +31,7 @@ view NewsScreen() at "/news" in Shell {
 }
 
 view ItemRow(item: Item, today: Date) {
-  <li>
+  <li class.unread={item.is_unread}>
     <div class="row">
       <h2>
         if item.proposal_id is some(id) {
@@ -36,6 +40,7 @@ view ItemRow(item: Item, today: Date) {
           <a href="/rules/{item.rule_id}">{item.title}</a>
         }
       </h2>
+      if item.is_unread { <span class="badge primary">"Unread"</span> }
       <small class="muted end">{days.name(item.day, today)}</small>
     </div>
     <p class="typed">{item.event.tell(item.title, today)}</p>
