@@ -11,16 +11,24 @@ import ./state { database, State }
 
 pub type UserName = words.UserName
 
-pub data Me { name: UserName, is_steward: Bool }
+pub data Me { name: UserName, is_steward: Bool, has_mail_on: Bool }
 
 export query me(user: User, db: State) -> Me {
-  Me { name: names.of(db, user.id), is_steward: access.housemate(user).is_steward }
+  Me {
+    name: names.of(db, user.id),
+    is_steward: access.housemate(user).is_steward,
+    has_mail_on: db.has_mail_on(user.id),
+  }
 }
 
 export mutation rename(user: User, edit db: State, edit tx: Tx, name: Edit<UserName>) -> UserName {
   wanted = name.over(names.of(db, user.id))
   blanks.refuse(wanted, :user_name, "name")
   names.give(edit db, tx, user.id, wanted)
+}
+
+export mutation set_morning_mail(user: User, edit db: State, is_on: Bool) {
+  db.mail_choices.put(access.housemate(user).id, is_on)
 }
 
 // The page calls this twice: the first call mails a code, and the second brings it. Without that, a

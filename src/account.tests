@@ -79,6 +79,21 @@ test "a housemate changes the name that the others see" with scenarios, test_tab
   })
 }
 
+test "the morning mail starts on, and each person turns their own off and on"
+    with scenarios, test_tabs {
+  play(() => {
+    (ann, bo) = (moved_in("ann"), moved_in("bo"))
+    tab = ann.open_tab("/account")
+    expect tab.is_checked("Morning mail")
+    for is_on in [false, true] {
+      tab.click("Morning mail")
+      tab.reload()
+      expect tab.is_checked("Morning mail") == is_on
+      expect bo.send(Server.account.me()).has_mail_on
+    }
+  })
+}
+
 test "nobody joins without the code that was mailed to their address" with scenarios {
   play(() => {
     since = checkpoint()

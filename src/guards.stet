@@ -229,6 +229,10 @@ pub fn marks_stay(before: State, after: State) -> Bool {
   after.marks.all_changes(before.marks, (_, was, now) => was is none or now == was or now == :read)
 }
 
+pub fn own_mail_choice(before: State, after: State, tx: Tx) -> Bool {
+  after.mail_choices.all_changes(before.mail_choices, (id, _, _) => id == tx.user_id)
+}
+
 // ## What people type
 
 // Blank text that an earlier build saved may stay. Notes are private, so `notes.add` has a claim.

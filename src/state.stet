@@ -26,11 +26,16 @@ pub type State {
 
   // By user id and item id.
   pub marks: store.Table<(Text, Text), Mark> = store.Table(),
+
+  // By user id. Someone who has never chosen has no row.
+  pub mail_choices: store.Table<Text, Bool> = store.Table(),
 }
 
 pub State is store.Tables
 
 pub fn State.today(self, now: Moment) -> Date { @house.date_at(now) }
+
+pub fn State.has_mail_on(self, user_id: Str) -> Bool { @mail_choices.get(user_id) else true }
 
 pub fn State.trial(self, id: Str) -> Trial? {
   // The rule about notes and the code that saves them both call this.
@@ -62,7 +67,7 @@ pub State is saved_state.Stored {
   // no mutation breaks one, including any that's added later. state.tests breaks each on purpose.
   fn rules(before: State, after: State, edit tx: saved_state.Tx) {
     // A new table won't compile until it's listed here, as a reminder to give it a rule.
-    State { house: _, names: _, book: _, proposals: _, notes: _, marks: _ } = after
+    State { house: _, names: _, book: _, proposals: _, notes: _, marks: _, mail_choices: _ } = after
 
     own_name = tx.keeps_rule(
       "only a steward can set someone else's name",
@@ -169,6 +174,12 @@ pub State is saved_state.Stored {
     marks_stay =
       tx.keeps_rule("what was read or mailed is never forgotten", guards.marks_stay(before, after))
     proved require marks_stay
+
+    own_mail_choice = tx.keeps_rule(
+      "nobody turns someone else's mail off or on",
+      guards.own_mail_choice(before, after, tx),
+    )
+    proved require own_mail_choice
 
     // No mutation breaks a link, even without the guards in `invariants`.
     if not tx.skips_proof {

@@ -271,6 +271,11 @@ test "what was read or mailed is never forgotten" {
   expect broken_by_marking("ann", each(Mark.read, Mark.mailed), none) == rule
 }
 
+test "nobody turns someone else's mail off or on" {
+  (user_id, broken) = each(("ann", ""), ("sam", "nobody turns someone else's mail off or on"))
+  expect broken_by(user_id, db => db.mail_choices.put("ann", each(false, true))) == broken
+}
+
 test "no new name or wording is blank" {
   (text, broken) = each(("x", ""), ("\u{200b}", "no new name or wording is blank"))
   expect broken_by("sam", db => { db.house.name = text }) == broken

@@ -10,7 +10,29 @@ view AccountScreen() at "/account" in Shell {
 
   <title>"Your account"</title>
   <h1>"Your account"</h1>
-  <div class="columns"><NameForm name={@me.name}/><PasswordForm/></div>
+  <div class="columns">
+    <div class="stack"><NameForm name={@me.name}/><MailSwitch is_on={@me.has_mail_on}/></div>
+    <PasswordForm/>
+  </div>
+}
+
+view MailSwitch(is_on: Bool) {
+  live is_shown_on = Server.account.set_morning_mail.pending.last()?.args.is_on else is_on
+
+  <div class="card stack">
+    <label>
+      <input
+        type="checkbox"
+        role="switch"
+        checked={@is_shown_on}
+        on.change={Server.account.set_morning_mail(checked)}
+      />
+      "Morning mail"
+    </label>
+    <p class="muted">
+      "It comes at 08:00 at the house, if you have unread news or a trial is about to lapse."
+    </p>
+  </div>
 }
 
 view NameForm(name: UserName) {
