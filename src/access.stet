@@ -2,6 +2,7 @@
 // caller themselves.
 import calls
 import server/backend { User }
+import server/members { Members }
 import server/private_rows { Private }
 import ./roles { Role }
 import ./rows { House, Mark, Note, Proposal, Rule }
@@ -30,6 +31,14 @@ pub fn steward(user: User) -> Housemate {
   }
 
   me
+}
+
+// A mail has no caller, so it reads the house as the person that it's for. This returns them and
+// their address, or none if they couldn't sign in and read it for themselves.
+pub fn addressee(people: Members, id: Str) -> (Housemate, Text)? {
+  member = try people.get(id)
+  if member.role < Role.housemate.rank() or member.invited or member.disabled { return none }
+  (Housemate { id, is_steward: member.role >= Role.steward.rank() }, member.name)
 }
 
 pub fn house(db: State, _me: Housemate) -> House { db.house }
@@ -82,6 +91,10 @@ pub fn own_waiting_proposal(db: State, me: Housemate, id: Str) -> Proposal {
 // This is the only way to look inside a note, and it takes a Housemate.
 pub fn read_note(_me: Housemate, stored: Private<Note>) -> Note {
   stored.read(private_rows.read_as(stored.owner)) else panic("that's its owner's Reader")
+}
+
+pub fn has_note_on(db: State, me: Housemate, trial_id: Str) -> Bool {
+  db.notes.count_by(it => it.trial_and_author, (trial_id, me.id)) > 0
 }
 
 pub fn check_own_note(db: State, me: Housemate, trial_id: Str, id: Str) {

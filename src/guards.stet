@@ -233,6 +233,10 @@ pub fn own_mail_choice(before: State, after: State, tx: Tx) -> Bool {
   after.mail_choices.all_changes(before.mail_choices, (id, _, _) => id == tx.user_id)
 }
 
+pub fn one_round(before: State, after: State) -> Bool {
+  after.rounds.all_changes(before.rounds, (_, was, now) => was is none or now == was)
+}
+
 // ## What people type
 
 // Blank text that an earlier build saved may stay. Notes are private, so `notes.add` has a claim.

@@ -38,7 +38,7 @@ fn id_to_follow(db: State, me: Housemate, item: Item) -> Text {
   last_proposal_id = if item.event is :retired {
     access.proposals_for(db, me, item.rule_id).last().map(((id, _)) => id)
   } else {
-    access.rule(db, me, item.rule_id).timeline.original?.last_try_id
+    db.book.get(item.rule_id)?.timeline.original?.last_try_id
   }
 
   last_proposal_id else item.rule_id

@@ -6,6 +6,7 @@ import ./account_mail
 import ./book
 import ./cards
 import ./house
+import ./morning_mail
 import ./news
 import ./notes
 import ./people
@@ -38,6 +39,8 @@ pub fn add(edit router: backend.Router) {
   backend.add_sign_out(edit router, database)
   router.background(() => account_mail.send_codes(database))
   router.background(() => account_mail.send_links(database))
+  router.background(() => morning_mail.hold_rounds())
+  router.background(() => morning_mail.send_letters())
 }
 
 // Says who sent each request.

@@ -1,6 +1,7 @@
 // The rows that the server saves. state.stet has their tables.
 import time { Date }
 import tzdata
+import zone { LocalTime }
 import server/private_rows { Private }
 import server/store
 import ../share/days { Length }
@@ -11,9 +12,11 @@ import ./timeline { Timeline }
 pub data House { name: HouseName = "Our house", time_zone: Text = "UTC" }
 
 // Everyone goes by the date at the house, wherever they are.
-pub fn House.date_at(self, moment: Moment) -> Date {
-  zone = tzdata.load(@time_zone) else panic("a time zone is tested before it's saved")
-  zone.to_local(moment).date
+pub fn House.date_at(self, moment: Moment) -> Date { @clock_at(moment).date }
+
+pub fn House.clock_at(self, moment: Moment) -> LocalTime {
+  local = tzdata.load(@time_zone) else panic("a time zone is tested before it's saved")
+  local.to_local(moment)
 }
 
 pub data Heading { title: Title, topic: Topic }

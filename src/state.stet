@@ -29,6 +29,9 @@ pub type State {
 
   // By user id. Someone who has never chosen has no row.
   pub mail_choices: store.Table<Text, Bool> = store.Table(),
+
+  // When each date's round of morning mail was held.
+  pub rounds: store.Table<Date, Moment> = store.Table(),
 }
 
 pub State is store.Tables
@@ -67,7 +70,16 @@ pub State is saved_state.Stored {
   // no mutation breaks one, including any that's added later. state.tests breaks each on purpose.
   fn rules(before: State, after: State, edit tx: saved_state.Tx) {
     // A new table won't compile until it's listed here, as a reminder to give it a rule.
-    State { house: _, names: _, book: _, proposals: _, notes: _, marks: _, mail_choices: _ } = after
+    State {
+      house: _,
+      names: _,
+      book: _,
+      proposals: _,
+      notes: _,
+      marks: _,
+      mail_choices: _,
+      rounds: _,
+    } = after
 
     own_name = tx.keeps_rule(
       "only a steward can set someone else's name",
@@ -180,6 +192,9 @@ pub State is saved_state.Stored {
       guards.own_mail_choice(before, after, tx),
     )
     proved require own_mail_choice
+
+    one_round = tx.keeps_rule("a date has only one round of mail", guards.one_round(before, after))
+    proved require one_round
 
     // No mutation breaks a link, even without the guards in `invariants`.
     if not tx.skips_proof {

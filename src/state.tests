@@ -276,6 +276,16 @@ test "nobody turns someone else's mail off or on" {
   expect broken_by(user_id, db => db.mail_choices.put("ann", each(false, true))) == broken
 }
 
+test "a date has only one round of mail" {
+  eight = march(5).start_of_day() + 8h
+  var before = State {}, after = State {}
+  before.rounds.put(march(5), eight)
+  if each(false, true) { after.rounds.put(march(5), eight + 5h) }
+  var tx = saved_state.fake_tx("", eight + 5h, 0)
+  expect first_broken(before, after, edit tx) == "a date has only one round of mail"
+  expect broken_by("", db => db.rounds.put(march(5), eight)) == ""
+}
+
 test "no new name or wording is blank" {
   (text, broken) = each(("x", ""), ("\u{200b}", "no new name or wording is blank"))
   expect broken_by("sam", db => { db.house.name = text }) == broken

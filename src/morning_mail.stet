@@ -1,0 +1,122 @@
+// Sends the morning mail. Each date's round adds a job for everyone who has something due. The job
+// holds no text, so that a mail that's late says what's true when it's sent.
+import error
+import json { Json }
+import logging
+import smtp
+import time { Date }
+import server/jobs
+import server/mail
+import server/members { Members }
+import server/rules
+import server/saved_state { Tx }
+import ./access
+import ./digest
+import ./digest { Digest }
+import ./mail_settings { Mailer }
+import ./state { database, State }
+
+data Errand { day: Date, user_id: Text }
+
+Errand is Json { is_saved = true }
+
+data Errands {}
+
+Errands is jobs.Queue {
+  name = "morning mail"
+  Value = Errand
+}
+
+// ## Rounds
+
+const round_hour = 8
+
+// This runs until the server stops. `jobs.daily` won't do, since the house's time zone can change.
+pub fn hold_rounds() {
+  _ = read_settings() catch _ { return }
+  loop {
+    if is_round_due(database.state(), Clock.now()) {
+      database.change(rules.no_caller(), (db, tx) => hold_round(edit db, edit tx))
+    }
+
+    if Timer.sleep(10s) is not :woke { return }
+  }
+}
+
+fn is_round_due(db: State, now: Moment) -> Bool {
+  db.house.clock_at(now).time.hour >= round_hour and not db.rounds.has(db.today(now))
+}
+
+fn hold_round(edit db: State, edit tx: Tx) {
+  if not is_round_due(db, tx.now) { return }
+  day = db.today(tx.now)
+  db.rounds.insert(day, tx.now)
+  for member in tx.members.list().items {
+    errand = Errand { day, user_id: member.id }
+    if letter_for(errand, db, tx.members, tx.now) is not none {
+      Errands {}.add(edit tx, "house", errand)
+    }
+  }
+}
+
+// ## Sending
+
+data Letter { address: Text, digest: Digest }
+
+// Returns none if there's nothing to send just now.
+fn letter_for(errand: Errand, db: State, people: Members, now: Moment) -> Letter? {
+  if errand.day != db.today(now) or not db.has_mail_on(errand.user_id) { return none }
+  (me, address) = try access.addressee(people, errand.user_id)
+  Letter { address, digest: try digest.due(db, me, errand.day) }
+}
+
+fn current_letter(errand: Errand) -> Letter? {
+  letter_for(errand, database.state(), database.members(), Clock.now())
+}
+
+fn read_settings() -> (Mailer, Href) { (mail_settings.mailer(), mail_settings.site_url()) }
+
+// This runs until the server stops.
+pub fn send_letters() {
+  (mailer, site_url) = read_settings() catch e {
+    logging.warn("there's no morning mail, since mail can't be sent: {e}")
+    return
+  }
+
+  // The waits stay short, so that a relay that's back just before midnight is still tried.
+  options = jobs.Options { waits: jobs.doubling(1s, 1m) }
+  Errands {}.run(
+    database,
+    :one_peer,
+    job => send(mailer, site_url, job.value),
+    save_covered,
+    options: options,
+  )
+}
+
+// Returns the ids of the items that the mail covered. If this fails, it's called again.
+fn send(mailer: Mailer, site_url: Href, errand: Errand) -> List<Text> {
+  letter = current_letter(errand) else return []
+  address = smtp.Address.parse_international(letter.address)
+    else fail jobs.give_up(error.other("mail can't be sent to this account's address"))
+
+  message = smtp.Mail {
+    sender: smtp.Mailbox { name: "", address: mailer.sender },
+    to: [smtp.Mailbox { name: "", address }],
+    subject: letter.digest.subject(),
+    text: letter.digest.text(site_url),
+  }
+
+  // A relay can be slow, so the letter is looked at again just before it's let go.
+  jobs.require_sent(
+    mail.try_send_smtp_if(mailer.relay, "", message, () => current_letter(errand) == letter)
+  )
+  letter.digest.items.map(item => item.id)
+}
+
+fn save_covered(edit db: State, edit _tx: Tx, errand: Errand, item_ids: List<Text>) {
+  for id in item_ids {
+    // They may have read it while the mail was on its way.
+    if not db.marks.has((errand.user_id, id)) { db.marks.put((errand.user_id, id), :mailed) }
+  }
+}
