@@ -16,7 +16,8 @@ import ./digest { Digest }
 import ./mail_settings { Mailer }
 import ./state { database, State }
 
-data Errand { day: Date, user_id: Text }
+// `is_repeat` says that the relay may already have taken a copy.
+data Errand { day: Date, user_id: Text, is_repeat: Bool = false }
 
 Errand is Json { is_saved = true }
 
@@ -26,6 +27,9 @@ Errands is jobs.Queue {
   name = "morning mail"
   Value = Errand
 }
+
+// The jobs all have one owner, since nobody's can crowd out another's.
+fn queue(edit tx: Tx, errand: Errand) { Errands {}.add(edit tx, "house", errand) }
 
 // ## Rounds
 
@@ -54,7 +58,7 @@ fn hold_round(edit db: State, edit tx: Tx) {
   for member in tx.members.list().items {
     errand = Errand { day, user_id: member.id }
     if letter_for(errand, db, tx.members, tx.now) is not none {
-      Errands {}.add(edit tx, "house", errand)
+      queue(edit tx, errand)
     }
   }
 }
@@ -89,14 +93,16 @@ pub fn send_letters() {
     database,
     :one_peer,
     job => send(mailer, site_url, job.value),
-    save_covered,
+    save_outcome,
     options: options,
   )
 }
 
-// Returns the ids of the items that the mail covered. If this fails, it's called again.
-fn send(mailer: Mailer, site_url: Href, errand: Errand) -> List<Text> {
-  letter = current_letter(errand) else return []
+type Outcome = dropped | sent(item_ids: List<Text>) | unknown
+
+// If this fails, it's called again.
+fn send(mailer: Mailer, site_url: Href, errand: Errand) -> Outcome {
+  letter = current_letter(errand) else return :dropped
   address = smtp.Address.parse_international(letter.address)
     else fail jobs.give_up(error.other("mail can't be sent to this account's address"))
 
@@ -108,15 +114,26 @@ fn send(mailer: Mailer, site_url: Href, errand: Errand) -> List<Text> {
   }
 
   // A relay can be slow, so the letter is looked at again just before it's let go.
-  jobs.require_sent(
-    mail.try_send_smtp_if(mailer.relay, "", message, () => current_letter(errand) == letter)
-  )
-  letter.digest.items.map(item => item.id)
+  verdict = mail.try_send_smtp_if(mailer.relay, "", message, () => current_letter(errand) == letter)
+  if verdict is :outcome_unknown(_) {
+    logging.warn("the relay didn't say whether it took a morning mail")
+    return :unknown
+  }
+
+  jobs.require_sent(verdict)
+  :sent(letter.digest.items.map(item => item.id))
 }
 
-fn save_covered(edit db: State, edit _tx: Tx, errand: Errand, item_ids: List<Text>) {
-  for id in item_ids {
-    // They may have read it while the mail was on its way.
-    if not db.marks.has((errand.user_id, id)) { db.marks.put((errand.user_id, id), :mailed) }
+fn save_outcome(edit db: State, edit tx: Tx, errand: Errand, outcome: Outcome) {
+  match outcome {
+    :sent(item_ids) => {
+      for id in item_ids {
+        // They may have read it while the mail was on its way.
+        if not db.marks.has((errand.user_id, id)) { db.marks.put((errand.user_id, id), :mailed) }
+      }
+    }
+    // There's only one repeat, or a relay that never answers could deliver a copy every minute.
+    :unknown if not errand.is_repeat => queue(edit tx, Errand { ..errand, is_repeat: true })
+    :unknown | :dropped => {}
   }
 }
