@@ -60,6 +60,29 @@ test "a late mail is dropped if nothing is left, or its person may no longer hav
   })
 }
 
+// This plays the relay by hand, so that it can keep the server waiting before the mail is sent.
+test "a mail isn't let go if its person stopped being due it while the relay was slow"
+    with scenarios {
+  play(() => {
+    kitchen = dishes_on_trial()
+    for other in [kitchen.sam, kitchen.ann] { other.send(Server.account.set_morning_mail(false)) }
+    scenarios.listen_at("relay", 2525)
+    start(["SMTP=127.0.0.1:2525"])
+    jump_to(2, 8h)
+    expect say_as_relay("220 hello").starts_with("EHLO")
+    expect say_as_relay("250 ok").starts_with("MAIL FROM")
+    expect say_as_relay("250 ok").starts_with("RCPT TO:<bo@example.com>")
+    expect say_as_relay("250 ok").starts_with("DATA")
+    is_stopped = each(false, true)
+    if is_stopped { stop_mail_to_bo(kitchen) }
+    expect say_as_relay("354 go on").ends_with("\r\n.\r\n") == not is_stopped
+  })
+}
+
+fn say_as_relay(line: Str) -> Text {
+  scenarios.write("relay", "{line}\r\n", 20s).map(reply => reply.body).join("")
+}
+
 test "whoever had nothing due at the round waits for the next, though the others' mail is late"
     with scenarios {
   play(() => {

@@ -4,12 +4,15 @@
 import calls { Seen }
 import random
 import time { Date }
-import server/scenarios { TestClient, kill }
+import server/scenarios { TestClient, checkpoint, kill, wait }
+import ../share/events { Aftermath, Event }
 import ../share/stages { Stage }
 import ./account { signed_in }
 import ./book
 import ./cards { Card, Closing, Run }
 import ./main { play, skip_days }
+import ./morning_mail { outline, received }
+import ./news { shown_ids }
 import ./notes
 import ./people { moved_in }
 import ./proposals { Offer, proposed, proposed_rule, reworded }
@@ -46,7 +49,9 @@ data Diary {
   written: Writing? = none,
   today: Int = 0,
   ideas: List<Idea> = [],
-  kept: List<(Int, Offer)> = [],  // with the day, in the order that they were made permanent
+  kept: List<(Int, Offer)> = [],   // with the day, in the order that they were made permanent
+  read: Set<(Int, Text)> = Set(),  // by person and the key of a Tiding
+  mailed: Set<(Int, Text)> = Set(),
 }
 
 fn Diary.on_trial(self, day: Int) -> Offer? { @ideas.first_where(it => it.days.has(day))?.offer }
@@ -225,7 +230,88 @@ fn send(client: TestClient, offer: Offer, act: Act, today: Int) {
   }
 }
 
+// ## News and mail
+
+data Tiding { key: Text, day: Int, id: Text?, event: Event, proposer: Int? = none }
+
+fn Diary.tidings(self) -> List<Tiding> {
+  var all = List<Tiding>()
+  if @written is some(written) {
+    all.push(Tiding {
+      key: "in",
+      day: written.day,
+      id: none,
+      event: :written_in("Quiet after 11."),
+    })
+  }
+
+  for idea in @ideas {
+    (id, terms, author) = (idea.offer.id, idea.offer.terms, names[idea.author])
+    made = Event.proposed(author, terms.wording)
+    all.push(Tiding { key: "made {id}", day: idea.made_on, id, event: made, proposer: idea.author })
+    if idea.days.first() is some(first) and first <= @today {
+      begun = Event.begun(terms.wording, date(first + terms.length - 1))
+      all.push(Tiding { key: "begun {id}", day: first, id, event: begun })
+    }
+
+    after = (idea.days.last() else 0) + 1
+    aftermath = Aftermath {
+      wording: @wording(after),
+      is_another_trial: @on_trial(after) is not none,
+    }
+
+    (day, event) = match (@stage(idea), idea.ending) {
+      (:declined, some(ending)) => (ending.day, Event.declined(author, ending.remark))
+      (:kept, some(ending)) => (ending.day, Event.kept)
+      (:lapsed, _) => (after, Event.lapsed(aftermath))
+      (:ended_early, _) => (after, Event.ended_early(aftermath))
+      else => continue
+    }
+
+    all.push(Tiding { key: "over {id}", day, id, event })
+  }
+
+  all
+}
+
+fn Diary.is_unread(self, tiding: Tiding, person: Int) -> Bool {
+  tiding.proposer != person and not @read.has((person, tiding.key))
+}
+
+fn Diary.mark_all_read(edit self, client: TestClient, person: Int) {
+  client.send(Server.news.mark_read(shown_ids(client)))
+  for tiding in @tidings() { @read.add((person, tiding.key)) }
+}
+
+// Returns who is mailed, in the order of their names, with how many warnings and items.
+fn Diary.hold_round(edit self) -> List<(Text, Int, Int)> {
+  var mails = List<(Text, Int, Int)>()
+  for person in [1, 2, steward] {
+    warnings = @ideas.count(idea => {
+      @stage(idea) is :about_to_lapse
+        and (person == steward or idea.jottings.all(it => it.person != person))
+    })
+
+    fresh = @tidings().filter(it => @is_unread(it, person) and not @mailed.has((person, it.key)))
+    for tiding in fresh { @mailed.add((person, tiding.key)) }
+    if warnings + fresh.size > 0 {
+      mails.push((names[person].lower_ascii(), warnings, min(20, fresh.size)))
+    }
+  }
+
+  mails
+}
+
 // ## Comparing
+
+fn expect_same_news(diary: Diary, reader: TestClient, person: Int) {
+  expected = diary.tidings().map(it => (date(it.day), it.id, it.event, diary.is_unread(it, person)))
+  shown = reader.send(Server.news.latest()).items
+    .map(it => (it.day, it.proposal_id, it.event, it.is_unread))
+  expect shown.size == expected.size and expected.all(it => shown.has(it))
+  expect every i in 1..shown.size { shown[i].0 <= shown[i - 1].0 }
+  expect reader.send(Server.news.unread_count()) == expected.count(it => it.3)
+}
 
 fn expect_same_cards(diary: Diary, reader: TestClient) {
   expected = diary.ideas.map(idea => diary.card(idea))
@@ -290,14 +376,21 @@ test "the server agrees with a plain diary" (seed: u32) with scenarios {
 
       if day >= first_writing_day { diary.try_writing_in(clients[steward]) }
       expect_same_cards(diary, clients[author])
+      expect_same_news(diary, clients[author], author)
+      if dice.below(3) == 0 { diary.mark_all_read(clients[author], author) }
+
+      since = checkpoint()
       skip_days(1)
       diary.today += 1
+      wait(15s)
+      expect outline(received(since)) == diary.hold_round()
     }
 
     kill()
     scenarios.start([])
     expect_same_cards(diary, clients[1])
     expect_same_notes(diary, clients[1])
+    expect_same_news(diary, clients[1], 1)
     expect_same_book(diary, clients[1])
   })
 }

@@ -1,4 +1,4 @@
-// A house that saved invisible text, before that was refused.
+// Houses whose rows an earlier build saved.
 import test_tabs { css }
 import server/members
 import server/password_reset
@@ -10,6 +10,8 @@ import server/store
 import ../share/words { UserName }
 import ./account { mailed_code, signed_in }
 import ./main { scene_settings }
+import ./morning_mail { outline, received }
+import ./news { jump_to }
 import ./people { id_of }
 import ./reset
 import ./roles { Role }
@@ -20,7 +22,7 @@ import ./trial { Trial }
 
 const unseen = "\u{200b}"
 
-// The same tables as State, with none of its rules.
+// The tables that State had before there was news, with none of its rules.
 type LaxState {
   house: House = House {},
   names: store.Table<Text, UserName> = store.Table(),
@@ -91,6 +93,7 @@ test "every page opens on invisible text, and people can put it right" with scen
     pages: List<(Text, Text)> = [
       ("/", "Rule book"),
       ("/trials", "Trials"),
+      ("/news", "News"),
       ("/history", "History"),
       ("/house", "The house"),
       ("/account", "Your account"),
@@ -121,5 +124,59 @@ test "every page opens on invisible text, and people can put it right" with scen
     his_tab.type("Your name", "Bo")
     his_tab.click("Change name")
     expect bo.send(Server.account.me()).name == "Bo"
+  })
+}
+
+// Dishes was written in on March 1, and tried Ann's proposal from then until the 7th.
+fn add_dishes_trial(edit db: LaxState, edit tx: saved_state.Tx, password: members.PasswordHash) {
+  for (name, role) in [("sam", Role.steward), ("ann", Role.housemate), ("bo", Role.housemate)] {
+    id = members.add_account(edit tx, "{name}@example.com", password, lax_database).id
+    members.set_role(edit tx, id, role.rank(), members.allowed_by_app(), lax_database)
+    db.names.insert(id, name)
+    if name == "ann" {
+      terms = Terms { wording: "Before bed.", length: 7 }
+      proposal = Proposal {
+        rule_id: "1",
+        author_id: id,
+        made_on: march(1),
+        terms,
+        status: :started,
+      }
+
+      db.proposals.insert("2", proposal)
+    }
+  }
+
+  timeline = Timeline {
+    original: Original { wording: "Within a day.", since: march(1) },
+    trials: [Trial { ..tried("Before bed.", 1, 7), id: "2" }],
+  }
+
+  db.book.insert("1", Rule { heading: Heading { title: "Dishes", topic: :kitchen }, timeline })
+}
+
+fn save_house_without_news() {
+  with saved_state.Store = lax_database.open(state.store_options) {
+    password = members.hash_password("a-password", lax_database)
+    lax_database.change(rules.no_caller(), (db, tx) => add_dishes_trial(edit db, edit tx, password))
+    lax_database.close()
+  }
+}
+
+fn main_on_house_without_news() -> u8 {
+  save_house_without_news() catch e { panic("{e}") }
+  main.main()
+}
+
+test "a house from before there was news is mailed its last 30 days" with scenarios {
+  settings = scene_settings().filter(it => not it.starts_with("ADMIN_"))
+  scenarios.run(main_on_house_without_news, autostart: false, settings: settings, () => {
+    jump_to(9, 14h)
+    since = scenarios.checkpoint()
+    scenarios.start([])
+    scenarios.wait(1m)
+    mails = received(since)
+    expect outline(mails) == [("ann", 0, 3), ("bo", 0, 4), ("sam", 0, 4)]
+    expect mails.all(it => it.text.contains("Mon 8 Mar: Dishes\nThe trial lapsed."))
   })
 }
