@@ -4,9 +4,9 @@ import ../share/days
 import ../share/events { Aftermath, Event }
 import ./access
 import ./access { Housemate }
-import ./rows { Proposal, Rule }
+import ./rows { Proposal }
 import ./state { State }
-import ./timeline { Timeline }
+import ./timeline { Original, Timeline }
 import ./trial { Trial }
 
 // An item with no proposal is about the rule itself.
@@ -23,42 +23,52 @@ pub data Item {
 // For how many days an item is news, counting its own.
 const news_days = 30
 
-// These are oldest first.
+// These are oldest first. Times of day aren't saved, but ids sort by when they were made. So a day
+// has the trials that ended overnight, and then the rest by the id that each follows.
 pub fn recent(db: State, me: Housemate, today: Date) -> List<Item> {
-  all = access.rules(db, me).flat_map(((rule_id, rule)) => of_rule(db, me, rule_id, rule))
-  all
-    .filter(item => 0 <= time.days_between(item.day, today) < news_days)
-    .sorted_by(item => (item.day, item.event.aftermath() is none, id_to_follow(db, me, item)))
-}
-
-// Times of day aren't saved, but ids sort by when they were made. So a day has the trials that
-// ended overnight, and then the rest by this id.
-fn id_to_follow(db: State, me: Housemate, item: Item) -> Text {
-  if item.proposal_id is some(id) { return id }
-  last_proposal_id = if item.event is :retired {
-    access.proposals_for(db, me, item.rule_id).last().map(((id, _)) => id)
-  } else {
-    db.book.get(item.rule_id)?.timeline.original?.last_try_id
+  var placed = List<(Text, Item)>()
+  for (rule_id, rule) in access.rules(db, me) {
+    for happening in happenings(db, me, rule_id, rule.timeline) {
+      if 0 <= time.days_between(happening.day, today) < news_days {
+        placed.push((happening.follows_id, item_of(db, me, rule_id, rule.heading.title, happening)))
+      }
+    }
   }
 
-  last_proposal_id else item.rule_id
+  placed.sort_by(((id, item)) => (item.day, item.event is not :lapsed(_) | :ended_early(_), id[..]))
+  placed.map(((_, item)) => item)
 }
 
-// One thing that has happened to a rule, or will if nothing more is decided.
-data Happening { day: Date, proposal_id: Text? = none, event: Event, is_my_proposal: Bool = false }
+// One thing that has happened to a rule, or will if nothing more is decided. It follows its own
+// proposal, or if it has none, the rule's latest until then, or else the rule itself.
+data Happening {
+  day: Date,
+  follows_id: Text,
+  event: Event,
+  is_my_proposal: Bool = false,
+}
 
-fn of_rule(db: State, me: Housemate, rule_id: Str, rule: Rule) -> List<Item> {
+fn item_of(db: State, me: Housemate, rule_id: Str, title: Str, happening: Happening) -> Item {
+  Happening { day, follows_id, event, is_my_proposal } = happening
+  proposal_id: Text? = if event is :written_in(_) | :retired { none } else { follows_id }
+  id: Text = "{kind_of(event)}-{proposal_id else rule_id}"
+  is_unread = not is_my_proposal and access.mark(db, me, id) != :read
+  Item { id, day, rule_id, title, proposal_id, event, is_unread }
+}
+
+fn happenings(db: State, me: Housemate, rule_id: Str, timeline: Timeline) -> List<Happening> {
   proposals = access.proposals_for(db, me, rule_id)
-  happenings = proposals.flat_map(((id, proposal)) => of_proposal(db, me, id, proposal))
-    + rule.timeline.trials.flat_map(trial => of_trial(trial, rule.timeline))
-    + outside_trials(rule.timeline)
+  var all = proposals.flat_map(((id, proposal)) => of_proposal(db, me, id, proposal))
+  all.append(timeline.trials.flat_map(trial => of_trial(trial, timeline)))
+  if timeline.original is some(Original { wording, since, last_try_id }) {
+    all.push(Happening { day: since, follows_id: last_try_id else rule_id, event: :written_in(wording) })
+  }
 
-  happenings.map(it => {
-    Happening { day, proposal_id, event, is_my_proposal } = it
-    id: Text = "{kind_of(event)}-{proposal_id else rule_id}"
-    is_unread = not is_my_proposal and access.mark(db, me, id) != :read
-    Item { id, day, rule_id, title: rule.heading.title, proposal_id, event, is_unread }
-  })
+  if timeline.retired_on is some(day) {
+    all.push(Happening { day, follows_id: proposals.last().map(((id, _)) => id) else rule_id, event: :retired })
+  }
+
+  all
 }
 
 // Marks are saved under an item's id, so these words can't change.
@@ -73,17 +83,17 @@ table kind_of(event: Event) -> Str {
   :ended_early(_) => "ended"
 }
 
-fn of_proposal(db: State, me: Housemate, proposal_id: Str, proposal: Proposal) -> List<Happening> {
+fn of_proposal(db: State, me: Housemate, id: Str, proposal: Proposal) -> List<Happening> {
   author = access.name_of(db, me, proposal.author_id)
   made = Happening {
     day: proposal.made_on,
-    proposal_id,
+    follows_id: id,
     event: :proposed(author, proposal.terms.wording),
     is_my_proposal: proposal.author_id == me.id,
   }
 
   :declined(answer) = proposal.status else return [made]
-  [made, Happening { day: answer.day, proposal_id, event: :declined(author, answer.remark) }]
+  [made, Happening { day: answer.day, follows_id: id, event: :declined(author, answer.remark) }]
 }
 
 fn of_trial(trial: Trial, timeline: Timeline) -> List<Happening> {
@@ -97,8 +107,8 @@ fn of_trial(trial: Trial, timeline: Timeline) -> List<Happening> {
 
   begun = Event.begun(trial.wording, trial.planned_last_day)
   [
-    Happening { day: trial.first_day, proposal_id: trial.id, event: begun },
-    Happening { day, proposal_id: trial.id, event },
+    Happening { day: trial.first_day, follows_id: trial.id, event: begun },
+    Happening { day, follows_id: trial.id, event },
   ]
 }
 
@@ -107,14 +117,4 @@ fn aftermath_on(timeline: Timeline, day: Date) -> Aftermath {
     wording: timeline.wording_on(day),
     is_another_trial: timeline.trial_on(day) is not none,
   }
-}
-
-fn outside_trials(timeline: Timeline) -> List<Happening> {
-  var happenings = List<Happening>()
-  if timeline.original is some(original) {
-    happenings.push(Happening { day: original.since, event: :written_in(original.wording) })
-  }
-
-  if timeline.retired_on is some(day) { happenings.push(Happening { day, event: :retired }) }
-  happenings
 }

@@ -13,7 +13,7 @@ view NewsScreen() at "/news" in Shell {
   <title>"News"</title>
   <header>
     <hgroup><h1>"News"</h1><p>"What has changed in the last 30 days."</p></hgroup>
-    <button disabled={@unread_ids.is_empty()} on.click={await Server.news.mark_read(@unread_ids)}>
+    <button disabled={@unread_ids.is_empty()} on.click={await mark_read(@unread_ids)}>
       <Icon name={icons.check_check}/>"Mark all as read"
     </button>
   </header>
@@ -28,6 +28,11 @@ view NewsScreen() at "/news" in Shell {
       for item in @news.items { <ItemRow item={item} today={@news.today}/> }
     </ol>
   }
+}
+
+// The server takes 2 MB in a call, which is about 45,000 ids.
+fn mark_read(take ids: List<Text>) {
+  for some_ids in ids.chunks(20_000) { await Server.news.mark_read(some_ids) }
 }
 
 view ItemRow(item: Item, today: Date) {
