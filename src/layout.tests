@@ -2,7 +2,7 @@
 import calls { Edit }
 import test_tabs { css }
 import server/scenarios
-import ./account { signed_in }
+import ./account { joined, signed_in }
 import ./household { lived_in }
 import ./main { play }
 
@@ -55,5 +55,23 @@ test "what's about to lapse is above the book on a phone, and beside it on a wid
     expect beside.y == pages.y and pages.x + pages.width <= beside.x
     waiting = tab.bounding_box(css("[aria-label='Waiting to start']"))
     expect waiting.x == beside.x and 0.0 < waiting.y - (beside.y + beside.height) < 40.0
+  })
+}
+
+test "News can be reached at any width, with a count beside every link that has one"
+    with scenarios, test_tabs {
+  play(() => {
+    (sam, _) = (lived_in().sam, joined("mal"))
+    tab = sam.open_tab("/")
+    news = css("nav a[href='/news']")
+    for width in [390, 770, 800, 1280] {
+      tab.visit("/")
+      tab.resize(width, 800)
+      expect tab.texts(css("nav .badge")) == ["1 about to lapse", "18 unread", "1 at the door"]
+      expect not tab.overflows_horizontally(css(".shell > header"))
+      expect not tab.overflows_horizontally(css("nav"))
+      tab.click(news)
+      expect tab.texts(css("h1")) == ["News"]
+    }
   })
 }
