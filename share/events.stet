@@ -16,13 +16,6 @@ pub type Event =
   | lapsed(Aftermath)
   | ended_early(Aftermath)
 
-pub fn Event.aftermath(self) -> Aftermath? {
-  match self {
-    :lapsed(aftermath) | :ended_early(aftermath) => aftermath
-    else => none
-  }
-}
-
 // `title` is the rule's name.
 pub fn Event.tell(self, title: Str, today: Date) -> Text {
   match self {

@@ -15,6 +15,12 @@ pub data Digest { today: Date, warnings: List<Card>, items: List<Item> }
 
 // Returns none if they have nothing due.
 pub fn due(db: State, me: Housemate, today: Date) -> Digest? {
+  claim if result is some(found) {
+    every item in found.items {
+      items.is_faithful(item, db) and db.marks.row((me.id, item.id)) is none
+    }
+  }
+
   running = access.rules(db, me).filter_map(((_, rule)) => rule.timeline.trial_on(today))
   warnings = running
     .sorted_by(trial => trial.planned_last_day)

@@ -23,13 +23,24 @@ pub data Item {
 // For how many days an item is news, counting its own.
 const news_days = 30
 
+fn is_news(day: Date, today: Date) -> Bool { 0 <= time.days_between(day, today) < news_days }
+
 // These are oldest first. Times of day aren't saved, but ids sort by when they were made. So a day
 // has the trials that ended overnight, and then the rest by the id that each follows.
 pub fn recent(db: State, me: Housemate, today: Date) -> List<Item> {
+  claim every item in result { is_faithful(item, db) }
+
+  // The limit is written out, so that a slip in `news_days` can't move it.
+  claim every item in result { 0 <= today.day_number() - item.day.day_number() < 30 }
+
   var placed = List<(Text, Item)>()
   for (rule_id, rule) in access.rules(db, me) {
+    invariant every it in placed { is_faithful(it.1, db) and is_news(it.1.day, today) }
+
     for happening in happenings(db, me, rule_id, rule.timeline) {
-      if 0 <= time.days_between(happening.day, today) < news_days {
+      invariant every it in placed { is_faithful(it.1, db) and is_news(it.1.day, today) }
+
+      if is_news(happening.day, today) {
         placed.push((happening.follows_id, item_of(db, me, rule_id, rule.heading.title, happening)))
       }
     }
@@ -39,14 +50,23 @@ pub fn recent(db: State, me: Housemate, today: Date) -> List<Item> {
   placed.map(((_, item)) => item)
 }
 
+// What an item says after a trial is what the book has for that day.
+pub spec fn is_faithful(item: Item, db: State) -> Bool {
+  rule = db.book.row(item.rule_id) else return false
+  agrees_with(rule.timeline, item.day, item.event)
+}
+
+spec fn agrees_with(timeline: Timeline, day: Date, event: Event) -> Bool {
+  match event {
+    :lapsed(aftermath) | :ended_early(aftermath) => aftermath.wording == timeline.wording_on(day)
+      and aftermath.is_another_trial == timeline.trials.any(trial => trial.covers(day))
+    else => true
+  }
+}
+
 // One thing that has happened to a rule, or will if nothing more is decided. It follows its own
 // proposal, or if it has none, the rule's latest until then, or else the rule itself.
-data Happening {
-  day: Date,
-  follows_id: Text,
-  event: Event,
-  is_my_proposal: Bool = false,
-}
+data Happening { day: Date, follows_id: Text, event: Event, is_my_proposal: Bool = false }
 
 fn item_of(db: State, me: Housemate, rule_id: Str, title: Str, happening: Happening) -> Item {
   Happening { day, follows_id, event, is_my_proposal } = happening
@@ -57,15 +77,25 @@ fn item_of(db: State, me: Housemate, rule_id: Str, title: Str, happening: Happen
 }
 
 fn happenings(db: State, me: Housemate, rule_id: Str, timeline: Timeline) -> List<Happening> {
+  claim every it in result { agrees_with(timeline, it.day, it.event) }
+
   proposals = access.proposals_for(db, me, rule_id)
   var all = proposals.flat_map(((id, proposal)) => of_proposal(db, me, id, proposal))
   all.append(timeline.trials.flat_map(trial => of_trial(trial, timeline)))
   if timeline.original is some(Original { wording, since, last_try_id }) {
-    all.push(Happening { day: since, follows_id: last_try_id else rule_id, event: :written_in(wording) })
+    all.push(Happening {
+      day: since,
+      follows_id: last_try_id else rule_id,
+      event: :written_in(wording),
+    })
   }
 
   if timeline.retired_on is some(day) {
-    all.push(Happening { day, follows_id: proposals.last().map(((id, _)) => id) else rule_id, event: :retired })
+    all.push(Happening {
+      day,
+      follows_id: proposals.last().map(((id, _)) => id) else rule_id,
+      event: :retired,
+    })
   }
 
   all

@@ -14,6 +14,7 @@ import ./access
 import ./digest
 import ./digest { Digest }
 import ./mail_settings { Mailer }
+import ./roles { Role }
 import ./state { database, State }
 
 // `is_repeat` says that the relay may already have taken a copy.
@@ -52,14 +53,18 @@ fn is_round_due(db: State, now: Moment) -> Bool {
 }
 
 fn hold_round(edit db: State, edit tx: Tx) {
+  // A date's mail is queued only by the change that saves its round.
+  spec today = (old db).today(old tx.now)
+  claim if (old db).rounds.has(today) { queue never called }
+  claim before queue(_, queued) { queued.day == today }
+  claim if queue called { db.rounds.has(today) }
+
   if not is_round_due(db, tx.now) { return }
   day = db.today(tx.now)
   db.rounds.insert(day, tx.now)
   for member in tx.members.list().items {
     errand = Errand { day, user_id: member.id }
-    if letter_for(errand, db, tx.members, tx.now) is not none {
-      queue(edit tx, errand)
-    }
+    if letter_for(errand, db, tx.members, tx.now) is not none { queue(edit tx, errand) }
   }
 }
 
@@ -69,6 +74,15 @@ data Letter { address: Text, digest: Digest }
 
 // Returns none if there's nothing to send just now.
 fn letter_for(errand: Errand, db: State, people: Members, now: Moment) -> Letter? {
+  claim if result is some(letter) {
+    errand.day == db.today(now)
+      and db.mail_choices.row(errand.user_id) != false
+      and people.get(errand.user_id) is some(member)
+      and member.role >= Role.housemate.rank()
+      and not (member.invited or member.disabled)
+      and letter.address == member.name
+  }
+
   if errand.day != db.today(now) or not db.has_mail_on(errand.user_id) { return none }
   (me, address) = try access.addressee(people, errand.user_id)
   Letter { address, digest: try digest.due(db, me, errand.day) }
@@ -102,6 +116,18 @@ type Outcome = dropped | sent(item_ids: List<Text>) | unknown
 
 // If this fails, it's called again.
 fn send(mailer: Mailer, site_url: Href, errand: Errand) -> Outcome {
+  claim before mail.try_send_smtp_if(_, _, sending) {
+    sending.to.size == 1 and sending.cc.is_empty() and sending.bcc.is_empty()
+  }
+
+  claim before mail.try_send_smtp_if(_, _, sending) {
+    any current_letter(asked) returned found {
+      asked == errand
+        and found is some(due)
+        and smtp.Address.parse_international(due.address) == sending.to[0].address
+    }
+  }
+
   letter = current_letter(errand) else return :dropped
   address = smtp.Address.parse_international(letter.address)
     else fail jobs.give_up(error.other("mail can't be sent to this account's address"))
@@ -126,14 +152,21 @@ fn send(mailer: Mailer, site_url: Href, errand: Errand) -> Outcome {
 
 fn save_outcome(edit db: State, edit tx: Tx, errand: Errand, outcome: Outcome) {
   match outcome {
-    :sent(item_ids) => {
-      for id in item_ids {
-        // They may have read it while the mail was on its way.
-        if not db.marks.has((errand.user_id, id)) { db.marks.put((errand.user_id, id), :mailed) }
-      }
-    }
+    :sent(item_ids) => cover(edit db, errand.user_id, item_ids)
     // There's only one repeat, or a relay that never answers could deliver a copy every minute.
     :unknown if not errand.is_repeat => queue(edit tx, Errand { ..errand, is_repeat: true })
     :unknown | :dropped => {}
+  }
+}
+
+// An item that they read while the mail was on its way stays read.
+fn cover(edit db: State, user_id: Str, item_ids: [Text]) {
+  claim every key: (Text, Text) {
+    db.marks.row(key) == (old db).marks.row(key)
+      or ((old db).marks.row(key) is none and db.marks.row(key) == :mailed and key.0 == user_id)
+  }
+
+  for id in item_ids {
+    if not db.marks.has((user_id, id)) { db.marks.put((user_id, id), :mailed) }
   }
 }
