@@ -85,6 +85,7 @@ The owner's earlier answers are under "Settled by the owner", below.
 - Its subject is "A trial is about to lapse" if it has a warning, and otherwise "News from your house's rule book".
 - If the relay is down, a mail is tried until midnight. It says what's true when it's sent, and is dropped for the day if a try finds nothing left, or that the person may no longer be mailed.
 - A missed day's mail is never sent, and nor is one that the relay refuses for good. Its items go in the next one.
+- No round is held until mail is set up. A mail that's printed in the terminal counts as sent.
 - Each person's mail starts on. They turn it off or on under Your account, and each mail says so.
 
 ### Settled by the owner

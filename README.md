@@ -1,11 +1,13 @@
 # House Rules on Trial
 
-A shared home's rule book, where changes run as dated experiments. Any housemate proposes new wording, the steward starts the trial, and everyone leaves notes. After its last day the old wording returns by itself, unless the steward has made the new one permanent. You can read the book as of any date, see what's about to lapse, and search what has already been tried. NOTES.md has the rules in full.
+A shared home's rule book, where changes run as dated experiments. Any housemate proposes new wording, the steward starts the trial, and everyone leaves notes. After its last day the old wording returns by itself, unless the steward has made the new one permanent. You can read the book as of any date, see what's about to lapse, and search what has already been tried. A News page and a morning mail tell the house what has changed. NOTES.md has the rules in full.
 
 ## Starting it
     ADMIN_EMAIL=you@example.com ADMIN_PASSWORD=… stet run --watch
 
 Open http://127.0.0.1:8081 and sign in with those, as the steward. Set the time zone under House and your name under Your account, and write in the rules that you already have. Then invite your housemates, or let them in once they've joined. Until mail is set up, it's printed in the terminal. The server also starts with no settings, but then there's no steward to let anyone in. Any steward can demote another, or close their account.
+
+The morning mail goes at 08:00 in the house's time zone, to everyone who has a warning or unread news that hasn't been mailed. Each person can turn theirs off under Your account. **If a crash or a lost reply leaves it unknown whether the relay took a mail, it may come twice.**
 
 To check a change, run `stet prove --thorough` and `stet test --thorough --scripts`. The tests and `--watch` need Node 22.15 or later, and a few tests need Chromium.
 
@@ -30,6 +32,7 @@ About every change that the server saves, by any route (src/state.stet, src/guar
 - No name or wording is made blank. Telling which characters are invisible is only tested.
 - Notes change only on their trial's days.
 - Nobody makes more than 50 proposals in a day, or adds a note beyond their 300th on a trial.
+- Only a person themselves marks their news as read, or turns their mail off or on. What was read or mailed is never forgotten, and nor is a date's round of mail.
 
 About single calls (the claims on each, in src/book.stet, cards.stet, trials.stet, proposals.stet and notes.stet):
 - Any housemate can read the book for any day, and nobody else can. It has just the rules that apply that day, each with that day's wording and that day's trial.
@@ -38,10 +41,17 @@ About single calls (the claims on each, in src/book.stet, cards.stet, trials.ste
 - Writing in a rule and proposing a new one are accepted just when NOTES.md allows, so a name is only refused while it's in use. A rule that's written in has the steward's name, topic and wording that day.
 - Deciding, declining, withdrawing, backing and leaving a note are accepted just when NOTES.md allows. The verdict, the status or the backing that was asked for is then saved. Nobody declines or backs a proposal that has changed since they saw it.
 
+About news and the morning mail (the claims in src/items.stet, news.stet, digest.stet and morning_mail.stet):
+- Any housemate can read the news, and nobody else can. No item is older than 30 days, counting today, or dated ahead.
+- The wording that an item gives after a trial is the book's for that day, and it tells of another trial just if one covers that day. That holds for the page's items and the mail's. Putting them into sentences is only tested.
+- "Mark all as read" changes only the caller's marks, and only for the items that their page named.
+- A mail is only made on its own date, for a housemate or steward who has accepted any invitation, has an open account and has the mail on. It's addressed to them alone, and has no item that they've read or been mailed. Looking at all that again, just before the relay is given the mail's last line, is only tested.
+- A round queues no mail for a date that has had one. That each mail in the queue then goes once is only tested.
+
 The compiler also checks that only `access.read_note`, which needs a housemate, can look inside a saved note, and that no change skips its proof.
 
 ### Where the proofs stop
-They begin once sign-in has said who is calling and today's date is known, and end at what a query or a mutation returns. Most say nothing about a call that panics, though that saves nothing. They take Stet's store on trust, and the server's clock too: setting that back reopens earlier days, and what's decided on them lasts.
+They begin once sign-in has said who is calling and today's date is known, and end at what a query or a mutation returns, or at the mail that's given to the relay. Most say nothing about a call that panics, though that saves nothing. They take Stet's store on trust, and the server's clock too: setting that back reopens earlier days, and what's decided on them lasts.
 
 ## What's checked as it runs
 Each rule about changes is also checked before every save. Rows that another build saved aren't covered by the proofs, so a new build checks the links between their proposals, trials and rules, and won't start if one is broken. The proofs about single calls rest on those links.
@@ -55,11 +65,13 @@ That nobody in the house is given another's name is checked before every save, a
 - That an account keeps its role until a steward gives it another.
 - That a proposal differs from the standing wording, and that each backer counts once.
 - The rest of what the queries send: which cards each list has and their other stages, "In place of" for a proposal that never ran, a rule's wording over time, the suggested first day, and the notes and their tally.
-- Two people acting at once, lost replies, crashes and restarts, and starting on blank text that was saved earlier.
+- Which items the news has, their order, and which are unread.
+- That a round is held at 08:00, that everyone who is due a mail gets it, its warnings and its text, and that it has none of a note's words. So is what happens when the relay is down, slow or silent.
+- Two people acting at once, lost replies, crashes and restarts, and starting on an earlier build's data.
 - All that the screens show.
 
 ## Reading the code
-Start with src/trial.stet and src/timeline.stet, which work out the wording. src/rows.stet and src/state.stet have what's saved, and src/access.stet says who may see it. src/names.stet keeps people's names apart, and src/blanks.stet refuses invisible text. src/routes.stet lists the files whose queries and mutations the screens in site/src/ call. Both sides use share/. src/household.tests builds the lived-in house that most page tests open, and src/model.tests compares the server with a plain diary over random weeks.
+Start with src/trial.stet and src/timeline.stet, which work out the wording. src/rows.stet and src/state.stet have what's saved, and src/access.stet says who may see it. src/names.stet keeps people's names apart, and src/blanks.stet refuses invisible text. src/items.stet works out the news, src/digest.stet writes a morning mail, and src/morning_mail.stet sends it. src/routes.stet lists the files whose queries and mutations the screens in site/src/ call. Both sides use share/. src/household.tests builds the lived-in house that most page tests open, and src/model.tests compares the server with a plain diary over random weeks.
 
 The page uses Stet's look, data table, prose diff, dialogs, menus, toasts, tooltips and combobox. It leaves out tabs, since each view has its own address; shortcuts, since a visit is only a few taps; and relative times, since everything goes by the house's date. The calendar of trials is drawn by hand, as Stet has no part for one.
 
@@ -71,4 +83,4 @@ For a hosting service, run `stet release --verify --target x86_64-linux-gnu` and
 - STET_BEHIND_PROXY=https says that a proxy in front of it handles TLS. With no proxy, as on a local network, set it to `none`. Passwords and cookies then travel unencrypted.
 - DATA is the folder that it saves in, which has to be on a disk that lasts. After the first start, set DATA_THERE=1, so that it won't start empty if that disk is missing. Back it up with `out/backup --from FOLDER --to NEW_FOLDER`, and never with cp.
 - ADMIN_EMAIL and ADMIN_PASSWORD add a steward. Use an address that's yours, since its mail can reset the password. If no steward can sign in, a new address adds another.
-- SMTP is the mail relay's HOST:PORT, and SMTP_LOGIN is user:password@HOST if it needs a login. MAIL_FROM is the sender's address, and SITE_URL is where a mail's links lead.
+- SMTP is the mail relay's HOST:PORT, and SMTP_LOGIN is user:password@HOST if it needs a login. MAIL_FROM is the sender's address, and SITE_URL is where a mail's links lead. Without them there's no morning mail, though News still works.
