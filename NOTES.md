@@ -3,7 +3,7 @@
 ## Open questions
 The owner's earlier answers are under "Settled by the owner", below.
 1. Should a mail give an item that has left the News? It doesn't now. So after more than 30 days with no mail, as when the server is stopped or the mail is off, the older items are never mailed.
-2. What if the relay's reply is lost twice for one mail? The ticket allows two copies, so there's no third try that day, and its items go in the next mail.
+2. What if crashes or lost replies leave it unknown twice whether the relay took a mail? The ticket allows two copies, so there's no third try that day, though neither may have arrived. Its items go in the next mail.
 
 ## Rules that always hold
 
@@ -35,7 +35,7 @@ The owner's earlier answers are under "Settled by the owner", below.
 - The wording that an item gives after a trial is the book's for that day.
 - Only a person themselves marks their items read, or turns their mail off or on. Mailing an item doesn't mark it read.
 - A morning mail goes only to someone who, when it's sent, is a housemate or steward, has accepted any invitation, has an open account and has the mail on.
-- Nobody gets two morning mails for one date, even after a restart or a new time zone, unless a crash or a lost reply leaves it unknown whether the relay took the first.
+- Nobody gets two morning mails for one date, even after a restart or a new time zone, unless a crash or a lost reply leaves it unknown whether the relay took the first. Nobody gets three.
 - A mail has one recipient, and never the words of a note.
 
 ## Other rules that you'd notice

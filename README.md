@@ -7,7 +7,7 @@ A shared home's rule book, where changes run as dated experiments. Any housemate
 
 Open http://127.0.0.1:8081 and sign in with those, as the steward. Set the time zone under House and your name under Your account, and write in the rules that you already have. Then invite your housemates, or let them in once they've joined. Until mail is set up, it's printed in the terminal. The server also starts with no settings, but then there's no steward to let anyone in. Any steward can demote another, or close their account.
 
-The morning mail goes at 08:00 in the house's time zone, to everyone who has a warning or unread news that hasn't been mailed. Each person can turn theirs off under Your account. **If a crash or a lost reply leaves it unknown whether the relay took a mail, it may come twice.**
+The morning mail goes at 08:00 in the house's time zone, to everyone who has a warning or unread news that hasn't been mailed. Each person can turn theirs off under Your account. **If a crash or a lost reply leaves it unknown whether the relay took a mail, it may come twice.** If that happens to both tries there's no third, and its items go in the next day's mail.
 
 To check a change, run `stet prove --thorough` and `stet test --thorough --scripts`. The tests and `--watch` need Node 22.15 or later, and a few tests need Chromium.
 
@@ -45,8 +45,8 @@ About news and the morning mail (the claims in src/items.stet, news.stet, digest
 - Any housemate can read the news, and nobody else can. No item is older than 30 days, counting today, or dated ahead.
 - The wording that an item gives after a trial is the book's for that day, and it tells of another trial just if one covers that day. That holds for the page's items and the mail's. Putting them into sentences is only tested.
 - "Mark all as read" changes only the caller's marks, and only for the items that their page named.
-- A mail is only made on its own date, for a housemate or steward who has accepted any invitation, has an open account and has the mail on. It's addressed to them alone, and has no item that they've read or been mailed. Looking at all that again, just before the relay is given the mail's last line, is only tested.
-- A round queues no mail for a date that has had one. That each mail in the queue then goes once is only tested.
+- A mail is only made on its own date, for a housemate or steward who has accepted any invitation, has an open account and has the mail on. It's addressed to them alone, and has no item that they've read or been mailed. A mail is let go only if it's still just what would be made then. That the relay doesn't get its last line otherwise is only tested.
+- A round queues no mail for a date that has had one. Each copy that's let go is counted, and no mail is made once two are. That a mail which the relay took isn't sent again, and that only a refusal takes a copy off the count, are only tested.
 
 The compiler also checks that only `access.read_note`, which needs a housemate, can look inside a saved note, and that no change skips its proof.
 

@@ -60,27 +60,67 @@ test "a late mail is dropped if nothing is left, or its person may no longer hav
   })
 }
 
-// This plays the relay by hand, so that it can keep the server waiting before the mail is sent.
+// Only Bo has the mail on, and the test plays the relay by hand. It's March 2, and the round is
+// due.
+fn with_relay_by_hand() -> Kitchen {
+  kitchen = dishes_on_trial()
+  for other in [kitchen.sam, kitchen.ann] { other.send(Server.account.set_morning_mail(false)) }
+  start(["SMTP=127.0.0.1:2525"])
+  jump_to(2, 8h)
+  kitchen
+}
+
+fn answer_until_data() {
+  scenarios.listen_at("relay", 2525)
+  expect say_as_relay("220 hello").starts_with("EHLO")
+  expect say_as_relay("250 ok").starts_with("MAIL FROM")
+  expect say_as_relay("250 ok").starts_with("RCPT TO:<bo@example.com>")
+  expect say_as_relay("250 ok").starts_with("DATA")
+}
+
+fn is_whole_mail_sent() -> Bool { say_as_relay("354 go on").ends_with("\r\n.\r\n") }
+
 test "a mail isn't let go if its person stopped being due it while the relay was slow"
     with scenarios {
   play(() => {
-    kitchen = dishes_on_trial()
-    for other in [kitchen.sam, kitchen.ann] { other.send(Server.account.set_morning_mail(false)) }
-    scenarios.listen_at("relay", 2525)
-    start(["SMTP=127.0.0.1:2525"])
-    jump_to(2, 8h)
-    expect say_as_relay("220 hello").starts_with("EHLO")
-    expect say_as_relay("250 ok").starts_with("MAIL FROM")
-    expect say_as_relay("250 ok").starts_with("RCPT TO:<bo@example.com>")
-    expect say_as_relay("250 ok").starts_with("DATA")
+    kitchen = with_relay_by_hand()
+    answer_until_data()
     is_stopped = each(false, true)
     if is_stopped { stop_mail_to_bo(kitchen) }
-    expect say_as_relay("354 go on").ends_with("\r\n.\r\n") == not is_stopped
+    expect is_whole_mail_sent() == not is_stopped
+  })
+}
+
+test "a mail is sent again after one crash before the relay's reply, but not after two"
+    with scenarios {
+  play(() => {
+    _ = with_relay_by_hand()
+    for _ in 0..2 {
+      answer_until_data()
+      expect is_whole_mail_sent()
+      kill()
+      start([])
+    }
+
+    scenarios.listen_at("relay", 2525)
+    expect say_as_relay("220 hello").is_empty()
+  })
+}
+
+test "a copy that the relay reads and then puts off isn't one of the two" with scenarios {
+  play(() => {
+    _ = with_relay_by_hand()
+    for _ in 0..4 {
+      answer_until_data()
+      expect is_whole_mail_sent()
+      _ = say_as_relay("451 try later")
+      scenarios.close("relay")
+    }
   })
 }
 
 fn say_as_relay(line: Str) -> Text {
-  scenarios.write("relay", "{line}\r\n", 20s).map(reply => reply.body).join("")
+  scenarios.write("relay", "{line}\r\n", 10m).map(reply => reply.body).join("")
 }
 
 test "whoever had nothing due at the round waits for the next, though the others' mail is late"
@@ -196,10 +236,20 @@ test "whatever fails during a round, everyone gets their mail, and at most twice
     })
 
     wait(30m)
-    mails = outline(received(since))
-    for expected in [("ann", 0, 2), ("bo", 0, 3), ("steward", 0, 3)] {
-      expect 1 <= mails.count(it => it.0 == expected.0) <= 2
-      expect mails.all(it => it.0 != expected.0 or it == expected)
+    (mails, counted) = (outline(received(since)), scenarios.stored_rows("copies"))
+    next_mails = outline(morning(3))
+    for (name, expected) in [
+      ("Ann", ("ann", 0, 2)), ("Bo", ("bo", 0, 3)), ("Sam", ("steward", 0, 3)),
+    ] {
+      got = mails.filter(it => it.0 == expected.0)
+      expect got.size <= 2 and got.all(it => it == expected)
+
+      // Two tries that are cut off at their last line look just like two that arrived.
+      if got.is_empty() {
+        id = id_of(kitchen.sam, name)
+        expect counted.any(row => row.key.contains(id) and row.value == "2")
+        expect next_mails.has(expected)
+      }
     }
 
     expect kitchen.unread() == [3, 2, 3]

@@ -15,10 +15,10 @@ import ./digest
 import ./digest { Digest }
 import ./mail_settings { Mailer }
 import ./roles { Role }
+import ./rows { Copies }
 import ./state { database, State }
 
-// `is_repeat` says that the relay may already have taken a copy.
-data Errand { day: Date, user_id: Text, is_repeat: Bool = false }
+data Errand { day: Date, user_id: Text }
 
 Errand is Json { is_saved = true }
 
@@ -81,11 +81,17 @@ fn letter_for(errand: Errand, db: State, people: Members, now: Moment) -> Letter
       and member.role >= Role.housemate.rank()
       and not (member.invited or member.disabled)
       and letter.address == member.name
+      and copies(db, errand) < 2
   }
 
   if errand.day != db.today(now) or not db.has_mail_on(errand.user_id) { return none }
+  if copies(db, errand) >= 2 { return none }
   (me, address) = try access.addressee(people, errand.user_id)
   Letter { address, digest: try digest.due(db, me, errand.day) }
+}
+
+fn copies(db: State, errand: Errand) -> Copies {
+  db.copies.get((errand.day, errand.user_id)) else 0
 }
 
 fn current_letter(errand: Errand) -> Letter? {
@@ -107,15 +113,13 @@ pub fn send_letters() {
     database,
     :one_peer,
     job => send(mailer, site_url, job.value),
-    save_outcome,
+    cover,
     options: options,
   )
 }
 
-type Outcome = dropped | sent(item_ids: List<Text>) | unknown
-
-// If this fails, it's called again.
-fn send(mailer: Mailer, site_url: Href, errand: Errand) -> Outcome {
+// Returns the ids of the items that the mail covered. If this fails, it's called again.
+fn send(mailer: Mailer, site_url: Href, errand: Errand) -> List<Text> {
   claim before mail.try_send_smtp_if(_, _, sending) {
     sending.to.size == 1 and sending.cc.is_empty() and sending.bcc.is_empty()
   }
@@ -128,7 +132,7 @@ fn send(mailer: Mailer, site_url: Href, errand: Errand) -> Outcome {
     }
   }
 
-  letter = current_letter(errand) else return :dropped
+  letter = current_letter(errand) else return []
   address = smtp.Address.parse_international(letter.address)
     else fail jobs.give_up(error.other("mail can't be sent to this account's address"))
 
@@ -139,34 +143,44 @@ fn send(mailer: Mailer, site_url: Href, errand: Errand) -> Outcome {
     text: letter.digest.text(site_url),
   }
 
-  // A relay can be slow, so the letter is looked at again just before it's let go.
-  verdict = mail.try_send_smtp_if(mailer.relay, "", message, () => current_letter(errand) == letter)
-  if verdict is :outcome_unknown(_) {
-    logging.warn("the relay didn't say whether it took a morning mail")
-    return :unknown
+  var was_let_go = false
+  verdict = mail.try_send_smtp_if(mailer.relay, "", message, () => {
+    was_let_go = database.change(rules.no_caller(), (db, tx) => let_go(edit db, tx, errand, letter))
+    was_let_go
+  })
+
+  is_refused = verdict is :retry(_) | :busy(_) | :give_up(_, _)
+  if was_let_go and is_refused {
+    database.change(rules.no_caller(), (db, _) => {
+      db.copies.put((errand.day, errand.user_id), copies(db, errand) - 1)
+    })
   }
 
   jobs.require_sent(verdict)
-  :sent(letter.digest.items.map(item => item.id))
+  letter.digest.items.map(item => item.id)
 }
 
-fn save_outcome(edit db: State, edit tx: Tx, errand: Errand, outcome: Outcome) {
-  match outcome {
-    :sent(item_ids) => cover(edit db, errand.user_id, item_ids)
-    // There's only one repeat, or a relay that never answers could deliver a copy every minute.
-    :unknown if not errand.is_repeat => queue(edit tx, Errand { ..errand, is_repeat: true })
-    :unknown | :dropped => {}
-  }
+// The relay may have been slow, so this says whether it can still have the letter's last line. The
+// copy is counted first, or crashes and lost replies could bring any number of them.
+fn let_go(edit db: State, tx: Tx, errand: Errand, letter: Letter) -> Bool {
+  claim result == (letter_for(errand, old db, tx.members, tx.now) == letter)
+  claim if result { copies(db, errand) == copies(old db, errand) + 1 }
+
+  if letter_for(errand, db, tx.members, tx.now) != letter { return false }
+  db.copies.put((errand.day, errand.user_id), copies(db, errand) + 1)
+  true
 }
 
 // An item that they read while the mail was on its way stays read.
-fn cover(edit db: State, user_id: Str, item_ids: [Text]) {
+fn cover(edit db: State, edit _tx: Tx, errand: Errand, item_ids: List<Text>) {
   claim every key: (Text, Text) {
     db.marks.row(key) == (old db).marks.row(key)
-      or ((old db).marks.row(key) is none and db.marks.row(key) == :mailed and key.0 == user_id)
+      or ((old db).marks.row(key) is none
+        and db.marks.row(key) == :mailed
+        and key.0 == errand.user_id)
   }
 
   for id in item_ids {
-    if not db.marks.has((user_id, id)) { db.marks.put((user_id, id), :mailed) }
+    if not db.marks.has((errand.user_id, id)) { db.marks.put((errand.user_id, id), :mailed) }
   }
 }

@@ -73,3 +73,6 @@ pub NoteIndexes is store.Indexes<(Text, Text), Private<Note>> {
 
 // How far an item of news has got with one person. Until it's mailed or read, it has no mark.
 pub type Mark = mailed | read
+
+// How many copies of one morning mail the relay has taken, or may have.
+pub type Copies = Int where 0 <= it <= 2

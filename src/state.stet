@@ -9,7 +9,7 @@ import ../share/words { UserName }
 import ./guards
 import ./links
 import ./roles { Role }
-import ./rows { House, Mark, Note, NoteIndexes, Proposal, ProposalIndexes, Rule }
+import ./rows { Copies, House, Mark, Note, NoteIndexes, Proposal, ProposalIndexes, Rule }
 import ./trial { Trial }
 
 // These rows are for housemates only, so an export first gets a Housemate from access.stet.
@@ -32,6 +32,7 @@ pub type State {
 
   // When each date's round of morning mail was held.
   pub rounds: store.Table<Date, Moment> = store.Table(),
+  pub copies: store.Table<(Date, Text), Copies> = store.Table(),  // by date and user id
 }
 
 pub State is store.Tables
@@ -79,6 +80,7 @@ pub State is saved_state.Stored {
       marks: _,
       mail_choices: _,
       rounds: _,
+      copies: _,
     } = after
 
     own_name = tx.keeps_rule(
