@@ -13,6 +13,7 @@ import server/saved_state { Tx }
 import ./access
 import ./digest
 import ./digest { Digest }
+import ./items
 import ./mail_settings { Mailer }
 import ./roles { Role }
 import ./rows { Copies }
@@ -82,6 +83,12 @@ fn letter_for(errand: Errand, db: State, people: Members, now: Moment) -> Letter
       and not (member.invited or member.disabled)
       and letter.address == member.name
       and copies(db, errand) < 2
+  }
+
+  claim if result is some(letter) {
+    every item in letter.digest.items {
+      items.is_faithful(item, db) and db.marks.row((errand.user_id, item.id)) is none
+    }
   }
 
   if errand.day != db.today(now) or not db.has_mail_on(errand.user_id) { return none }

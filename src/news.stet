@@ -13,7 +13,9 @@ pub data News { today: Date, items: List<Item> }
 export query latest(user: User, db: State, now: Now) -> News {
   claim succeeds == (user.role >= Role.housemate.rank())
   claim if succeeds {
-    every item in result.items { items.is_faithful(item, db) }
+    every item in result.items {
+      items.is_faithful(item, db) and 0 <= db.today(now).day_number() - item.day.day_number() < 30
+    }
   }
 
   (me, today) = (access.housemate(user), db.today(now))
