@@ -2,8 +2,7 @@
 
 ## Open questions
 The owner's earlier answers are under "Settled by the owner", below.
-1. Should a mail give an item that has left the News? It doesn't now. So after more than 30 days with no mail, as when the server is stopped or the mail is off, the older items are never mailed.
-2. What if crashes or lost replies leave it unknown twice whether the relay took a mail? The ticket allows two copies, so there's no third try that day, though neither may have arrived. Its items go in the next mail.
+1. What if more days would run into another trial that's booked for the same rule? The ticket doesn't say, and two trials never share a day, so it's refused, with the other trial's dates. The steward can pick an earlier day, or call the other trial off first.
 
 ## Rules that always hold
 
@@ -11,7 +10,7 @@ The owner's earlier answers are under "Settled by the owner", below.
 - A **visitor** can only join, sign in or reset a password.
 - A **newcomer** has joined, and waits to be let in. They see nothing of the house, and change nothing but their own account.
 - A **housemate** reads the rule book, the proposals, the trials, the notes, the history and the news. They propose wording, back proposals and leave notes.
-- A **steward** is a housemate who also writes rules into the book, renames and retires them, starts or declines proposals, decides trials, sets up the house, and lets people in. Only stewards see email addresses.
+- A **steward** is a housemate who also writes rules into the book, renames and retires them, starts or declines proposals, decides trials and gives them more days, sets up the house, and lets people in. Only stewards see email addresses.
 - Nobody proposes, backs or leaves a note in someone else's name. Nobody in the house is given a name that another has.
 - Nobody backs their own proposal, or takes back someone else's backing. Changing a proposal clears its backers.
 - Only its author can reword or withdraw a proposal, or delete a note.
@@ -20,15 +19,17 @@ The owner's earlier answers are under "Settled by the owner", below.
 - On each day of a trial, its wording applies.
 - After a trial's last day the previous wording applies, unless the trial was made permanent.
 - A rule never has two trials covering the same day, even when they're started at once.
-- Nobody can reword a trial that has begun, move its dates or erase it.
-- A trial tries exactly the wording that was proposed, for as many days, as the steward saw it.
+- Nobody can reword a trial that has begun, move its dates or erase it, except that it can be given more days.
+- A trial tries exactly the wording that was proposed, as the steward saw it. It's first planned for as many days as were proposed.
+- Only a steward gives a trial more days, and only on one of its days, while it has no decision.
+- Giving more days never changes a trial's wording, first day or notes, and the record of it is never changed or erased.
 - Each started proposal has exactly one trial, in its own rule, and no other proposal has any.
 - A trial can only be made permanent on one of its days, and a decision is final.
 - The past is never rewritten: nothing that anyone does changes which wording applied on an earlier day.
 - Changing the time zone never makes a trial lapse.
 - Writing in a rule never replaces wording that's in the book.
 - No two rules have the same name unless one is retired, even when two people ask for it at once.
-- A proposal, a withdrawal, a decision and a note each have the date on which they were made, and the name of whoever made them.
+- A proposal, a withdrawal, a decision, a giving of more days and a note each have the date on which they were made, and the name of whoever made them.
 - Notes are left and deleted only on a trial's days. After that they're part of its record.
 
 ### News and the morning mail
@@ -42,6 +43,8 @@ The owner's earlier answers are under "Settled by the owner", below.
 - One server is one house. It may have several stewards.
 - A day runs from midnight to midnight in the house's time zone, which is UTC until a steward sets it. Once there are rules, the zone can't be changed to one where it's still yesterday.
 - A trial lasts from 1 to 90 days, counting its first and its last. It begins today, or up to 365 days ahead.
+- A trial can be given more days any number of times. The new last day has to be later than the present one, whatever the steward's page showed, and leave it at 90 days or fewer. Everything that goes by its last day then goes by the new one.
+- A trial's page lists each time that it was given more days, oldest first, with who did it, the date, and the last day before and after.
 - A trial is "about to lapse" on its last three days, unless it has been decided.
 - A trial that's made permanent ends that day, which frees the rest of its days for another.
 - A trial that's ended early is listed as running until midnight, and then goes into the history.
@@ -70,8 +73,9 @@ The owner's earlier answers are under "Settled by the owner", below.
 - News has the items of the last 30 days, counting today, newest day first. Each has its date, its rule's name, and a link to its proposal or rule. These are the only items:
   - A proposal is made, with its author and wording, or declined, with the remark.
   - A rule is written in, with its wording, or retired.
-  - A trial begins, dated its first day, with its wording and planned last day.
-  - A trial is made permanent.
+  - A trial begins, dated its first day, with its wording and the last day that was first planned.
+  - A trial is given more days, with its wording and the new last day. Each time is an item of its own.
+  - A trial is made permanent, with its wording.
   - A trial has lapsed or was ended early, dated the day after its last. It gives the book's wording for that day, or says that there's no such rule. If another trial begins that day, it says so.
 - Every item is unread for each person, apart from the making of their own proposal, until they press "Mark all as read". That marks just the items that their page was showing. The navigation counts the unread ones.
 - A new housemate, or a house from before there was News, starts with the last 30 days unread.
@@ -102,3 +106,5 @@ The owner's earlier answers are under "Settled by the owner", below.
 - A steward may retire a rule and write it in again at once, with other wording. The two have separate histories.
 - One person can make 50 proposals in a day, and have 300 notes on a trial. Nothing limits or deletes what builds up over months.
 - Names with look-alike letters from another alphabet count as different.
+- An item that has left the News isn't mailed, even if no mail has covered it.
+- If it's unknown twice whether the relay took a mail, there's no third try that day. Its items go in the next mail.
