@@ -60,6 +60,7 @@ spec fn agrees_with(timeline: Timeline, day: Date, event: Event) -> Bool {
   match event {
     :lapsed(aftermath) | :ended_early(aftermath) => aftermath.wording == timeline.wording_on(day)
       and aftermath.is_another_trial == timeline.trials.any(trial => trial.covers(day))
+    :kept(wording) => timeline.wording_on(day) == wording
     else => true
   }
 }
@@ -108,7 +109,7 @@ table kind_of(event: Event) -> Str {
   :written_in(_)  => "written"
   :retired        => "retired"
   :begun(_, _)    => "begun"
-  :kept           => "kept"
+  :kept(_)        => "kept"
   :lapsed(_)      => "lapsed"
   :ended_early(_) => "ended"
 }
@@ -130,7 +131,7 @@ fn of_trial(trial: Trial, timeline: Timeline) -> List<Happening> {
   next_day = days.plus(trial.last_day(), 1)
   (day, event) = match trial.decision?.verdict {
     some(:called_off) => return []
-    some(:kept) => (trial.last_day(), Event.kept)
+    some(:kept) => (trial.last_day(), Event.kept(trial.wording))
     some(:ended_early) => (next_day, Event.ended_early(aftermath_on(timeline, next_day)))
     none => (next_day, Event.lapsed(aftermath_on(timeline, next_day)))
   }

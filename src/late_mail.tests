@@ -35,7 +35,9 @@ test "a late mail says what's true when it's sent, and doesn't go to a closed ac
     wait(2h)
     mails = after_outage()
     expect outline(mails) == [("ann", 0, 1), ("steward", 0, 1)]
-    expect mails.all(it => it.text.contains("The trial was made permanent."))
+    expect mails.all(
+      it => it.text.contains("The trial was made permanent. Dishes reads “Before bed.”")
+    )
     expect morning(6).is_empty()
   })
 }

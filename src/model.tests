@@ -262,7 +262,7 @@ fn Diary.tidings(self) -> List<Tiding> {
 
     (day, event) = match (@stage(idea), idea.ending) {
       (:declined, some(ending)) => (ending.day, Event.declined(author, ending.remark))
-      (:kept, some(ending)) => (ending.day, Event.kept)
+      (:kept, some(ending)) => (ending.day, Event.kept(terms.wording))
       (:lapsed, _) => (after, Event.lapsed(aftermath))
       (:ended_early, _) => (after, Event.ended_early(aftermath))
       else => continue

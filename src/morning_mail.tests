@@ -178,7 +178,9 @@ test "a trial that's made permanent is told once, and warned of no more" with sc
     sam.send(Server.trials.decide(trial, :kept, ""))
     mails = morning(6)
     expect outline(mails) == [("ann", 0, 1), ("bo", 0, 1), ("steward", 0, 1)]
-    expect mails.all(it => it.text.contains("The trial was made permanent."))
+    expect mails.all(
+      it => it.text.contains("The trial was made permanent. Dishes reads “Before bed.”")
+    )
     expect morning(7).is_empty() and morning(8).is_empty()
   })
 }

@@ -112,7 +112,7 @@ test "a trial that's kept is news at once, and one that's ended early is news at
     Kitchen { sam, trial, .. } = dishes_on_trial()
     jump_to(3, 10h)
     (verdict, added_today, told) = each(
-      (Verdict.kept, 1, "3 Mar, Dishes: The trial was made permanent."),
+      (Verdict.kept, 1, "3 Mar, Dishes: The trial was made permanent. Dishes reads “Before bed.”"),
       (
         Verdict.ended_early,
         0,
