@@ -4,6 +4,8 @@ import time { Date }
 // How many days a trial lasts, counting its first and its last.
 pub type Length = Int where 1 <= it <= 90, "A trial lasts from 1 to 90 days."
 
+pub const max_length: Length = 90
+
 // How far ahead a trial may begin.
 pub const max_notice = 365
 

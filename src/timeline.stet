@@ -4,7 +4,7 @@ import time { Date }
 import ../share/days { Length }
 import ../share/words { Wording }
 import ./changes
-import ./trial { Decision, Trial }
+import ./trial { Decision, Extension, Trial }
 
 // The wording with which a steward wrote the rule into the book.
 pub data Original {
@@ -132,6 +132,9 @@ pub type Refusal =
   | overlap(Trial)
   | unknown_trial
   | cannot_decide(Trial)
+  | cannot_extend(Trial)
+  | not_later(Trial)
+  | too_long(Trial)
   | still_on_trial
 
 pub fn Timeline.start(edit self, trial: Trial, today: Date) {
@@ -163,6 +166,36 @@ pub fn Timeline.decide(edit self, id: Str, decision: Decision) {
   trial = @trials[position]
   if not trial.can_be(decision.verdict, decision.day) { fail Refusal.cannot_decide(trial) }
   @trials[position] = Trial { ..trial, decision }
+}
+
+// Gives a trial more days.
+pub fn Timeline.extend(edit self, id: Str, new_last_day: Date, today: Date, steward_id: Str) {
+  claim never panics
+
+  position = @trials.find_where(trial => trial.id == id) else fail Refusal.unknown_trial
+  trial = @trials[position]
+  if trial.decision is not none or not trial.covers(today) { fail Refusal.cannot_extend(trial) }
+
+  // A retired rule only has a running trial if the clock has been set back.
+  if @retired_on is not none { fail Refusal.retired }
+  old_last_day = trial.planned_last_day
+  if new_last_day <= old_last_day { fail Refusal.not_later(trial) }
+  if time.days_between(trial.first_day, new_last_day) >= days.max_length {
+    fail Refusal.too_long(trial)
+  }
+
+  extension = Extension { day: today, steward_id, old_last_day, new_last_day }
+  longer = Trial {
+    ..trial,
+    planned_last_day: new_last_day,
+    extensions: trial.extensions + [extension],
+  }
+
+  if @trials.first_where(it => old_last_day < it.first_day and it.overlaps(longer)) is some(other) {
+    fail Refusal.overlap(other)
+  }
+
+  @trials[position] = longer
 }
 
 pub fn Timeline.retire(edit self, today: Date) {

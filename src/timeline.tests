@@ -91,14 +91,43 @@ test "a rule is retired only once its trials are over" {
   expect timeline.start(tried("b", 9, 9), march(8)) fails :retired
 }
 
+test "a trial that's given more days covers them, and keeps a record of each time" {
+  var timeline = sample()
+  timeline.extend("a", march(7), march(4), "sam")
+  timeline.extend("a", march(9), march(7), "kim")
+  expect letters(timeline) == "-ooaaaaaao"
+  expect timeline.trials[0].extensions == [
+    Extension { day: march(4), steward_id: "sam", old_last_day: march(6), new_last_day: march(7) },
+    Extension { day: march(7), steward_id: "kim", old_last_day: march(7), new_last_day: march(9) },
+  ]
+}
+
+test "more days may touch a booked trial, but may not reach it or pass over it" {
+  var timeline = sample()
+  timeline.start(tried("b", 8, 9), march(4))
+  expect timeline.extend("a", march(each(8, 9, 10)), march(5), "sam") fails :overlap(_)
+  timeline.extend("a", march(7), march(5), "sam")
+  expect letters(timeline) == "-ooaaaabbo"
+  timeline.decide("b", decided(:called_off, 5))
+  timeline.extend("a", march(10), march(5), "sam")
+  expect letters(timeline) == "-ooaaaaaaa"
+}
+
+test "a retired rule's trial gets no more days, even if the clock is set back" {
+  var timeline = sample()
+  timeline.retire(march(8))
+  expect timeline.extend("a", march(9), march(6), "sam") fails :retired
+}
+
 type Few = Int where 0 <= it <= 4
-type Step = sleep | start(Few, Few) | decide(Few, Verdict)
+type Step = sleep | start(Few, Few) | decide(Few, Verdict) | extend(Few, Few)
 
 // The model is a wall calendar with two rows, which is written on as each thing happens: the
 // standing wording for each day, and the trial on it.
-test "any run of starts and decisions matches a wall calendar" (steps: List<Step>) {
+test "any run of starts, decisions and more days matches a wall calendar" (steps: List<Step>) {
   var timeline = Timeline { original: Original { wording: "o", since: march(1) } }
   var standing = List.filled(31, Text("o")), on_trial = List.filled(31, Text("")), today = 1
+  var decided_ids = Set<Text>()
   for step in steps {
     match step {
       :sleep => today = min(today + 1, 20)
@@ -115,10 +144,20 @@ test "any run of starts and decisions matches a wall calendar" (steps: List<Step
       :decide(number, verdict) => {
         id = "<{number}>"
         timeline.decide(id, decided(verdict, today)) catch _ { continue }
+        decided_ids.add(id)
         for day in today + 1..31 {
           if on_trial[day] == id { on_trial[day] = "" }
           if verdict == :kept { standing[day] = id }
         }
+      }
+      :extend(number, ahead) => {
+        (id, last) = ("<{number}>", today + ahead)
+        is_allowed = on_trial[today] == id
+          and not decided_ids.has(id)
+          and on_trial[last] == ""
+          and on_trial[today..last].all(it => it == id or it == "")
+        expect is_allowed != (timeline.extend(id, march(last), march(today), "sam") fails _)
+        if is_allowed { on_trial[today..last + 1].fill(id) }
       }
     }
   }

@@ -6,13 +6,17 @@ pub type Verdict = kept | ended_early | called_off
 
 pub data Decision { verdict: Verdict, day: Date, steward_id: Text, remark: Remark }
 
+// One time that a trial was given more days.
+pub data Extension { day: Date, steward_id: Text, old_last_day: Date, new_last_day: Date }
+
 // Nothing is saved when a trial lapses. It simply has no decision, and its last day has passed.
 pub data Trial {
   id: Text,  // the same as its proposal's
   wording: Wording,
   first_day: Date,
-  planned_last_day: Date,
+  planned_last_day: Date,  // This moves when it's given more days.
   decision: Decision? = none,
+  extensions: List<Extension> = [],  // oldest first
 }
   where first_day <= planned_last_day
     and (if decision is some(made) {
