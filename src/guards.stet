@@ -63,6 +63,15 @@ pub fn past_fixed(before: State, after: State, tx: Tx) -> Bool {
   })
 }
 
+pub fn more_days_fair(before: State, after: State, tx: Tx) -> Bool {
+  today = before.today(tx.now)
+  after.book.all_changes(before.book, (_, old_rule, new_rule) => {
+    was = old_rule else return true
+    now = new_rule else return true
+    changes.extends_fairly(was.timeline, now.timeline, today, tx.user_id)
+  })
+}
+
 // A new time zone moves the date for every rule, so this looks at rows that weren't touched too.
 pub fn nothing_lapses(before: State, after: State, tx: Tx) -> Bool {
   (old_today, new_today) = (before.today(tx.now), after.today(tx.now))
@@ -168,6 +177,7 @@ pub fn as_proposed(before: State, after: State) -> Bool {
 fn is_trial_of(trial: Trial, proposal: Proposal) -> Bool {
   proposal.status is :waiting
     and trial.wording == proposal.terms.wording
+    and trial.extensions.is_empty()
     and time.days_between(trial.first_day, trial.planned_last_day) + 1 == proposal.terms.length
 }
 

@@ -99,13 +99,19 @@ pub State is saved_state.Stored {
     proved require by_steward
 
     trials_fixed = tx.keeps_rule(
-      "a trial is never reworded, moved or erased",
+      "a trial is never reworded, moved or erased, and any more days are on record",
       guards.trials_fixed(before, after),
     )
     proved require trials_fixed
 
     past_fixed = tx.keeps_rule("the past is never rewritten", guards.past_fixed(before, after, tx))
     proved require past_fixed
+
+    more_days_fair = tx.keeps_rule(
+      "more days go only to an undecided, running trial, up to 90, dated and signed",
+      guards.more_days_fair(before, after, tx),
+    )
+    proved require more_days_fair
 
     nothing_lapses =
       tx.keeps_rule("no change makes a trial lapse", guards.nothing_lapses(before, after, tx))

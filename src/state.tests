@@ -2,7 +2,7 @@
 // would notice if a rule were weakened or removed.
 import ./rows { Heading, Terms }
 import ./timeline { Original, Timeline, decided, march, sample, tried }
-import ./trial { Trial }
+import ./trial { Extension, Trial }
 
 // It's March 5, and the rule "quiet" is trying "a" from the 4th to the 6th. Ann's proposal
 // "b" is waiting, and Cy backs it. Ann has left a note.
@@ -89,8 +89,10 @@ test "only a steward changes the book or the house" {
   expect broken_by("ann", db => db.book.put("more", written)) == rule
 }
 
+const trials_fixed = "a trial is never reworded, moved or erased, and any more days are on record"
+
 test "a trial is never reworded, moved or erased" {
-  rule = "a trial is never reworded, moved or erased"
+  rule = trials_fixed
   expect broken_in_timeline("sam", it => { it.trials[0].wording = "b" }) == rule
   expect broken_in_timeline("sam", it => { it.trials[0].first_day = march(5) }) == rule
   expect broken_in_timeline("sam", it => { it.trials[0].planned_last_day = march(9) }) == rule
@@ -106,6 +108,68 @@ test "the past is never rewritten" {
     == rule
   expect broken_by("sam", db => db.book.put("more", rule_with(sample()))) == rule
   expect broken_by("sam", db => { db.house.time_zone = "America/Denver" }) == rule
+}
+
+// The trial after Sam has given it more days, on this day of March.
+fn extended(take trial: Trial, day: Int, new_last_day: time.Date) -> Trial {
+  old_last_day = trial.planned_last_day
+  trial.extensions.push(Extension {
+    day: march(day),
+    steward_id: "sam",
+    old_last_day,
+    new_last_day,
+  })
+
+  Trial { ..trial, planned_last_day: new_last_day }
+}
+
+fn broken_by_replacing(was: Trial, now: Trial, today: Int = 5, user_id: Str = "sam") -> Text {
+  var before = sample_state(), after = sample_state()
+  before.book.put("quiet", rule_with(Timeline { ..sample(), trials: [was] }))
+  after.book.put("quiet", rule_with(Timeline { ..sample(), trials: [now] }))
+  var tx = saved_state.fake_tx(user_id, march(today).start_of_day(), role_of(user_id).rank())
+  first_broken(before, after, edit tx)
+}
+
+test "the record of more days is true, and is never changed or erased" {
+  once = extended(tried("a", 4, 6), 4, march(8))
+  twice = extended(once, 5, march(10))
+  expect broken_by_replacing(once, twice) == ""
+  expect broken_by_replacing(once, extended(once, 5, march(each(7, 8)))) == trials_fixed
+  expect broken_by_replacing(twice, once) == trials_fixed
+  expect broken_by_replacing(once, Trial { ..once, extensions: [] }) == trials_fixed
+
+  var forged = copy twice
+  match each(0..6) {
+    0 => forged.wording = "b"
+    1 => forged.first_day = march(5)
+    2 => forged.extensions[0].steward_id = "kim"
+    3 => forged.extensions[1].old_last_day = march(6)
+    4 => forged.extensions[1].new_last_day = march(9)
+    else => _ = forged.extensions.remove(0)
+  }
+
+  expect broken_by_replacing(each(once, twice), forged) == trials_fixed
+}
+
+test "only a steward gives more days, and only to an undecided trial on one of its days" {
+  rule = "more days go only to an undecided, running trial, up to 90, dated and signed"
+  trial = tried("a", 4, 6)
+  for (day, broken) in [(3, rule), (4, ""), (6, ""), (7, "the past is never rewritten")] {
+    expect broken_by_replacing(trial, extended(trial, day, march(9)), today: day) == broken
+  }
+
+  longer = extended(trial, 5, march(9))
+  expect broken_by_replacing(trial, longer, user_id: "ann").starts_with("only a steward changes")
+  expect broken_by_replacing(trial, longer, user_id: "kim") == rule
+  expect broken_by_replacing(trial, longer, today: each(4, 6)) == rule
+
+  settled = Trial { ..trial, decision: decided(each(:kept, :ended_early), 5) }
+  expect broken_by_replacing(settled, extended(settled, 5, march(9))) == rule
+  for (day, broken) in [(1, ""), (2, rule)] {
+    in_june = time.Date.of(2027, 6, day) else panic("June has that day")
+    expect broken_by_replacing(trial, extended(trial, 5, in_june)) == broken
+  }
 }
 
 fn broken_by_writing_in(was: Timeline, today: Int, since: Int) -> Text {
@@ -197,6 +261,7 @@ test "a trial tries just what was proposed" {
   expect broken_by_starting(tried("b", 7, 9)) == ""
   expect broken_by_starting(tried("b", 7, 9), status: :waiting) == rule
   expect broken_by_starting(tried("b", 7, 10)) == rule
+  expect broken_by_starting(extended(tried("b", 7, 8), 5, march(9))) == rule
   expect broken_by_starting(tried("c", 7, 9)) == rule
   expect broken_by_starting(Trial { ..tried("b", 7, 9), wording: "c" }) == rule
 }

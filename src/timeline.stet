@@ -146,6 +146,7 @@ pub fn Timeline.start(edit self, trial: Trial, today: Date) {
     changes.keeps_trials(old self, self) and @trials.size == (old @trials).size + 1
   }
 
+  claim if succeeds { changes.keeps_plans(old self, self) }
   claim never panics
 
   if @retired_on is not none { fail Refusal.retired }
@@ -159,6 +160,7 @@ pub fn Timeline.decide(edit self, id: Str, decision: Decision) {
     == ((old self).find(id) is some(found) and found.can_be(decision.verdict, decision.day))
   claim if succeeds { @find(id)?.decision == decision }
   claim changes.keeps_trials(old self, self) and @trials.size == (old @trials).size
+  claim changes.keeps_plans(old self, self)
   claim changes.only_goes_forward(old self, self, decision.day)
   claim never panics
 
