@@ -6,6 +6,7 @@ import ./main { play }
 import ./people { id_of, invited, moved_in }
 import ./proposals { proposed, proposed_rule }
 import ./rules
+import ./timeline
 import ./trials { started }
 import ./notes
 
@@ -32,6 +33,7 @@ test "only a steward can tell what a housemate's email address is" with scenario
     // The test can't make up the arguments for these calls by itself.
     id = started(steward, proposed_rule(bo, "Pets", "No snakes."), 1)
     bo.send(Server.notes.add(id, :working, "Fine."))
+    expect bo.send(Server.trials.extend(id, timeline.march(9))) fails e and e.kind is :forbidden
     offer = proposed_rule(steward, "Shoes", "Shoes off.")
     bo.send(Server.proposals.set_backing(offer, true))
     expect bo.send(Server.proposals.decline(offer, "")) fails e and e.kind is :forbidden
@@ -103,6 +105,7 @@ fn set_up_people(name: Str) -> Customer {
   rule_id = steward.send(Server.rules.add(rows.Heading { title: name, topic: :noise }, "Quiet."))
   running = started(steward, proposed(resident, rule_id, "Hush, {name}."), 1)
   resident.send(Server.notes.add(running, :working, "{name} sleeps well."))
+  steward.send(Server.trials.extend(running, timeline.march(9)))
   booked = started(steward, proposed(resident, rule_id, "Hum, {name}."), 20)
   steward.send(Server.trials.decide(booked, :called_off, ""))
   _ = proposed(resident, rule_id, "Sing, {name}.")

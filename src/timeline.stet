@@ -186,13 +186,9 @@ pub fn Timeline.extend(edit self, id: Str, new_last_day: Date, today: Date, stew
     fail Refusal.too_long(trial)
   }
 
-  extension = Extension { day: today, steward_id, old_last_day, new_last_day }
-  longer = Trial {
-    ..trial,
-    planned_last_day: new_last_day,
-    extensions: trial.extensions + [extension],
-  }
-
+  var longer = copy trial
+  longer.planned_last_day = new_last_day
+  longer.extensions.push(Extension { day: today, steward_id, old_last_day, new_last_day })
   if @trials.first_where(it => old_last_day < it.first_day and it.overlaps(longer)) is some(other) {
     fail Refusal.overlap(other)
   }

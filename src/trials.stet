@@ -1,5 +1,5 @@
-// Starting a trial, and deciding one. Changes are saved one at a time, so of two stewards who act
-// at once, the second meets what the first has done.
+// Starting a trial, giving it more days, and deciding it. Changes are saved one at a time, so of
+// two stewards who act at once, the second meets what the first has done.
 import calls { Seen }
 import time { Date }
 import server/backend { Now, User }
@@ -93,5 +93,18 @@ export mutation decide(
   // A decision changes no ids, so it breaks no links.
   prove every i in 0..was.trials.size { rule.timeline.trials[i].id == was.trials[i].id }
   prove if links.has_distinct_ids(was) { links.has_distinct_ids(rule.timeline) }
+  db.book.put(rule_id, rule)
+}
+
+// This needs no `Seen` either. The steward names a day and not a count, and it has to be later than
+// the saved one, so a page that's out of date can't shorten the trial or add its days twice.
+export mutation extend(user: User, edit db: State, now: Now, id: Text, last_day: Date) {
+  (me, today) = (access.steward(user), db.today(now))
+  rule_id = access.proposal(db, me, id).rule_id
+  var rule = access.rule(db, me, rule_id)
+  rule.timeline.extend(id, last_day, today, me.id) catch refusal {
+    fail refusals.explain(refusal, today)
+  }
+
   db.book.put(rule_id, rule)
 }

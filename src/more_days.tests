@@ -1,0 +1,179 @@
+// Giving a running trial more days.
+import tasks
+import time { Date }
+import server/scenarios { TestClient }
+import ../share/stages { Stage }
+import ./book
+import ./cards
+import ./house { move_to }
+import ./main { play }
+import ./news { Kitchen, dishes_on_trial, jump_to }
+import ./notes
+import ./people { invited }
+import ./proposals { proposed, proposed_rule }
+import ./timeline { march }
+import ./trials { started }
+
+fn second_steward() -> TestClient { invited("Tess", :steward).0 }
+
+fn may(day: Int) -> Date { Date.of(2027, 5, day) else panic("there's no such day") }
+
+fn Kitchen.pick(self, last_day: Date) { @sam.send(Server.trials.extend(@trial, last_day)) }
+
+fn Kitchen.last_day(self) -> Date? { @bo.send(Server.cards.one(@trial)).card.run?.last_day }
+
+fn Kitchen.stage(self) -> Stage { @bo.send(Server.cards.one(@trial)).card.stage }
+
+fn Kitchen.wording_on(self, day: Date) -> Text {
+  @bo.send(Server.book.on_day(day)).entries[0].wording
+}
+
+test "the book, the notes and 'about to lapse' go by the new last day" with scenarios {
+  play(() => {
+    kitchen = dishes_on_trial()
+    Kitchen { ann, bo, trial, .. } = kitchen
+    jump_to(3, 10h)
+    bo.send(Server.notes.add(trial, :working, "Clean sink."))
+    jump_to(6, 10h)
+    expect kitchen.stage() is :about_to_lapse
+    kitchen.pick(march(14))
+    expect [8, 14, 15].map(day => kitchen.wording_on(march(day)))
+      == ["Before bed.", "Before bed.", "Within a day."]
+
+    for day in 6..=14 {
+      jump_to(day, 11h)
+      expect kitchen.stage() == (if day < 12 { :running } else { :about_to_lapse })
+      if day == 10 { ann.send(Server.notes.add(trial, :mixed, "Back home.")) }
+    }
+
+    jump_to(15, 0s)
+    expect kitchen.stage() is :lapsed
+    expect ann.send(Server.notes.add(trial, :mixed, "Late.")) fails e and e.message.contains("over")
+    expect bo.send(Server.notes.on_trial(trial)).map(it => "{it.day} {it.author}: {it.text}")
+      == ["2027-03-10 Ann: Back home.", "2027-03-03 Bo: Clean sink."]
+  })
+}
+
+test "the new last day has to be later, and leave 90 days or fewer" with scenarios {
+  play(() => {
+    kitchen = dishes_on_trial()
+    jump_to(6, 10h)
+    for day in [Date { year: 1, month: 1, day: 1 }, march(6), march(7)] {
+      expect kitchen.pick(day) fails e
+        and e.message == "Its last day is now Sun 7 Mar. Pick a later one."
+    }
+
+    for day in [may(30), Date { year: 9999, month: 12, day: 31 }] {
+      expect kitchen.pick(day) fails e
+        and e.message == "A trial lasts 90 days at most, so this one can't go past Sat 29 May."
+    }
+
+    expect kitchen.last_day() == march(7) and kitchen.unread() == [3, 2, 3]
+    kitchen.pick(may(29))
+    expect kitchen.last_day() == may(29)
+    expect kitchen.pick(may(30)) fails e and e.message.contains("90 days at most")
+  })
+}
+
+test "more days can be given until the trial's last midnight" with scenarios {
+  play(() => {
+    kitchen = dishes_on_trial()
+    if each(true, false) {
+      jump_to(7, 23h + 59m)
+      kitchen.pick(march(8))
+      expect kitchen.stage() is :about_to_lapse and kitchen.wording_on(march(8)) == "Before bed."
+    } else {
+      jump_to(8, 0s)
+      expect kitchen.pick(march(8)) fails e and e.message.contains("lapsed after Sun 7 Mar")
+      expect kitchen.wording_on(march(8)) == "Within a day."
+    }
+  })
+}
+
+test "only a steward gives more days, and only to a trial that's running with no decision"
+    with scenarios {
+  play(() => {
+    kitchen = dishes_on_trial()
+    Kitchen { sam, ann, trial, .. } = kitchen
+    jump_to(6, 9h)
+    expect ann.send(Server.trials.extend(trial, march(14))) fails e and e.kind is :forbidden
+
+    pets = proposed_rule(ann, "Pets", "No snakes.")
+    asking = Server.trials.extend(pets.value.id, march(20))
+    expect sam.send(asking) fails e and e.message == "That trial hasn't been started."
+    _ = started(sam, pets, 10)
+    expect sam.send(asking) fails e and e.message == "This trial hasn't begun yet."
+
+    sam.send(Server.trials.decide(trial, each(:kept, :ended_early), ""))
+    jump_to(6, 10h)
+    expect kitchen.pick(march(14)) fails e and e.message == "This trial has already been decided."
+    expect kitchen.last_day() == march(6)
+  })
+}
+
+test "a trial can be ended early on what used to be its last day" with scenarios {
+  play(() => {
+    kitchen = dishes_on_trial()
+    jump_to(6, 10h)
+    kitchen.pick(march(14))
+    jump_to(7, 10h)
+    kitchen.sam.send(Server.trials.decide(kitchen.trial, :ended_early, ""))
+    expect [7, 8].map(day => kitchen.wording_on(march(day))) == ["Before bed.", "Within a day."]
+  })
+}
+
+test "a new time zone is held up by the new last day, and not by the old" with scenarios {
+  play(() => {
+    kitchen = dishes_on_trial()
+    kitchen.pick(march(8))
+    day = each(7, 8)
+    jump_to(day, 16h)  // It's the next day in Tokyo.
+    expect (move_to(kitchen.sam, "Asia/Tokyo") fails e and e.message.contains("lapse"))
+      == (day == 8)
+    expect kitchen.stage() is :about_to_lapse
+  })
+}
+
+// ## Other trials, and other stewards
+
+test "more days never take a booked trial's, and no trial is booked on them" with scenarios {
+  play(() => {
+    kitchen = dishes_on_trial()
+    Kitchen { sam, bo, dishes, .. } = kitchen
+    _ = started(sam, proposed(bo, dishes, "At once.", 3), 12)
+    for day in [12, 20] {
+      expect kitchen.pick(march(day)) fails e
+        and e.message.starts_with("Another trial of this rule covers Fri 12 Mar to Sun 14 Mar")
+    }
+
+    kitchen.pick(march(11))
+    expect started(sam, proposed(bo, dishes, "Never.", 1), 11) fails e
+      and e.message.starts_with("Another trial of this rule covers Mon 1 Mar to Thu 11 Mar")
+    expect [11, 12].map(day => kitchen.wording_on(march(day))) == ["Before bed.", "At once."]
+  })
+}
+
+test "if one steward gives more days as another books them, only one succeeds" with scenarios {
+  play(() => {
+    (tess, kitchen) = (second_steward(), dishes_on_trial())
+    race = [
+      kitchen.sam.new_call(Server.trials.extend(kitchen.trial, march(14))),
+      tess.new_call(Server.trials.start(proposed(tess, kitchen.dishes, "At once."), march(14))),
+    ]
+    worked = simulate(only: [], () => tasks.map_index(2, i => race[i].send().status() == 200))
+    expect worked[0] != worked[1]
+    expect kitchen.wording_on(march(14)) == (if worked[0] { "Before bed." } else { "At once." })
+  })
+}
+
+test "if two stewards give more days at once, the later day stands" with scenarios {
+  play(() => {
+    (tess, kitchen) = (second_steward(), dishes_on_trial())
+    race = [
+      kitchen.sam.new_call(Server.trials.extend(kitchen.trial, march(14))),
+      tess.new_call(Server.trials.extend(kitchen.trial, march(10))),
+    ]
+    worked = simulate(only: [], () => tasks.map_index(2, i => race[i].send().status() == 200))
+    expect worked[0] and kitchen.last_day() == march(14)
+  })
+}
