@@ -12,6 +12,7 @@ pub type Event =
   | written_in(wording: Text)
   | retired
   | begun(wording: Text, planned_last_day: Date)
+  | extended(wording: Text, new_last_day: Date)
   | kept(wording: Text)
   | lapsed(Aftermath)
   | ended_early(Aftermath)
@@ -26,6 +27,8 @@ pub fn Event.tell(self, title: Str, today: Date) -> Text {
     :retired => "The rule was retired."
     :begun(wording, last_day) =>
       "A trial began, planned to run until {days.name(last_day, today)}: “{wording}”"
+    :extended(wording, last_day) =>
+      "The trial was given more days, to run until {days.name(last_day, today)}: “{wording}”"
     :kept(wording) => "The trial was made permanent. {title} reads “{wording}”"
     :lapsed(aftermath) => "The trial lapsed. {aftermath.tell(title)}"
     :ended_early(aftermath) => "The trial was ended early. {aftermath.tell(title)}"

@@ -102,16 +102,20 @@ fn happenings(db: State, me: Housemate, rule_id: Str, timeline: Timeline) -> Lis
   all
 }
 
-// Marks are saved under an item's id, so these words can't change.
-table kind_of(event: Event) -> Str {
-  :proposed(_, _) => "proposed"
-  :declined(_, _) => "declined"
-  :written_in(_)  => "written"
-  :retired        => "retired"
-  :begun(_, _)    => "begun"
-  :kept(_)        => "kept"
-  :lapsed(_)      => "lapsed"
-  :ended_early(_) => "ended"
+// Marks are saved under an item's id, so these words can't change. A trial may be given more days
+// several times, but never to the same last day.
+fn kind_of(event: Event) -> Text {
+  match event {
+    :proposed(_, _) => "proposed"
+    :declined(_, _) => "declined"
+    :written_in(_) => "written"
+    :retired => "retired"
+    :begun(_, _) => "begun"
+    :extended(_, last_day) => "extended-{last_day}"
+    :kept(_) => "kept"
+    :lapsed(_) => "lapsed"
+    :ended_early(_) => "ended"
+  }
 }
 
 fn of_proposal(db: State, me: Housemate, id: Str, proposal: Proposal) -> List<Happening> {
@@ -136,11 +140,16 @@ fn of_trial(trial: Trial, timeline: Timeline) -> List<Happening> {
     none => (next_day, Event.lapsed(aftermath_on(timeline, next_day)))
   }
 
-  begun = Event.begun(trial.wording, trial.planned_last_day)
-  [
-    Happening { day: trial.first_day, follows_id: trial.id, event: begun },
-    Happening { day, follows_id: trial.id, event },
-  ]
+  begun = Event.begun(trial.wording, trial.first_planned_last_day())
+  var all: List<Happening> = [Happening { day: trial.first_day, follows_id: trial.id, event: begun }]
+  all.append(trial.extensions.map(it => Happening {
+    day: it.day,
+    follows_id: trial.id,
+    event: :extended(trial.wording, it.new_last_day),
+  }))
+
+  all.push(Happening { day, follows_id: trial.id, event })
+  all
 }
 
 fn aftermath_on(timeline: Timeline, day: Date) -> Aftermath {

@@ -7,6 +7,7 @@ import ./morning_mail { Received, morning, outline, received }
 import ./news { Kitchen, dishes_on_trial, jump_to, shown_ids }
 import ./people { id_of }
 import ./proposals { proposed }
+import ./timeline { march }
 import ./trials
 import ./account
 
@@ -39,6 +40,17 @@ test "a late mail says what's true when it's sent, and doesn't go to a closed ac
       it => it.text.contains("The trial was made permanent. Dishes reads “Before bed.”")
     )
     expect morning(6).is_empty()
+  })
+}
+
+test "a late mail doesn't warn of a trial that has since been given more days" with scenarios {
+  play(() => {
+    Kitchen { sam, trial, .. } = dishes_on_trial()
+    _ = morning(2)
+    outage_from(6)
+    sam.send(Server.trials.extend(trial, march(14)))
+    expect outline(after_outage()) == [("ann", 0, 1), ("bo", 0, 1), ("steward", 0, 1)]
+    expect morning(7).is_empty()
   })
 }
 

@@ -7,7 +7,8 @@ import ./book
 import ./cards
 import ./house { move_to }
 import ./main { play }
-import ./news { Kitchen, dishes_on_trial, jump_to }
+import ./morning_mail { morning, outline }
+import ./news { Kitchen, dishes_on_trial, first_three, headlines, jump_to, shown_ids }
 import ./notes
 import ./people { invited }
 import ./proposals { proposed, proposed_rule }
@@ -131,6 +132,90 @@ test "a new time zone is held up by the new last day, and not by the old" with s
     expect (move_to(kitchen.sam, "Asia/Tokyo") fails e and e.message.contains("lapse"))
       == (day == 8)
     expect kitchen.stage() is :about_to_lapse
+  })
+}
+
+// ## News and mail
+
+fn given_until(last_day: Str) -> Text {
+  "The trial was given more days, to run until {last_day}: “Before bed.”"
+}
+
+// Each of the four gets a mail with this many warnings and items.
+fn all_four(warnings: Int, items: Int) -> List<(Text, Int, Int)> {
+  ["ann", "bo", "steward", "tess"].map(name => (Text(name), warnings, items))
+}
+
+test "more days are mailed, and the warnings and the lapse move with them" with scenarios {
+  play(() => {
+    (_, kitchen) = (second_steward(), dishes_on_trial())
+    _ = morning(6)
+    jump_to(6, 10h)
+    kitchen.pick(march(14))
+    told = morning(7)
+    expect outline(told) == all_four(0, 1)
+    expect told.all(it => it.text.starts_with("Sat 6 Mar: Dishes\n{given_until("Sun 14 Mar")}\n"))
+    for day in 8..=11 { expect morning(day).is_empty() }
+    for day in 12..=14 {
+      warned = morning(day)
+      expect outline(warned) == all_four(1, 0)
+      expect warned.all(it => it.text.contains("Its last day is Sun 14 Mar."))
+    }
+
+    expect outline(morning(15)) == all_four(0, 1)
+    newer: List<Text> = [
+      "15 Mar, Dishes: The trial lapsed. Dishes reads “Within a day.”",
+      "6 Mar, Dishes: {given_until("Sun 14 Mar")}",
+    ]
+    expect headlines(kitchen.bo) == newer + first_three
+  })
+}
+
+test "each giving of more days is an item of its own, even on one day" with scenarios {
+  play(() => {
+    (tess, kitchen) = (second_steward(), dishes_on_trial())
+    jump_to(6, 10h)
+    kitchen.pick(march(10))
+    kitchen.bo.send(Server.news.mark_read(shown_ids(kitchen.bo)))
+    tess.send(Server.trials.extend(kitchen.trial, march(14)))
+    expect kitchen.pick(march(12)) fails e and e.message.contains("is now Sun 14 Mar")
+    expect kitchen.last_day() == march(14) and kitchen.unread() == [5, 4, 1]
+    newer: List<Text> = [
+      "6 Mar, Dishes: {given_until("Sun 14 Mar")}",
+      "6 Mar, Dishes: {given_until("Wed 10 Mar")}",
+    ]
+    expect headlines(kitchen.bo) == newer + first_three
+  })
+}
+
+test "a trial that's made permanent on one of its new days is told with its wording"
+    with scenarios {
+  play(() => {
+    (_, kitchen) = (second_steward(), dishes_on_trial())
+    _ = morning(6)
+    jump_to(6, 10h)
+    kitchen.pick(march(14))
+    _ = morning(10)
+    jump_to(10, 10h)
+    kitchen.sam.send(Server.trials.decide(kitchen.trial, :kept, ""))
+    kept = "The trial was made permanent. Dishes reads “Before bed.”"
+    expect headlines(kitchen.bo)[0] == "10 Mar, Dishes: {kept}"
+    mails = morning(11)
+    expect outline(mails) == all_four(0, 1) and mails.all(it => it.text.contains(kept))
+  })
+}
+
+test "a trial that's begun, given more days and kept in one day is told in that order"
+    with scenarios {
+  play(() => {
+    kitchen = dishes_on_trial()
+    kitchen.pick(march(14))
+    kitchen.sam.send(Server.trials.decide(kitchen.trial, :kept, ""))
+    newer: List<Text> = [
+      "1 Mar, Dishes: The trial was made permanent. Dishes reads “Before bed.”",
+      "1 Mar, Dishes: {given_until("Sun 14 Mar")}",
+    ]
+    expect headlines(kitchen.bo) == newer + first_three
   })
 }
 

@@ -35,12 +35,12 @@ pub fn jump_to(day: Int, time_of_day: Duration) {
   move_clock(Duration.from_ms((march(day).start_of_day() + time_of_day).ms() - checkpoint().at))
 }
 
-fn headlines(reader: TestClient) -> List<Text> {
+pub fn headlines(reader: TestClient) -> List<Text> {
   News { today, items: shown } = reader.send(Server.news.latest())
   shown.map(it => "{days.short_name(it.day)}, {it.title}: {it.event.tell(it.title, today)}")
 }
 
-const first_three: List<Text> = [
+pub const first_three: List<Text> = [
   "1 Mar, Dishes: A trial began, planned to run until Sun 7 Mar: “Before bed.”",
   "1 Mar, Dishes: Ann proposed “Before bed.”",
   "1 Mar, Dishes: The rule was written in as “Within a day.”",

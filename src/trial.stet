@@ -48,6 +48,11 @@ pub fn Trial.can_be(self, verdict: Verdict, today: Date) -> Bool {
 // A decision ends a trial on the day that it's made. So one that's called off covers no days.
 pub fn Trial.last_day(self) -> Date { @decision?.day else @planned_last_day }
 
+// The last day that it was started with, before any more days.
+pub fn Trial.first_planned_last_day(self) -> Date {
+  @extensions.first()?.old_last_day else @planned_last_day
+}
+
 pub fn Trial.covers(self, day: Date) -> Bool {
   claim if result {
     @first_day <= day <= @planned_last_day and @decision?.verdict != :called_off
