@@ -36,10 +36,14 @@ pub data Card {
 
 pub data Cards { today: Date, cards: List<Card> }
 
+// One time that a trial was given more days, with the name of the steward who gave them.
+pub data MoreDays { day: Date, name: Text, old_last_day: Date, new_last_day: Date }
+
 // A card, with what's needed to act on it.
 pub data Detail {
   today: Date,
   card: Card,
+  more_days: List<MoreDays>,  // oldest first
   first_free_day: Date,
   is_retired: Bool,
   is_mine: Bool,
@@ -71,9 +75,16 @@ export query one(user: User, db: State, now: Now, id: Text) -> Detail {
   proposal = access.proposal(db, me, id)
   timeline = access.rule(db, me, proposal.rule_id).timeline
   earliest = max(today, proposal.terms.wished_day else today)
+  extensions = timeline.find(id)?.extensions else []
   Detail {
     today,
     card: card(db, me, id, today),
+    more_days: extensions.map(it => MoreDays {
+      day: it.day,
+      name: access.name_of(db, me, it.steward_id),
+      old_last_day: it.old_last_day,
+      new_last_day: it.new_last_day,
+    }),
     first_free_day: timeline.first_free_day(earliest, proposal.terms.length),
     is_retired: timeline.retired_on is not none,
     is_mine: proposal.author_id == me.id,

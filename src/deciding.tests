@@ -25,9 +25,10 @@ test "each person is offered only what they may do" with scenarios, test_tabs {
     expect buttons(open_waiting_proposal(house.sam))
       == ["I'd try this", "Start the trial…", "Decline…"]
     expect buttons(open_dishes_trial(house.ann)).is_empty()
-    expect buttons(open_dishes_trial(house.sam)) == ["Make it permanent…", "End it early…"]
+    expect buttons(open_dishes_trial(house.sam))
+      == ["Make it permanent…", "Give it more days…", "End it early…"]
     skip_days(1)
-    expect buttons(open_dishes_trial(house.sam)) == ["Make it permanent…"]
+    expect buttons(open_dishes_trial(house.sam)) == ["Make it permanent…", "Give it more days…"]
     skip_days(1)
     expect buttons(open_dishes_trial(house.sam)).is_empty()
   })

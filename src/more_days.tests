@@ -1,7 +1,8 @@
 // Giving a running trial more days.
 import tasks
+import test_tabs { BrowserTab, css }
 import time { Date }
-import server/scenarios { TestClient }
+import server/scenarios { TestClient, wait }
 import ../share/stages { Stage }
 import ./book
 import ./cards
@@ -260,5 +261,104 @@ test "if two stewards give more days at once, the later day stands" with scenari
     ]
     worked = simulate(only: [], () => tasks.map_index(2, i => race[i].send().status() == 200))
     expect worked[0] and kitchen.last_day() == march(14)
+  })
+}
+
+// ## The page
+
+fn Kitchen.open(self, person: TestClient) -> BrowserTab { person.open_tab("/trials/{@trial}") }
+
+fn fill_in(tab: BrowserTab, last_day: Date) {
+  tab.click("Give it more days…")
+  tab.type("New last day", "{last_day}")
+}
+
+pub fn listed(tab: BrowserTab) -> List<Text> { tab.texts(css(".more-days li")) }
+
+test "a steward is told why a day won't do, and gives more days once though the reply is lost"
+    with scenarios, test_tabs {
+  play(() => {
+    kitchen = dishes_on_trial()
+    jump_to(6, 10h)
+    tab = kitchen.open(kitchen.sam)
+    expect not tab.is_visible("Given more days")
+    fill_in(tab, may(30))
+    expect tab.has_text(css("dialog"), "Its last day is now Sun 7 Mar.")
+    tab.click("Give it more days")
+    expect tab.has_text(css("dialog"), "this one can't go past Sat 29 May.")
+
+    tab.type("New last day", "2027-03-14")
+    tab.set_network(:lost_reply(1))
+    tab.click("Give it more days")
+    wait(45s)
+    expect tab.count(css("dialog")) == 0
+    for reader in [tab, kitchen.open(kitchen.ann)] {
+      expect listed(reader)
+        == ["On Sat 6 Mar, Sam moved its last day from Sun 7 Mar to Sun 14 Mar."]
+      expect reader.is_visible("Lapses after Sun 14 Mar")
+      expect reader.has_text(css("aside"), "Day 6 of 14.")
+    }
+
+    tab.visit("/trials")
+    expect tab.attribute(css(".calendar .bar"), "aria-label") == "Dishes, Mon 1 Mar to Sun 14 Mar"
+    tab.visit("/news")
+    expect tab.texts(css(".unread p"))[0] == given_until("Sun 14 Mar")
+    expect tab.attribute(css(".news li:first-child a"), "href") == "/trials/{kitchen.trial}"
+  })
+}
+
+test "a page that's out of date can't shorten a trial, and each time stays listed once it's over"
+    with scenarios, test_tabs {
+  play(() => {
+    (tess, kitchen) = (second_steward(), dishes_on_trial())
+    jump_to(6, 10h)
+    kitchen.pick(march(10))
+    tab = kitchen.open(kitchen.sam)
+    fill_in(tab, march(12))
+    expect tab.has_text(css("dialog"), "Its last day is now Wed 10 Mar.")
+    tab.set_network(:late_request(5s))
+    tab.click("Give it more days")
+    tess.send(Server.trials.extend(kitchen.trial, march(14)))
+    tab.set_network(:ok)
+    wait(1m)
+    expect tab.has_text(css("dialog"), "Its last day is now Sun 14 Mar. Pick a later one.")
+
+    jump_to(15, 10h)
+    later = kitchen.open(kitchen.bo)
+    expect later.is_visible("Lapsed after Sun 14 Mar")
+      and listed(later) == [
+        "On Sat 6 Mar, Sam moved its last day from Sun 7 Mar to Wed 10 Mar.",
+        "On Sat 6 Mar, Tess moved its last day from Wed 10 Mar to Sun 14 Mar.",
+      ]
+  })
+}
+
+test "a steward whose page was opened before midnight is told that the trial has lapsed"
+    with scenarios, test_tabs {
+  play(() => {
+    kitchen = dishes_on_trial()
+    jump_to(7, 23h + 58m)
+    wait(1m)
+    tab = kitchen.open(kitchen.sam)
+    fill_in(tab, march(8))
+    jump_to(8, 0s)
+    tab.click("Give it more days")
+    wait(2s)
+    expect tab.has_text(css("body"), "This trial lapsed after Sun 7 Mar.")
+    expect kitchen.wording_on(march(8)) == "Within a day."
+  })
+}
+
+test "there's no button for a housemate, or on a trial that's booked or decided"
+    with scenarios, test_tabs {
+  play(() => {
+    kitchen = dishes_on_trial()
+    Kitchen { sam, ann, trial, .. } = kitchen
+    jump_to(6, 10h)
+    pets = started(sam, proposed_rule(ann, "Pets", "No snakes."), 10)
+    expect not kitchen.open(ann).is_visible("Give it more days…")
+    expect not sam.open_tab("/trials/{pets}").is_visible("Give it more days…")
+    sam.send(Server.trials.decide(trial, each(:kept, :ended_early), ""))
+    expect not kitchen.open(sam).is_visible("Give it more days…")
   })
 }

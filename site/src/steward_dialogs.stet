@@ -3,7 +3,7 @@ import time { Date }
 import widgets/dialog
 import ../../share/days
 import ../../share/words { Remark }
-import ../../src/cards { Detail }
+import ../../src/cards { Detail, Run }
 import ../../src/trial { Verdict }
 import ../../src/trials
 import ./layout { Field }
@@ -32,6 +32,27 @@ pub view StartDialog(detail: Detail, on.start: Date, on.close) {
         <button class="primary">
           if @first_day == detail.today { "Start it today" } else { "Book it" }
         </button>
+      </footer>
+    </form>
+  </dialog.Dialog>
+}
+
+pub view MoreDaysDialog(id: Str, run: Run, today: Date, on.close) {
+  fn send(last_day: Date) {
+    await Server.trials.extend(id, last_day)
+    await on.close()
+  }
+
+  <dialog.Dialog aria-label="Give it more days?" on.close={on.close()}>
+    <form on.submit={await send(form)}>
+      <h2>"Give it more days?"</h2>
+      <p>
+        "Its last day is now {days.name(run.last_day, today)}. It keeps its wording and its notes, and can last up to {days.max_length} days in all."
+      </p>
+      <Field label="New last day" name="last_day" type="date" required/>
+      <footer>
+        <button type="button" on.click={on.close()}>"Cancel"</button>
+        <button class="primary">"Give it more days"</button>
       </footer>
     </form>
   </dialog.Dialog>

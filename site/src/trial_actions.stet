@@ -8,7 +8,7 @@ import ../../src/cards { Detail }
 import ../../src/proposals { Offer }
 import ../../src/trial { Verdict }
 import ../../src/trials
-import ./steward_dialogs { RemarkDialog, StartDialog, VerdictDialog }
+import ./steward_dialogs { MoreDaysDialog, RemarkDialog, StartDialog, VerdictDialog }
 
 // These pass back the proposal as the person saw it, so nobody acts on wording that they haven't
 // read.
@@ -70,16 +70,21 @@ view WithdrawButton(id: Str) {
 // For a steward, while a trial is booked or running.
 pub view VerdictButtons(detail: Detail) {
   var asking: Verdict? = none
+  var is_extending = false
 
   if detail.card.stage is :booked {
     <button on.click={@asking = :called_off}>"Call it off…"</button>
   } else {
     <button class="primary" on.click={@asking = :kept}>"Make it permanent…"</button>
+    <button on.click={@is_extending = true}>"Give it more days…"</button>
     if detail.card.run?.last_day != detail.today {
       <button on.click={@asking = :ended_early}>"End it early…"</button>
     }
   }
   if @asking is some(verdict) {
     <VerdictDialog id={detail.card.id} verdict={verdict} on.close={@asking = none}/>
+  }
+  if @is_extending and detail.card.run is some(run) {
+    <MoreDaysDialog id={detail.card.id} run={run} today={detail.today} on.close={@is_extending = false}/>
   }
 }

@@ -7,4 +7,6 @@
 .proposed { font-size: 1.55rem; line-height: 1.35 }
 .eyebrow:not(:first-child) { margin-top: 0.9rem }
 section, .progress-report { gap: 0.5rem }
+.more-days { display: grid; gap: 0.5rem; margin: 0; padding: 0; list-style: none }
+.more-days li { margin: 0 }
 aside > :global(:is(button, .button)) { width: 100% }

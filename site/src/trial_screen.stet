@@ -3,7 +3,7 @@ import time { Date }
 import ../../share/days
 import ../../share/words
 import ../../src/account
-import ../../src/cards { Card }
+import ../../src/cards { Card, MoreDays }
 import ../../src/notes
 import ./layout { Shell }
 import ./phrases
@@ -37,6 +37,7 @@ view TrialScreen(id: Text) at "/trials/{id}" in Shell {
       } else if not (@card.stage.is_open() or @card.stage is :kept or @detail.is_retired) {
         <a class="button" href="/rules/{@card.rule_id}/propose?again={id}">"Propose it again"</a>
       }
+      if not @detail.more_days.is_empty() { <MoreDaysList given={@detail.more_days} today={@today}/> }
     </aside>
     if @card.run is some(run) and run.first_day <= min(@today, run.last_day) {
       <TrialNotes card={@card} written={@written} today={@today} is_open={@today <= run.last_day}/>
@@ -92,4 +93,15 @@ view Progress(card: Card, today: Date) {
       </p>
     }
   </div>
+}
+
+view MoreDaysList(given: [MoreDays], today: Date) {
+  <h2 class="eyebrow">"Given more days"</h2>
+  <ol class="more-days muted">
+    for i, it in given key i {
+      <li>
+        "On {days.name(it.day, today)}, {it.name} moved its last day from {days.name(it.old_last_day, today)} to {days.name(it.new_last_day, today)}."
+      </li>
+    }
+  </ol>
 }
