@@ -9,7 +9,7 @@ import ../share/events { Aftermath, Event }
 import ../share/stages { Stage }
 import ./account { signed_in }
 import ./book
-import ./cards { Card, Closing, Run }
+import ./cards { Card, Closing, MoreDays, Run }
 import ./main { play, skip_days }
 import ./morning_mail { outline, received }
 import ./news { shown_ids }
@@ -30,6 +30,8 @@ fn date(day: Int) -> Date { march(1).plus_days(day) else panic("a run lasts only
 data Jotting { person: Int, day: Int, mood: Mood }
 data Ending { stage: Stage, day: Int, person: Int, remark: Text }
 
+data Reprieve { day: Int, old_last: Int, new_last: Int }
+
 data Writing { day: Int, earlier_ids: List<Text> }
 
 data Idea {
@@ -39,6 +41,7 @@ data Idea {
   backers: List<Int> = [],
   first_day: Int? = none,
   days: List<Int> = [],  // every day that its trial covers
+  reprieves: List<Reprieve> = [],
   ending: Ending? = none,
   jottings: List<Jotting> = [],  // newest first
 }
@@ -163,6 +166,7 @@ type Act =
   | back(Bool)
   | decline
   | start(delay: Int)
+  | extend(ahead: Int)
   | decide(Verdict)
   | note(Mood)
 
@@ -177,6 +181,10 @@ fn Diary.allows(self, idea: Idea, person: Int, act: Act) -> Bool {
     :decline => stage is :waiting
     :start(delay) =>
       stage is :waiting and delay >= 0 and @days_for(idea, delay).all(day => @on_trial(day) is none)
+    :extend(ahead) => is_running
+      and idea.days.all(day => day < @today + ahead)
+      and idea.days.size + @days_added(idea, ahead).size <= 90
+      and @days_added(idea, ahead).all(day => @on_trial(day) is none)
     :decide(:kept) => is_running
     :decide(:ended_early) => is_running and idea.days.has(@today + 1)
     :decide(:called_off) => stage is :booked
@@ -185,6 +193,10 @@ fn Diary.allows(self, idea: Idea, person: Int, act: Act) -> Bool {
 
 fn Diary.days_for(self, idea: Idea, delay: Int) -> List<Int> {
   List.filled_by(idea.offer.terms.length, i => @today + delay + i)
+}
+
+fn Diary.days_added(self, idea: Idea, ahead: Int) -> List<Int> {
+  List.filled_by(ahead + 1, i => @today + i).filter(day => not idea.days.has(day))
 }
 
 fn Diary.record(edit self, position: Int, person: Int, act: Act) {
@@ -204,6 +216,12 @@ fn Diary.record(edit self, position: Int, person: Int, act: Act) {
     :start(delay) => {
       idea.first_day = @today + delay
       idea.days = @days_for(idea, delay)
+    }
+    :extend(ahead) => {
+      old_last = idea.days.last() else panic("it's running")
+      idea.reprieves.push(Reprieve { day: @today, old_last, new_last: @today + ahead })
+      added = @days_added(idea, ahead)
+      idea.days.extend(added)
     }
     :decide(verdict) => {
       stage = Stage.from_name(verdict.name) else panic("each verdict has a stage of its name")
@@ -225,6 +243,7 @@ fn send(client: TestClient, offer: Offer, act: Act, today: Int) {
     :back(is_backing) => client.send(Server.proposals.set_backing(seen, is_backing))
     :decline => client.send(Server.proposals.decline(seen, "We talked."))
     :start(delay) => client.send(Server.trials.start(seen, date(today + delay)))
+    :extend(ahead) => client.send(Server.trials.extend(offer.id, date(today + ahead)))
     :decide(verdict) => client.send(Server.trials.decide(offer.id, verdict, "We talked."))
     :note(mood) => client.send(Server.notes.add(offer.id, mood, "Hm."))
   }
@@ -252,6 +271,11 @@ fn Diary.tidings(self) -> List<Tiding> {
     if idea.days.first() is some(first) and first <= @today {
       begun = Event.begun(terms.wording, date(first + terms.length - 1))
       all.push(Tiding { key: "begun {id}", day: first, id, event: begun })
+    }
+
+    for i, given in idea.reprieves {
+      more = Event.extended(terms.wording, date(given.new_last))
+      all.push(Tiding { key: "more {i} {id}", day: given.day, id, event: more })
     }
 
     after = (idea.days.last() else 0) + 1
@@ -327,6 +351,18 @@ fn expect_same_notes(diary: Diary, reader: TestClient) {
   }
 }
 
+fn expect_same_more_days(diary: Diary, reader: TestClient) {
+  for idea in diary.ideas {
+    expect reader.send(Server.cards.one(idea.offer.id)).more_days
+      == idea.reprieves.map(it => MoreDays {
+        day: date(it.day),
+        name: names[steward],
+        old_last_day: date(it.old_last),
+        new_last_day: date(it.new_last),
+      })
+  }
+}
+
 fn expect_same_book(diary: Diary, reader: TestClient) {
   story = reader.send(Server.book.story(diary.rule_id))
   expect story.standing_wording == diary.standing(diary.today)
@@ -347,6 +383,7 @@ fn expect_same_book(diary: Diary, reader: TestClient) {
 const acts: List<Act> = [
   :reword, :withdraw, :back(true), :back(true), :back(false), :decline,
   :start(-1), :start(0), :start(0), :start(1), :start(2), :start(5),
+  :extend(1), :extend(2), :extend(4), :extend(6), :extend(90),
   :decide(:kept), :decide(:kept), :decide(:ended_early), :decide(:called_off),
   :note(:working), :note(:not_working),
 ]
@@ -362,7 +399,7 @@ test "the server agrees with a plain diary" (seed: u32) with scenarios {
       author = dice.below(3)
       offer = diary.propose(clients[author], "Idea {day}", 1 + dice.below(5))
       diary.ideas.push(Idea { offer, author, made_on: day })
-      for _ in 0..40 {
+      for _ in 0..50 {
         (person, position) = (dice.below(3), dice.below(diary.ideas.size))
         (idea, act) = (diary.ideas[position], acts[dice.below(acts.size)])
         if diary.allows(idea, person, act) {
@@ -390,6 +427,7 @@ test "the server agrees with a plain diary" (seed: u32) with scenarios {
     scenarios.start([])
     expect_same_cards(diary, clients[1])
     expect_same_notes(diary, clients[1])
+    expect_same_more_days(diary, clients[1])
     expect_same_news(diary, clients[1], 1)
     expect_same_book(diary, clients[1])
   })

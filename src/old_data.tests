@@ -1,5 +1,6 @@
 // Houses whose rows an earlier build saved.
 import test_tabs { css }
+import time { Date }
 import server/members
 import server/password_reset
 import server/private_rows { Private }
@@ -7,18 +8,20 @@ import server/rules
 import server/saved_state
 import server/scenarios
 import server/store
-import ../share/words { UserName }
+import ../share/words { UserName, Wording }
 import ./account { mailed_code, signed_in }
 import ./main { scene_settings }
+import ./more_days { listed }
 import ./morning_mail { outline, received }
 import ./news { jump_to }
 import ./people { id_of }
 import ./reset
 import ./roles { Role }
-import ./rows { Heading, House, Note, NoteIndexes, Proposal, ProposalIndexes, Rule, Terms }
+import ./rows { Heading, House, Mark, Note, NoteIndexes, Proposal, ProposalIndexes, Rule, Terms }
 import ./state
 import ./timeline { Original, Timeline, march, tried }
-import ./trial { Trial }
+import ./trial { Decision, Trial }
+import ./trials
 
 const unseen = "\u{200b}"
 
@@ -178,5 +181,115 @@ test "a house from before there was news is mailed its last 30 days" with scenar
     mails = received(since)
     expect outline(mails) == [("ann", 0, 3), ("bo", 0, 4), ("sam", 0, 4)]
     expect mails.all(it => it.text.contains("Mon 8 Mar: Dishes\nThe trial lapsed."))
+  })
+}
+
+// ## Before a trial could be given more days
+
+data FixedTrial {
+  id: Text,
+  wording: Wording,
+  first_day: Date,
+  planned_last_day: Date,
+  decision: Decision? = none,
+}
+
+data FixedTimeline {
+  original: Original? = none,
+  trials: List<FixedTrial> = [],
+  retired_on: Date? = none,
+}
+
+data FixedRule { heading: Heading, timeline: FixedTimeline }
+
+type FixedState {
+  house: House = House {},
+  names: store.Table<Text, UserName> = store.Table(),
+  book: store.Table<Text, FixedRule> = store.Table(),
+  proposals: store.Table<Text, Proposal, store.InMemory, ProposalIndexes> = store.Table(),
+  marks: store.Table<(Text, Text), Mark> = store.Table(),
+}
+
+FixedState is store.Tables
+
+FixedState is saved_state.Stored {
+  keeps_members = true
+  keeps_jobs = true
+  fn rules(_before: FixedState, _after: FixedState, edit _tx: saved_state.Tx) {}
+}
+
+const fixed_database = saved_state.Database<FixedState>.new()
+
+// Dishes tries Ann's proposal from March 1 to 7, and Bo has read the three items about it.
+fn add_fixed_trial(edit db: FixedState, edit tx: saved_state.Tx, password: members.PasswordHash) {
+  for (name, role) in [("sam", Role.steward), ("ann", Role.housemate), ("bo", Role.housemate)] {
+    id = members.add_account(edit tx, "{name}@example.com", password, fixed_database).id
+    members.set_role(edit tx, id, role.rank(), members.allowed_by_app(), fixed_database)
+    db.names.insert(id, name)
+    if name == "ann" {
+      terms = Terms { wording: "Before bed.", length: 7 }
+      db.proposals.insert("2", Proposal {
+        rule_id: "1",
+        author_id: id,
+        made_on: march(1),
+        terms,
+        status: :started,
+      })
+    } else if name == "bo" {
+      for item_id in ["written-1", "proposed-2", "begun-2"] {
+        db.marks.insert((id, item_id), :read)
+      }
+    }
+  }
+
+  timeline = FixedTimeline {
+    original: Original { wording: "Within a day.", since: march(1) },
+    trials: [
+      FixedTrial {
+        id: "2",
+        wording: "Before bed.",
+        first_day: march(1),
+        planned_last_day: march(7),
+      },
+    ],
+  }
+
+  db.book.insert("1", FixedRule { heading: Heading { title: "Dishes", topic: :kitchen }, timeline })
+}
+
+fn save_fixed_trial() {
+  with saved_state.Store = fixed_database.open(state.store_options) {
+    password = members.hash_password("a-password", fixed_database)
+    fixed_database.change(
+      rules.no_caller(),
+      (db, tx) => add_fixed_trial(edit db, edit tx, password),
+    )
+    fixed_database.close()
+  }
+}
+
+// The old rows are saved only before the first start, while the clock is still at March 1.
+fn main_on_fixed_trial() -> u8 {
+  if time.date(Clock.now()) == march(1) {
+    save_fixed_trial() catch e { panic("{e}") }
+  }
+
+  main.main()
+}
+
+test "a trial that an earlier build started is given more days, which outlast a restart"
+    with scenarios, test_tabs {
+  settings = scene_settings().filter(it => not it.starts_with("ADMIN_"))
+  scenarios.run(main_on_fixed_trial, settings: settings, () => {
+    jump_to(6, 10h)
+    (sam, bo) = (signed_in("sam"), signed_in("bo"))
+    expect bo.send(Server.news.unread_count()) == 0
+    sam.send(Server.trials.extend("2", march(14)))
+    scenarios.kill()
+    scenarios.start([])
+    tab = bo.open_tab("/trials/2")
+    expect tab.is_visible("Lapses after Sun 14 Mar")
+    expect listed(tab) == ["On Sat 6 Mar, sam moved its last day from Sun 7 Mar to Sun 14 Mar."]
+    expect bo.send(Server.news.unread_count()) == 1
   })
 }
