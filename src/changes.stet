@@ -55,7 +55,7 @@ pub fn only_goes_forward(was: Timeline, now: Timeline, today: Date) -> Bool {
     and every i in 0..now.trials.size {
       if i < was.trials.size {
         (now.trials[i].decision == was.trials[i].decision
-          or (was.trials[i].decision is none and now.trials[i].decision?.day == today))
+            or (was.trials[i].decision is none and now.trials[i].decision?.day == today))
           and (now.trials[i].planned_last_day == was.trials[i].planned_last_day
             or today <= was.trials[i].planned_last_day)
       } else {

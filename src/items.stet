@@ -141,7 +141,9 @@ fn of_trial(trial: Trial, timeline: Timeline) -> List<Happening> {
   }
 
   begun = Event.begun(trial.wording, trial.first_planned_last_day())
-  var all: List<Happening> = [Happening { day: trial.first_day, follows_id: trial.id, event: begun }]
+  var all: List<Happening> = [
+    Happening { day: trial.first_day, follows_id: trial.id, event: begun },
+  ]
   all.append(trial.extensions.map(it => Happening {
     day: it.day,
     follows_id: trial.id,

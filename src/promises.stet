@@ -126,6 +126,26 @@ pub proof fn what_stood_is_never_rewritten(
   claim now.standing_wording(day, without_id: id) == was.standing_wording(day, without_id: id)
 }
 
+// More days take no day from any trial. Only a decision can change the wording on one of those.
+pub proof fn more_days_displace_nothing(was: Timeline, now: Timeline, i: Size, day: Date) {
+  require changes.keeps_trials(was, now) and i < was.trials.size
+  require was.trials[i].covers(day) and now.trials[i].decision == was.trials[i].decision
+  claim now.wording_on(day) == was.wording_on(day)
+}
+
+// An experiment that the house has seen run out can't be given more days afterward.
+pub proof fn a_lapsed_trial_stays_lapsed(
+  was: Timeline,
+  now: Timeline,
+  today: Date,
+  i: Size,
+  day: Date,
+) {
+  require changes.keeps_trials(was, now) and changes.only_goes_forward(was, now, today)
+  require i < was.trials.size and was.trials[i].planned_last_day < today <= day
+  claim not now.trials[i].covers(day)
+}
+
 // A steward can't write over wording that's in the book, or that's due to be.
 pub proof fn writing_in_replaces_nothing(was: Timeline, now: Timeline, today: Date, day: Date) {
   require changes.only_goes_forward(was, now, today) and now.original != was.original

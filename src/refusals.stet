@@ -12,7 +12,8 @@ pub fn explain(refusal: Refusal, today: Date) -> CallError {
     :overlap(other) => "Another trial of this rule covers {days.span(other.first_day, other.last_day(), today)}, and two can't share a day."
     :unknown_trial => "That trial hasn't been started."
     :cannot_decide(trial) | :cannot_extend(trial) => why_not_now(trial, today)
-    :not_later(trial) => "Its last day is now {days.name(trial.last_day(), today)}. Pick a later one."
+    :not_later(trial) =>
+      "Its last day is now {days.name(trial.last_day(), today)}. Pick a later one."
     :too_long(trial) => "A trial lasts {days.max_length} days at most, so this one can't go past {days.name(days.last_of(trial.first_day, days.max_length), today)}."
     :still_on_trial => "This rule has a trial today or later. It can be retired once that's over."
   }

@@ -167,11 +167,15 @@ pub fn Timeline.decide(edit self, id: Str, decision: Decision) {
   position = @trials.find_where(trial => trial.id == id) else fail Refusal.unknown_trial
   trial = @trials[position]
   if not trial.can_be(decision.verdict, decision.day) { fail Refusal.cannot_decide(trial) }
-  @trials[position] = Trial { ..trial, decision }
+  @trials[position].decision = decision
 }
 
 // Gives a trial more days.
 pub fn Timeline.extend(edit self, id: Str, new_last_day: Date, today: Date, steward_id: Str) {
+  claim changes.keeps_trials(old self, self) and @trials.size == (old @trials).size
+  claim changes.only_goes_forward(old self, self, today)
+  claim changes.extends_fairly(old self, self, today, steward_id)
+  claim if succeeds { @find(id)?.planned_last_day == new_last_day }
   claim never panics
 
   position = @trials.find_where(trial => trial.id == id) else fail Refusal.unknown_trial

@@ -99,12 +99,37 @@ export mutation decide(
 // This needs no `Seen` either. The steward names a day and not a count, and it has to be later than
 // the saved one, so a page that's out of date can't shorten the trial or add its days twice.
 export mutation extend(user: User, edit db: State, now: Now, id: Text, last_day: Date) {
+  claim if links.are_sound(old db) { links.are_sound(db) }
+  claim succeeds
+    == (user.role >= Role.steward.rank() and can_extend(old db, id, last_day, (old db).today(now)))
+  claim if succeeds { db.trial(id)?.last_day() == last_day }
+  claim every key: (Text, Text) { db.notes.row(key) == (old db).notes.row(key) }
+
   (me, today) = (access.steward(user), db.today(now))
   rule_id = access.proposal(db, me, id).rule_id
   var rule = access.rule(db, me, rule_id)
+  spec was = rule.timeline
   rule.timeline.extend(id, last_day, today, me.id) catch refusal {
     fail refusals.explain(refusal, today)
   }
 
+  // More days change no ids, so they break no links.
+  prove every i in 0..was.trials.size { rule.timeline.trials[i].id == was.trials[i].id }
+  prove if links.has_distinct_ids(was) { links.has_distinct_ids(rule.timeline) }
   db.book.put(rule_id, rule)
+}
+
+spec fn can_extend(db: State, id: Str, last_day: Date, today: Date) -> Bool {
+  proposal = db.proposals.row(id) else return false
+  rule = db.book.row(proposal.rule_id) else return false
+  tried = rule.timeline.find(id) else return false
+  tried.decision is none
+    and rule.timeline.retired_on is none
+    and tried.first_day <= today <= tried.planned_last_day < last_day
+    and last_day.day_number() - tried.first_day.day_number() + 1 <= 90
+    and every other in rule.timeline.trials {
+      other.decision?.verdict == :called_off
+        or other.first_day <= tried.planned_last_day
+        or last_day < other.first_day
+    }
 }

@@ -85,6 +85,11 @@ pub view VerdictButtons(detail: Detail) {
     <VerdictDialog id={detail.card.id} verdict={verdict} on.close={@asking = none}/>
   }
   if @is_extending and detail.card.run is some(run) {
-    <MoreDaysDialog id={detail.card.id} run={run} today={detail.today} on.close={@is_extending = false}/>
+    <MoreDaysDialog
+      id={detail.card.id}
+      run={run}
+      today={detail.today}
+      on.close={@is_extending = false}
+    />
   }
 }

@@ -37,7 +37,9 @@ view TrialScreen(id: Text) at "/trials/{id}" in Shell {
       } else if not (@card.stage.is_open() or @card.stage is :kept or @detail.is_retired) {
         <a class="button" href="/rules/{@card.rule_id}/propose?again={id}">"Propose it again"</a>
       }
-      if not @detail.more_days.is_empty() { <MoreDaysList given={@detail.more_days} today={@today}/> }
+      if not @detail.more_days.is_empty() {
+        <MoreDaysList given={@detail.more_days} today={@today}/>
+      }
     </aside>
     if @card.run is some(run) and run.first_day <= min(@today, run.last_day) {
       <TrialNotes card={@card} written={@written} today={@today} is_open={@today <= run.last_day}/>
