@@ -249,6 +249,18 @@ fn send(client: TestClient, offer: Offer, act: Act, today: Int) {
   }
 }
 
+// Random draws seldom pair the steward with the trial that's running, so this asks for just that.
+fn Diary.try_more_days(edit self, client: TestClient, ahead: Int) {
+  position = @ideas.find_where(it => it.days.has(@today)) else return
+  (idea, act) = (copy @ideas[position], Act.extend(ahead))
+  if @allows(idea, steward, act) {
+    send(client, idea.offer, act, @today)
+    @record(position, steward, act)
+  } else {
+    expect send(client, idea.offer, act, @today) fails e and e.kind is :invalid
+  }
+}
+
 // ## News and mail
 
 data Tiding { key: Text, day: Int, id: Text?, event: Event, proposer: Int? = none }
@@ -383,7 +395,7 @@ fn expect_same_book(diary: Diary, reader: TestClient) {
 const acts: List<Act> = [
   :reword, :withdraw, :back(true), :back(true), :back(false), :decline,
   :start(-1), :start(0), :start(0), :start(1), :start(2), :start(5),
-  :extend(1), :extend(2), :extend(4), :extend(6), :extend(90),
+  :extend(2), :extend(6), :extend(90),
   :decide(:kept), :decide(:kept), :decide(:ended_early), :decide(:called_off),
   :note(:working), :note(:not_working),
 ]
@@ -411,6 +423,7 @@ test "the server agrees with a plain diary" (seed: u32) with scenarios {
         }
       }
 
+      for _ in 0..dice.below(3) { diary.try_more_days(clients[steward], dice.below(5)) }
       if day >= first_writing_day { diary.try_writing_in(clients[steward]) }
       expect_same_cards(diary, clients[author])
       expect_same_news(diary, clients[author], author)
