@@ -1,6 +1,6 @@
 # House Rules on Trial
 
-A shared home's rule book, where changes run as dated experiments. Any housemate proposes new wording, the steward starts the trial, and everyone leaves notes. After its last day the old wording returns by itself, unless the steward has made the new one permanent. You can read the book as of any date, see what's about to lapse, and search what has already been tried. A News page and a morning mail tell the house what has changed. NOTES.md has the rules in full.
+A shared home's rule book, where changes run as dated experiments. Any housemate proposes new wording, the steward starts the trial, and everyone leaves notes. After its last day the old wording returns by itself, unless the steward has made the new one permanent. If it's too soon to tell, a steward can give it more days. You can read the book as of any date, see what's about to lapse, and search what has already been tried. A News page and a morning mail tell the house what has changed. NOTES.md has the rules in full.
 
 ## Starting it
     ADMIN_EMAIL=you@example.com ADMIN_PASSWORD=… stet run --watch
@@ -18,9 +18,11 @@ About a rule's wording, for any trials and any day (src/promises.stet and src/ti
 - What a trial is "in place of" is the wording on the next day that has no trial, unless something is made permanent first, or the rule is written in or retired.
 - A retired rule has no wording from the day that it's retired.
 - A trial can be made permanent on any of its days until it's decided, and never once it has lapsed.
+- Giving more days takes no day from any trial, and never brings back one that has lapsed.
 
 About every change that the server saves, by any route (src/state.stet, src/guards.stet and src/links.stet):
-- A trial is never reworded or erased, and its planned dates and its decision never change. It has the wording of its proposal, and is planned for as many days as were proposed.
+- A trial is never reworded or erased, and its first day and its decision never change. It has the wording of its proposal, and is first planned for as many days as were proposed.
+- Its planned last day only moves later, to 90 days at most. Only a steward moves it, on one of its days, while it has no decision. Each move is recorded with who made it, the date, and the last day before and after, and no record is changed or erased.
 - Each started proposal has exactly one trial, and there are no others. No proposal waits on a retired rule.
 - Nothing changes which wording applied before today, or which was the standing one. A rule is only written in if it has no wording for today or any later day.
 - No change makes a trial lapse, not even a new time zone.
@@ -38,12 +40,13 @@ About single calls (the claims on each, in src/book.stet, cards.stet, trials.ste
 - Any housemate can read the book for any day, and nobody else can. It has just the rules that apply that day, each with that day's wording and that day's trial.
 - Every proposal has a card. A trial's card has its days and the wording that it replaces, and says that it's running, about to lapse, lapsed, called off or permanent just when it is.
 - A start is accepted just when a steward asks, the proposal is waiting as they saw it, its days are free, and it begins from today to 365 days ahead (and before the year 9999). The trial then begins on the chosen day.
+- More days are accepted just when a steward asks, the trial is running with no decision, its rule isn't retired, and the new last day is later, leaves 90 days or fewer and reaches no other trial. That's then its last day, and no note changes.
 - Writing in a rule and proposing a new one are accepted just when NOTES.md allows, so a name is only refused while it's in use. A rule that's written in has the steward's name, topic and wording that day.
 - Deciding, declining, withdrawing, backing and leaving a note are accepted just when NOTES.md allows. The verdict, the status or the backing that was asked for is then saved. Nobody declines or backs a proposal that has changed since they saw it.
 
 About news and the morning mail (the claims in src/items.stet, news.stet, digest.stet and morning_mail.stet):
 - Any housemate can read the news, and nobody else can. No item is older than 30 days, counting today, or dated ahead.
-- The wording that an item gives after a trial is the book's for that day, and it tells of another trial just if one covers that day. That holds for the page's items and the mail's. Putting them into sentences is only tested.
+- The wording that an item gives when a trial has lapsed, was ended early or is made permanent is the book's for that day. The first two tell of another trial just if one covers that day. That holds for the page's items and the mail's. Putting them into sentences is only tested.
 - "Mark all as read" changes only the caller's marks, and only for the items that their page named.
 - A mail is only made on its own date, for a housemate or steward who has accepted any invitation, has an open account and has the mail on. It's addressed to them alone, and has no item that they've read or been mailed. A mail is let go only if it's still just what would be made then. That the relay doesn't get its last line otherwise is only tested.
 - A round queues no mail for a date that has had one. Each copy that's let go is counted, and no mail is made once two are. That a mail which the relay took isn't sent again, and that only a refusal takes a copy off the count, are only tested.
@@ -64,8 +67,8 @@ That nobody in the house is given another's name is checked before every save, a
 - That the other fair requests are accepted, and save what was asked for: proposing new wording, rewording, deleting a note, renaming and retiring a rule, and changes to the house and accounts. So are what a proposal for a new rule saves, the words of a note or a remark, and which message a refusal has.
 - That an account keeps its role until a steward gives it another.
 - That a proposal differs from the standing wording, and that each backer counts once.
-- The rest of what the queries send: which cards each list has and their other stages, "In place of" for a proposal that never ran, a rule's wording over time, the suggested first day, and the notes and their tally.
-- Which items the news has, their order, and which are unread.
+- The rest of what the queries send: which cards each list has and their other stages, "In place of" for a proposal that never ran, a rule's wording over time, the suggested first day, the list of times that a trial was given more days, and the notes and their tally.
+- Which items the news has, their order, and which are unread. So is what the other items say, such as the last day in a trial's beginning and in its more days.
 - That a round is held at 08:00, that everyone who is due a mail gets it, its warnings and its text, and that it has none of a note's words. So is what happens when the relay is down, slow or silent.
 - Two people acting at once, lost replies, crashes and restarts, and starting on an earlier build's data.
 - All that the screens show.
