@@ -15,7 +15,7 @@ To check a change, run `stet prove --thorough` and `stet test --thorough --scrip
 About a rule's wording, for any trials and any day (src/promises.stet and src/timeline.stet):
 - No two trials of a rule cover the same day, and a trial is only refused for overlapping if it really would.
 - A trial's wording applies on each of its days. Afterward the previous wording applies, unless the trial was made permanent.
-- What a trial is "in place of" is the wording on the next day that has no trial, unless something is made permanent first, or the rule is written in or retired.
+- The wording that a trial is "in place of" comes back on the next day that has no trial, unless a trial is made permanent first, or the rule is written in or retired.
 - A retired rule has no wording from the day that it's retired.
 - A trial can be made permanent on any of its days until it's decided, and never once it has lapsed.
 - Giving more days takes no day from any trial, and never brings back one that has lapsed.
@@ -24,37 +24,37 @@ About every change that the server saves, by any route (src/state.stet, src/guar
 - A trial is never reworded or erased, and its first day and its decision never change. It has the wording of its proposal, and is first planned for as many days as were proposed.
 - Its planned last day only moves later, to 90 days at most. Only a steward moves it, on one of its days, while it has no decision. Each move is recorded with who made it, the date, and the last day before and after, and no record is changed or erased.
 - Each started proposal has exactly one trial, and there are no others. No proposal waits on a retired rule.
-- Nothing changes which wording applied before today, or which was the standing one. A rule is only written in if it has no wording for today or any later day.
+- Nothing changes which wording applied before today, or which wording a trial would have replaced then. A rule is only written in if it has no wording for today or any later day.
 - No change makes a trial lapse, not even a new time zone.
 - Only a steward puts wording in the book, answers a proposal, decides a trial or sets up the house.
 - Only housemates propose, back proposals and leave notes, and only in their own names. Only its author rewords or withdraws a proposal, or deletes a note.
 - Nobody backs their own proposal. Changing a proposal clears its backers, and nothing else takes away another person's backing.
 - Proposing, withdrawing, declining and deciding are dated that day, and are in the name of whoever did them.
-- No rule is given another's name, unless that one is retired. Telling whether two names are the same is only tested.
-- No name or wording is made blank. Telling which characters are invisible is only tested.
+- No rule is given another's name, unless that one is retired, and no name or wording is made blank. Telling which names are the same and which characters are invisible is only tested, and REVIEWS.md has a character that gets past both.
 - Notes change only on their trial's days.
 - Nobody makes more than 50 proposals in a day, or adds a note beyond their 300th on a trial.
-- Only a person themselves marks their news as read, or turns their mail off or on. What was read or mailed is never forgotten, and nor is a date's round of mail.
+- Only a person themselves marks their news as read, or turns their mail off or on. Once it's recorded that an item was read or mailed, or that a date has had its mail, that's never erased.
 
-About single calls (the claims on each, in src/book.stet, cards.stet, trials.stet, proposals.stet and notes.stet):
-- Any housemate can read the book for any day, and nobody else can. It has just the rules that apply that day, each with that day's wording and that day's trial.
-- Every proposal has a card. A trial's card has its days and the wording that it replaces, and says that it's running, about to lapse, lapsed, called off or permanent just when it is.
+About single calls (the claims on each, in src/book.stet, cards.stet, trials.stet, rules.stet, proposals.stet and notes.stet):
+- Any housemate can ask for the book on any day, and anyone else is refused. It has just the rules that apply that day, each with that day's wording and that day's trial.
+- Every proposal has a card, which is the summary that the screens show of it. A trial's card has its days and the wording that it replaces, and says that it's running, about to lapse, lapsed, called off or permanent just when it is. That each screen gets the right cards, made for today's date, is only tested.
 - A start is accepted just when a steward asks, the proposal is waiting as they saw it, its days are free, and it begins from today to 365 days ahead (and before the year 9999). The trial then begins on the chosen day.
 - More days are accepted just when a steward asks, the trial is running with no decision, its rule isn't retired, and the new last day is later, leaves 90 days or fewer and reaches no other trial. That's then its last day, and no note changes.
-- Writing in a rule and proposing a new one are accepted just when NOTES.md allows, so a name is only refused while it's in use. A rule that's written in has the steward's name, topic and wording that day.
-- Deciding, declining, withdrawing, backing and leaving a note are accepted just when NOTES.md allows. The verdict, the status or the backing that was asked for is then saved. Nobody declines or backs a proposal that has changed since they saw it.
+- Writing in a rule and proposing a new one are accepted just when NOTES.md allows, so a name is only refused while it's in use. A rule that's written in has, that day, the name, topic and wording that the steward gave.
+- Deciding, declining, withdrawing, backing and leaving a note are accepted just when NOTES.md allows. Each is then saved, though for a note that's only tested. Nobody declines or backs a proposal that has changed since they saw it.
 
 About news and the morning mail (the claims in src/items.stet, news.stet, digest.stet and morning_mail.stet):
-- Any housemate can read the news, and nobody else can. No item is older than 30 days, counting today, or dated ahead.
-- The wording that an item gives when a trial has lapsed, was ended early or is made permanent is the book's for that day. The first two tell of another trial just if one covers that day. That holds for the page's items and the mail's. Putting them into sentences is only tested.
+- Any housemate can ask for the news, and anyone else is refused. No item is older than 30 days, counting today, or dated ahead.
+- When an item says that a trial lapsed, was ended early or was made permanent, it gives the book's wording for the item's date, both in News and in the mail. After a lapse or an early end, it mentions another trial just if one covers that date. That the date is the right one is only tested.
 - "Mark all as read" changes only the caller's marks, and only for the items that their page named.
-- A mail is only made on its own date, for a housemate or steward who has accepted any invitation, has an open account and has the mail on. It's addressed to them alone, and has no item that they've read or been mailed. A mail is let go only if it's still just what would be made then. That the relay doesn't get its last line otherwise is only tested.
-- A round queues no mail for a date that has had one. Each copy that's let go is counted, and no mail is made once two are. That a mail which the relay took isn't sent again, and that only a refusal takes a copy off the count, are only tested.
+- A morning mail is only written on its own date, for a housemate or steward who has accepted any invitation, has an open account and has the mail on. It's addressed to them alone. That it's stopped if this changes while it's being sent is only tested.
+- A mail has no item that's recorded as read by that person, or as mailed to them. Recording those is only tested, so it isn't proved that an item is mailed just once.
+- A date has one round of mail at most, and a person's mail isn't written again once two copies of it have been counted. That the count matches what the relay took, and that a mail which it took isn't sent again, are only tested. So it isn't proved that nobody gets a second or a third copy.
 
 The compiler also checks that only `access.read_note`, which needs a housemate, can look inside a saved note, and that no change skips its proof.
 
 ### Where the proofs stop
-They begin once sign-in has said who is calling and today's date is known, and end at what a query or a mutation returns, or at the mail that's given to the relay. Most say nothing about a call that panics, though that saves nothing. They take Stet's store on trust, and the server's clock too: setting that back reopens earlier days, and what's decided on them lasts.
+They begin once sign-in has said who is calling and today's date is known, and end at what the server saves, what it answers, and a mail's address and items. They don't cover the sentences on a screen or in a mail. Most say nothing about a call that panics, though that saves nothing. They take Stet's store on trust, and the server's clock too: setting that back reopens earlier days, and what's done on them lasts, even giving a lapsed trial more days.
 
 ## What's checked as it runs
 Each rule about changes is also checked before every save. Rows that another build saved aren't covered by the proofs, so a new build checks the links between their proposals, trials and rules, and won't start if one is broken. The proofs about single calls rest on those links.
@@ -64,12 +64,12 @@ That nobody in the house is given another's name is checked before every save, a
 ## What's only tested
 - Working out today's date in the house's time zone, and dating a note.
 - That visitors, newcomers and closed accounts see nothing of the house by any other call, and that only stewards see email addresses and give roles.
-- That the other fair requests are accepted, and save what was asked for: proposing new wording, rewording, deleting a note, renaming and retiring a rule, and changes to the house and accounts. So are what a proposal for a new rule saves, the words of a note or a remark, and which message a refusal has.
+- That the other fair requests are accepted, and save what was asked for: proposing new wording, rewording, deleting a note, renaming and retiring a rule, and changes to the house and accounts. So are what a proposal for a new rule saves, the words of a remark, and which message a refusal has.
 - That an account keeps its role until a steward gives it another.
 - That a proposal differs from the standing wording, and that each backer counts once.
-- The rest of what the queries send: which cards each list has and their other stages, "In place of" for a proposal that never ran, a rule's wording over time, the suggested first day, the list of times that a trial was given more days, and the notes and their tally.
+- The rest of what the screens are sent: a card's other stages, "In place of" for a proposal that never ran, a rule's wording over time, the suggested first day, the list of times that a trial was given more days, and the notes and their tally.
 - Which items the news has, their order, and which are unread. So is what the other items say, such as the last day in a trial's beginning and in its more days.
-- That a round is held at 08:00, that everyone who is due a mail gets it, its warnings and its text, and that it has none of a note's words. So is what happens when the relay is down, slow or silent.
+- That the mail goes at 08:00, that everyone who is due a mail gets it, its warnings and its text, and that it has none of a note's words. So is what happens when the relay is down, slow or silent.
 - Two people acting at once, lost replies, crashes and restarts, and starting on an earlier build's data.
 - All that the screens show.
 
