@@ -2,7 +2,7 @@
 import calls { Edit }
 import test_tabs { css }
 import server/scenarios
-import ./account { joined, signed_in }
+import ./account { joined, joined_at, signed_in }
 import ./household { lived_in }
 import ./main { play }
 
@@ -73,5 +73,27 @@ test "News can be reached at any width, with a count beside every link that has 
       tab.click(news)
       expect tab.texts(css("h1")) == ["News"]
     }
+  })
+}
+
+test "a steward reads each newcomer's address to its last letter, and lets them in"
+    with scenarios, test_tabs {
+  play(() => {
+    addresses: List<Text> = [
+      "charlotte.jones@example.com",
+      "charlotte.jones@example.net",
+      "{"a".repeat(60)}@{"b".repeat(35)}.org",
+    ]
+    for address in addresses { _ = joined_at("Charlotte", address) }
+    tab = signed_in("steward").open_tab("/house")
+    tab.resize(each(320, 390, 1280), 800)
+    for address in addresses {
+      expect tab.is_visible(address)
+      expect not tab.overflows_horizontally(css("li small", text: address))
+      expect not tab.overflows_horizontally(css("html"))
+      tab.click("Let in {address}")
+    }
+
+    expect tab.count(css("nav .badge")) == 0
   })
 }
