@@ -1,10 +1,13 @@
 // These measure the page, so they run in Chromium.
 import calls { Edit }
+import random
 import test_tabs { css }
 import server/scenarios
 import ./account { joined, joined_at, signed_in }
 import ./household { lived_in }
 import ./main { play }
+import ./roles { Role }
+import ./people
 
 test "a long name stays inside the header's margin, and leaves the house's name on one line"
     with scenarios, test_tabs {
@@ -95,5 +98,44 @@ test "a steward reads each newcomer's address to its last letter, and lets them 
     }
 
     expect tab.count(css("nav .badge")) == 0
+  })
+}
+
+// A mail's address has up to 64 characters before its @, and 254 in all.
+fn drawn_address(number: Int, edit dice: random.Rng) -> Text {
+  labels = List.filled_by(1 + dice.below(3), _ => "m".repeat(1 + dice.below(61)))
+  "{number}{"w".repeat(dice.below(64))}@{labels.join(".")}.org"
+}
+
+test "nothing in anyone's row on House is cut off or covered, at any width" (seed: u32)
+    with scenarios, test_tabs {
+  set_time_limit(2m)
+  play(() => {
+    sam = signed_in("steward")
+    var dice = random.new(seed)
+    for number in 0..8 {
+      (name, address) = ("W".repeat(1 + dice.below(100)), drawn_address(number, edit dice))
+      if number < 4 {
+        _ = joined_at(name, address)
+      } else {
+        sam.send(Server.people.invite(name, address))
+      }
+
+      id = sam.send(Server.people.list())[number + 1].id
+      sam.send(Server.people.set_role(id, Role.all[dice.below(3)]))
+      sam.send(Server.people.set_disabled(id, dice.below(3) == 0))
+    }
+
+    tab = sam.open_tab("/house")
+    for width in [320, 321 + dice.below(160), 481 + dice.below(415), 896, 1920] {
+      tab.resize(width, 800)
+      expect tab.texts(css("li small")) == sam.send(Server.people.list()).map(it => it.email)
+      expect not tab.overflows_horizontally(css("html, li, li div, li small, li .badge"))
+      parts = tab.bounding_boxes(css("li small, li .badge, li button"))
+      for i, part in parts {
+        expect 0.0 <= part.x and part.x + part.width <= F64(width)
+        expect not parts[..i].any(other => other.overlaps(part))
+      }
+    }
   })
 }
