@@ -11,6 +11,7 @@ The owner's earlier answers are under "Settled by the owner", below.
 - A **newcomer** has joined, and waits to be let in. They see nothing of the house, and change nothing but their own account.
 - A **housemate** reads the rule book, the proposals, the trials, the notes, the history and the news. They propose wording, back proposals and leave notes.
 - A **steward** is a housemate who also writes rules into the book, renames and retires them, starts or declines proposals, decides trials and gives them more days, sets up the house, and lets people in. Only stewards see email addresses.
+- On House, a steward can read everyone's whole address, at any width from 320 pixels and with no scrolling sideways.
 - Nobody proposes, backs or leaves a note in someone else's name. Nobody in the house is given a name that another has.
 - Nobody backs their own proposal, or takes back someone else's backing. Changing a proposal clears its backers.
 - Only its author can reword or withdraw a proposal, or delete a note.

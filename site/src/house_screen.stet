@@ -36,23 +36,25 @@ view HouseScreen() at "/house" in Shell {
 view PersonRow(person: Person) {
   <li tabindex="-1">
     <Avatar name={person.name}/>
-    <div>{person.name}<small>{person.email}</small></div>
-    if person.is_disabled {
-      <span class="badge">"Closed"</span>
-    } else if person.is_invited {
-      <span class="badge">"Invited"</span>
-    } else if person.role is :steward {
-      <span class="badge primary">"Steward"</span>
-    } else if person.role is :newcomer {
-      <button
-        class="primary small"
-        aria-label="Let in {person.email}"
-        on.click={await Server.people.set_role(person.id, :housemate)}
-      >
-        "Let in"
-      </button>
-    }
-    if person.may_change { <PersonMenu person={person}/> }
+    <div class="who">{person.name}<small>{person.email}</small></div>
+    <span class="row end">
+      if person.is_disabled {
+        <span class="badge">"Closed"</span>
+      } else if person.is_invited {
+        <span class="badge">"Invited"</span>
+      } else if person.role is :steward {
+        <span class="badge primary">"Steward"</span>
+      } else if person.role is :newcomer {
+        <button
+          class="primary small"
+          aria-label="Let in {person.email}"
+          on.click={await Server.people.set_role(person.id, :housemate)}
+        >
+          "Let in"
+        </button>
+      }
+      if person.may_change { <PersonMenu person={person}/> }
+    </span>
   </li>
 }
 
