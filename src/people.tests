@@ -1,6 +1,6 @@
 import calls
 import tasks
-import test_tabs { BrowserTab, css, open_tab }
+import test_tabs { BrowserTab, css, in_row, open_tab }
 import server/scenarios { TestClient, anonymous, checkpoint }
 import ./account { join_by_form, mailed_code, signed_in }
 import ./cards
@@ -167,5 +167,35 @@ test "if two stewards remove each other at once, one of them is left" with scena
     expect worked[0] != worked[1]
     everyone = (if worked[0] { sam } else { kim }).send(Server.people.list())
     expect everyone.count(it => it.role is :steward and not it.is_disabled) == 1
+  })
+}
+
+// ## How House marks each person
+
+fn marks(office: BrowserTab, email: Str) -> List<Text> {
+  office.texts(in_row(email, css(".badge")))
+}
+
+test "a steward who is removed can't come back by an invitation that House hides"
+    with scenarios, test_tabs {
+  play(() => {
+    (sam, (tess, _), since) = (signed_in("steward"), invited("Tess", :steward), checkpoint())
+    sam.send(Server.people.invite("Max", "max@example.com"))
+    sam.send(Server.people.invite("Uma", "uma@example.com"))
+    sam.send(Server.people.set_role(id_of(sam, "Max"), :steward))
+    link = mailed_code("max", since)
+    tess.send(Server.people.set_disabled(id_of(tess, "Steward"), true))
+
+    office = tess.open_tab("/house")
+    office.resize(each(320, 1280), 800)
+    expect marks(office, "max@example.com") == ["Invited", "Steward"]
+    expect marks(office, "uma@example.com") == ["Invited"]
+    expect marks(office, "steward@example.com") == ["Closed", "Steward"]
+    expect not office.overflows_horizontally(css("html"))
+    for step in ["Change max@example.com", "Make a housemate"] { office.click(step) }
+    expect marks(office, "max@example.com") == ["Invited"]
+
+    anonymous().send(Server.reset.set_password(link, "a-password"))
+    expect not signed_in("max").send(Server.account.me()).is_steward
   })
 }
