@@ -199,3 +199,26 @@ test "a steward who is removed can't come back by an invitation that House hides
     expect not signed_in("max").send(Server.account.me()).is_steward
   })
 }
+
+test "whatever an account's state, its row says Steward just if it has that role"
+    with scenarios, test_tabs {
+  play(() => {
+    sam = signed_in("steward")
+    (role, is_invited, is_closed) =
+      (Role.all[each(0..Role.all.size)], each(false, true), each(false, true))
+    if is_invited {
+      sam.send(Server.people.invite("Max", "max@example.com"))
+    } else {
+      _ = moved_in("Max")
+    }
+
+    sam.send(Server.people.set_role(id_of(sam, "Max"), role))
+    sam.send(Server.people.set_disabled(id_of(sam, "Max"), is_closed))
+    office = sam.open_tab("/house")
+    shown = marks(office, "max@example.com")
+    expect shown.has("Steward") == (role is :steward)
+    expect shown.has("Closed") == is_closed
+    expect shown.has("Invited") == (is_invited and not is_closed)
+    expect office.is_visible("Let in max@example.com") == (role is :newcomer and shown.is_empty())
+  })
+}
