@@ -11,7 +11,7 @@ The owner's earlier answers are under "Settled by the owner", below.
 - A **newcomer** has joined, and waits to be let in. They see nothing of the house, and change nothing but their own account.
 - A **housemate** reads the rule book, the proposals, the trials, the notes, the history and the news. They propose wording, back proposals and leave notes.
 - A **steward** is a housemate who also writes rules into the book, renames and retires them, starts or declines proposals, decides trials and gives them more days, sets up the house, and lets people in. Only stewards see email addresses.
-- On House, a steward can read everyone's whole address, at any width from 320 pixels and with no scrolling sideways.
+- On House, a steward can read everyone's whole address, at any width from 320 pixels and with no scrolling sideways. Every steward's row says "Steward", even beside "Invited" or "Closed".
 - Nobody proposes, backs or leaves a note in someone else's name. Nobody in the house is given a name that another has.
 - Nobody backs their own proposal, or takes back someone else's backing. Changing a proposal clears its backers.
 - Only its author can reword or withdraw a proposal, or delete a note.
@@ -66,7 +66,7 @@ The owner's earlier answers are under "Settled by the owner", below.
 - The header cuts a long name short with an ellipsis, and the house's name too if there's no room for it.
 - Someone whose name is taken gets a number, as in "Sam (2)", when they choose it or are let in. A closed account keeps its name.
 - Inviting someone again sends a new link, and leaves their role alone.
-- Closing someone's account signs them out. Their proposals, backing and notes stay.
+- Closing someone's account signs them out. Their proposals, backing and notes stay, and so do the invitations that they sent.
 - A rule's page shows the wording that it was written in with, even if that never applied for a day.
 - On a phone, "About to lapse" is above the book.
 

@@ -42,8 +42,6 @@ view PersonRow(person: Person) {
         <span class="badge">"Closed"</span>
       } else if person.is_invited {
         <span class="badge">"Invited"</span>
-      } else if person.role is :steward {
-        <span class="badge primary">"Steward"</span>
       } else if person.role is :newcomer {
         <button
           class="primary small"
@@ -53,6 +51,7 @@ view PersonRow(person: Person) {
           "Let in"
         </button>
       }
+      if person.role is :steward { <span class="badge primary">"Steward"</span> }
       if person.may_change { <PersonMenu person={person}/> }
     </span>
   </li>
