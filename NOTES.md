@@ -54,6 +54,7 @@ The owner's earlier answers are under "Settled by the owner", below.
 - A rule that a steward writes into the book applies from that day. After that, only a trial changes its wording.
 - A housemate can propose a whole new rule. If its trial lapses, there's no such rule again.
 - If an earlier build gave two rules one name, no new rule can have it until one is renamed or retired.
+- A name that's already saved stays, even if it has a namesake. It's left alone by a new topic, a second invitation, a new role for someone in the house, and saving it unchanged.
 - A rule's name and topic are labels, so renaming it shows on every date.
 - Two names are the same if they differ only in case, spacing or invisible characters.
 - A retired rule leaves the book that day, for good, and keeps its history. It can't be retired while it has a waiting proposal, or a trial today or later.

@@ -17,10 +17,9 @@ pub fn own_name(before: State, after: State, tx: Tx) -> Bool {
   is_steward(tx) or after.names.all_changes(before.names, (id, _, _) => id == tx.user_id)
 }
 
-// Two names can come to clash by a new name, or by someone's being let in.
+// Namesakes that an earlier build saved may stay. `names.set_role` has a claim about letting in.
 pub fn names_differ(before: State, after: State, tx: Tx) -> Bool {
   after.names.all_changes(before.names, (id, _, _) => not has_namesake(after, tx, id))
-    and tx.members.new_roles().all(given => not has_namesake(after, tx, given.id))
 }
 
 fn has_namesake(db: State, tx: Tx, id: Str) -> Bool {

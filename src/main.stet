@@ -10,9 +10,11 @@ import server/compression
 import server/config
 import server/earlier_pages
 import server/http
+import server/members
 import server/private_rows
 import server/saved_state
 import ./access
+import ./names
 import ./people
 import ./promises  // so that they are proved
 import ./routes
@@ -20,6 +22,9 @@ import ./state { database }
 
 // Only a housemate can look inside a saved note. This doesn't cover a copy of its text.
 claim never uses private_rows.read_as except [access.read_note]
+
+// Nobody is let in without a look at their name.
+claim never uses members.set_role except [names.set_role]
 
 fn main() {
   system.private_file_modes()  // so that this machine's other users can't read what it saves

@@ -1,28 +1,64 @@
 // The page shows people only by name, so no two in the house may have the same one.
-import server/backend { Tx }
+import server/backend { Staff, Tx }
+import server/members
 import ../share/words { UserName, is_blank, name_key }
-import ./roles { was_let_in }
-import ./state { State }
+import ./roles { Role, was_let_in }
+import ./state { database, State }
 
 pub fn of(db: State, id: Str) -> UserName {
   db.names.get(id) else panic("every account is given a name")
 }
 
-// Saves the name, with a number if it's taken, and returns it. Call this after giving a role too.
-// A newcomer keeps whatever they ask for, or they could find out who lives here.
+// Saves the name, with a number if it's taken, and returns it. One that isn't changed stays as it
+// is, since an earlier build may have let in a namesake.
 pub fn give(edit db: State, tx: Tx, id: Str, wanted: UserName) -> UserName {
+  if db.names.get(id) == wanted { wanted } else { save_apart(edit db, tx, id, wanted) }
+}
+
+// Two names can also come to clash by someone's being let in. `State.rules` can't tell that from
+// any other new role, so main.stet claims that every role is given here.
+pub fn set_role(edit db: State, edit tx: Tx, staff: Staff, id: Str, role: Role) {
+  claim if succeeds and not was_let_in(old tx, id) and was_let_in(tx, id) {
+    db.names.row(id) is some(name) and is_free(db, tx, id, name)
+  }
+
+  was_newcomer = not was_let_in(tx, id)
+  members.set_role(edit tx, id, role.rank(), members.as_staff(staff), database)
+  if was_newcomer { _ = save_apart(edit db, tx, id, of(db, id)) }
+}
+
+spec fn is_free(db: State, tx: Tx, id: Str, name: Str) -> Bool {
+  every other_id: Text {
+    if other_id != id and was_let_in(tx, other_id) and db.names.row(other_id) is some(other) {
+      name_key(other) != name_key(name)
+    }
+  }
+}
+
+// A newcomer keeps whatever they ask for, or they could find out who lives here.
+fn save_apart(edit db: State, tx: Tx, id: Str, wanted: UserName) -> UserName {
+  claim db.names.row(id) == result
+  claim if was_let_in(tx, id) { is_free(db, tx, id, result) }
+
   name = if was_let_in(tx, id) { first_free(wanted, keys_of_others(db, tx, id)) } else { wanted }
   db.names.put(id, name)
   name
 }
 
 fn keys_of_others(db: State, tx: Tx, id: Str) -> Set<Text> {
+  claim every other_id: Text {
+    if other_id != id and was_let_in(tx, other_id) and db.names.row(other_id) is some(other) {
+      result.has(name_key(other))
+    }
+  }
+
   others = db.names.all().keys().filter(other_id => other_id != id and was_let_in(tx, other_id))
   Set.of(others.map(other_id => name_key(of(db, other_id))))
 }
 
 fn first_free(wanted: UserName, taken: Set<Text>) -> UserName {
   claim result == wanted or not is_blank(result)
+  claim not taken.has(name_key(result))
 
   var name = wanted, number = 1
   while taken.has(name_key(name)) {

@@ -1,10 +1,11 @@
 // Houses whose rows an earlier build saved.
+import calls { Edit }
 import test_tabs { css }
 import time { Date }
 import server/members
 import server/password_reset
 import server/private_rows { Private }
-import server/rules
+import server/rules as store_rules
 import server/saved_state
 import server/scenarios
 import server/store
@@ -18,6 +19,7 @@ import ./people { id_of }
 import ./reset
 import ./roles { Role }
 import ./rows { Heading, House, Mark, Note, NoteIndexes, Proposal, ProposalIndexes, Rule, Terms }
+import ./rules
 import ./state
 import ./timeline { Original, Timeline, march, tried }
 import ./trial { Decision, Trial }
@@ -77,7 +79,7 @@ fn add_old_rows(edit db: LaxState, edit tx: saved_state.Tx) {
 
 fn save_old_rows() {
   with saved_state.Store = lax_database.open(state.store_options) {
-    lax_database.change(rules.no_caller(), (db, tx) => add_old_rows(edit db, edit tx))
+    lax_database.change(store_rules.no_caller(), (db, tx) => add_old_rows(edit db, edit tx))
     lax_database.close()
   }
 }
@@ -161,7 +163,10 @@ fn add_dishes_trial(edit db: LaxState, edit tx: saved_state.Tx, password: member
 fn save_house_without_news() {
   with saved_state.Store = lax_database.open(state.store_options) {
     password = members.hash_password("a-password", lax_database)
-    lax_database.change(rules.no_caller(), (db, tx) => add_dishes_trial(edit db, edit tx, password))
+    lax_database.change(
+      store_rules.no_caller(),
+      (db, tx) => add_dishes_trial(edit db, edit tx, password),
+    )
     lax_database.close()
   }
 }
@@ -181,6 +186,87 @@ test "a house from before there was news is mailed its last 30 days" with scenar
     mails = received(since)
     expect outline(mails) == [("ann", 0, 3), ("bo", 0, 4), ("sam", 0, 4)]
     expect mails.all(it => it.text.contains("Mon 8 Mar: Dishes\nThe trial lapsed."))
+  })
+}
+
+// ## Names that today's rules would refuse
+
+const old_people: [(Str, Str, Role)] = [
+  ("sam", "Sam", :steward),
+  ("tess", "\u{202e}maS", :steward),
+  ("ann", "Ann", :housemate),
+  ("bo", "Ann\u{2800}", :housemate),
+  ("cy", "Cy", :housemate),
+  ("di", "Cy", :housemate),
+]
+
+// Each has its id, its name and its wording.
+const old_rules: [(Str, Str, Str)] = [
+  ("1", "Dishes", "Within a day."),
+  ("2", "Dishes\u{2800}", "Within a week."),
+  ("3", "\u{2800}", "\u{2800}"),
+  ("4", "\u{202e}sniB", "On Mondays."),
+  ("5", "Pets", "No pets."),
+  ("6", "Pets", "No snakes."),
+]
+
+fn add_odd_names(edit db: LaxState, edit tx: saved_state.Tx, password: members.PasswordHash) {
+  for (login, name, role) in old_people {
+    id = members.add_account(edit tx, "{login}@example.com", password, lax_database).id
+    members.set_role(edit tx, id, role.rank(), members.allowed_by_app(), lax_database)
+    db.names.insert(id, name)
+  }
+
+  for (id, title, wording) in old_rules {
+    timeline = Timeline { original: Original { wording, since: march(1) } }
+    db.book.insert(id, Rule { heading: Heading { title, topic: :kitchen }, timeline })
+  }
+}
+
+fn save_odd_names() {
+  with saved_state.Store = lax_database.open(state.store_options) {
+    password = members.hash_password("a-password", lax_database)
+    lax_database.change(
+      store_rules.no_caller(),
+      (db, tx) => add_odd_names(edit db, edit tx, password),
+    )
+    lax_database.close()
+  }
+}
+
+fn main_on_odd_names() -> u8 {
+  save_odd_names() catch e { panic("{e}") }
+  main.main()
+}
+
+fn play_on_odd_names(scene: fn()) {
+  settings = scene_settings().filter(it => not it.starts_with("ADMIN_"))
+  scenarios.run(main_on_odd_names, settings: settings, scene)
+}
+
+test "a saved name stays through a new role, a new topic or being saved again" with scenarios {
+  play_on_odd_names(() => {
+    sam = signed_in("sam")
+    before = sam.send(Server.people.list())
+    for person in before.filter(it => it.may_change) {
+      for role in [Role.steward, Role.housemate] {
+        sam.send(Server.people.set_role(person.id, role))
+      }
+
+      for is_closed in [true, false] { sam.send(Server.people.set_disabled(person.id, is_closed)) }
+    }
+
+    for (login, name, _) in old_people {
+      expect signed_in(login).send(Server.account.rename(Edit.of(name, name))) == name
+    }
+
+    expect sam.send(Server.people.list()).map(it => it.name) == before.map(it => it.name)
+
+    for (id, title, _) in old_rules {
+      if id == "3" { continue }  // Its name is blank, so a form has to fill that in.
+      (was, now) = (Heading { title, topic: :kitchen }, Heading { title, topic: :other })
+      expect sam.send(Server.rules.rename(id, Edit.of(was, now))) == now
+    }
   })
 }
 
@@ -261,7 +347,7 @@ fn save_fixed_trial() {
   with saved_state.Store = fixed_database.open(state.store_options) {
     password = members.hash_password("a-password", fixed_database)
     fixed_database.change(
-      rules.no_caller(),
+      store_rules.no_caller(),
       (db, tx) => add_fixed_trial(edit db, edit tx, password),
     )
     fixed_database.close()

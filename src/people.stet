@@ -65,11 +65,10 @@ Invitation is backend.Change {
     blanks.refuse(@name, :user_name, "name")
     member = password_reset.invite(edit tx, @email, members.as_staff(staff), database)
     is_new = not db.names.has(member.id)  // Every account is given a name as it's made.
-    if is_new {
-      members.set_role(edit tx, member.id, Role.housemate.rank(), members.as_staff(staff), database)
-    }
-
     _ = names.give(edit db, tx, member.id, @name)
+    if is_new {
+      names.set_role(edit db, edit tx, staff, member.id, :housemate)
+    }
   }
 }
 
@@ -80,9 +79,7 @@ export mutation withdraw(staff: Staff, edit db: State, edit tx: Tx, id: Text) {
 }
 
 export mutation set_role(staff: Staff, edit db: State, edit tx: Tx, id: Text, role: Role) {
-  members.set_role(edit tx, id, role.rank(), members.as_staff(staff), database)
-  name = names.of(db, id)
-  _ = names.give(edit db, tx, id, name)
+  names.set_role(edit db, edit tx, staff, id, role)
 }
 
 // For someone who has left. They're signed out and can't sign in, and their rows stay.

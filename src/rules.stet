@@ -56,7 +56,7 @@ export mutation rename(user: User, edit db: State, id: Text, change: Edit<Headin
   rule = access.rule(db, me, id)
   heading = change.over(rule.heading)
   blanks.refuse(heading.title, :title, "change.title")
-  check_title_is_free(db, me, id, heading.title)
+  if heading.title != rule.heading.title { check_title_is_free(db, me, id, heading.title) }
   db.book.put(id, Rule { ..rule, heading })
   heading
 }

@@ -74,7 +74,7 @@ test "no two housemates have the same name" {
     after.names.put(id, "Ann")
   }
 
-  expect first_broken(each(State {}, copy after), after, edit tx) == broken
+  expect first_broken(State {}, after, edit tx) == broken
 }
 
 test "only a steward changes the book or the house" {
