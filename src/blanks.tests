@@ -14,7 +14,7 @@ test "each form says that a zero-width space is blank, as it does of a space"
   play(() => {
     sam = lived_in().sam
     _ = proposed_rule(sam, "Shoes", "Shoes off.")
-    (tab, blank) = (sam.open_tab("/"), each(" ", "\u{200b}", " \u{200b} "))
+    (tab, blank) = (sam.open_tab("/"), each(" ", "\u{200b}", " \u{200b} ", "\u{2800}"))
     for form in forms {
       tab.visit(form.address)
       for step in form.steps { tab.click(step) }
@@ -91,9 +91,10 @@ test "an emoji with a joiner inside it is a note, and is saved as typed" with sc
 
 test "a reason that nobody can see is shown as no reason" with scenarios, test_tabs {
   play(() => {
-    (sam, terms) = (signed_in("steward"), Terms { wording: "Hush.", reason: "\u{200b}" })
+    blank = each("\u{200b}", "\u{2800}")
+    (sam, terms) = (signed_in("steward"), Terms { wording: "Hush.", reason: blank })
     id = sam.send(Server.proposals.propose(add_quiet_hours(sam), terms))
-    sam.send(Server.proposals.decline(calls.Seen.of(Offer { id, terms }), "\u{200b}"))
+    sam.send(Server.proposals.decline(calls.Seen.of(Offer { id, terms }), blank))
     tab = sam.open_tab("/trials/{id}")
     expect tab.is_visible("Steward decided this.") and not tab.is_visible("Steward's reason")
     tab.visit("/history")
@@ -137,7 +138,12 @@ test "each call refuses invisible text with its message for a space" with scenar
         pattern.replace("RULE", rule_id).replace("TRIAL", trial_id).replace("WAITING", waiting_id)
       for_space = sam.post("/_calls/{name}", body.replace("$", " ")).text_at("message")
       expect for_space.ends_with(" characters.")
-      for blank in ["\u{200b}", " \u{200b} ", "\u{ad}\u{3000}\u{2060}\u{3164}\u{fe0f}"] {
+      for blank in [
+        "\u{200b}",
+        " \u{200b} ",
+        "\u{ad}\u{3000}\u{2060}\u{3164}\u{fe0f}",
+        "\u{2800}",
+      ] {
         reply = sam.post("/_calls/{name}", body.replace("$", blank))
         expect (reply.status(), reply.text_at("message")) == (400, for_space)
       }

@@ -20,6 +20,19 @@ test "nobody can sign a note with another housemate's name" with scenarios {
   })
 }
 
+test "an unseen character doesn't hide that a name is taken" with scenarios {
+  play(() => {
+    (hers, his) = each(
+      ("Ann", "Ann\u{2800}"),
+      ("Ann", "Ann\u{fffc}"),
+      ("Ann", "A\u{fff9}nn"),
+      ("Mary Ann", "Mary\u{2800}Ann"),
+    )
+    _ = moved_in("Ann").send(Server.account.rename(Edit.of("Ann", hers)))
+    expect moved_in("Bo").send(Server.account.rename(Edit.of("Bo", his))) == "{his} (2)"
+  })
+}
+
 fn everyone(steward: TestClient) -> List<Text> {
   steward.send(Server.people.list()).map(person => person.name)
 }

@@ -123,6 +123,17 @@ test "an extra space doesn't make a name a new one" with scenarios {
   })
 }
 
+test "a blank braille pattern doesn't make a name a new one" with scenarios {
+  play(() => {
+    sam = signed_in("steward")
+    _ = sam.send(Server.rules.add(Heading { title: "Dishes", topic: :kitchen }, "Within a day."))
+    twin = Heading { title: "Dishes\u{2800}", topic: :kitchen }
+    taken = "There's already a rule called “Dishes”."
+    expect proposed_rule(sam, twin.title, "Never.") fails e and e.message.starts_with(taken)
+    expect sam.send(Server.rules.add(twin, "Never.")) fails e and e.message.starts_with(taken)
+  })
+}
+
 const gaps: [Str] = [" ", "  ", "\t", "\n", "\u{a0}", "\u{3000}", " \u{200b} "]
 const unseen: [Str] = ["", "\u{ad}", "\u{200b}", "\u{200d}", "\u{2060}", "\u{feff}"]
 
