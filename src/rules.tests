@@ -134,8 +134,8 @@ test "a blank braille pattern doesn't make a name a new one" with scenarios {
   })
 }
 
-const gaps: [Str] = [" ", "  ", "\t", "\n", "\u{a0}", "\u{3000}", " \u{200b} "]
-const unseen: [Str] = ["", "\u{ad}", "\u{200b}", "\u{200d}", "\u{2060}", "\u{feff}"]
+const gaps: [Str] = [" ", "  ", "\t", "\n", "\u{a0}", "\u{3000}", " \u{200b} ", "\u{2800}"]
+const unseen: [Str] = ["", "\u{ad}", "\u{200b}", "\u{200d}", "\u{2060}", "\u{feff}", "\u{fff9}"]
 
 // Types a name in some other way that reads the same.
 fn disguised(name: Str, edit dice: random.Rng) -> Text {
