@@ -56,7 +56,7 @@ The owner's earlier answers are under "Settled by the owner", below.
 - If an earlier build gave two rules one name, no new rule can have it until one is renamed or retired.
 - A name that's already saved stays, even if it has a namesake. It's left alone by a new topic, a second invitation, a new role for someone in the house, and saving it unchanged.
 - A rule's name and topic are labels, so renaming it shows on every date.
-- Two names are the same if they differ only in case, spacing or invisible characters.
+- Two names are the same if they differ only in case, spacing or invisible characters. README.md lists the spaces and the invisible characters.
 - A retired rule leaves the book that day, for good, and keeps its history. It can't be retired while it has a waiting proposal, or a trial today or later.
 - How a trial is going counts each housemate once, by their latest note.
 - "In place of" is the last wording to have been made permanent, or else the original if it had been written in. That's as of today for a waiting proposal, as of its own days for a trial, and as of the day it was settled for one that never ran.

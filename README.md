@@ -11,6 +11,13 @@ The morning mail goes at 08:00 in the house's time zone, to everyone who has a w
 
 To check a change, run `stet prove --thorough` and `stet test --thorough --scripts`. The tests and `--watch` need Node 22.15 or later, and a few tests need Chromium.
 
+## Characters that nobody can see
+Names are compared without these, and text that has nothing else is blank.
+- **Spaces** are U+0009 to U+000D, U+0020, U+0085, U+00A0, U+1680, U+2000 to U+200A, U+2028, U+2029, U+202F, U+205F, U+2800 and U+3000. In a name, a run of them counts as one space, or as none at either end.
+- **Invisible characters** are U+00AD, U+034F, U+061C, U+115F, U+1160, U+17B4, U+17B5, U+180B to U+180F, U+200B to U+200F, U+202A to U+202E, U+2060 to U+206F, U+3164, U+FE00 to U+FE0F, U+FEFF, U+FFA0, U+FFF0 to U+FFFC, U+1BCA0 to U+1BCA3, U+1D173 to U+1D17A and U+E0000 to U+E0FFF. They count as nothing.
+
+A font may hide other characters, and those count as they would if they showed. Whatever an earlier build saved stays as it was.
+
 ## What's proved
 About a rule's wording, for any trials and any day (src/promises.stet and src/timeline.stet):
 - No two trials of a rule cover the same day, and a trial is only refused for overlapping if it really would.
@@ -30,7 +37,7 @@ About every change that the server saves, by any route (src/state.stet, src/guar
 - Only housemates propose, back proposals and leave notes, and only in their own names. Only its author rewords or withdraws a proposal, or deletes a note.
 - Nobody backs their own proposal. Changing a proposal clears its backers, and nothing else takes away another person's backing.
 - Proposing, withdrawing, declining and deciding are dated that day, and are in the name of whoever did them.
-- No rule is given another's name, unless that one is retired, and no name or wording is made blank. Telling which names are the same and which characters are invisible is only tested, and REVIEWS.md has a character that gets past both.
+- No rule is given another's name, unless that one is retired, and no name or wording is made blank. Telling which names are the same and which characters are invisible is only tested.
 - Notes change only on their trial's days.
 - Nobody makes more than 50 proposals in a day, or adds a note beyond their 300th on a trial.
 - Only a person themselves marks their news as read, or turns their mail off or on. Once it's recorded that an item was read or mailed, or that a date has had its mail, that's never erased.

@@ -13,16 +13,27 @@ pub fn is_within(text: Str, max_chars: Int) -> Bool {
   not unicode.trim(text).is_empty() and text.char_count() <= max_chars
 }
 
+// ## Characters that nobody can see
+// README.md lists them. Unicode doesn't call the blank braille pattern a space, nor the marks for
+// annotations and embedded objects ignorable, but that's how they show.
+
+const blank_braille = '\u{2800}'
+
+fn is_invisible(char: Char) -> Bool {
+  unicode.is_default_ignorable(char) or char is '\u{fff9}'..='\u{fffc}'
+}
+
 // Whether there's nothing to see in it.
 pub fn is_blank(text: Str) -> Bool {
-  text.chars.all(char => char.is_space() or unicode.is_default_ignorable(char))
+  text.chars.all(char => char.is_space() or char == blank_braille or is_invisible(char))
+}
+
+fn as_seen(text: Str) -> Text {
+  unicode.split_where(text, is_invisible).join("").replace("{blank_braille}", " ")
 }
 
 // Names that read the same have the same key, whatever their case, spacing and unseen characters.
-pub fn name_key(name: Str) -> Text {
-  seen = unicode.split_where(name, unicode.is_default_ignorable).join("")
-  unicode.name_key(unicode.words(seen).join(" "))
-}
+pub fn name_key(name: Str) -> Text { unicode.name_key(unicode.words(as_seen(name)).join(" ")) }
 
 test "each limit counts characters, and allows its last" {
   (extra, fits) = each((0, true), (1, false))

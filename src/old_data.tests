@@ -16,6 +16,7 @@ import ./more_days { listed }
 import ./morning_mail { outline, received }
 import ./news { jump_to }
 import ./people { id_of }
+import ./proposals { proposed }
 import ./reset
 import ./roles { Role }
 import ./rows { Heading, House, Mark, Note, NoteIndexes, Proposal, ProposalIndexes, Rule, Terms }
@@ -23,7 +24,7 @@ import ./rules
 import ./state
 import ./timeline { Original, Timeline, march, tried }
 import ./trial { Decision, Trial }
-import ./trials
+import ./trials { started }
 
 const unseen = "\u{200b}"
 
@@ -265,6 +266,41 @@ test "a saved name stays through a new role, a new topic or being saved again" w
     for (id, title, _) in old_rules {
       if id == "3" { continue }  // Its name is blank, so a form has to fill that in.
       (was, now) = (Heading { title, topic: :kitchen }, Heading { title, topic: :other })
+      expect sam.send(Server.rules.rename(id, Edit.of(was, now))) == now
+    }
+  })
+}
+
+test "every page opens on such names, and their rules are tried and renamed"
+    with scenarios, test_tabs {
+  play_on_odd_names(() => {
+    (sam, tess, bo) = (signed_in("sam"), signed_in("tess"), signed_in("bo"))
+    tab = tess.open_tab("/")
+    expect tab.texts(css(".rule h3")).sorted() == old_rules.map(it => Text(it.1)).sorted()
+    for (id, title, _) in old_rules {
+      trial_id = started(tess, proposed(bo, id, "Before bed."), 1)
+      for address in ["/rules/{id}", "/trials/{trial_id}"] {
+        tab.visit(address)
+        expect tab.texts(css("h1")) == [title]
+      }
+
+      expect tab.has_text(css("main"), "Ann\u{2800} proposed this")
+    }
+
+    for heading in ["Trials", "News", "History"] {
+      tab.visit("/{heading.lower_ascii()}")
+      expect tab.texts(css("h1")) == [heading]
+    }
+
+    tab.visit("/house")
+    expect old_people.all(((_, name, _)) => tab.has_text(css(".list"), name))
+    tab.visit("/account")
+    expect tab.value("Your name") == "\u{202e}maS"
+
+    expect tess.send(Server.account.rename(Edit.of("\u{202e}maS", "Tess"))) == "Tess"
+    expect bo.send(Server.account.rename(Edit.of("Ann\u{2800}", "Bo"))) == "Bo"
+    for (id, title, _) in old_rules {
+      (was, now) = (Heading { title, topic: :kitchen }, Heading { title: id, topic: :kitchen })
       expect sam.send(Server.rules.rename(id, Edit.of(was, now))) == now
     }
   })
