@@ -150,3 +150,48 @@ test "each call refuses invisible text with its message for a space" with scenar
     }
   })
 }
+
+// ## Names that are written backward
+
+const hidden = "Remove the hidden characters from this name."
+
+test "each call refuses a name with a direction control, and takes other text that has one"
+    with scenarios {
+  play(() => {
+    sam = signed_in("steward")
+    rule_id = add_quiet_hours(sam)
+    trial_id = started(sam, proposed(sam, rule_id, "Hush."), 1)
+    waiting_id = proposed(sam, rule_id, "Hum.", length: 14).value.id
+    (name, pattern) = requests[each(0..requests.size)]
+    body =
+      pattern.replace("RULE", rule_id).replace("TRIAL", trial_id).replace("WAITING", waiting_id)
+    for_space = sam.post("/_calls/{name}", body.replace("$", " ")).text_at("message")
+    expect sam.post("/_calls/{name}", body.replace("$", "\u{202e}")).text_at("message") == for_space
+    if for_space == no_name or for_space == no_title {
+      for control in "\u{202a}\u{202b}\u{202c}\u{202d}\u{202e}\u{2066}\u{2067}\u{2068}\u{2069}".chars {
+        for text in ["{control}nnA", "sehsiD{control}"] {
+          reply = sam.post("/_calls/{name}", body.replace("$", text))
+          expect (reply.status(), reply.text_at("message")) == (400, hidden)
+        }
+      }
+    } else {
+      expect sam.post("/_calls/{name}", body.replace("$", "\u{202e}nnA")).status() == 200
+    }
+  })
+}
+
+test "each form for a person's or a rule's name says to remove the hidden characters"
+    with scenarios, test_tabs {
+  play(() => {
+    tab = lived_in().sam.open_tab("/")
+    for form in forms {
+      (label, _) = form.fields.first_where(it => it.1 == no_name or it.1 == no_title) else continue
+      tab.visit(form.address)
+      for step in form.steps { tab.click(step) }
+      for (other, _) in form.fields { tab.type(other, "Pets") }
+      tab.type(label, "\u{202e}sehsiD")
+      tab.click(form.button)
+      expect tab.texts(css(".field-error, .form-error")) == [hidden]
+    }
+  })
+}

@@ -33,6 +33,13 @@ test "an unseen character doesn't hide that a name is taken" with scenarios {
   })
 }
 
+test "a name in Hebrew or Arabic is saved as it's typed" with scenarios {
+  play(() => {
+    name = each("דנה", "ليلى")
+    expect moved_in("Bo").send(Server.account.rename(Edit.of("Bo", name))) == name
+  })
+}
+
 fn everyone(steward: TestClient) -> List<Text> {
   steward.send(Server.people.list()).map(person => person.name)
 }
