@@ -28,6 +28,13 @@ pub fn is_blank(text: Str) -> Bool {
   text.chars.all(char => char.is_space() or char == blank_braille or is_invisible(char))
 }
 
+// These are invisible too, and can make the letters after them show in another order.
+pub fn is_direction_control(char: Char) -> Bool {
+  char is '\u{202a}'..='\u{202e}' | '\u{2066}'..='\u{2069}'
+}
+
+pub fn has_direction_control(text: Str) -> Bool { text.chars.any(is_direction_control) }
+
 fn as_seen(text: Str) -> Text {
   unicode.split_where(text, is_invisible).join("").replace("{blank_braille}", " ")
 }

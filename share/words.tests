@@ -12,6 +12,8 @@ const invisibles: [(Int, Int)] = [
   (0x1d173, 0x1d17a), (0xe0000, 0xe0fff),
 ]
 
+const direction_controls: [(Int, Int)] = [(0x202a, 0x202e), (0x2066, 0x2069)]
+
 fn is_in(ranges: [(Int, Int)], code: Int) -> Bool {
   ranges.any(((first, last)) => first <= code <= last)
 }
@@ -22,11 +24,12 @@ fn chars_in(ranges: [(Int, Int)]) -> List<Char> {
     .filter_map(code => Char.of(code))
 }
 
-test "a character is blank just if it's listed" {
+test "a character is blank, or a direction control, just if it's listed" {
   set_time_limit(2m)
   for code in 0..=0x10ffff {
     char = Char.of(code) else continue
     expect (code, is_blank("{char}")) == (code, is_in(spaces, code) or is_in(invisibles, code))
+    expect (code, has_direction_control("a{char}")) == (code, is_in(direction_controls, code))
   }
 }
 

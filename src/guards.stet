@@ -2,7 +2,7 @@
 // a change, and look only at the rows that it touched.
 import time
 import server/saved_state { Tx }
-import ../share/words { is_blank, name_key }
+import ../share/words { has_direction_control, is_blank, name_key }
 import ./changes
 import ./roles { Role, was_let_in }
 import ./rows { Proposal }
@@ -264,6 +264,19 @@ pub fn nothing_blank(before: State, after: State) -> Bool {
 fn is_filled_in(old_text: Str?, new_text: Str?) -> Bool {
   text = new_text else return true
   old_text == text or not is_blank(text)
+}
+
+// Such a name that an earlier build saved may stay too.
+pub fn names_read_as_typed(before: State, after: State) -> Bool {
+  after.names.all_changes(before.names, (_, was, now) => reads_as_typed(was, now))
+    and after.book.all_changes(before.book, (_, was, now) => {
+      reads_as_typed(was?.heading.title, now?.heading.title)
+    })
+}
+
+fn reads_as_typed(old_name: Str?, new_name: Str?) -> Bool {
+  name = new_name else return true
+  old_name == name or not has_direction_control(name)
 }
 
 // ## How much one person adds

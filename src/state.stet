@@ -179,6 +179,12 @@ pub State is saved_state.Stored {
       tx.keeps_rule("no new name or wording is blank", guards.nothing_blank(before, after))
     proved require nothing_blank
 
+    names_read_as_typed = tx.keeps_rule(
+      "no new name of a person or a rule has a direction control",
+      guards.names_read_as_typed(before, after),
+    )
+    proved require names_read_as_typed
+
     no_flood = tx.keeps_rule(
       "nobody floods the house with proposals or notes",
       guards.no_flood(before, after),

@@ -361,6 +361,14 @@ test "no new name or wording is blank" {
   expect broken_by("ann", day: 3, db => db.proposals.put(each("b", "c"), by_ann(text))) == broken
 }
 
+test "no new name of a person or a rule has a direction control" {
+  (name, broken) =
+    each(("nnA", ""), ("\u{202e}nnA", "no new name of a person or a rule has a direction control"))
+  expect broken_by("ann", db => db.names.put("ann", name)) == broken
+  expect broken_by("ann", db => db.book.put("more", rule_with(Timeline {}, name))) == broken
+  expect broken_by("sam", db => db.book.put("quiet", rule_with(sample(), name))) == broken
+}
+
 test "nobody floods the house with proposals or notes" {
   (extra, broken) = each((0, ""), (1, "nobody floods the house with proposals or notes"))
   made_today = Proposal { ..by_ann("c"), made_on: march(5) }
