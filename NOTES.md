@@ -13,6 +13,7 @@ The owner's earlier answers are under "Settled by the owner", below.
 - A **steward** is a housemate who also writes rules into the book, renames and retires them, starts or declines proposals, decides trials and gives them more days, sets up the house, and lets people in. Only stewards see email addresses.
 - On House, a steward can read everyone's whole address, at any width from 320 pixels and with no scrolling sideways. Every steward's row says "Steward", even beside "Invited" or "Closed".
 - Nobody proposes, backs or leaves a note in someone else's name. Nobody in the house is given a name that another has.
+- No new name passes for another by an unseen character that README.md lists, except as open question 1 says.
 - Nobody backs their own proposal, or takes back someone else's backing. Changing a proposal clears its backers.
 - Only its author can reword or withdraw a proposal, or delete a note.
 
@@ -54,7 +55,8 @@ The owner's earlier answers are under "Settled by the owner", below.
 - A rule that a steward writes into the book applies from that day. After that, only a trial changes its wording.
 - A housemate can propose a whole new rule. If its trial lapses, there's no such rule again.
 - If an earlier build gave two rules one name, no new rule can have it until one is renamed or retired.
-- A name that's already saved stays, even if it has a namesake. It's left alone by a new topic, a second invitation, a new role for someone in the house, and saving it unchanged.
+- A new or changed name, for a person or a rule, is refused if it has a direction control, with "Remove the hidden characters from this name." One that's blank has the message for that.
+- A name that's already saved stays, even if it has a namesake or a direction control. It's left alone by a new topic, a second invitation, a new role for someone in the house, and saving it unchanged. If a newcomer's needs a number when they're let in, it loses its direction controls.
 - A rule's name and topic are labels, so renaming it shows on every date.
 - Two names are the same if they differ only in case, spacing or invisible characters. README.md lists the spaces and the invisible characters.
 - A retired rule leaves the book that day, for good, and keeps its history. It can't be retired while it has a waiting proposal, or a trial today or later.

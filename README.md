@@ -15,6 +15,7 @@ To check a change, run `stet prove --thorough` and `stet test --thorough --scrip
 Names are compared without these, and text that has nothing else is blank.
 - **Spaces** are U+0009 to U+000D, U+0020, U+0085, U+00A0, U+1680, U+2000 to U+200A, U+2028, U+2029, U+202F, U+205F, U+2800 and U+3000. In a name, a run of them counts as one space, or as none at either end.
 - **Invisible characters** are U+00AD, U+034F, U+061C, U+115F, U+1160, U+17B4, U+17B5, U+180B to U+180F, U+200B to U+200F, U+202A to U+202E, U+2060 to U+206F, U+3164, U+FE00 to U+FE0F, U+FEFF, U+FFA0, U+FFF0 to U+FFFC, U+1BCA0 to U+1BCA3, U+1D173 to U+1D17A and U+E0000 to U+E0FFF. They count as nothing.
+- **Direction controls** are the invisible U+202A to U+202E and U+2066 to U+2069, which can make a name read backward. A person's or a rule's new name can't have one.
 
 A font may hide other characters, and those count as they would if they showed. Whatever an earlier build saved stays as it was.
 

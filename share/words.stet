@@ -29,11 +29,22 @@ pub fn is_blank(text: Str) -> Bool {
 }
 
 // These are invisible too, and can make the letters after them show in another order.
-pub fn is_direction_control(char: Char) -> Bool {
+fn is_direction_control(char: Char) -> Bool {
   char is '\u{202a}'..='\u{202e}' | '\u{2066}'..='\u{2069}'
 }
 
 pub fn has_direction_control(text: Str) -> Bool { text.chars.any(is_direction_control) }
+
+pub fn without_direction_controls(text: Str) -> Text {
+  claim not has_direction_control(result)
+
+  var kept = ""
+  for char in text.chars {
+    if not is_direction_control(char) { kept.push_char(char) }
+  }
+
+  kept
+}
 
 fn as_seen(text: Str) -> Text {
   unicode.split_where(text, is_invisible).join("").replace("{blank_braille}", " ")

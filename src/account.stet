@@ -24,7 +24,7 @@ export query me(user: User, db: State) -> Me {
 export mutation rename(user: User, edit db: State, edit tx: Tx, name: Edit<UserName>) -> UserName {
   wanted = name.over(names.of(db, user.id))
   blanks.refuse(wanted, :user_name, "name")
-  names.give(edit db, tx, user.id, wanted)
+  names.choose(edit db, tx, user.id, wanted)
 }
 
 export mutation set_morning_mail(user: User, edit db: State, is_on: Bool) {
@@ -45,6 +45,7 @@ export mutation join(
   safe to repeat
 
   blanks.refuse(name, :user_name, "name")
+  blanks.refuse_direction_controls(name, "name")
   if not anyone_may_join { fail calls.forbidden("You need an invitation to join.") }
   account_mail.check_can_send()
   backend.sign_up_with_code(edit session, email, password, code, database, (draft, user) => {

@@ -15,3 +15,11 @@ pub table Kind | message: Str {
 pub fn refuse(text: Str, kind: Kind, field: Str) {
   if words.is_blank(text) { fail calls.invalid(kind.message, field: field) }
 }
+
+// For a person's or a rule's name that's new or changed, which could otherwise be written backward
+// to read as another. Call `refuse` first, so that a blank name has its own message.
+pub fn refuse_direction_controls(name: Str, field: Str) {
+  if words.has_direction_control(name) {
+    fail calls.invalid("Remove the hidden characters from this name.", field: field)
+  }
+}

@@ -1,7 +1,8 @@
 // The page shows people only by name, so no two in the house may have the same one.
 import server/backend { Staff, Tx }
 import server/members
-import ../share/words { UserName, is_blank, name_key }
+import ../share/words { UserName, has_direction_control, is_blank, name_key }
+import ./blanks
 import ./roles { Role, was_let_in }
 import ./state { database, State }
 
@@ -9,10 +10,12 @@ pub fn of(db: State, id: Str) -> UserName {
   db.names.get(id) else panic("every account is given a name")
 }
 
-// Saves the name, with a number if it's taken, and returns it. One that isn't changed stays as it
-// is, since an earlier build may have let in a namesake.
-pub fn give(edit db: State, tx: Tx, id: Str, wanted: UserName) -> UserName {
-  if db.names.get(id) == wanted { wanted } else { save_apart(edit db, tx, id, wanted) }
+// Gives a name that someone has typed. One that isn't changed stays as it is, even if an earlier
+// build let through a namesake or a direction control.
+pub fn choose(edit db: State, tx: Tx, id: Str, wanted: UserName) -> UserName {
+  if db.names.get(id) == wanted { return wanted }
+  blanks.refuse_direction_controls(wanted, "name")
+  give(edit db, tx, id, wanted)
 }
 
 // Two names can also come to clash by someone's being let in. `State.rules` can't tell that from
@@ -24,7 +27,7 @@ pub fn set_role(edit db: State, edit tx: Tx, staff: Staff, id: Str, role: Role) 
 
   was_newcomer = not was_let_in(tx, id)
   members.set_role(edit tx, id, role.rank(), members.as_staff(staff), database)
-  if was_newcomer { _ = save_apart(edit db, tx, id, of(db, id)) }
+  if was_newcomer { _ = give(edit db, tx, id, of(db, id)) }
 }
 
 spec fn is_free(db: State, tx: Tx, id: Str, name: Str) -> Bool {
@@ -35,8 +38,9 @@ spec fn is_free(db: State, tx: Tx, id: Str, name: Str) -> Bool {
   }
 }
 
+// Saves the name, with a number if it's taken, and returns it.
 // A newcomer keeps whatever they ask for, or they could find out who lives here.
-fn save_apart(edit db: State, tx: Tx, id: Str, wanted: UserName) -> UserName {
+pub fn give(edit db: State, tx: Tx, id: Str, wanted: UserName) -> UserName {
   claim db.names.row(id) == result
   claim if was_let_in(tx, id) { is_free(db, tx, id, result) }
 
@@ -57,7 +61,7 @@ fn keys_of_others(db: State, tx: Tx, id: Str) -> Set<Text> {
 }
 
 fn first_free(wanted: UserName, taken: Set<Text>) -> UserName {
-  claim result == wanted or not is_blank(result)
+  claim result == wanted or not (is_blank(result) or has_direction_control(result))
   claim not taken.has(name_key(result))
 
   var name = wanted, number = 1
@@ -69,10 +73,11 @@ fn first_free(wanted: UserName, taken: Set<Text>) -> UserName {
   name
 }
 
-// This shortens a name that has no room for its number.
+// This shortens a name that has no room for its number. One that an earlier build saved may have
+// direction controls, which could move the number, so they're dropped.
 fn numbered(name: UserName, number: Int) -> UserName {
-  claim not is_blank(result)
+  claim not (is_blank(result) or has_direction_control(result))
 
   suffix = " ({number})"
-  "{name.first_chars(100 - suffix.size)}{suffix}"
+  "{words.without_direction_controls(name.first_chars(100 - suffix.size))}{suffix}"
 }

@@ -201,6 +201,13 @@ const old_people: [(Str, Str, Role)] = [
   ("di", "Cy", :housemate),
 ]
 
+// Each waits to be let in, and is then called by the last of these.
+const old_newcomers: [(Str, Str, Str)] = [
+  ("ed", "\u{202e}dE", "\u{202e}dE"),
+  ("flo", "\u{202d}Ann", "Ann (2)"),
+  ("gus", "Sam\u{fffc}", "Sam\u{fffc} (2)"),
+]
+
 // Each has its id, its name and its wording.
 const old_rules: [(Str, Str, Str)] = [
   ("1", "Dishes", "Within a day."),
@@ -217,6 +224,22 @@ fn add_odd_names(edit db: LaxState, edit tx: saved_state.Tx, password: members.P
     members.set_role(edit tx, id, role.rank(), members.allowed_by_app(), lax_database)
     db.names.insert(id, name)
   }
+
+  for (login, name, _) in old_newcomers {
+    id = members.add_account(edit tx, "{login}@example.com", password, lax_database).id
+    db.names.insert(id, name)
+  }
+
+  invited =
+    password_reset.invite(edit tx, "hal@example.com", members.allowed_by_app(), lax_database)
+  members.set_role(
+    edit tx,
+    invited.id,
+    Role.housemate.rank(),
+    members.allowed_by_app(),
+    lax_database,
+  )
+  db.names.insert(invited.id, "\u{202e}Ann")
 
   for (id, title, wording) in old_rules {
     timeline = Timeline { original: Original { wording, since: march(1) } }
@@ -245,11 +268,11 @@ fn play_on_odd_names(scene: fn()) {
   scenarios.run(main_on_odd_names, settings: settings, scene)
 }
 
-test "a saved name stays through a new role, a new topic or being saved again" with scenarios {
+test "a saved name stays through a new role or topic, or being saved again" with scenarios {
   play_on_odd_names(() => {
     sam = signed_in("sam")
     before = sam.send(Server.people.list())
-    for person in before.filter(it => it.may_change) {
+    for person in before.filter(it => it.may_change and it.role is not :newcomer) {
       for role in [Role.steward, Role.housemate] {
         sam.send(Server.people.set_role(person.id, role))
       }
@@ -257,6 +280,7 @@ test "a saved name stays through a new role, a new topic or being saved again" w
       for is_closed in [true, false] { sam.send(Server.people.set_disabled(person.id, is_closed)) }
     }
 
+    sam.send(Server.people.invite("\u{202e}Ann", "hal@example.com"))
     for (login, name, _) in old_people {
       expect signed_in(login).send(Server.account.rename(Edit.of(name, name))) == name
     }
@@ -268,6 +292,19 @@ test "a saved name stays through a new role, a new topic or being saved again" w
       (was, now) = (Heading { title, topic: :kitchen }, Heading { title, topic: :other })
       expect sam.send(Server.rules.rename(id, Edit.of(was, now))) == now
     }
+  })
+}
+
+test "a newcomer with such a name can be let in, but nobody can change to one" with scenarios {
+  play_on_odd_names(() => {
+    sam = signed_in("sam")
+    for (login, name, name_inside) in old_newcomers {
+      sam.send(Server.people.set_role(id_of(sam, name), :housemate))
+      expect signed_in(login).send(Server.account.me()).name == name_inside
+    }
+
+    renaming = Server.account.rename(Edit.of("\u{202e}maS", "\u{202e}nnA"))
+    expect signed_in("tess").send(renaming) fails e and e.message.contains("hidden characters")
   })
 }
 

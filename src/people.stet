@@ -65,7 +65,7 @@ Invitation is backend.Change {
     blanks.refuse(@name, :user_name, "name")
     member = password_reset.invite(edit tx, @email, members.as_staff(staff), database)
     is_new = not db.names.has(member.id)  // Every account is given a name as it's made.
-    _ = names.give(edit db, tx, member.id, @name)
+    _ = names.choose(edit db, tx, member.id, @name)
     if is_new {
       names.set_role(edit db, edit tx, staff, member.id, :housemate)
     }

@@ -68,12 +68,14 @@ export mutation propose_rule(
   claim succeeds
     == (user.role >= Role.housemate.rank()
       and not (words.is_blank(heading.title) or words.is_blank(terms.wording))
+      and not words.has_direction_control(heading.title)
       and rules.is_available(old db, heading.title, today)
       and 0 <= (terms.wished_day else today).day_number() - today.day_number() <= 365
       and (old db).proposals.count_by(it => it.author_and_day, (user.id, today)) < 50)
 
   me = access.housemate(user)
   blanks.refuse(heading.title, :title, "heading.title")
+  blanks.refuse_direction_controls(heading.title, "heading.title")
   if rules.id_to_reuse(db, me, heading.title, db.today(tx.now)) is some(rule_id) {
     // That rule has no wording, so any is a change.
     prove db.book.row(rule_id) is some(rule)

@@ -25,6 +25,7 @@ export mutation add(
   claim succeeds
     == (user.role >= Role.steward.rank()
       and not (words.is_blank(heading.title) or words.is_blank(wording))
+      and not words.has_direction_control(heading.title)
       and is_available(old db, heading.title, day))
   claim if succeeds {
     db.book.row(result) is some(saved)
@@ -34,6 +35,7 @@ export mutation add(
 
   (me, today) = (access.steward(user), db.today(tx.now))
   blanks.refuse(heading.title, :title, "heading.title")
+  blanks.refuse_direction_controls(heading.title, "heading.title")
   blanks.refuse(wording, :wording, "wording")
   var original = Original { wording, since: today }
   if id_to_reuse(db, me, heading.title, today) is some(id) {
@@ -56,7 +58,11 @@ export mutation rename(user: User, edit db: State, id: Text, change: Edit<Headin
   rule = access.rule(db, me, id)
   heading = change.over(rule.heading)
   blanks.refuse(heading.title, :title, "change.title")
-  if heading.title != rule.heading.title { check_title_is_free(db, me, id, heading.title) }
+  if heading.title != rule.heading.title {
+    blanks.refuse_direction_controls(heading.title, "change.title")
+    check_title_is_free(db, me, id, heading.title)
+  }
+
   db.book.put(id, Rule { ..rule, heading })
   heading
 }
