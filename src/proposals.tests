@@ -5,6 +5,7 @@ import ./account { signed_in }
 import ./cards
 import ./household { lived_in }
 import ./main { play, skip_days }
+import ./news { write_in }
 import ./notes { open_dishes_trial }
 import ./people { moved_in }
 import ./rules { add_quiet_hours }
@@ -63,6 +64,18 @@ test "a proposal or a rewording has to differ from the wording that was last kep
     expect proposed(sam, quiet, "Hush.") fails e and e.message.contains("already says")
     going_back = proposed(sam, quiet, "Quiet after 11.")
     expect reworded(sam, going_back, "Hush.") fails e and e.message.contains("already says")
+  })
+}
+
+test "an unseen character doesn't make the standing wording a change, though a small letter does"
+    with scenarios {
+  play(() => {
+    (sam, unchanged) = (signed_in("steward"), "Within a day.{each("\u{200b}", "\u{2800}")}")
+    dishes = write_in(sam, "Dishes", "Within a day.")
+    no_change = "That's what the rule already says. Change the wording first."
+    expect proposed(sam, dishes, unchanged) fails e and e.message == no_change
+    offer = proposed(sam, dishes, "within a day.")
+    expect reworded(sam, offer, unchanged) fails e and e.message == no_change
   })
 }
 
