@@ -53,6 +53,11 @@ fn as_seen(text: Str) -> Text {
 // Names that read the same have the same key, whatever their case, spacing and unseen characters.
 pub fn name_key(name: Str) -> Text { unicode.name_key(unicode.words(as_seen(name)).join(" ")) }
 
+// Case counts in a wording, and so does the spacing inside it.
+pub fn is_same_wording(one: Str, other: Str) -> Bool {
+  unicode.trim(as_seen(one)) == unicode.trim(as_seen(other))
+}
+
 test "each limit counts characters, and allows its last" {
   (extra, fits) = each((0, true), (1, false))
   expect (UserName.of("é".repeat(100 + extra)) is not none) == fits

@@ -43,3 +43,17 @@ test "in a name, each listed space is a space, and each invisible character is n
     expect name_key("{it}Ma{it}ry {it} Zoe{it}\u{308}{it}") == name_key("Mary Zoë")
   }
 }
+
+test "wordings are the same if they differ only by invisible characters, or spaces at their ends" {
+  for it in chars_in(spaces) {
+    expect is_same_wording("{it}\u{200b}{it}Before bed.{it}\u{fffc}", "Before bed.")
+    expect not is_same_wording("Before {it}bed.", "Before bed.")
+  }
+
+  for it in chars_in(invisibles) {
+    expect is_same_wording("Before bed.", "{it} Be{it}fore {it}bed. {it}")
+  }
+
+  expect is_same_wording("Before\u{2800}bed.", "Before bed.")
+  expect not is_same_wording(each("before bed.", "Before bed", "Beforebed.", ""), "Before bed.")
+}

@@ -2,7 +2,7 @@
 // a change, and look only at the rows that it touched.
 import time
 import server/saved_state { Tx }
-import ../share/words { has_direction_control, is_blank, name_key }
+import ../share/words { has_direction_control, is_blank, is_same_wording, name_key }
 import ./changes
 import ./roles { Role, was_let_in }
 import ./rows { Proposal }
@@ -156,6 +156,18 @@ pub fn no_self_backing(before: State, after: State) -> Bool {
     proposal => proposal.backer_ids.has(proposal.author_id),
     is_backed_by_author => not is_backed_by_author,
   )
+}
+
+// A proposal that's left alone may come to have the standing wording, when another is kept.
+pub fn proposes_change(before: State, after: State, tx: Tx) -> Bool {
+  today = before.today(tx.now)
+  after.proposals.all_changes(before.proposals, (_, old_proposal, new_proposal) => {
+    now = new_proposal else return true
+    if old_proposal?.terms == now.terms { return true }
+    rule = before.book.get(now.rule_id) else return true
+    standing = rule.timeline.standing_wording(today) else return true
+    not is_same_wording(now.terms.wording, standing)
+  })
 }
 
 pub fn as_proposed(before: State, after: State) -> Bool {

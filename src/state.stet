@@ -149,6 +149,12 @@ pub State is saved_state.Stored {
       tx.keeps_rule("nobody backs their own proposal", guards.no_self_backing(before, after))
     proved require no_self_backing
 
+    proposes_change = tx.keeps_rule(
+      "no proposal is made or changed to say what its rule already says",
+      guards.proposes_change(before, after, tx),
+    )
+    proved require proposes_change
+
     as_proposed =
       tx.keeps_rule("a trial tries just what was proposed", guards.as_proposed(before, after))
     proved require as_proposed

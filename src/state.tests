@@ -249,6 +249,12 @@ test "nobody backs their own proposal" {
     == "nobody backs their own proposal"
 }
 
+test "no proposal is made or changed to say what its rule already says" {
+  rule = "no proposal is made or changed to say what its rule already says"
+  (wording, broken) = each(("O", ""), ("a", ""), ("o", rule), (" o\u{200b}", rule))
+  expect broken_by("ann", day: 3, db => db.proposals.put(each("b", "c"), by_ann(wording))) == broken
+}
+
 fn broken_by_starting(started: Trial, status: rows.Status = :started) -> Text {
   broken_by("sam", db => {
     _ = db.book.update("quiet", rule => rule.timeline.trials.push(started))
