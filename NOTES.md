@@ -62,6 +62,7 @@ The owner's earlier answers are under "Settled by the owner", below.
 - A retired rule leaves the book that day, for good, and keeps its history. It can't be retired while it has a waiting proposal, or a trial today or later.
 - How a trial is going counts each housemate once, by their latest note.
 - "In place of" is the last wording to have been made permanent, or else the original if it had been written in. That's as of today for a waiting proposal, as of its own days for a trial, and as of the day it was settled for one that never ran.
+- Two wordings are the same if they differ only by invisible characters, or by spaces at their ends. Case counts, and so does the spacing inside them, where U+2800 is a plain space.
 - A proposal has to differ from the rule's standing wording when it's made or changed. It may repeat an earlier proposal, and the form then says what became of that.
 - A rule's name has up to 60 characters, its wording 600, and a note or a reason 1,000.
 - A name, a wording or a note can't be blank, which is to have only spaces and invisible characters. One that was saved earlier stays, but a form that edits it has to fill it in. A blank reason is shown as none.

@@ -1,7 +1,6 @@
 // Proposing new wording, and what can happen to a proposal while it waits.
 import calls { Edit, Seen }
 import time { Date }
-import unicode
 import server/backend { Now, Tx, User }
 import ../share/days
 import ../share/words { Remark }
@@ -110,7 +109,7 @@ export mutation reword(
 
 fn check_terms(terms: Terms, timeline: Timeline, today: Date) {
   if timeline.retired_on is not none { fail refusals.explain(:retired, today) }
-  if unicode.trim(terms.wording) == unicode.trim(timeline.standing_wording(today) else "") {
+  if timeline.already_says(terms.wording, today) {
     fail calls.invalid("That's what the rule already says. Change the wording first.")
   }
 

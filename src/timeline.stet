@@ -2,7 +2,7 @@
 // reads a clock, and no job has to run at midnight for an old wording to return.
 import time { Date }
 import ../share/days { Length }
-import ../share/words { Wording }
+import ../share/words { Wording, is_same_wording }
 import ./changes
 import ./trial { Decision, Extension, Trial }
 
@@ -102,6 +102,10 @@ pub fn Timeline.standing_wording(self, day: Date, without_id: Str = "") -> Wordi
 
 spec fn was_kept_by(trial: Trial, day: Date) -> Bool {
   trial.decision is some(decision) and decision.verdict == :kept and decision.day <= day
+}
+
+pub fn Timeline.already_says(self, wording: Str, today: Date) -> Bool {
+  @standing_wording(today) is some(standing) and is_same_wording(wording, standing)
 }
 
 pub fn Timeline.is_retired_by(self, day: Date) -> Bool {
