@@ -3,11 +3,13 @@ import server/scenarios { TestClient, kill, move_clock }
 import ./account { signed_in }
 import ./house { move_to }
 import ./main { play, skip_days }
+import ./news { write_in }
 import ./people { invited, moved_in }
 import ./proposals { proposed, reworded }
 import ./rules { add_quiet_hours }
 import ./timeline { march }
 import ./book
+import ./cards
 
 // Starts the trial on this day of March, and returns its id.
 pub fn started(steward: TestClient, offer: Seen<Offer>, day: Int) -> Text {
@@ -134,6 +136,49 @@ test "only a steward starts or decides a trial, and not on a day that has passed
     for verdict in Verdict.all {
       expect ann.send(Server.trials.decide(id, verdict, "")) fails e and e.kind is :forbidden
     }
+  })
+}
+
+test "a proposal can't be started while its wording stands, but one that's booked is left alone"
+    with scenarios {
+  play(() => {
+    (sam, (tess, _)) = (signed_in("steward"), invited("Tess", :steward))
+    dishes = write_in(sam, "Dishes", "Within a day.")
+    anns = started(sam, proposed(moved_in("Ann"), dishes, "Before bed."), 1)
+    bos = proposed(moved_in("Bo"), dishes, each("Before bed.", "Before\u{200b} bed.\u{2800}"))
+    booked = started(sam, proposed(tess, dishes, "Before bed."), 15)
+    if each(true, false) {
+      skip_days(1)
+      sam.send(Server.trials.decide(anns, :kept, ""))
+      for day in [2, 3, 22] {
+        expect started(sam, bos, day) fails e and e.message == "That's what the rule already says."
+      }
+
+      expect sam.send(Server.cards.one(bos.value.id)).card.stage == :waiting
+    } else {
+      skip_days(7)
+      expect sam.send(Server.cards.one(started(sam, bos, 8))).card.stage == :running
+    }
+
+    expect sam.send(Server.cards.one(booked)).card.stage == :booked
+  })
+}
+
+test "if one steward keeps a wording as another books it for tomorrow, it isn't booked"
+    with scenarios {
+  play(() => {
+    (sam, (kim, _)) = (signed_in("steward"), invited("kim", :steward))
+    quiet = add_quiet_hours(sam)
+    (id, again) = (started(sam, proposed(sam, quiet, "Hush."), 1), proposed(kim, quiet, "Hush."))
+    race = [
+      sam.new_call(Server.trials.decide(id, :kept, "")),
+      kim.new_call(Server.trials.start(again, march(2))),
+    ]
+
+    // Until the first is kept, it's in the way. After that, its wording stands.
+    replies = simulate(only: [], () => tasks.map_index(2, i => race[i].send()))
+    expect (replies[0].status(), replies[1].status()) == (200, 400)
+    expect sam.send(Server.cards.one(again.value.id)).card.stage == :waiting
   })
 }
 
