@@ -158,12 +158,12 @@ pub fn no_self_backing(before: State, after: State) -> Bool {
   )
 }
 
-// A proposal that's left alone may come to have the standing wording, when another is kept.
+// One that's waiting or booked may come to have the standing wording, when another is kept.
 pub fn proposes_change(before: State, after: State, tx: Tx) -> Bool {
   today = before.today(tx.now)
   after.proposals.all_changes(before.proposals, (_, old_proposal, new_proposal) => {
     now = new_proposal else return true
-    if old_proposal?.terms == now.terms { return true }
+    if old_proposal?.terms == now.terms and now.status is not :started { return true }
     rule = before.book.get(now.rule_id) else return true
     standing = rule.timeline.standing_wording(today) else return true
     not is_same_wording(now.terms.wording, standing)

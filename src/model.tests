@@ -70,6 +70,11 @@ fn Diary.standing(self, day: Int, without_id: Str = "") -> Text? {
   }
 }
 
+fn Diary.stands(self, wording: Str) -> Bool { @standing(@today).map(as_read) == as_read(wording) }
+
+// A zero-width space is the only invisible character that the diary's people type.
+fn as_read(wording: Str) -> Text { wording.replace("\u{200b}", "").trim() }
+
 fn Diary.wording(self, day: Int) -> Text? {
   if @on_trial(day) is some(offer) { offer.terms.wording } else { @standing(day) }
 }
@@ -146,7 +151,9 @@ fn Diary.propose(edit self, client: TestClient, wording: Str, length: Int) -> Of
   title = "quiet{" ".repeat(@today + 1)}hours"
   if @why_name_is_held() is some(reason) {
     expect proposed_rule(client, title, wording) fails e and e.message.contains(reason)
-    return proposed(client, @rule_id, wording, length).value
+    if not @stands(wording) { return proposed(client, @rule_id, wording, length).value }
+    expect proposed(client, @rule_id, wording) fails e and e.message.contains("already says")
+    return proposed(client, @rule_id, "{wording}?", length).value
   }
 
   offer = proposed_rule(client, title, wording, length).value
@@ -174,13 +181,17 @@ fn Diary.allows(self, idea: Idea, person: Int, act: Act) -> Bool {
   stage = @stage(idea)
   is_running = idea.ending is none and idea.days.has(@today)
   match act {
-    :reword | :withdraw => stage is :waiting and person == idea.author
+    :reword =>
+      stage is :waiting and person == idea.author and not @stands("{idea.offer.terms.wording}!")
+    :withdraw => stage is :waiting and person == idea.author
     :back(_) => stage is :waiting and person != idea.author
     :note(_) => idea.days.has(@today)
     _ if person != steward => false
     :decline => stage is :waiting
-    :start(delay) =>
-      stage is :waiting and delay >= 0 and @days_for(idea, delay).all(day => @on_trial(day) is none)
+    :start(delay) => stage is :waiting
+      and delay >= 0
+      and not @stands(idea.offer.terms.wording)
+      and @days_for(idea, delay).all(day => @on_trial(day) is none)
     :extend(ahead) => is_running
       and idea.days.all(day => day < @today + ahead)
       and idea.days.size + @days_added(idea, ahead).size <= 90
@@ -258,6 +269,16 @@ fn Diary.try_more_days(edit self, client: TestClient, ahead: Int) {
     @record(position, steward, act)
   } else {
     expect send(client, idea.offer, act, @today) fails e and e.kind is :invalid
+  }
+}
+
+// Nor do they often ask to start a proposal whose wording has come to stand.
+fn Diary.try_needless_starts(self, client: TestClient) {
+  for idea in @ideas {
+    if @stage(idea) is :waiting and @stands(idea.offer.terms.wording) {
+      expect send(client, idea.offer, :start(20), @today) fails e
+        and e.message == "That's what the rule already says."
+    }
   }
 }
 
@@ -411,6 +432,14 @@ test "the server agrees with a plain diary" (seed: u32) with scenarios {
       author = dice.below(3)
       offer = diary.propose(clients[author], "Idea {day}", 1 + dice.below(5))
       diary.ideas.push(Idea { offer, author, made_on: day })
+      if day % 2 == 1 {
+        // Someone else has an idea that reads the same as an earlier one.
+        echo = "\u{200b} {diary.ideas[diary.ideas.size - 1 - dice.below(2)].offer.terms.wording}"
+        other = (author + 1) % 3
+        repeat = diary.propose(clients[other], echo, 1 + dice.below(5))
+        diary.ideas.push(Idea { offer: repeat, author: other, made_on: day })
+      }
+
       for _ in 0..50 {
         (person, position) = (dice.below(3), dice.below(diary.ideas.size))
         (idea, act) = (diary.ideas[position], acts[dice.below(acts.size)])
@@ -423,6 +452,7 @@ test "the server agrees with a plain diary" (seed: u32) with scenarios {
         }
       }
 
+      diary.try_needless_starts(clients[steward])
       for _ in 0..dice.below(3) { diary.try_more_days(clients[steward], dice.below(5)) }
       if day >= first_writing_day { diary.try_writing_in(clients[steward]) }
       expect_same_cards(diary, clients[author])

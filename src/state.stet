@@ -150,7 +150,7 @@ pub State is saved_state.Stored {
     proved require no_self_backing
 
     proposes_change = tx.keeps_rule(
-      "no proposal is made or changed to say what its rule already says",
+      "no proposal is made, changed or started with the wording that stands",
       guards.proposes_change(before, after, tx),
     )
     proved require proposes_change

@@ -249,10 +249,25 @@ test "nobody backs their own proposal" {
     == "nobody backs their own proposal"
 }
 
-test "no proposal is made or changed to say what its rule already says" {
-  rule = "no proposal is made or changed to say what its rule already says"
+test "no proposal is made, changed or started with the wording that stands" {
+  rule = "no proposal is made, changed or started with the wording that stands"
   (wording, broken) = each(("O", ""), ("a", ""), ("o", rule), (" o\u{200b}", rule))
   expect broken_by("ann", day: 3, db => db.proposals.put(each("b", "c"), by_ann(wording))) == broken
+
+  // One that has it already can still be backed or declined, but not started.
+  var before = sample_state()
+  before.proposals.put("b", by_ann(wording))
+  for status in [rows.Status.waiting, declined_by("sam", 5), rows.Status.started] {
+    var after = copy before
+    after.proposals.put("b", Proposal { ..by_ann(wording), backer_ids: ["sam"], status })
+    if status is :started {
+      trial = Trial { ..tried(wording, 7, 9), id: "b" }
+      _ = after.book.update("quiet", it => it.timeline.trials.push(trial))
+    }
+
+    var tx = saved_state.fake_tx("sam", march(5).start_of_day(), Role.steward.rank())
+    expect first_broken(before, after, edit tx) == (if status is :started { broken } else { "" })
+  }
 }
 
 fn broken_by_starting(started: Trial, status: rows.Status = :started) -> Text {

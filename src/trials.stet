@@ -57,6 +57,8 @@ spec fn can_start(db: State, offer: Offer, first_day: Date, today: Date) -> Bool
   first = first_day.day_number()
   proposal.status is :waiting
     and proposal.terms == offer.terms
+    and not (rule.timeline.standing_wording(today) is some(standing)
+      and words.is_same_wording(offer.terms.wording, standing))
     and 0 <= first - today.day_number() <= 365
     and first_day.year < 9999
     and every other in rule.timeline.trials {
