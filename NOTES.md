@@ -22,6 +22,7 @@ The owner's earlier answers are under "Settled by the owner", below.
 - After a trial's last day the previous wording applies, unless the trial was made permanent.
 - A rule never has two trials covering the same day, even when they're started at once.
 - Nobody can reword a trial that has begun, move its dates or erase it, except that it can be given more days.
+- No proposal is made, reworded or started with the wording that already stands.
 - A trial tries exactly the wording that was proposed, as the steward saw it. It's first planned for as many days as were proposed.
 - Only a steward gives a trial more days, and only on one of its days, while it has no decision.
 - Giving more days never changes a trial's wording, first day or notes, and the record of it is never changed or erased.
@@ -64,6 +65,7 @@ The owner's earlier answers are under "Settled by the owner", below.
 - "In place of" is the last wording to have been made permanent, or else the original if it had been written in. That's as of today for a waiting proposal, as of its own days for a trial, and as of the day it was settled for one that never ran.
 - Two wordings are the same if they differ only by invisible characters, or by spaces at their ends. Case counts, and so does the spacing inside them, where U+2800 is a plain space.
 - A proposal has to differ from the rule's standing wording when it's made or changed. It may repeat an earlier proposal, and the form then says what became of that.
+- Starting or booking a proposal is refused while its wording is the rule's standing wording, with "That's what the rule already says." That goes by today, whatever the first day. The proposal stays waiting, and a trial that's already booked is left alone.
 - A rule's name has up to 60 characters, its wording 600, and a note or a reason 1,000.
 - A name, a wording or a note can't be blank, which is to have only spaces and invisible characters. One that was saved earlier stays, but a form that edits it has to fill it in. A blank reason is shown as none.
 - People can change their own names, which then show on all that they've written. The first steward is called "Steward" until they do.

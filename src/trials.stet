@@ -35,6 +35,11 @@ export mutation start(user: User, edit db: State, now: Now, seen: Seen<Offer>, f
   (me, today, id) = (access.steward(user), db.today(now), seen.value.id)
   proposal = access.waiting_proposal(db, me, id)
   proposals.check_unchanged(seen, proposal)
+  var rule = access.rule(db, me, proposal.rule_id)
+  if rule.timeline.already_says(proposal.terms.wording, today) {
+    fail calls.invalid("That's what the rule already says.")
+  }
+
   proposals.check_first_day(first_day, today)
   if first_day.year == 9999 {
     fail calls.invalid("That's too near the end of the calendar.")
@@ -42,7 +47,6 @@ export mutation start(user: User, edit db: State, now: Now, seen: Seen<Offer>, f
 
   planned_last_day = days.last_of(first_day, proposal.terms.length)
   trial = Trial { id, wording: proposal.terms.wording, first_day, planned_last_day }
-  var rule = access.rule(db, me, proposal.rule_id)
   rule.timeline.start(trial, today) catch refusal { fail refusals.explain(refusal, today) }
 
   // The proposal was waiting, so no other trial has its id.
