@@ -1,8 +1,9 @@
-import test_tabs { css }
+import test_tabs { BrowserTab, css }
 import server/scenarios
 import ./account { signed_in }
 import ./household { lived_in }
 import ./main { play, skip_days }
+import ./news { dishes_on_trial, jump_to, write_in }
 import ./people { moved_in }
 import ./proposals { proposed, reworded }
 import ./rules { add_quiet_hours }
@@ -132,5 +133,28 @@ test "the history has what's settled, latest first, and can be searched" with sc
     tab.type(css("input[type=search]"), "four nights")
     scenarios.wait(1s)
     expect tab.texts(css(".row-link")) == ["Overnight guests"]
+  })
+}
+
+fn found_by(tab: BrowserTab, search: Str) -> List<Text> {
+  tab.type(css("input[type=search]"), search)
+  scenarios.wait(1s)
+  tab.texts(css(".row-link"))
+}
+
+test "the history's search finds the steward's reason, and either date as it's written"
+    with scenarios, test_tabs {
+  play(() => {
+    home = dishes_on_trial()
+    offer = proposed(home.bo, write_in(home.sam, "Fridge", "One shelf each."), "All shared.")
+    jump_to(10, 10h)
+    home.sam.send(Server.proposals.decline(offer, "Not after the cheesecake."))
+    tab = home.ann.open_tab("/history")
+    for search in ["cheesecake", "CHEESECAKE", "Wed 10 Mar"] {
+      expect found_by(tab, search) == ["Fridge"]
+    }
+
+    for search in ["Mon 1 Mar", "Sun 7 Mar"] { expect found_by(tab, search) == ["Dishes"] }
+    expect found_by(tab, "") == ["Fridge", "Dishes"]
   })
 }
