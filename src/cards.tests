@@ -1,4 +1,4 @@
-import test_tabs { BrowserTab, css }
+import test_tabs { BrowserTab, css, in_row }
 import server/scenarios
 import ./account { signed_in }
 import ./household { lived_in }
@@ -156,5 +156,44 @@ test "the history's search finds the steward's reason, and either date as it's w
 
     for search in ["Mon 1 Mar", "Sun 7 Mar"] { expect found_by(tab, search) == ["Dishes"] }
     expect found_by(tab, "") == ["Fridge", "Dishes"]
+  })
+}
+
+test "whatever became of a proposal, its row is found by what it shows" with scenarios, test_tabs {
+  play(() => {
+    (sam, ann) = (signed_in("steward"), moved_in("Ann"))
+    outcomes = Stage.all.filter(stage => not stage.is_open())
+    offers = outcomes.map(it => proposed(ann, write_in(sam, it.name, "Hush."), "Try {it.name}."))
+    for i, outcome in outcomes {
+      if outcome is :withdrawn | :declined { continue }
+      _ = started(sam, offers[i], if outcome is :called_off { 20 } else { 2 })
+    }
+
+    skip_days(3)
+    for i, outcome in outcomes {
+      (id, reason) = (offers[i].value.id, "Because of the {i}th crème brûlée.")
+      if outcome is :withdrawn { ann.send(Server.proposals.withdraw(id)) }
+      if outcome is :declined { sam.send(Server.proposals.decline(offers[i], reason)) }
+      if trial.Verdict.from_name(outcome.name) is some(verdict) {
+        sam.send(Server.trials.decide(id, verdict, reason))
+      }
+    }
+
+    skip_days(each(10, 365))  // In another year, each date has its own.
+    tab = signed_in("Ann").open_tab("/history")
+    titles = tab.texts(css(".row-link"))
+    expect titles.size == outcomes.size and tab.count(css(".tried small")) == 4
+    for title in titles {
+      _ = found_by(tab, "")
+      cells = tab.texts(in_row(title, css(".row-link, .wording, .when, .badge")))
+      dates = tab.texts(in_row(title, css(".when")))[0].split_text(" to ").list()
+      reasons = tab.texts(in_row(title, css("small")))
+        .map(it => it.replace("Steward: “", "").replace("”", ""))
+      for shown in cells + dates.map(it => Text(it)) + reasons {
+        expect (shown, found_by(tab, shown).has(title)) == (shown, true)
+      }
+
+      for reason in reasons { expect found_by(tab, reason) == [title] }
+    }
   })
 }
