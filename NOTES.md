@@ -74,6 +74,7 @@ The owner's earlier answers are under "Settled by the owner", below.
 - Inviting someone again sends a new link, and leaves their role alone.
 - Closing someone's account signs them out. Their proposals, backing and notes stay, and so do the invitations that they sent.
 - A rule's page shows the wording that it was written in with, even if that never applied for a day.
+- History's search finds a row by its rule, wording, proposer and outcome, the steward's reason, and either date under When, as written there. Each word that's typed has to be somewhere in those, so "Mon 1 Mar" finds "Mon 15 Mar" too.
 - On a phone, "About to lapse" is above the book.
 
 ### News
