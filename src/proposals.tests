@@ -1,4 +1,4 @@
-import test_tabs { css }
+import test_tabs { BrowserTab, css }
 import server/scenarios { TestClient, wait }
 import ../share/words { Wording }
 import ./account { signed_in }
@@ -218,5 +218,51 @@ test "someone who is editing when the trial starts is refused, and keeps their t
     tab.click("Save")
     expect tab.has_text(css("form"), "already been started")
       and tab.value("Wording to try") == "Party."
+  })
+}
+
+// ## Wording that has been proposed before
+
+fn remarks_on(tab: BrowserTab, wording: Str) -> List<Text> {
+  tab.type("Wording to try", wording)
+  tab.texts(css("form .alert", showing: "these very words"))
+}
+
+test "Edit says that a wording was proposed before, and still saves it" with scenarios, test_tabs {
+  play(() => {
+    (sam, ann, bo) = (signed_in("steward"), moved_in("Ann"), moved_in("Bo"))
+    dishes = write_in(sam, "Dishes", "Within a day.")
+    sam.send(Server.proposals.decline(proposed(bo, dishes, "Before bed."), ""))
+    tab = ann.open_tab("/trials/{proposed(ann, dishes, "Before supper.").value.id}")
+    tab.click("Edit")
+    expect not tab.has_text(css("form"), "these very words")
+    expect remarks_on(tab, "Before bed.")
+      == ["Bo has proposed these very words. Declined on Mon 1 Mar."]
+    tab.click("Save")
+    expect tab.has_text(css(".proposed"), "Before bed.")
+
+    // Hers is now the latest with these words, and is left out.
+    tab.click("Edit")
+    expect tab.is_visible("Bo has proposed these very words. Declined on Mon 1 Mar.")
+  })
+}
+
+test "a new rule's form says so too, of the rule that its name would carry on"
+    with scenarios, test_tabs {
+  play(() => {
+    (sam, ann, bo) = (signed_in("steward"), moved_in("Ann"), moved_in("Bo"))
+    sam.send(Server.proposals.decline(proposed_rule(bo, "Pets", "No pets."), ""))
+    (tab, said) =
+      (ann.open_tab("/rules/propose"), "Bo has proposed these very words. Declined on Mon 1 Mar.")
+    expect remarks_on(tab, "No pets.").is_empty()
+    for (name, is_said) in [("pets", true), ("Animals", false), (" PETS\u{2800}", true)] {
+      tab.type("Name", name)
+      expect tab.is_visible(said) == is_said
+    }
+
+    tab.reload()  // What was typed comes back.
+    expect tab.value("Wording to try") == "No pets." and tab.is_visible(said)
+    tab.click("Propose it")
+    expect tab.is_visible("Waiting since Mon 1 Mar")
   })
 }
