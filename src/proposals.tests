@@ -266,3 +266,53 @@ test "a new rule's form says so too, of the rule that its name would carry on"
     expect tab.is_visible("Waiting since Mon 1 Mar")
   })
 }
+
+test "whatever became of a wording, every form that could repeat it says the same"
+    with scenarios, test_tabs {
+  set_time_limit(2m)
+  play(() => {
+    (sam, ann, bo) = (signed_in("steward"), moved_in("Ann"), moved_in("Bo"))
+    offer = proposed_rule(bo, "Pets", "No\u{ad} pets. ")
+    id = offer.value.id
+    (fate, can_carry_on) = each(
+      ("Withdrawn on Mon 1 Mar", true),
+      ("Declined on Mon 1 Mar", true),
+      ("Called off on Mon 1 Mar", true),
+      ("Ended early on Mon 1 Mar", true),
+      ("Lapsed after Tue 2 Mar", true),
+      ("Waiting since Mon 1 Mar", false),
+      ("Begins Tue 9 Mar", false),
+      ("Lapses tonight", false),
+    )
+    match fate.cut(' ').0 {
+      "Withdrawn" => bo.send(Server.proposals.withdraw(id))
+      "Declined" => sam.send(Server.proposals.decline(offer, ""))
+      "Called" => sam.send(Server.trials.decide(started(sam, offer, 9), :called_off, ""))
+      "Ended" => sam.send(Server.trials.decide(started(sam, offer, 1), :ended_early, ""))
+      "Lapsed" => _ = started(sam, offer, 1)
+      "Begins" => _ = started(sam, offer, 9)
+      "Lapses" => _ = started(sam, offer, 2)
+      else => {}
+    }
+
+    skip_days(2)
+    said: List<Text> = ["Bo has proposed these very words. {fate}."]
+    tab = ann.open_tab("/rules/propose")
+    tab.type("Name", "Pets")
+    expect_remarks(tab, if can_carry_on { said } else { [] })
+
+    rule_id = ann.send(Server.cards.one(id)).card.rule_id
+    tab.visit("/rules/{rule_id}/propose")
+    expect_remarks(tab, said)
+    tab.visit("/trials/{proposed(ann, rule_id, "No snakes.").value.id}/edit")
+    expect_remarks(tab, said)
+  })
+}
+
+fn expect_remarks(tab: BrowserTab, expected: [Text]) {
+  for same in ["No pets.", "\u{2800}No\u{200b} pets.\u{fffc}"] {
+    expect remarks_on(tab, same) == expected
+  }
+
+  for other in ["no pets.", "No snakes.", ""] { expect remarks_on(tab, other).is_empty() }
+}
