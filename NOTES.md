@@ -64,7 +64,7 @@ The owner's earlier answers are under "Settled by the owner", below.
 - How a trial is going counts each housemate once, by their latest note.
 - "In place of" is the last wording to have been made permanent, or else the original if it had been written in. That's as of today for a waiting proposal, as of its own days for a trial, and as of the day it was settled for one that never ran.
 - Two wordings are the same if they differ only by invisible characters, or by spaces at their ends. Case counts, and so does the spacing inside them, where U+2800 is a plain space.
-- A proposal has to differ from the rule's standing wording when it's made or changed. It may repeat an earlier proposal, and the form then says what became of that.
+- A proposal has to differ from the rule's standing wording when it's made or changed. It may repeat another proposal for its rule, and each form then says what became of the latest with that wording. Edit leaves out the one that's being edited. "Propose a new rule" goes by the rule that the typed name would carry on, so it says nothing under a name that would be refused.
 - Starting or booking a proposal is refused while its wording is the rule's standing wording, with "That's what the rule already says." That goes by today, whatever the first day. The proposal stays waiting, and a trial that's already booked is left alone.
 - A rule's name has up to 60 characters, its wording 600, and a note or a reason 1,000.
 - A name, a wording or a note can't be blank, which is to have only spaces and invisible characters. One that was saved earlier stays, but a form that edits it has to fill it in. A blank reason is shown as none.

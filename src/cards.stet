@@ -4,11 +4,13 @@ import time { Date }
 import server/backend { Now, User }
 import ../share/days
 import ../share/stages { Stage }
+import ../share/words { Title }
 import ./access
 import ./access { Housemate }
 import ./links
 import ./notes
 import ./rows { Answer, Heading, Mood, Proposal, Terms }
+import ./rules
 import ./state { State }
 import ./timeline { Timeline }
 import ./trial { Trial }
@@ -68,6 +70,16 @@ export query for_rule(user: User, db: State, now: Now, rule_id: Text) -> List<Ca
   (me, today) = (access.housemate(user), db.today(now))
   newest_first = access.proposals_for(db, me, rule_id).reversed()
   newest_first.map(((id, _)) => card(db, me, id, today))
+}
+
+// The cards of the rule that a new one of this name would carry on. There are none if the name is
+// new, or would be refused.
+export query for_new_rule(user: User, db: State, now: Now, typed: Title?) -> List<Card> {
+  me = access.housemate(user)
+  title = typed else return []
+  if words.is_blank(title) or words.has_direction_control(title) { return [] }
+  rule_id = rules.id_to_reuse(db, me, title, db.today(now)) catch _ { return [] }  // It's in use.
+  for_rule(user, db, now, rule_id else return [])
 }
 
 export query one(user: User, db: State, now: Now, id: Text) -> Detail {

@@ -1,7 +1,7 @@
 // Proposing new wording or a new rule, and editing a proposal that's still waiting.
 import editing { Draft }
 import router
-import ../../share/words { Wording }
+import ../../share/words { Title, Wording }
 import ../../src/book
 import ../../src/cards
 import ../../src/house
@@ -52,6 +52,8 @@ view ProposeScreen(id: Text, again: Text = "") at "/rules/{id}/propose" in Shell
 view ProposeRuleScreen() at "/rules/propose" in Shell {
   live today = await Server.house.today()
   var draft = Draft<Terms>.blank()
+  var title = ""
+  live tried = Server.cards.for_new_rule(Title.of(@title))
 
   <title>"Propose a new rule"</title>
   <hgroup>
@@ -69,8 +71,8 @@ view ProposeRuleScreen() at "/rules/propose" in Shell {
         router.push("/trials/{proposal_id}")
       }
     >
-      <HeadingFields/>
-      <TermsFields terms={edit @draft} today={@today}/>
+      <HeadingFields on.type={@title = value}/>
+      <TermsFields terms={edit @draft} tried={@tried else []} today={@today}/>
       <footer>
         <button type="button" on.click={router.push("/")}>"Cancel"</button>
         <button class="primary">"Propose it"</button>
@@ -83,6 +85,8 @@ view ProposeRuleScreen() at "/rules/propose" in Shell {
 view EditProposalScreen(id: Text) at "/trials/{id}/edit" in Shell {
   live detail = await Server.cards.one(id)
   live card = @detail.card
+  live tried = Server.cards.for_rule(@card.rule_id)
+  live others = (@tried else []).filter(it => it.id != id)
   var draft = Draft.of(@card.terms)
 
   <title>"Edit your proposal"</title>
@@ -102,7 +106,7 @@ view EditProposalScreen(id: Text) at "/trials/{id}/edit" in Shell {
       } else if not @card.backers.is_empty() {
         <p class="alert">"If you change this, its backers will have to back it again."</p>
       }
-      <TermsFields terms={edit @draft} previous={@card.previous} today={@detail.today}/>
+      <TermsFields terms={edit @draft} previous={@card.previous} tried={@others} today={@detail.today}/>
       <footer>
         <button type="button" on.click={router.push("/trials/{id}")}>"Cancel"</button>
         <button class="primary">"Save"</button>

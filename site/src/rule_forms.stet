@@ -38,9 +38,16 @@ view NewRuleScreen() at "/rules/new" in Shell {
   </div>
 }
 
-pub view HeadingFields() {
+pub view HeadingFields(on.type: Text) {
   <div class="columns">
-    <Field label="Name" name="title" placeholder="Quiet hours" required autocomplete="off"/>
+    <Field
+      label="Name"
+      name="title"
+      placeholder="Quiet hours"
+      required
+      autocomplete="off"
+      on.input={on.type(value)}
+    />
     <label>"Topic" <select name="topic"><TopicOptions/></select></label>
   </div>
 }

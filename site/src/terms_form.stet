@@ -1,6 +1,7 @@
 // The parts that the forms for a proposal share.
 import editing { Draft }
 import time { Date }
+import ../../share/words { is_blank, is_same_wording }
 import ../../src/cards { Card }
 import ../../src/rows { Terms }
 import ./card_link { CardLink }
@@ -8,13 +9,10 @@ import ./layout { Field }
 import ./phrases
 import ./pieces { Changes }
 
-pub view TermsFields(
-  edit terms: Draft<Terms>,
-  today: Date,
-  previous: Text? = none,
-  tried: [Card] = [],
-) {
+// `tried` has the rule's other proposals, newest first.
+pub view TermsFields(edit terms: Draft<Terms>, tried: [Card], today: Date, previous: Text? = none) {
   live typed = @terms.wording.text()
+  live is_change = not is_blank(@typed) and not is_same_wording(previous else "", @typed)
 
   <label>
     "Wording to try" <textarea class="wording" value={edit @terms.wording} required></textarea>
@@ -22,8 +20,8 @@ pub view TermsFields(
   if previous is some(standing) and standing != @typed {
     <Changes previous={standing} proposed={@typed}/>
   }
-  if previous != @typed
-      and tried.first_where(it => it.terms.wording.trim() == @typed.trim()) is some(earlier) {
+  if @is_change
+      and tried.first_where(it => is_same_wording(it.terms.wording, @typed)) is some(earlier) {
     <p class="alert">
       "{earlier.author} has proposed these very words. {phrases.outlook(earlier, today)}."
     </p>
