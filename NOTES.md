@@ -2,7 +2,7 @@
 
 ## Open questions
 The owner's earlier answers are under "Settled by the owner", below.
-1. What if more days would run into another trial that's booked for the same rule? The ticket doesn't say, and two trials never share a day, so it's refused, with the other trial's dates. The steward can pick an earlier day, or call the other trial off first.
+1. Should a name also be refused if it has a direction mark (U+200E, U+200F or U+061C) or a Hangul filler (U+115F, U+1160, U+3164 or U+FFA0)? The ticket lists what's refused, and these aren't in it, so they count as nothing, like other invisible characters. But a mark can reorder digits and right-to-left letters: "Flat ", U+200F, "2", U+200F, "1" shows as "Flat 12" and gets no number, and U+200E does the same for "דנה" typed backward. A filler may show as a space, in a font that has it. Refusing the marks would also refuse honest Hebrew or Arabic names that are pasted with one.
 
 ## Rules that always hold
 
@@ -116,3 +116,7 @@ The owner's earlier answers are under "Settled by the owner", below.
 - Names with look-alike letters from another alphabet count as different.
 - An item that has left the News isn't mailed, even if no mail has covered it.
 - If it's unknown twice whether the relay took a mail, there's no third try that day. Its items go in the next mail.
+- More days that would reach a booked trial are refused, with that trial's dates. Calling it off is final.
+- With the server's clock set back, more days can bring back a lapsed trial, whose second lapse may not be mailed.
+- A mail's two tries may come a second apart.
+- A steward's direct call can make someone a newcomer again, who may then take any name.

@@ -12,12 +12,18 @@ The morning mail goes at 08:00 in the house's time zone, to everyone who has a w
 To check a change, run `stet prove --thorough` and `stet test --thorough --scripts`. The tests and `--watch` need Node 22.15 or later, and a few tests need Chromium.
 
 ## Characters that nobody can see
-Names are compared without these, and text that has nothing else is blank.
+These don't make a name a new one, and text that has nothing else is blank. Two wordings are the same if they differ only by invisible characters, or by spaces at their ends.
 - **Spaces** are U+0009 to U+000D, U+0020, U+0085, U+00A0, U+1680, U+2000 to U+200A, U+2028, U+2029, U+202F, U+205F, U+2800 and U+3000. In a name, a run of them counts as one space, or as none at either end.
 - **Invisible characters** are U+00AD, U+034F, U+061C, U+115F, U+1160, U+17B4, U+17B5, U+180B to U+180F, U+200B to U+200F, U+202A to U+202E, U+2060 to U+206F, U+3164, U+FE00 to U+FE0F, U+FEFF, U+FFA0, U+FFF0 to U+FFFC, U+1BCA0 to U+1BCA3, U+1D173 to U+1D17A and U+E0000 to U+E0FFF. They count as nothing.
 - **Direction controls** are the invisible U+202A to U+202E and U+2066 to U+2069, which can make a name read backward. A person's or a rule's new name can't have one.
 
-A font may hide other characters, and those count as they would if they showed. Whatever an earlier build saved stays as it was.
+A font may hide other characters, and those count as they would if they showed. Two gaps are left among the listed ones: U+200E, U+200F and U+061C can reorder a name's digits or right-to-left letters, and a font may draw U+115F, U+1160, U+3164 or U+FFA0 as a space. Whatever an earlier build saved stays as it was.
+
+## Limits
+- More days that would reach a booked trial are refused. Calling that trial off is final, so its wording has to be proposed again.
+- With the server's clock set back, more days can bring back a lapsed trial, whose second lapse may not be mailed.
+- A mail's two tries may come a second apart, so a brief fault in the relay can use up both.
+- A steward's direct call can make someone a newcomer again, though the page doesn't offer that. They may then take any name, which shows on all that they've written.
 
 ## What's proved
 About a rule's wording, for any trials and any day (src/promises.stet and src/timeline.stet):
@@ -34,22 +40,24 @@ About every change that the server saves, by any route (src/state.stet, src/guar
 - Each started proposal has exactly one trial, and there are no others. No proposal waits on a retired rule.
 - Nothing changes which wording applied before today, or which wording a trial would have replaced then. A rule is only written in if it has no wording for today or any later day.
 - No change makes a trial lapse, not even a new time zone.
+- No proposal is made, changed or started with the wording that stands that day. Telling which wordings are the same is only tested.
 - Only a steward puts wording in the book, answers a proposal, decides a trial or sets up the house.
 - Only housemates propose, back proposals and leave notes, and only in their own names. Only its author rewords or withdraws a proposal, or deletes a note.
 - Nobody backs their own proposal. Changing a proposal clears its backers, and nothing else takes away another person's backing.
 - Proposing, withdrawing, declining and deciding are dated that day, and are in the name of whoever did them.
-- No rule is given another's name, unless that one is retired, and no name or wording is made blank. Telling which names are the same and which characters are invisible is only tested.
+- No rule is given another's name, unless that one is retired, and no name or wording is made blank. No person or rule is given a new name that has a direction control. Telling which names are the same, and which characters are spaces, invisible or direction controls, is only tested.
 - Notes change only on their trial's days.
 - Nobody makes more than 50 proposals in a day, or adds a note beyond their 300th on a trial.
 - Only a person themselves marks their news as read, or turns their mail off or on. Once it's recorded that an item was read or mailed, or that a date has had its mail, that's never erased.
 
-About single calls (the claims on each, in src/book.stet, cards.stet, trials.stet, rules.stet, proposals.stet and notes.stet):
+About single calls (the claims on each, in src/book.stet, cards.stet, trials.stet, rules.stet, proposals.stet, notes.stet and names.stet):
 - Any housemate can ask for the book on any day, and anyone else is refused. It has just the rules that apply that day, each with that day's wording and that day's trial.
 - Every proposal has a card, which is the summary that the screens show of it. A trial's card has its days and the wording that it replaces, and says that it's running, about to lapse, lapsed, called off or permanent just when it is. That each screen gets the right cards, made for today's date, is only tested.
-- A start is accepted just when a steward asks, the proposal is waiting as they saw it, its days are free, and it begins from today to 365 days ahead (and before the year 9999). The trial then begins on the chosen day.
+- A start is accepted just when a steward asks, the proposal is waiting as they saw it, its wording isn't the one that stands, its days are free, and it begins from today to 365 days ahead (and before the year 9999). The trial then begins on the chosen day.
 - More days are accepted just when a steward asks, the trial is running with no decision, its rule isn't retired, and the new last day is later, leaves 90 days or fewer and reaches no other trial. That's then its last day, and no note changes.
-- Writing in a rule and proposing a new one are accepted just when NOTES.md allows, so a name is only refused while it's in use. A rule that's written in has, that day, the name, topic and wording that the steward gave.
+- Writing in a rule and proposing a new one are accepted just when NOTES.md allows, so a name is only refused if it's blank, has a direction control or is in use. A rule that's written in has, that day, the name, topic and wording that the steward gave.
 - Deciding, declining, withdrawing, backing and leaving a note are accepted just when NOTES.md allows. Each is then saved, though for a note that's only tested. Nobody declines or backs a proposal that has changed since they saw it.
+- A newcomer whom a steward lets in then has a name that nobody else in the house has.
 
 About news and the morning mail (the claims in src/items.stet, news.stet, digest.stet and morning_mail.stet):
 - Any housemate can ask for the news, and anyone else is refused. No item is older than 30 days, counting today, or dated ahead.
@@ -59,7 +67,7 @@ About news and the morning mail (the claims in src/items.stet, news.stet, digest
 - A mail has no item that's recorded as read by that person, or as mailed to them. Recording those is only tested, so it isn't proved that an item is mailed just once.
 - A date has one round of mail at most, and a person's mail isn't written again once two copies of it have been counted. That the count matches what the relay took, and that a mail which it took isn't sent again, are only tested. So it isn't proved that nobody gets a second or a third copy.
 
-The compiler also checks that only `access.read_note`, which needs a housemate, can look inside a saved note, and that no change skips its proof.
+The compiler also checks that only `access.read_note`, which needs a housemate, can look inside a saved note, that no route gives a role except by `names.set_role`, and that no change skips its proof.
 
 ### Where the proofs stop
 They begin once sign-in has said who is calling and today's date is known, and end at what the server saves, what it answers, and a mail's address and items. They don't cover the sentences on a screen or in a mail. Most say nothing about a call that panics, though that saves nothing. They take Stet's store on trust, and the server's clock too: setting that back reopens earlier days, and what's done on them lasts, even giving a lapsed trial more days.
@@ -67,22 +75,22 @@ They begin once sign-in has said who is calling and today's date is known, and e
 ## What's checked as it runs
 Each rule about changes is also checked before every save. Rows that another build saved aren't covered by the proofs, so a new build checks the links between their proposals, trials and rules, and won't start if one is broken. The proofs about single calls rest on those links.
 
-That nobody in the house is given another's name is checked before every save, and isn't proved. The proofs about people's own names go by their accounts.
+That nobody in the house has their name set to another's is checked before every save, and isn't proved. The proofs about people's own names go by their accounts.
 
 ## What's only tested
 - Working out today's date in the house's time zone, and dating a note.
 - That visitors, newcomers and closed accounts see nothing of the house by any other call, and that only stewards see email addresses and give roles.
 - That the other fair requests are accepted, and save what was asked for: proposing new wording, rewording, deleting a note, renaming and retiring a rule, and changes to the house and accounts. So are what a proposal for a new rule saves, the words of a remark, and which message a refusal has.
 - That an account keeps its role until a steward gives it another.
-- That a proposal differs from the standing wording, and that each backer counts once.
-- The rest of what the screens are sent: a card's other stages, "In place of" for a proposal that never ran, a rule's wording over time, the suggested first day, the list of times that a trial was given more days, and the notes and their tally.
+- That each backer counts once, and that a saved name stays until it's changed.
+- The rest of what the screens are sent: a card's other stages, "In place of" for a proposal that never ran, a rule's wording over time, the suggested first day, the earlier proposals that a form compares its wording with, the list of times that a trial was given more days, and the notes and their tally.
 - Which items the news has, their order, and which are unread. So is what the other items say, such as the last day in a trial's beginning and in its more days.
 - That the mail goes at 08:00, that everyone who is due a mail gets it, its warnings and its text, and that it has none of a note's words. So is what happens when the relay is down, slow or silent.
 - Two people acting at once, lost replies, crashes and restarts, and starting on an earlier build's data.
 - All that the screens show.
 
 ## Reading the code
-Start with src/trial.stet and src/timeline.stet, which work out the wording. src/rows.stet and src/state.stet have what's saved, and src/access.stet says who may see it. src/names.stet keeps people's names apart, and src/blanks.stet refuses invisible text. src/items.stet works out the news, src/digest.stet writes a morning mail, and src/morning_mail.stet sends it. src/routes.stet lists the files whose queries and mutations the screens in site/src/ call. Both sides use share/. src/household.tests builds the lived-in house that most page tests open, and src/model.tests compares the server with a plain diary over random weeks.
+Start with src/trial.stet and src/timeline.stet, which work out the wording. src/rows.stet and src/state.stet have what's saved, and src/access.stet says who may see it. src/names.stet keeps people's names apart, and src/blanks.stet refuses the invisible text that share/words.stet defines. src/items.stet works out the news, src/digest.stet writes a morning mail, and src/morning_mail.stet sends it. src/routes.stet lists the files whose queries and mutations the screens in site/src/ call. Both sides use share/. src/household.tests builds the lived-in house that most page tests open, and src/model.tests compares the server with a plain diary over random weeks.
 
 The page uses Stet's look, data table, prose diff, dialogs, menus, toasts, tooltips and combobox. It leaves out tabs, since each view has its own address; shortcuts, since a visit is only a few taps; and relative times, since everything goes by the house's date. The calendar of trials is drawn by hand, as Stet has no part for one.
 
