@@ -54,9 +54,9 @@ fn as_seen(text: Str) -> Text {
 pub fn name_key(name: Str) -> Text { unicode.name_key(unicode.words(as_seen(name)).join(" ")) }
 
 // Case counts in a wording, and so does the spacing inside it.
-pub fn is_same_wording(one: Str, other: Str) -> Bool {
-  unicode.trim(as_seen(one)) == unicode.trim(as_seen(other))
-}
+pub fn wording_key(wording: Str) -> Text { unicode.trim(as_seen(wording)) }
+
+pub fn is_same_wording(one: Str, other: Str) -> Bool { wording_key(one) == wording_key(other) }
 
 test "each limit counts characters, and allows its last" {
   (extra, fits) = each((0, true), (1, false))

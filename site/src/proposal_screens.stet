@@ -106,7 +106,12 @@ view EditProposalScreen(id: Text) at "/trials/{id}/edit" in Shell {
       } else if not @card.backers.is_empty() {
         <p class="alert">"If you change this, its backers will have to back it again."</p>
       }
-      <TermsFields terms={edit @draft} previous={@card.previous} tried={@others} today={@detail.today}/>
+      <TermsFields
+        terms={edit @draft}
+        previous={@card.previous}
+        tried={@others}
+        today={@detail.today}
+      />
       <footer>
         <button type="button" on.click={router.push("/trials/{id}")}>"Cancel"</button>
         <button class="primary">"Save"</button>

@@ -1,7 +1,7 @@
 // The parts that the forms for a proposal share.
 import editing { Draft }
 import time { Date }
-import ../../share/words { is_blank, is_same_wording }
+import ../../share/words { is_blank, is_same_wording, wording_key }
 import ../../src/cards { Card }
 import ../../src/rows { Terms }
 import ./card_link { CardLink }
@@ -13,6 +13,7 @@ import ./pieces { Changes }
 pub view TermsFields(edit terms: Draft<Terms>, tried: [Card], today: Date, previous: Text? = none) {
   live typed = @terms.wording.text()
   live is_change = not is_blank(@typed) and not is_same_wording(previous else "", @typed)
+  live tried_keys = tried.map(card => wording_key(card.terms.wording))
 
   <label>
     "Wording to try" <textarea class="wording" value={edit @terms.wording} required></textarea>
@@ -20,8 +21,8 @@ pub view TermsFields(edit terms: Draft<Terms>, tried: [Card], today: Date, previ
   if previous is some(standing) and standing != @typed {
     <Changes previous={standing} proposed={@typed}/>
   }
-  if @is_change
-      and tried.first_where(it => is_same_wording(it.terms.wording, @typed)) is some(earlier) {
+  if @is_change and @tried_keys.find(wording_key(@typed)) is some(position) {
+    earlier = tried[position]
     <p class="alert">
       "{earlier.author} has proposed these very words. {phrases.outlook(earlier, today)}."
     </p>
