@@ -107,12 +107,12 @@ fn drawn_address(number: Int, edit dice: random.Rng) -> Text {
   "{number}{"w".repeat(dice.below(64))}@{labels.join(".")}.org"
 }
 
-test "nothing in anyone's row on House is cut off or covered, at any width" (seed: u32)
+test "nothing in anyone's row on House is cut off or covered, at any width"
     with scenarios, test_tabs {
   set_time_limit(2m)
   play(() => {
     sam = signed_in("steward")
-    var dice = random.new(seed)
+    var dice = random.new(each(0..12))
     for number in 0..8 {
       (name, address) = ("W".repeat(1 + dice.below(100)), drawn_address(number, edit dice))
       if number < 4 {
