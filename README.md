@@ -1,27 +1,31 @@
 # House Rules on Trial
 
-A shared home's rule book, where changes run as dated experiments. Any housemate proposes new wording, the steward starts the trial, and everyone leaves notes. After its last day the old wording returns by itself, unless the steward has made the new one permanent. If it's too soon to tell, a steward can give it more days. You can read the book as of any date, see what's about to lapse, and search what has already been tried. A News page and a morning mail tell the house what has changed. NOTES.md has the rules in full.
+A shared home's rule book, where changes run as dated experiments. Any housemate proposes new wording, the steward starts the trial, and everyone leaves notes. After its last day the old wording returns by itself, unless the steward has made the new one permanent. If it's too soon to tell, a steward can give it more days. You can read the book as of any date, which for a future one is what will apply if nothing more is decided. You can also see what's about to lapse, and search what has already been tried. A News page and a morning mail tell the house what has changed. NOTES.md has the rules that this page leaves out.
 
 ## Starting it
     ADMIN_EMAIL=you@example.com ADMIN_PASSWORD=… stet run --watch
 
 Open http://127.0.0.1:8081 and sign in with those, as the steward. Set the time zone under House and your name under Your account, and write in the rules that you already have. Then invite your housemates, or let them in once they've joined. Until mail is set up, it's printed in the terminal. The server also starts with no settings, but then there's no steward to let anyone in. Any steward can demote another, or close their account.
 
-The morning mail goes at 08:00 in the house's time zone, to everyone who has a warning or unread news that hasn't been mailed. Each person can turn theirs off under Your account. **If a crash or a lost reply leaves it unknown whether the relay took a mail, it may come twice.** If that happens to both tries there's no third, and its items go in the next day's mail.
+The morning mail goes at 08:00 in the house's time zone, to everyone who has a warning or unread news that hasn't been mailed. Each person's starts on, and they can turn it off under Your account. **If a crash or a lost reply leaves it unknown whether the relay took a mail, it may come twice.** If that happens to both tries there's no third, and its items go in the next day's mail.
 
 To check a change, run `stet prove --thorough` and `stet test --thorough --scripts`. The tests and `--watch` need Node 22.15 or later, and a few tests need Chromium.
 
 ## Characters that nobody can see
-These don't make a name a new one, and text that has nothing else is blank. Two wordings are the same if they differ only by invisible characters, or by spaces at their ends.
+These don't make a name a new one, and text that has nothing else is blank. Two wordings are the same if they differ only by invisible characters, or by spaces at their ends. Case counts in a wording, and so does the spacing inside it, where U+2800 is a plain space.
 - **Spaces** are U+0009 to U+000D, U+0020, U+0085, U+00A0, U+1680, U+2000 to U+200A, U+2028, U+2029, U+202F, U+205F, U+2800 and U+3000. In a name, a run of them counts as one space, or as none at either end.
 - **Invisible characters** are U+00AD, U+034F, U+061C, U+115F, U+1160, U+17B4, U+17B5, U+180B to U+180F, U+200B to U+200F, U+202A to U+202E, U+2060 to U+206F, U+3164, U+FE00 to U+FE0F, U+FEFF, U+FFA0, U+FFF0 to U+FFFC, U+1BCA0 to U+1BCA3, U+1D173 to U+1D17A and U+E0000 to U+E0FFF. They count as nothing.
 - **Direction controls** are the invisible U+202A to U+202E and U+2066 to U+2069, which can make a name read backward. A person's or a rule's new name can't have one.
 
-A font may hide other characters, and those count as they would if they showed. Two gaps are left among the listed ones: U+200E, U+200F and U+061C can reorder a name's digits or right-to-left letters, and a font may draw U+115F, U+1160, U+3164 or U+FFA0 as a space. Whatever an earlier build saved stays as it was.
+A font may hide other characters, and those count as they would if they showed. Two gaps are left among the listed ones, which count as nothing and aren't refused: the direction marks U+200E, U+200F and U+061C can reorder a name's digits or right-to-left letters, and a font may draw the Hangul fillers U+115F, U+1160, U+3164 or U+FFA0 as a space. Whatever an earlier build saved stays as it was.
 
 ## Limits
+- One server is one house, which may have several stewards.
+- A trial lasts from 1 to 90 days, counting its first and its last, and any more days that it's given. It begins today, or up to 365 days ahead.
+- A rule's name has up to 60 characters, its wording 600, and a note or a reason 1,000.
+- One person can make 50 proposals in a day, and have 300 notes on a trial. Nothing limits or deletes what builds up over months.
 - More days that would reach a booked trial are refused. Calling that trial off is final, so its wording has to be proposed again.
-- With the server's clock set back, more days can bring back a lapsed trial, whose second lapse may not be mailed.
+- The app follows the server's clock, even if that's set back. A lapsed trial can then be made permanent, which changes the book for good on the days since. More days can bring one back too, and its second lapse may not be mailed.
 - A mail's two tries may come a second apart, so a brief fault in the relay can use up both.
 - A steward's direct call can make someone a newcomer again, though the page doesn't offer that. They may then take any name, which shows on all that they've written.
 
@@ -55,8 +59,8 @@ About single calls (the claims on each, in src/book.stet, cards.stet, trials.ste
 - Every proposal has a card, which is the summary that the screens show of it. A trial's card has its days and the wording that it replaces, and says that it's running, about to lapse, lapsed, called off or permanent just when it is. That each screen gets the right cards, made for today's date, is only tested.
 - A start is accepted just when a steward asks, the proposal is waiting as they saw it, its wording isn't the one that stands, its days are free, and it begins from today to 365 days ahead (and before the year 9999). The trial then begins on the chosen day.
 - More days are accepted just when a steward asks, the trial is running with no decision, its rule isn't retired, and the new last day is later, leaves 90 days or fewer and reaches no other trial. That's then its last day, and no note changes.
-- Writing in a rule and proposing a new one are accepted just when NOTES.md allows, so a name is only refused if it's blank, has a direction control or is in use. A rule that's written in has, that day, the name, topic and wording that the steward gave.
-- Deciding, declining, withdrawing, backing and leaving a note are accepted just when NOTES.md allows. Each is then saved, though for a note that's only tested. Nobody declines or backs a proposal that has changed since they saw it.
+- Writing in a rule and proposing a new one are accepted just when the rules here and in NOTES.md allow, so a name is only refused if it's blank, has a direction control or is in use. A rule that's written in has, that day, the name, topic and wording that the steward gave.
+- Deciding, declining, withdrawing, backing and leaving a note are accepted just when the rules here and in NOTES.md allow. Each is then saved, though for a note that's only tested. Nobody declines or backs a proposal that has changed since they saw it.
 - A newcomer whom a steward lets in then has a name that nobody else in the house has.
 
 About news and the morning mail (the claims in src/items.stet, news.stet, digest.stet and morning_mail.stet):
