@@ -2,13 +2,13 @@ import server/access_test { Customer }
 import server/scenarios { anonymous }
 import server/two_worlds
 import ./account { joined, signed_in }
+import ./helpers/dates { march }
 import ./main { play }
+import ./notes
 import ./people { id_of, invited, moved_in }
 import ./proposals { proposed, proposed_rule }
 import ./rules
-import ./timeline
 import ./trials { started }
-import ./notes
 
 // Housemates share one book, so this is a test of the roles. It finds each export by itself,
 // including any that's added later.
@@ -33,7 +33,7 @@ test "only a steward can tell what a housemate's email address is" with scenario
     // The test can't make up the arguments for these calls by itself.
     id = started(steward, proposed_rule(bo, "Pets", "No snakes."), 1)
     bo.send(Server.notes.add(id, :working, "Fine."))
-    expect bo.send(Server.trials.extend(id, timeline.march(9))) fails e and e.kind is :forbidden
+    expect bo.send(Server.trials.extend(id, march(9))) fails e and e.kind is :forbidden
     offer = proposed_rule(steward, "Shoes", "Shoes off.")
     bo.send(Server.proposals.set_backing(offer, true))
     expect bo.send(Server.proposals.decline(offer, "")) fails e and e.kind is :forbidden
@@ -105,7 +105,7 @@ fn set_up_people(name: Str) -> Customer {
   rule_id = steward.send(Server.rules.add(rows.Heading { title: name, topic: :noise }, "Quiet."))
   running = started(steward, proposed(resident, rule_id, "Hush, {name}."), 1)
   resident.send(Server.notes.add(running, :working, "{name} sleeps well."))
-  steward.send(Server.trials.extend(running, timeline.march(9)))
+  steward.send(Server.trials.extend(running, march(9)))
   booked = started(steward, proposed(resident, rule_id, "Hum, {name}."), 20)
   steward.send(Server.trials.decide(booked, :called_off, ""))
   _ = proposed(resident, rule_id, "Sing, {name}.")

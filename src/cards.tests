@@ -1,13 +1,14 @@
 import test_tabs { BrowserTab, css, in_row }
 import server/scenarios
 import ./account { signed_in }
+import ./helpers/dates { jump_to, march, skip_days }
 import ./household { lived_in }
-import ./main { play, skip_days }
-import ./news { dishes_on_trial, jump_to, write_in }
+import ./main { play }
+import ./news { dishes_on_trial, write_in }
 import ./people { moved_in }
 import ./proposals { proposed, reworded }
 import ./rules { add_quiet_hours }
-import ./timeline { march, tried }
+import ./timeline { tried }
 import ./trials { started }
 
 test "a trial is about to lapse on its last three days" {

@@ -2,12 +2,12 @@
 import test_tabs { css }
 import server/scenarios
 import ./account { signed_in }
+import ./helpers/dates { march, skip_days }
 import ./household { lived_in }
-import ./main { play, skip_days }
+import ./main { play }
 import ./proposals { proposed, proposed_rule }
 import ./rows { Terms }
 import ./rules { add_quiet_hours }
-import ./timeline { march }
 import ./trial { Verdict }
 import ./trials { started }
 

@@ -3,11 +3,11 @@ import server/scenarios { TestClient, wait }
 import ./account { signed_in }
 import ./book
 import ./cards
-import ./main { play, skip_days }
+import ./helpers/dates { march, skip_days }
+import ./main { play }
 import ./notes
 import ./proposals { proposed }
 import ./rules { add_quiet_hours }
-import ./timeline { march }
 import ./trials { started }
 
 pub fn move_to(steward: TestClient, time_zone: Str) {

@@ -3,7 +3,7 @@ import calls { Edit, Seen }
 import server/scenarios { TestClient }
 import ../share/topics { Topic }
 import ./account { signed_in }
-import ./main { skip_days }
+import ./helpers/dates { skip_days }
 import ./notes
 import ./people { moved_in }
 import ./proposals { Offer }

@@ -1,15 +1,15 @@
 // The morning mail, when the relay or the server fails.
 import tasks
 import server/scenarios { checkpoint, kill, set_peer, start, wait }
+import ./account
+import ./helpers/dates { jump_to, march }
 import ./house { move_to }
 import ./main { play }
 import ./morning_mail { Received, morning, outline, received }
-import ./news { Kitchen, dishes_on_trial, jump_to, shown_ids }
+import ./news { Kitchen, dishes_on_trial, shown_ids }
 import ./people { id_of }
 import ./proposals { proposed }
-import ./timeline { march }
 import ./trials
-import ./account
 
 // Holds this day's round while the relay is down, and leaves it down.
 fn outage_from(day: Int) {

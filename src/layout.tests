@@ -6,8 +6,8 @@ import server/scenarios
 import ./account { joined, joined_at, signed_in }
 import ./household { lived_in }
 import ./main { play }
-import ./roles { Role }
 import ./people
+import ./roles { Role }
 
 test "a long name stays inside the header's margin, and leaves the house's name on one line"
     with scenarios, test_tabs {

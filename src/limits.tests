@@ -1,7 +1,8 @@
 // How much one housemate can add.
 import server/scenarios
 import ./account { signed_in }
-import ./main { play, skip_days }
+import ./helpers/dates { skip_days }
+import ./main { play }
 import ./notes
 import ./people { moved_in }
 import ./proposals { proposed, proposed_rule }

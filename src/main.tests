@@ -15,6 +15,3 @@ pub fn scene_settings() -> List<Text> {
 
 // Starts the server and runs a scene.
 pub fn play(scene: fn()) { scenarios.run(main, settings: scene_settings(), scene) }
-
-// A scene starts on Monday, March 1, 2027, just after 09:00 UTC.
-pub fn skip_days(count: Int) { scenarios.move_clock(24h * count) }

@@ -10,7 +10,8 @@ import ../share/stages { Stage }
 import ./account { signed_in }
 import ./book
 import ./cards { Card, Closing, MoreDays, Run }
-import ./main { play, skip_days }
+import ./helpers/dates { march, skip_days }
+import ./main { play }
 import ./morning_mail { outline, received }
 import ./news { shown_ids }
 import ./notes
@@ -18,7 +19,6 @@ import ./people { moved_in }
 import ./proposals { Offer, proposed, proposed_rule, reworded }
 import ./rows { Heading, Mood }
 import ./rules { add_quiet_hours }
-import ./timeline { march }
 import ./trial { Verdict }
 import ./trials
 

@@ -6,14 +6,14 @@ import server/scenarios { TestClient, wait }
 import ../share/stages { Stage }
 import ./book
 import ./cards
+import ./helpers/dates { jump_to, march }
 import ./house { move_to }
 import ./main { play }
 import ./morning_mail { morning, outline }
-import ./news { Kitchen, dishes_on_trial, first_three, headlines, jump_to, shown_ids }
+import ./news { Kitchen, dishes_on_trial, first_three, headlines, shown_ids }
 import ./notes
 import ./people { invited }
 import ./proposals { proposed, proposed_rule }
-import ./timeline { march }
 import ./trials { started }
 
 fn second_steward() -> TestClient { invited("Tess", :steward).0 }

@@ -1,12 +1,13 @@
 // The ticket's cases for the morning mail, while nothing goes wrong.
 import server/scenarios { Checkpoint, checkpoint, wait }
 import ./account { joined, mailed_code }
+import ./helpers/dates { jump_to }
 import ./house { move_to }
 import ./main { play }
-import ./news { Kitchen, dishes_on_trial, jump_to, shown_ids }
+import ./news { Kitchen, dishes_on_trial, shown_ids }
 import ./notes
-import ./people { id_of }
-import ./proposals { proposed, proposed_rule }
+import ./people
+import ./proposals { proposed }
 import ./rows { Mood }
 import ./trials { started }
 

@@ -1,15 +1,15 @@
 import calls { Edit }
 import tasks
 import test_tabs { css }
-import server/scenarios { TestClient, checkpoint, move_clock, wait }
+import server/scenarios { TestClient, wait }
 import ../share/days
 import ./account { joined, signed_in }
+import ./helpers/dates { jump_to }
 import ./main { play }
 import ./people { moved_in }
 import ./proposals { proposed, proposed_rule, reworded }
 import ./rows { Heading }
 import ./rules
-import ./timeline { march }
 import ./trial { Verdict }
 import ./trials { started }
 
@@ -28,11 +28,6 @@ pub fn dishes_on_trial() -> Kitchen {
 
 pub fn write_in(steward: TestClient, title: Str, wording: Str) -> Text {
   steward.send(Server.rules.add(Heading { title, topic: :kitchen }, wording))
-}
-
-// Sets the clock to this day of March, and this time in UTC.
-pub fn jump_to(day: Int, time_of_day: Duration) {
-  move_clock(Duration.from_ms((march(day).start_of_day() + time_of_day).ms() - checkpoint().at))
 }
 
 pub fn headlines(reader: TestClient) -> List<Text> {

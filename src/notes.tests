@@ -1,8 +1,9 @@
 import test_tabs { BrowserTab, css }
 import server/scenarios { TestClient, wait }
 import ./account { signed_in }
+import ./helpers/dates { skip_days }
 import ./household { lived_in }
-import ./main { play, skip_days }
+import ./main { play }
 import ./people { moved_in }
 import ./proposals { proposed_rule }
 import ./trials { started }

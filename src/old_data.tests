@@ -11,10 +11,11 @@ import server/scenarios
 import server/store
 import ../share/words { UserName, Wording }
 import ./account { mailed_code, signed_in }
+import ./helpers/dates { jump_to, march }
 import ./main { scene_settings }
 import ./more_days { listed }
 import ./morning_mail { outline, received }
-import ./news { jump_to }
+import ./news
 import ./people { id_of }
 import ./proposals { proposed }
 import ./reset
@@ -22,7 +23,7 @@ import ./roles { Role }
 import ./rows { Heading, House, Mark, Note, NoteIndexes, Proposal, ProposalIndexes, Rule, Terms }
 import ./rules
 import ./state
-import ./timeline { Original, Timeline, march, tried }
+import ./timeline { Original, Timeline, tried }
 import ./trial { Decision, Trial }
 import ./trials { started }
 

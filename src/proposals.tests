@@ -3,13 +3,13 @@ import server/scenarios { TestClient, wait }
 import ../share/words { Wording }
 import ./account { signed_in }
 import ./cards
+import ./helpers/dates { march, skip_days }
 import ./household { lived_in }
-import ./main { play, skip_days }
+import ./main { play }
 import ./news { write_in }
 import ./notes { open_dishes_trial }
 import ./people { moved_in }
 import ./rules { add_quiet_hours }
-import ./timeline { march }
 import ./trials { started }
 
 pub fn proposed(

@@ -4,11 +4,11 @@ import unicode
 import server/scenarios { TestClient }
 import ./account { signed_in }
 import ./book
+import ./helpers/dates { march, skip_days }
 import ./household { lived_in }
-import ./main { play, skip_days }
+import ./main { play }
 import ./people { moved_in }
 import ./proposals { proposed_rule }
-import ./timeline { march }
 
 const quiet_hours = Heading { title: "Quiet hours", topic: :noise }
 

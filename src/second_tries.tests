@@ -5,12 +5,12 @@ import server/scenarios { TestClient }
 import ./account { signed_in }
 import ./book
 import ./cards
-import ./main { play, skip_days }
+import ./helpers/dates { march, skip_days }
+import ./main { play }
 import ./people { invited, moved_in }
 import ./proposals { proposed, proposed_rule }
 import ./rows { Heading, Terms }
 import ./rules
-import ./timeline { march }
 import ./trial { Verdict }
 import ./trials { started }
 

@@ -1,7 +1,8 @@
 // These tests break each rule in `State.rules` on purpose. The mutations never do, so nothing else
 // would notice if a rule were weakened or removed.
+import ./helpers/dates { march }
 import ./rows { Heading, Terms }
-import ./timeline { Original, Timeline, decided, march, sample, tried }
+import ./timeline { Original, Timeline, decided, sample, tried }
 import ./trial { Extension, Trial }
 
 // It's March 5, and the rule "quiet" is trying "a" from the 4th to the 6th. Ann's proposal

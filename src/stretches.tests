@@ -1,4 +1,5 @@
-import ./timeline { decided, march, sample, tried }
+import ./helpers/dates { march }
+import ./timeline { decided, sample, tried }
 
 test "trials that touch leave no gap, and one that's called off leaves no mark" {
   var timeline = sample()

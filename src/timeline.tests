@@ -1,6 +1,5 @@
+import ./helpers/dates { march }
 import ./trial { Verdict }
-
-pub fn march(day: Int) -> Date { Date.of(2027, 3, day) else panic("there's no such day") }
 
 pub fn tried(wording: Wording, first: Int, last: Int) -> Trial {
   Trial { id: wording, wording, first_day: march(first), planned_last_day: march(last) }

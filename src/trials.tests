@@ -1,15 +1,15 @@
 import tasks
 import server/scenarios { TestClient, kill, move_clock }
 import ./account { signed_in }
+import ./book
+import ./cards
+import ./helpers/dates { march, skip_days }
 import ./house { move_to }
-import ./main { play, skip_days }
+import ./main { play }
 import ./news { write_in }
 import ./people { invited, moved_in }
 import ./proposals { proposed, reworded }
 import ./rules { add_quiet_hours }
-import ./timeline { march }
-import ./book
-import ./cards
 
 // Starts the trial on this day of March, and returns its id.
 pub fn started(steward: TestClient, offer: Seen<Offer>, day: Int) -> Text {
