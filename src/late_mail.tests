@@ -1,5 +1,4 @@
 // The morning mail, when the relay or the server fails.
-import tasks
 import server/scenarios { checkpoint, kill, set_peer, start, wait }
 import ./account
 import ./helpers/dates { jump_to, march }

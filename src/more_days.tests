@@ -1,5 +1,4 @@
 // Giving a running trial more days.
-import tasks
 import test_tabs { BrowserTab, css }
 import time { Date }
 import server/scenarios { TestClient, wait }
@@ -7,6 +6,7 @@ import ../share/stages { Stage }
 import ./book
 import ./cards
 import ./helpers/dates { jump_to, march }
+import ./helpers/races { first_wins, race }
 import ./house { move_to }
 import ./main { play }
 import ./morning_mail { morning, outline }
@@ -242,25 +242,22 @@ test "more days never take a booked trial's, and no trial is booked on them" wit
 test "if one steward gives more days as another books them, only one succeeds" with scenarios {
   play(() => {
     (tess, kitchen) = (second_steward(), dishes_on_trial())
-    race = [
+    is_extended = first_wins(
       kitchen.sam.new_call(Server.trials.extend(kitchen.trial, march(14))),
       tess.new_call(Server.trials.start(proposed(tess, kitchen.dishes, "At once."), march(14))),
-    ]
-    worked = simulate(only: [], () => tasks.map_index(2, i => race[i].send().status() == 200))
-    expect worked[0] != worked[1]
-    expect kitchen.wording_on(march(14)) == (if worked[0] { "Before bed." } else { "At once." })
+    )
+    expect kitchen.wording_on(march(14)) == (if is_extended { "Before bed." } else { "At once." })
   })
 }
 
 test "if two stewards give more days at once, the later day stands" with scenarios {
   play(() => {
     (tess, kitchen) = (second_steward(), dishes_on_trial())
-    race = [
+    replies = race(
       kitchen.sam.new_call(Server.trials.extend(kitchen.trial, march(14))),
       tess.new_call(Server.trials.extend(kitchen.trial, march(10))),
-    ]
-    worked = simulate(only: [], () => tasks.map_index(2, i => race[i].send().status() == 200))
-    expect worked[0] and kitchen.last_day() == march(14)
+    )
+    expect replies[0].status() == 200 and kitchen.last_day() == march(14)
   })
 }
 

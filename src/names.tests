@@ -1,8 +1,8 @@
 // A name is all that housemates have to tell each other by.
 import calls { Edit }
-import tasks
 import server/scenarios { TestClient }
 import ./account { joined, signed_in }
+import ./helpers/races { race }
 import ./main { play }
 import ./notes
 import ./people { id_of, invited, moved_in }
@@ -85,11 +85,10 @@ test "a second steward from the settings gets a number" with scenarios {
 
 test "of two people who take a name at once, one gets a number" with scenarios {
   play(() => {
-    race = [
+    _ = race(
       signed_in("steward").new_call(Server.account.rename(Edit.of("Steward", "Sam"))),
       moved_in("Bo").new_call(Server.account.rename(Edit.of("Bo", "Sam"))),
-    ]
-    _ = simulate(only: [], () => tasks.map_index(2, i => race[i].send()))
+    )
     expect everyone(signed_in("steward")).sorted() == ["Sam", "Sam (2)"]
   })
 }

@@ -1,9 +1,9 @@
 import calls
-import tasks
 import test_tabs { BrowserTab, css, in_row, open_tab }
 import server/scenarios { TestClient, anonymous, checkpoint }
 import ./account { join_by_form, mailed_code, signed_in }
 import ./cards
+import ./helpers/races { first_wins }
 import ./main { play }
 import ./notes
 import ./people
@@ -159,13 +159,11 @@ test "a steward can disable another, even the first, but not themselves" with sc
 test "if two stewards remove each other at once, one of them is left" with scenarios {
   play(() => {
     (sam, (kim, kim_id)) = (signed_in("steward"), invited("kim", :steward))
-    race = [
+    is_sam_left = first_wins(
       sam.new_call(Server.people.set_disabled(kim_id, true)),
       kim.new_call(Server.people.set_role(id_of(sam, "Steward"), :housemate)),
-    ]
-    worked = simulate(only: [], () => tasks.map_index(2, i => race[i].send().status() == 200))
-    expect worked[0] != worked[1]
-    everyone = (if worked[0] { sam } else { kim }).send(Server.people.list())
+    )
+    everyone = (if is_sam_left { sam } else { kim }).send(Server.people.list())
     expect everyone.count(it => it.role is :steward and not it.is_disabled) == 1
   })
 }

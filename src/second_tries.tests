@@ -1,11 +1,11 @@
 // Asking for the name of a rule that was proposed, and isn't in the book.
-import tasks
 import test_tabs { css }
 import server/scenarios { TestClient }
 import ./account { signed_in }
 import ./book
 import ./cards
 import ./helpers/dates { march, skip_days }
+import ./helpers/races { first_wins }
 import ./main { play }
 import ./people { invited, moved_in }
 import ./proposals { proposed, proposed_rule }
@@ -123,17 +123,15 @@ test "a try that's dropped on the day of the writing in is in place of no rule, 
 
 test "of two stewards who write in a declined rule at once, exactly one succeeds" with scenarios {
   play(() => {
-    stewards = [signed_in("steward"), invited("kim", :steward).0]
-    stewards[0].send(
-      Server.proposals.decline(proposed_rule(moved_in("Ann"), "Pets", "One cat."), "")
-    )
+    (sam, (kim, _)) = (signed_in("steward"), invited("kim", :steward))
+    sam.send(Server.proposals.decline(proposed_rule(moved_in("Ann"), "Pets", "One cat."), ""))
     skip_days(1)
-    wordings: [Str] = ["No pets.", "Any pets."]
-    race = List.filled_by(2, i => stewards[i].new_call(Server.rules.add(pets, wordings[i])))
-    worked = simulate(only: [], () => tasks.map_index(2, i => race[i].send().status() == 200))
-    expect worked[0] != worked[1]
-    expect wordings_on(stewards[0], 2) == [wordings[if worked[0] { 0 } else { 1 }]]
-    expect stewards[0].send(Server.book.on_day(none)).absent.is_empty()
+    is_sams = first_wins(
+      sam.new_call(Server.rules.add(pets, "No pets.")),
+      kim.new_call(Server.rules.add(pets, "Any pets.")),
+    )
+    expect wordings_on(sam, 2) == [if is_sams { "No pets." } else { "Any pets." }]
+    expect sam.send(Server.book.on_day(none)).absent.is_empty()
   })
 }
 
@@ -145,12 +143,10 @@ test "if a proposal races another request for its name, exactly one succeeds" wi
     }
 
     proposing = Server.proposals.propose_rule(Terms { wording: "One dog." }, pets)
-    race = [
+    _ = first_wins(
       ann.new_call(proposing),
       sam.new_call(each(proposing, Server.rules.add(pets, "No pets."))),
-    ]
-    worked = simulate(only: [], () => tasks.map_index(2, i => race[i].send().status() == 200))
-    expect worked[0] != worked[1]
+    )
     today = sam.send(Server.book.on_day(none))
     expect today.entries.size + today.absent.size == 1
   })

@@ -1,9 +1,9 @@
-import tasks
 import server/scenarios { TestClient, kill, move_clock }
 import ./account { signed_in }
 import ./book
 import ./cards
 import ./helpers/dates { march, skip_days }
+import ./helpers/races { first_wins, race }
 import ./house { move_to }
 import ./main { play }
 import ./news { write_in }
@@ -72,11 +72,10 @@ test "of two stewards who start overlapping trials at once, exactly one succeeds
   play(() => {
     (sam, (kim, _)) = (signed_in("steward"), invited("kim", :steward))
     quiet = add_quiet_hours(sam)
-    starts = [
+    replies = race(
       sam.new_call(Server.trials.start(proposed(sam, quiet, "Hush."), march(1))),
       kim.new_call(Server.trials.start(proposed(kim, quiet, "Party."), march(7))),
-    ]
-    replies = simulate(only: [], () => tasks.map_index(2, i => starts[i].send()))
+    )
     expect replies.count(reply => reply.status() == 200) == 1
     expect replies.count(reply => reply.contains("two can't share a day")) == 1
     expect wordings(sam, march(7)) == [if replies[0].status() == 200 { "Hush." } else { "Party." }]
@@ -88,13 +87,11 @@ test "if a rewording races the start, only one of them happens" with scenarios {
     (sam, ann) = (signed_in("steward"), moved_in("ann"))
     offer = proposed(ann, add_quiet_hours(sam), "Hush.")
     change = calls.Edit.of(offer.value.terms, rows.Terms { wording: "Party." })
-    race = [
+    is_started = first_wins(
       sam.new_call(Server.trials.start(offer, march(1))),
       ann.new_call(Server.proposals.reword(offer.value.id, change)),
-    ]
-    worked = simulate(only: [], () => tasks.map_index(2, i => race[i].send().status() == 200))
-    expect worked[0] != worked[1]
-    expect wordings(sam) == [if worked[0] { "Hush." } else { "Quiet after 11." }]
+    )
+    expect wordings(sam) == [if is_started { "Hush." } else { "Quiet after 11." }]
   })
 }
 
@@ -102,13 +99,11 @@ test "if one steward keeps a trial as another ends it, only one of them decides"
   play(() => {
     (sam, (kim, _)) = (signed_in("steward"), invited("kim", :steward))
     id = started(sam, proposed(sam, add_quiet_hours(sam), "Hush."), 1)
-    race = [
+    is_kept = first_wins(
       sam.new_call(Server.trials.decide(id, :kept, "")),
       kim.new_call(Server.trials.decide(id, :ended_early, "")),
-    ]
-    worked = simulate(only: [], () => tasks.map_index(2, i => race[i].send().status() == 200))
-    expect worked[0] != worked[1]
-    expect wordings(sam, march(2)) == [if worked[0] { "Hush." } else { "Quiet after 11." }]
+    )
+    expect wordings(sam, march(2)) == [if is_kept { "Hush." } else { "Quiet after 11." }]
   })
 }
 
@@ -170,13 +165,12 @@ test "if one steward keeps a wording as another books it for tomorrow, it isn't 
     (sam, (kim, _)) = (signed_in("steward"), invited("kim", :steward))
     quiet = add_quiet_hours(sam)
     (id, again) = (started(sam, proposed(sam, quiet, "Hush."), 1), proposed(kim, quiet, "Hush."))
-    race = [
-      sam.new_call(Server.trials.decide(id, :kept, "")),
-      kim.new_call(Server.trials.start(again, march(2))),
-    ]
 
     // Until the first is kept, it's in the way. After that, its wording stands.
-    replies = simulate(only: [], () => tasks.map_index(2, i => race[i].send()))
+    replies = race(
+      sam.new_call(Server.trials.decide(id, :kept, "")),
+      kim.new_call(Server.trials.start(again, march(2))),
+    )
     expect (replies[0].status(), replies[1].status()) == (200, 400)
     expect sam.send(Server.cards.one(again.value.id)).card.stage == :waiting
   })
