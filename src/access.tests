@@ -2,13 +2,14 @@ import server/access_test { Customer }
 import server/scenarios { anonymous }
 import server/two_worlds
 import ./account { joined, signed_in }
+import ./helpers/actions { proposed, proposed_rule, started, write_in }
 import ./helpers/dates { march }
 import ./main { play }
 import ./notes
 import ./people { id_of, invited, moved_in }
-import ./proposals { proposed, proposed_rule }
+import ./proposals
 import ./rules
-import ./trials { started }
+import ./trials
 
 // Housemates share one book, so this is a test of the roles. It finds each export by itself,
 // including any that's added later.
@@ -102,7 +103,7 @@ fn set_up_people(name: Str) -> Customer {
   steward.send(Server.people.set_disabled(leaver_id, true))
   steward.send(Server.people.invite("asked-{name}", "asked-{name}@example.com"))
   steward.send(Server.people.withdraw(id_of(steward, "asked-{name}")))
-  rule_id = steward.send(Server.rules.add(rows.Heading { title: name, topic: :noise }, "Quiet."))
+  rule_id = write_in(steward, name, "Quiet.", :noise)
   running = started(steward, proposed(resident, rule_id, "Hush, {name}."), 1)
   resident.send(Server.notes.add(running, :working, "{name} sleeps well."))
   steward.send(Server.trials.extend(running, march(9)))

@@ -1,13 +1,12 @@
 import test_tabs { css }
 import server/scenarios
 import ./account { signed_in }
+import ./helpers/actions { add_quiet_hours, proposed, proposed_rule, started }
 import ./household { lived_in }
 import ./main { play }
 import ./notes { open_dishes_trial }
-import ./proposals { Offer, proposed, proposed_rule }
+import ./proposals { Offer }
 import ./rows { Terms }
-import ./rules { add_quiet_hours }
-import ./trials { started }
 
 test "each form says that a zero-width space is blank, as it does of a space"
     with scenarios, test_tabs {

@@ -1,15 +1,15 @@
 import test_tabs { BrowserTab, css, in_row }
 import server/scenarios
 import ./account { signed_in }
+import ./helpers/actions { add_quiet_hours, proposed, reworded, started, write_in }
 import ./helpers/dates { jump_to, march, skip_days }
 import ./household { lived_in }
 import ./main { play }
-import ./news { dishes_on_trial, write_in }
+import ./news { dishes_on_trial }
 import ./people { moved_in }
-import ./proposals { proposed, reworded }
-import ./rules { add_quiet_hours }
+import ./proposals
 import ./timeline { tried }
-import ./trials { started }
+import ./trials
 
 test "a trial is about to lapse on its last three days" {
   stages = [1, 2, 3, 4, 5, 6, 7].map(day => trial_stage(tried("a", 2, 6), march(day)).name)

@@ -2,14 +2,15 @@
 import test_tabs { css }
 import server/scenarios
 import ./account { signed_in }
+import ./helpers/actions { add_quiet_hours, proposed, proposed_rule, started }
 import ./helpers/dates { march, skip_days }
 import ./household { lived_in }
 import ./main { play }
-import ./proposals { proposed, proposed_rule }
+import ./proposals
 import ./rows { Terms }
-import ./rules { add_quiet_hours }
+import ./rules
 import ./trial { Verdict }
-import ./trials { started }
+import ./trials
 
 test "a trial that another follows doesn't promise the old wording back" with scenarios, test_tabs {
   play(() => {

@@ -3,17 +3,11 @@ import server/scenarios { TestClient, wait }
 import ./account { signed_in }
 import ./book
 import ./cards
+import ./helpers/actions { add_quiet_hours, move_to, proposed, started, write_in }
 import ./helpers/dates { march, skip_days }
 import ./main { play }
 import ./notes
-import ./proposals { proposed }
-import ./rules { add_quiet_hours }
-import ./trials { started }
-
-pub fn move_to(steward: TestClient, time_zone: Str) {
-  was = steward.send(Server.house.details())
-  _ = steward.send(Server.house.set_up(Edit.of(was, Details { ..was, time_zone })))
-}
+import ./trials
 
 // A scene starts at 09:00 UTC, which is 23:00 the day before in Honolulu.
 test "a time zone can't take the book back a day, unless it's empty" with scenarios {
@@ -33,8 +27,7 @@ const would_lapse =
   "That would make the trial of “Dishes” lapse. Decide it first, or change the time zone later."
 
 fn dishes_trial(steward: TestClient, first_day: Int, length: Int) -> Text {
-  dishes =
-    steward.send(Server.rules.add(rows.Heading { title: "Dishes", topic: :kitchen }, "Wash up."))
+  dishes = write_in(steward, "Dishes", "Wash up.")
   started(steward, proposed(steward, dishes, "Dry up too.", length: length), first_day)
 }
 

@@ -1,15 +1,13 @@
 // A house with some history, for the tests of the screens and for screenshots.
-import calls { Edit, Seen }
+import calls { Edit }
 import server/scenarios { TestClient }
-import ../share/topics { Topic }
 import ./account { signed_in }
+import ./helpers/actions { proposed, started, write_in }
 import ./helpers/dates { skip_days }
 import ./notes
 import ./people { moved_in }
-import ./proposals { Offer }
-import ./rows { Heading, Terms }
-import ./rules
-import ./trials { started }
+import ./proposals
+import ./trials
 
 pub data Household { sam: TestClient, ann: TestClient, bo: TestClient }
 
@@ -24,31 +22,32 @@ pub data Household { sam: TestClient, ann: TestClient, bo: TestClient }
 pub fn lived_in() -> Household {
   (sam, ann, bo) = (signed_in("steward"), moved_in("Ann"), moved_in("Bo"))
   _ = sam.send(Server.account.rename(Edit.of("Steward", "Sam")))
-  guests = add(
+  guests = write_in(
     sam,
     "Overnight guests",
-    :guests,
     "Guests can stay two nights a week. Tell the group chat the day before.",
+    :guests,
   )
-  quiet = add(sam, "Quiet hours", :noise, "Keep it down after midnight.")
-  dishes = add(sam, "Dishes", :kitchen, "Wash your dishes within a day.")
-  fridge = add(sam, "Fridge shelves", :kitchen, "Everyone has one shelf, and the door is shared.")
+  quiet = write_in(sam, "Quiet hours", "Keep it down after midnight.", :noise)
+  dishes = write_in(sam, "Dishes", "Wash your dishes within a day.", :kitchen)
+  fridge =
+    write_in(sam, "Fridge shelves", "Everyone has one shelf, and the door is shared.", :kitchen)
 
-  _ = started(sam, offer(bo, guests, "Guests can stay four nights a week.", 5), 1)
-  earlier = started(sam, offer(ann, quiet, "Keep it down after 11 pm.", 7), 1)
-  shared = offer(bo, fridge, "Anything without a name on it is shared.", 14)
+  _ = started(sam, proposed(bo, guests, "Guests can stay four nights a week.", 5), 1)
+  earlier = started(sam, proposed(ann, quiet, "Keep it down after 11 pm.", 7), 1)
+  shared = proposed(bo, fridge, "Anything without a name on it is shared.", 14)
 
   skip_days(4)
   sam.send(Server.trials.decide(earlier, :kept, "Everyone slept better."))
   sam.send(Server.proposals.decline(shared, "Not after the cheesecake."))
   _ = started(
     sam,
-    offer(ann, quiet, "Keep it down after 10 pm, and use headphones for calls.", 14),
+    proposed(ann, quiet, "Keep it down after 10 pm, and use headphones for calls.", 14),
     6,
   )
   sink = started(
     sam,
-    offer(
+    proposed(
       ann,
       dishes,
       "Wash your dishes before you go to bed. Pans may soak until morning.",
@@ -67,7 +66,7 @@ pub fn lived_in() -> Household {
   sam.send(Server.notes.add(sink, :working, "The fruit flies have gone."))
   _ = started(
     sam,
-    offer(
+    proposed(
       bo,
       guests,
       "Guests can stay three nights a week. Tell the group chat the day before.",
@@ -75,7 +74,7 @@ pub fn lived_in() -> Household {
     ),
     15,
   )
-  _ = offer(
+  _ = proposed(
     bo,
     quiet,
     "Keep it down after 11 pm, or 1 am on Fridays.",
@@ -83,19 +82,4 @@ pub fn lived_in() -> Household {
     "We never get to finish a film.",
   )
   Household { sam, ann, bo }
-}
-
-fn add(steward: TestClient, title: Str, topic: Topic, wording: Str) -> Text {
-  steward.send(Server.rules.add(Heading { title, topic }, wording))
-}
-
-fn offer(
-  author: TestClient,
-  rule_id: Str,
-  wording: Str,
-  length: Int,
-  reason: Str = "",
-) -> Seen<Offer> {
-  terms = Terms { wording, reason, length }
-  Seen.of(Offer { id: author.send(Server.proposals.propose(rule_id, terms)), terms })
 }

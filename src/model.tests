@@ -10,15 +10,15 @@ import ../share/stages { Stage }
 import ./account { signed_in }
 import ./book
 import ./cards { Card, Closing, MoreDays, Run }
+import ./helpers/actions { add_quiet_hours, proposed, proposed_rule, reworded }
 import ./helpers/dates { march, skip_days }
 import ./main { play }
 import ./morning_mail { outline, received }
 import ./news { shown_ids }
 import ./notes
 import ./people { moved_in }
-import ./proposals { Offer, proposed, proposed_rule, reworded }
+import ./proposals { Offer }
 import ./rows { Heading, Mood }
-import ./rules { add_quiet_hours }
 import ./trial { Verdict }
 import ./trials
 

@@ -3,18 +3,16 @@ import test_tabs { BrowserTab, css }
 import time { Date }
 import server/scenarios { TestClient, wait }
 import ../share/stages { Stage }
-import ./book
 import ./cards
+import ./helpers/actions { move_to, proposed, proposed_rule, started, wordings }
 import ./helpers/dates { jump_to, march }
 import ./helpers/races { first_wins, race }
-import ./house { move_to }
 import ./main { play }
 import ./morning_mail { morning, outline }
 import ./news { Kitchen, dishes_on_trial, first_three, headlines, shown_ids }
 import ./notes
 import ./people { invited }
-import ./proposals { proposed, proposed_rule }
-import ./trials { started }
+import ./trials
 
 fn second_steward() -> TestClient { invited("Tess", :steward).0 }
 
@@ -26,10 +24,6 @@ fn Kitchen.last_day(self) -> Date? { @bo.send(Server.cards.one(@trial)).card.run
 
 fn Kitchen.stage(self) -> Stage { @bo.send(Server.cards.one(@trial)).card.stage }
 
-fn Kitchen.wording_on(self, day: Date) -> Text {
-  @bo.send(Server.book.on_day(day)).entries[0].wording
-}
-
 test "the book, the notes and 'about to lapse' go by the new last day" with scenarios {
   play(() => {
     kitchen = dishes_on_trial()
@@ -39,7 +33,7 @@ test "the book, the notes and 'about to lapse' go by the new last day" with scen
     jump_to(6, 10h)
     expect kitchen.stage() is :about_to_lapse
     kitchen.pick(march(14))
-    expect [8, 14, 15].map(day => kitchen.wording_on(march(day)))
+    expect [8, 14, 15].flat_map(day => wordings(kitchen.bo, march(day)))
       == ["Before bed.", "Before bed.", "Within a day."]
 
     for day in 6..=14 {
@@ -83,11 +77,12 @@ test "more days can be given until the trial's last midnight" with scenarios {
     if each(true, false) {
       jump_to(7, 23h + 59m)
       kitchen.pick(march(8))
-      expect kitchen.stage() is :about_to_lapse and kitchen.wording_on(march(8)) == "Before bed."
+      expect kitchen.stage() is :about_to_lapse
+        and wordings(kitchen.bo, march(8)) == ["Before bed."]
     } else {
       jump_to(8, 0s)
       expect kitchen.pick(march(8)) fails e and e.message.contains("lapsed after Sun 7 Mar")
-      expect kitchen.wording_on(march(8)) == "Within a day."
+      expect wordings(kitchen.bo, march(8)) == ["Within a day."]
     }
   })
 }
@@ -120,7 +115,8 @@ test "a trial can be ended early on what used to be its last day" with scenarios
     kitchen.pick(march(14))
     jump_to(7, 10h)
     kitchen.sam.send(Server.trials.decide(kitchen.trial, :ended_early, ""))
-    expect [7, 8].map(day => kitchen.wording_on(march(day))) == ["Before bed.", "Within a day."]
+    expect [7, 8].flat_map(day => wordings(kitchen.bo, march(day)))
+      == ["Before bed.", "Within a day."]
   })
 }
 
@@ -235,7 +231,7 @@ test "more days never take a booked trial's, and no trial is booked on them" wit
     kitchen.pick(march(11))
     expect started(sam, proposed(bo, dishes, "Never.", 1), 11) fails e
       and e.message.starts_with("Another trial of this rule covers Mon 1 Mar to Thu 11 Mar")
-    expect [11, 12].map(day => kitchen.wording_on(march(day))) == ["Before bed.", "At once."]
+    expect [11, 12].flat_map(day => wordings(kitchen.bo, march(day))) == ["Before bed.", "At once."]
   })
 }
 
@@ -246,7 +242,7 @@ test "if one steward gives more days as another books them, only one succeeds" w
       kitchen.sam.new_call(Server.trials.extend(kitchen.trial, march(14))),
       tess.new_call(Server.trials.start(proposed(tess, kitchen.dishes, "At once."), march(14))),
     )
-    expect kitchen.wording_on(march(14)) == (if is_extended { "Before bed." } else { "At once." })
+    expect wordings(kitchen.bo, march(14)) == [if is_extended { "Before bed." } else { "At once." }]
   })
 }
 
@@ -342,7 +338,7 @@ test "a steward whose page was opened before midnight is told that the trial has
     tab.click("Give it more days")
     wait(2s)
     expect tab.has_text(css("body"), "This trial lapsed after Sun 7 Mar.")
-    expect kitchen.wording_on(march(8)) == "Within a day."
+    expect wordings(kitchen.bo, march(8)) == ["Within a day."]
   })
 }
 

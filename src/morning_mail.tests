@@ -1,15 +1,14 @@
 // The ticket's cases for the morning mail, while nothing goes wrong.
 import server/scenarios { Checkpoint, checkpoint, wait }
 import ./account { joined, mailed_code }
+import ./helpers/actions { move_to, proposed, started }
 import ./helpers/dates { jump_to }
-import ./house { move_to }
 import ./main { play }
 import ./news { Kitchen, dishes_on_trial, shown_ids }
 import ./notes
 import ./people
-import ./proposals { proposed }
 import ./rows { Mood }
-import ./trials { started }
+import ./trials
 
 pub const news_subject = "News from your house's rule book"
 pub const warning_subject = "A trial is about to lapse"

@@ -2,12 +2,11 @@
 import calls { Edit }
 import server/scenarios { TestClient }
 import ./account { joined, signed_in }
+import ./helpers/actions { proposed_rule, started }
 import ./helpers/races { race }
 import ./main { play }
 import ./notes
 import ./people { id_of, invited, moved_in }
-import ./proposals { proposed_rule }
-import ./trials { started }
 
 test "nobody can sign a note with another housemate's name" with scenarios {
   play(() => {

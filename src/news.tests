@@ -4,14 +4,14 @@ import test_tabs { css }
 import server/scenarios { TestClient, wait }
 import ../share/days
 import ./account { joined, signed_in }
+import ./helpers/actions { proposed, proposed_rule, reworded, started, write_in }
 import ./helpers/dates { jump_to }
 import ./main { play }
 import ./people { moved_in }
-import ./proposals { proposed, proposed_rule, reworded }
-import ./rows { Heading }
+import ./proposals
 import ./rules
 import ./trial { Verdict }
-import ./trials { started }
+import ./trials
 
 // Sam is the steward, and `trial` is the id of Ann's proposal.
 pub data Kitchen { sam: TestClient, ann: TestClient, bo: TestClient, dishes: Text, trial: Text }
@@ -24,10 +24,6 @@ pub fn dishes_on_trial() -> Kitchen {
   dishes = write_in(sam, "Dishes", "Within a day.")
   trial = started(sam, proposed(ann, dishes, "Before bed."), 1)
   Kitchen { sam, ann, bo, dishes, trial }
-}
-
-pub fn write_in(steward: TestClient, title: Str, wording: Str) -> Text {
-  steward.send(Server.rules.add(Heading { title, topic: :kitchen }, wording))
 }
 
 pub fn headlines(reader: TestClient) -> List<Text> {

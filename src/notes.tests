@@ -1,12 +1,11 @@
 import test_tabs { BrowserTab, css }
 import server/scenarios { TestClient, wait }
 import ./account { signed_in }
+import ./helpers/actions { proposed_rule, started }
 import ./helpers/dates { skip_days }
 import ./household { lived_in }
 import ./main { play }
 import ./people { moved_in }
-import ./proposals { proposed_rule }
-import ./trials { started }
 
 test "notes are left and deleted only on a trial's days, and only by their authors" with scenarios {
   play(() => {

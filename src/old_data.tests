@@ -11,13 +11,13 @@ import server/scenarios
 import server/store
 import ../share/words { UserName, Wording }
 import ./account { mailed_code, signed_in }
+import ./helpers/actions { proposed, started }
 import ./helpers/dates { jump_to, march }
 import ./main { scene_settings }
 import ./more_days { listed }
 import ./morning_mail { outline, received }
 import ./news
 import ./people { id_of }
-import ./proposals { proposed }
 import ./reset
 import ./roles { Role }
 import ./rows { Heading, House, Mark, Note, NoteIndexes, Proposal, ProposalIndexes, Rule, Terms }
@@ -25,7 +25,7 @@ import ./rules
 import ./state
 import ./timeline { Original, Timeline, tried }
 import ./trial { Decision, Trial }
-import ./trials { started }
+import ./trials
 
 const unseen = "\u{200b}"
 

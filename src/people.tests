@@ -3,14 +3,14 @@ import test_tabs { BrowserTab, css, in_row, open_tab }
 import server/scenarios { TestClient, anonymous, checkpoint }
 import ./account { join_by_form, mailed_code, signed_in }
 import ./cards
+import ./helpers/actions { proposed_rule, started }
 import ./helpers/races { first_wins }
 import ./main { play }
 import ./notes
 import ./people
-import ./proposals { proposed_rule }
+import ./proposals
 import ./reset
 import ./roles { Role }
-import ./trials { started }
 
 // Returns someone whom the steward has invited, and their account's id.
 pub fn invited(name: Str, role: Role = :housemate) -> (TestClient, Text) {

@@ -1,43 +1,15 @@
 import test_tabs { BrowserTab, css }
-import server/scenarios { TestClient, wait }
-import ../share/words { Wording }
+import server/scenarios { wait }
 import ./account { signed_in }
 import ./cards
+import ./helpers/actions { add_quiet_hours, proposed, proposed_rule, reworded, started, write_in }
 import ./helpers/dates { march, skip_days }
 import ./household { lived_in }
 import ./main { play }
-import ./news { write_in }
 import ./notes { open_dishes_trial }
 import ./people { moved_in }
-import ./rules { add_quiet_hours }
-import ./trials { started }
-
-pub fn proposed(
-  author: TestClient,
-  rule_id: Str,
-  wording: Wording,
-  length: Int = 7,
-) -> Seen<Offer> {
-  terms = Terms { wording, length }
-  Seen.of(Offer { id: author.send(Server.proposals.propose(rule_id, terms)), terms })
-}
-
-pub fn proposed_rule(
-  author: TestClient,
-  title: Str,
-  wording: Wording,
-  length: Int = 2,
-) -> Seen<Offer> {
-  terms = Terms { wording, length }
-  id = author.send(Server.proposals.propose_rule(terms, Heading { title, topic: :guests }))
-  Seen.of(Offer { id, terms })
-}
-
-pub fn reworded(author: TestClient, seen: Seen<Offer>, wording: Wording) -> Seen<Offer> {
-  Offer { id, terms } = seen.value
-  change = Edit.of(terms, Terms { ..terms, wording })
-  Seen.of(Offer { id, terms: author.send(Server.proposals.reword(id, change)) })
-}
+import ./rules
+import ./trials
 
 test "a proposal has to change something, on a day to come, in a rule that isn't retired"
     with scenarios {

@@ -1,21 +1,17 @@
 import random
 import test_tabs { css }
 import unicode
-import server/scenarios { TestClient }
+import server/scenarios
 import ./account { signed_in }
 import ./book
+import ./helpers/actions { add_quiet_hours, proposed_rule, write_in }
 import ./helpers/dates { march, skip_days }
 import ./household { lived_in }
 import ./main { play }
 import ./people { moved_in }
-import ./proposals { proposed_rule }
 
+// This is the heading that `add_quiet_hours` gives.
 const quiet_hours = Heading { title: "Quiet hours", topic: :noise }
-
-// Writes the rule that most scenes use, and returns its id.
-pub fn add_quiet_hours(steward: TestClient) -> Text {
-  steward.send(Server.rules.add(quiet_hours, "Quiet after 11."))
-}
 
 test "two rules can't have the same name until one is retired" with scenarios {
   play(() => {
@@ -126,7 +122,7 @@ test "an extra space doesn't make a name a new one" with scenarios {
 test "a blank braille pattern doesn't make a name a new one" with scenarios {
   play(() => {
     sam = signed_in("steward")
-    _ = sam.send(Server.rules.add(Heading { title: "Dishes", topic: :kitchen }, "Within a day."))
+    _ = write_in(sam, "Dishes", "Within a day.")
     twin = Heading { title: "Dishes\u{2800}", topic: :kitchen }
     taken = "There's already a rule called “Dishes”."
     expect proposed_rule(sam, twin.title, "Never.") fails e and e.message.starts_with(taken)

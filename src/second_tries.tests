@@ -4,25 +4,22 @@ import server/scenarios { TestClient }
 import ./account { signed_in }
 import ./book
 import ./cards
+import ./helpers/actions { proposed, proposed_rule, started, wordings }
 import ./helpers/dates { march, skip_days }
 import ./helpers/races { first_wins }
 import ./main { play }
 import ./people { invited, moved_in }
-import ./proposals { proposed, proposed_rule }
+import ./proposals
 import ./rows { Heading, Terms }
 import ./rules
 import ./trial { Verdict }
-import ./trials { started }
+import ./trials
 
 const pets = Heading { title: "Pets", topic: :other }
 const is_proposed = "“Pets” has already been proposed. You'll find it under Trials."
 
 const is_in_book =
   "There's already a rule called “Pets”. Propose new wording for it, or choose another name."
-
-fn wordings_on(reader: TestClient, day: Int) -> List<Text> {
-  reader.send(Server.book.on_day(march(day))).entries.map(entry => entry.wording)
-}
 
 test "a proposal for a new rule joins one of that name that was withdrawn" with scenarios {
   play(() => {
@@ -42,7 +39,7 @@ test "a rule whose trial lapsed can be written in, and its past stays as it was"
     _ = started(sam, proposed_rule(moved_in("Ann"), "Pets", "One cat.", length: 3), 1)
     skip_days(5)
     id = sam.send(Server.rules.add(pets, "No pets."))
-    expect [3, 4, 5, 6, 7].map(day => wordings_on(sam, day).join(" "))
+    expect [3, 4, 5, 6, 7].map(day => wordings(sam, march(day)).join(" "))
       == ["One cat.", "", "", "No pets.", "No pets."]
     expect sam.send(Server.cards.for_rule(id)) is [card]
       and card.stage is :lapsed
@@ -130,7 +127,7 @@ test "of two stewards who write in a declined rule at once, exactly one succeeds
       sam.new_call(Server.rules.add(pets, "No pets.")),
       kim.new_call(Server.rules.add(pets, "Any pets.")),
     )
-    expect wordings_on(sam, 2) == [if is_sams { "No pets." } else { "Any pets." }]
+    expect wordings(sam, march(2)) == [if is_sams { "No pets." } else { "Any pets." }]
     expect sam.send(Server.book.on_day(none)).absent.is_empty()
   })
 }

@@ -1,25 +1,14 @@
-import server/scenarios { TestClient, kill, move_clock }
+import server/scenarios { kill, move_clock }
 import ./account { signed_in }
-import ./book
 import ./cards
+import ./helpers/actions {
+  add_quiet_hours, move_to, proposed, reworded, started, wordings, write_in,
+}
 import ./helpers/dates { march, skip_days }
 import ./helpers/races { first_wins, race }
-import ./house { move_to }
 import ./main { play }
-import ./news { write_in }
 import ./people { invited, moved_in }
-import ./proposals { proposed, reworded }
-import ./rules { add_quiet_hours }
-
-// Starts the trial on this day of March, and returns its id.
-pub fn started(steward: TestClient, offer: Seen<Offer>, day: Int) -> Text {
-  steward.send(Server.trials.start(offer, march(day)))
-  offer.value.id
-}
-
-fn wordings(reader: TestClient, day: Date? = none) -> List<Text> {
-  reader.send(Server.book.on_day(day)).entries.map(entry => entry.wording)
-}
+import ./proposals
 
 test "the old wording returns at the house's midnight, even if the server was down then"
     with scenarios {
