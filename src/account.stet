@@ -1,7 +1,6 @@
 // Joining, signing in, and a user's own account.
 import calls { Edit }
 import server/backend { Password, Session, Tx, User }
-import ../share/joining { anyone_may_join }
 import ../share/words
 import ./access
 import ./account_mail
@@ -46,7 +45,6 @@ export mutation join(
 
   blanks.refuse(name, :user_name, "name")
   blanks.refuse_direction_controls(name, "name")
-  if not anyone_may_join { fail calls.forbidden("You need an invitation to join.") }
   account_mail.check_can_send()
   backend.sign_up_with_code(edit session, email, password, code, database, (draft, user) => {
     draft.state.names.insert(user.id, name)

@@ -1,9 +1,7 @@
 import server/scenarios { kill, move_clock }
 import ./account { signed_in }
 import ./cards
-import ./helpers/actions {
-  add_quiet_hours, move_to, proposed, reworded, started, wordings, write_in,
-}
+import ./helpers/actions { add_quiet_hours, move_to, proposed, reworded, started, wordings, write_in }
 import ./helpers/dates { march, skip_days }
 import ./helpers/races { first_wins, race }
 import ./main { play }
