@@ -1,12 +1,12 @@
 import server/access_test { Customer }
 import server/scenarios { anonymous }
 import server/two_worlds
-import ./account { joined, signed_in }
+import ./helpers/accounts { id_of, invited, joined, moved_in, signed_in }
 import ./helpers/actions { proposed, proposed_rule, started, write_in }
 import ./helpers/dates { march }
 import ./main { play }
 import ./notes
-import ./people { id_of, invited, moved_in }
+import ./people
 import ./proposals
 import ./rules
 import ./trials

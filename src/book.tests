@@ -1,10 +1,9 @@
 import test_tabs { css, open_tab }
 import server/scenarios { becomes_true }
-import ./account { sign_in_by_form, signed_in }
+import ./helpers/accounts { moved_in, sign_in_by_form, signed_in }
 import ./helpers/dates { skip_days }
 import ./household { lived_in }
 import ./main { play }
-import ./people { moved_in }
 
 test "a new house has an empty book, and signing out hides it" with scenarios, test_tabs {
   play(() => {

@@ -1,12 +1,11 @@
 import test_tabs { BrowserTab, css, in_row }
 import server/scenarios
-import ./account { signed_in }
+import ./helpers/accounts { moved_in, signed_in }
 import ./helpers/actions { add_quiet_hours, proposed, reworded, started, write_in }
 import ./helpers/dates { jump_to, march, skip_days }
 import ./household { lived_in }
 import ./main { play }
 import ./news { dishes_on_trial }
-import ./people { moved_in }
 import ./proposals
 import ./timeline { tried }
 import ./trials

@@ -1,14 +1,13 @@
 // Backing, starting and deciding, through the page.
 import test_tabs { BrowserTab, css }
 import server/scenarios { TestClient, becomes_true, wait }
-import ./account { signed_in }
 import ./cards
+import ./helpers/accounts { moved_in, signed_in }
 import ./helpers/actions { add_quiet_hours, proposed, reworded }
 import ./helpers/dates { skip_days }
 import ./household { lived_in }
 import ./main { play }
 import ./notes { open_dishes_trial }
-import ./people { moved_in }
 
 fn open_waiting_proposal(person: TestClient) -> BrowserTab {
   waiting = person.send(Server.cards.open()).cards.filter(card => card.stage is :waiting)

@@ -1,7 +1,7 @@
 // What the screens show on the days when one thing gives way to another.
 import test_tabs { css }
 import server/scenarios
-import ./account { signed_in }
+import ./helpers/accounts { signed_in }
 import ./helpers/actions { add_quiet_hours, proposed, proposed_rule, started }
 import ./helpers/dates { march, skip_days }
 import ./household { lived_in }

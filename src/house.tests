@@ -1,8 +1,8 @@
 import test_tabs { css }
 import server/scenarios { TestClient, wait }
-import ./account { signed_in }
 import ./book
 import ./cards
+import ./helpers/accounts { signed_in }
 import ./helpers/actions { add_quiet_hours, move_to, proposed, started, write_in }
 import ./helpers/dates { march, skip_days }
 import ./main { play }

@@ -1,11 +1,11 @@
 // A house with some history, for the tests of the screens and for screenshots.
 import calls { Edit }
 import server/scenarios { TestClient }
-import ./account { signed_in }
+import ./account
+import ./helpers/accounts { moved_in, signed_in }
 import ./helpers/actions { proposed, started, write_in }
 import ./helpers/dates { skip_days }
 import ./notes
-import ./people { moved_in }
 import ./proposals
 import ./trials
 

@@ -1,12 +1,13 @@
 // The morning mail, when the relay or the server fails.
 import server/scenarios { checkpoint, kill, set_peer, start, wait }
 import ./account
+import ./helpers/accounts { id_of }
 import ./helpers/actions { move_to, proposed }
 import ./helpers/dates { jump_to, march }
 import ./main { play }
 import ./morning_mail { Received, morning, outline, received }
 import ./news { Kitchen, dishes_on_trial, shown_ids }
-import ./people { id_of }
+import ./people
 import ./trials
 
 // Holds this day's round while the relay is down, and leaves it down.

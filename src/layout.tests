@@ -3,7 +3,8 @@ import calls { Edit }
 import random
 import test_tabs { css }
 import server/scenarios
-import ./account { joined, joined_at, signed_in }
+import ./account
+import ./helpers/accounts { joined, signed_in }
 import ./household { lived_in }
 import ./main { play }
 import ./people
@@ -87,7 +88,7 @@ test "a steward reads each newcomer's address to its last letter, and lets them 
       "charlotte.jones@example.net",
       "{"a".repeat(60)}@{"b".repeat(35)}.org",
     ]
-    for address in addresses { _ = joined_at("Charlotte", address) }
+    for address in addresses { _ = joined("Charlotte", address) }
     tab = signed_in("steward").open_tab("/house")
     tab.resize(each(320, 390, 1280), 800)
     for address in addresses {
@@ -116,7 +117,7 @@ test "nothing in anyone's row on House is cut off or covered, at any width"
     for number in 0..8 {
       (name, address) = ("W".repeat(1 + dice.below(100)), drawn_address(number, edit dice))
       if number < 4 {
-        _ = joined_at(name, address)
+        _ = joined(name, address)
       } else {
         sam.send(Server.people.invite(name, address))
       }

@@ -1,11 +1,10 @@
 // How much one housemate can add.
 import server/scenarios
-import ./account { signed_in }
+import ./helpers/accounts { moved_in, signed_in }
 import ./helpers/actions { add_quiet_hours, proposed, proposed_rule, started }
 import ./helpers/dates { skip_days }
 import ./main { play }
 import ./notes
-import ./people { moved_in }
 import ./proposals
 
 test "someone can make 50 proposals in a day, and withdrawing one doesn't allow more"

@@ -7,16 +7,15 @@ import time { Date }
 import server/scenarios { TestClient, checkpoint, kill, wait }
 import ../share/events { Aftermath, Event }
 import ../share/stages { Stage }
-import ./account { signed_in }
 import ./book
 import ./cards { Card, Closing, MoreDays, Run }
+import ./helpers/accounts { moved_in, signed_in }
 import ./helpers/actions { add_quiet_hours, proposed, proposed_rule, reworded }
 import ./helpers/dates { march, skip_days }
 import ./main { play }
 import ./morning_mail { outline, received }
 import ./news { shown_ids }
 import ./notes
-import ./people { moved_in }
 import ./proposals { Offer }
 import ./rows { Heading, Mood }
 import ./trial { Verdict }

@@ -4,6 +4,7 @@ import time { Date }
 import server/scenarios { TestClient, wait }
 import ../share/stages { Stage }
 import ./cards
+import ./helpers/accounts { invited }
 import ./helpers/actions { move_to, proposed, proposed_rule, started, wordings }
 import ./helpers/dates { jump_to, march }
 import ./helpers/races { first_wins, race }
@@ -11,7 +12,6 @@ import ./main { play }
 import ./morning_mail { morning, outline }
 import ./news { Kitchen, dishes_on_trial, first_three, headlines, shown_ids }
 import ./notes
-import ./people { invited }
 import ./trials
 
 fn second_steward() -> TestClient { invited("Tess", :steward).0 }

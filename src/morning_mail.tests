@@ -1,6 +1,7 @@
 // The ticket's cases for the morning mail, while nothing goes wrong.
 import server/scenarios { Checkpoint, checkpoint, wait }
-import ./account { joined, mailed_code }
+import ./account
+import ./helpers/accounts { joined, mailed_code }
 import ./helpers/actions { move_to, proposed, started }
 import ./helpers/dates { jump_to }
 import ./main { play }

@@ -1,12 +1,13 @@
 // A name is all that housemates have to tell each other by.
 import calls { Edit }
 import server/scenarios { TestClient }
-import ./account { joined, signed_in }
+import ./account
+import ./helpers/accounts { id_of, invited, joined, moved_in, signed_in }
 import ./helpers/actions { proposed_rule, started }
 import ./helpers/races { race }
 import ./main { play }
 import ./notes
-import ./people { id_of, invited, moved_in }
+import ./people
 
 test "nobody can sign a note with another housemate's name" with scenarios {
   play(() => {

@@ -3,11 +3,11 @@ import tasks
 import test_tabs { css }
 import server/scenarios { TestClient, wait }
 import ../share/days
-import ./account { joined, signed_in }
+import ./account
+import ./helpers/accounts { joined, moved_in, signed_in }
 import ./helpers/actions { proposed, proposed_rule, reworded, started, write_in }
 import ./helpers/dates { jump_to }
 import ./main { play }
-import ./people { moved_in }
 import ./proposals
 import ./rules
 import ./trial { Verdict }

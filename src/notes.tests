@@ -1,11 +1,10 @@
 import test_tabs { BrowserTab, css }
 import server/scenarios { TestClient, wait }
-import ./account { signed_in }
+import ./helpers/accounts { moved_in, signed_in }
 import ./helpers/actions { proposed_rule, started }
 import ./helpers/dates { skip_days }
 import ./household { lived_in }
 import ./main { play }
-import ./people { moved_in }
 
 test "notes are left and deleted only on a trial's days, and only by their authors" with scenarios {
   play(() => {

@@ -10,14 +10,15 @@ import server/saved_state
 import server/scenarios
 import server/store
 import ../share/words { UserName, Wording }
-import ./account { mailed_code, signed_in }
+import ./account
+import ./helpers/accounts { id_of, mailed_code, signed_in }
 import ./helpers/actions { proposed, started }
 import ./helpers/dates { jump_to, march }
 import ./main { scene_settings }
 import ./more_days { listed }
 import ./morning_mail { outline, received }
 import ./news
-import ./people { id_of }
+import ./people
 import ./reset
 import ./roles { Role }
 import ./rows { Heading, House, Mark, Note, NoteIndexes, Proposal, ProposalIndexes, Rule, Terms }

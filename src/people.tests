@@ -1,8 +1,9 @@
 import calls
 import test_tabs { BrowserTab, css, in_row, open_tab }
 import server/scenarios { TestClient, anonymous, checkpoint }
-import ./account { join_by_form, mailed_code, signed_in }
+import ./account
 import ./cards
+import ./helpers/accounts { id_of, invited, join_by_form, mailed_code, moved_in, signed_in }
 import ./helpers/actions { proposed_rule, started }
 import ./helpers/races { first_wins }
 import ./main { play }
@@ -11,23 +12,6 @@ import ./people
 import ./proposals
 import ./reset
 import ./roles { Role }
-
-// Returns someone whom the steward has invited, and their account's id.
-pub fn invited(name: Str, role: Role = :housemate) -> (TestClient, Text) {
-  (steward, since) = (signed_in("steward"), checkpoint())
-  steward.send(Server.people.invite(name, "{name.lower_ascii()}@example.com"))
-  anonymous().send(Server.reset.set_password(mailed_code(name, since), "a-password"))
-  id = id_of(steward, name)
-  if role != :housemate { steward.send(Server.people.set_role(id, role)) }
-  (signed_in(name), id)
-}
-
-pub fn moved_in(name: Str) -> TestClient { invited(name).0 }
-
-pub fn id_of(steward: TestClient, name: Str) -> Text {
-  everyone = steward.send(Server.people.list())
-  copy (everyone.first_where(it => it.name == name) else panic("not listed")).id
-}
 
 test "a newcomer waits at the door until the steward lets them in" with scenarios, test_tabs {
   play(() => {

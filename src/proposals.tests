@@ -1,13 +1,12 @@
 import test_tabs { BrowserTab, css }
 import server/scenarios { wait }
-import ./account { signed_in }
 import ./cards
+import ./helpers/accounts { moved_in, signed_in }
 import ./helpers/actions { add_quiet_hours, proposed, proposed_rule, reworded, started, write_in }
 import ./helpers/dates { march, skip_days }
 import ./household { lived_in }
 import ./main { play }
 import ./notes { open_dishes_trial }
-import ./people { moved_in }
 import ./rules
 import ./trials
 

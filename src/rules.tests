@@ -2,13 +2,12 @@ import random
 import test_tabs { css }
 import unicode
 import server/scenarios
-import ./account { signed_in }
 import ./book
+import ./helpers/accounts { moved_in, signed_in }
 import ./helpers/actions { add_quiet_hours, proposed_rule, write_in }
 import ./helpers/dates { march, skip_days }
 import ./household { lived_in }
 import ./main { play }
-import ./people { moved_in }
 
 // This is the heading that `add_quiet_hours` gives.
 const quiet_hours = Heading { title: "Quiet hours", topic: :noise }

@@ -1,14 +1,13 @@
 // Asking for the name of a rule that was proposed, and isn't in the book.
 import test_tabs { css }
 import server/scenarios { TestClient }
-import ./account { signed_in }
 import ./book
 import ./cards
+import ./helpers/accounts { invited, moved_in, signed_in }
 import ./helpers/actions { proposed, proposed_rule, started, wordings }
 import ./helpers/dates { march, skip_days }
 import ./helpers/races { first_wins }
 import ./main { play }
-import ./people { invited, moved_in }
 import ./proposals
 import ./rows { Heading, Terms }
 import ./rules

@@ -1,11 +1,12 @@
 import server/scenarios { kill, move_clock }
-import ./account { signed_in }
 import ./cards
-import ./helpers/actions { add_quiet_hours, move_to, proposed, reworded, started, wordings, write_in }
+import ./helpers/accounts { invited, moved_in, signed_in }
+import ./helpers/actions {
+  add_quiet_hours, move_to, proposed, reworded, started, wordings, write_in,
+}
 import ./helpers/dates { march, skip_days }
 import ./helpers/races { first_wins, race }
 import ./main { play }
-import ./people { invited, moved_in }
 import ./proposals
 
 test "the old wording returns at the house's midnight, even if the server was down then"
