@@ -2,9 +2,8 @@ import test_tabs { css }
 import server/scenarios
 import ./helpers/accounts { signed_in }
 import ./helpers/actions { add_quiet_hours, proposed, proposed_rule, started }
-import ./household { lived_in }
+import ./helpers/houses { lived_in, open_dishes_trial }
 import ./main { play }
-import ./notes { open_dishes_trial }
 import ./proposals { Offer }
 import ./rows { Terms }
 

@@ -2,7 +2,7 @@ import test_tabs { css, open_tab }
 import server/scenarios { becomes_true }
 import ./helpers/accounts { moved_in, sign_in_by_form, signed_in }
 import ./helpers/dates { skip_days }
-import ./household { lived_in }
+import ./helpers/houses { Kitchen, lived_in }
 import ./main { play }
 
 test "a new house has an empty book, and signing out hides it" with scenarios, test_tabs {

@@ -3,9 +3,8 @@ import server/scenarios
 import ./helpers/accounts { moved_in, signed_in }
 import ./helpers/actions { add_quiet_hours, proposed, reworded, started, write_in }
 import ./helpers/dates { jump_to, march, skip_days }
-import ./household { lived_in }
+import ./helpers/houses { dishes_on_trial, lived_in }
 import ./main { play }
-import ./news { dishes_on_trial }
 import ./proposals
 import ./timeline { tried }
 import ./trials

@@ -5,9 +5,8 @@ import ./cards
 import ./helpers/accounts { moved_in, signed_in }
 import ./helpers/actions { add_quiet_hours, proposed, reworded }
 import ./helpers/dates { skip_days }
-import ./household { lived_in }
+import ./helpers/houses { lived_in, open_dishes_trial }
 import ./main { play }
-import ./notes { open_dishes_trial }
 
 fn open_waiting_proposal(person: TestClient) -> BrowserTab {
   waiting = person.send(Server.cards.open()).cards.filter(card => card.stage is :waiting)

@@ -4,7 +4,7 @@ import server/scenarios
 import ./helpers/accounts { signed_in }
 import ./helpers/actions { add_quiet_hours, proposed, proposed_rule, started }
 import ./helpers/dates { march, skip_days }
-import ./household { lived_in }
+import ./helpers/houses { lived_in }
 import ./main { play }
 import ./proposals
 import ./rows { Terms }

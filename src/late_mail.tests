@@ -4,9 +4,10 @@ import ./account
 import ./helpers/accounts { id_of }
 import ./helpers/actions { move_to, proposed }
 import ./helpers/dates { jump_to, march }
+import ./helpers/houses { Kitchen, dishes_on_trial }
+import ./helpers/inboxes { Received, morning, outline, received, shown_ids }
 import ./main { play }
-import ./morning_mail { Received, morning, outline, received }
-import ./news { Kitchen, dishes_on_trial, shown_ids }
+import ./news
 import ./people
 import ./trials
 

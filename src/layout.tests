@@ -5,7 +5,7 @@ import test_tabs { css }
 import server/scenarios
 import ./account
 import ./helpers/accounts { joined, signed_in }
-import ./household { lived_in }
+import ./helpers/houses { lived_in }
 import ./main { play }
 import ./people
 import ./roles { Role }

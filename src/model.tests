@@ -12,9 +12,9 @@ import ./cards { Card, Closing, MoreDays, Run }
 import ./helpers/accounts { moved_in, signed_in }
 import ./helpers/actions { add_quiet_hours, proposed, proposed_rule, reworded }
 import ./helpers/dates { march, skip_days }
+import ./helpers/inboxes { outline, received, shown_ids }
 import ./main { play }
-import ./morning_mail { outline, received }
-import ./news { shown_ids }
+import ./news
 import ./notes
 import ./proposals { Offer }
 import ./rows { Heading, Mood }

@@ -7,10 +7,11 @@ import ./cards
 import ./helpers/accounts { invited }
 import ./helpers/actions { move_to, proposed, proposed_rule, started, wordings }
 import ./helpers/dates { jump_to, march }
+import ./helpers/houses { Kitchen, dishes_on_trial, first_three }
+import ./helpers/inboxes { headlines, morning, outline, shown_ids }
 import ./helpers/races { first_wins, race }
 import ./main { play }
-import ./morning_mail { morning, outline }
-import ./news { Kitchen, dishes_on_trial, first_three, headlines, shown_ids }
+import ./news
 import ./notes
 import ./trials
 
@@ -266,7 +267,7 @@ fn fill_in(tab: BrowserTab, last_day: Date) {
   tab.type("New last day", "{last_day}")
 }
 
-pub fn listed(tab: BrowserTab) -> List<Text> { tab.texts(css(".more-days li")) }
+fn listed(tab: BrowserTab) -> List<Text> { tab.texts(css(".more-days li")) }
 
 test "a steward is told why a day won't do, and gives more days once though the reply is lost"
     with scenarios, test_tabs {

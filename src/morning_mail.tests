@@ -1,54 +1,17 @@
-// The ticket's cases for the morning mail, while nothing goes wrong.
-import server/scenarios { Checkpoint, checkpoint, wait }
+// The morning mail, while nothing goes wrong. late_mail.tests has the faults.
+import server/scenarios { checkpoint }
 import ./account
 import ./helpers/accounts { joined, mailed_code }
 import ./helpers/actions { move_to, proposed, started }
 import ./helpers/dates { jump_to }
+import ./helpers/houses { Kitchen, dishes_on_trial }
+import ./helpers/inboxes { Received, morning, outline, shown_ids }
 import ./main { play }
-import ./news { Kitchen, dishes_on_trial, shown_ids }
+import ./news
 import ./notes
 import ./people
 import ./rows { Mood }
 import ./trials
-
-pub const news_subject = "News from your house's rule book"
-pub const warning_subject = "A trial is about to lapse"
-
-// `name` is the part of the address before the @.
-pub data Received { name: Text, subject: Text, text: Text }
-
-// These are in the order of their names, which puts Sam, as "steward", after Ann and Bo.
-pub fn received(since: Checkpoint) -> List<Received> {
-  mails = since.outgoing_calls("MAIL").map(call => Received {
-    name: (call.text.strip_prefix("MAIL ") else panic("it's a mail")).cut('@').0,
-    subject: call.header("subject"),
-    text: call.body.replace("\r\n", "\n"),
-  })
-
-  mails.sorted_by(it => it.name)
-}
-
-// Goes on to this day of March, and returns what's mailed in the minute after 08:00 UTC, or after
-// another hour. Nothing may be mailed before then.
-pub fn morning(day: Int, hour: Int = 8) -> List<Received> {
-  since = checkpoint()
-  wait(20s)
-  jump_to(day, 1h * hour - 30s)
-  wait(25s)
-  expect received(since).is_empty()
-  wait(1m)
-  received(since)
-}
-
-// Who got a mail, with how many warnings and items.
-pub fn outline(mails: [Received]) -> List<(Text, Int, Int)> {
-  mails.map(it => {
-    warnings = it.text.lines().count(line => line.starts_with("About to lapse: "))
-    links = it.text.lines().count(line => line.contains("/trials/") or line.contains("/rules/"))
-    expect it.subject == (if warnings > 0 { warning_subject } else { news_subject })
-    (it.name, warnings, links - warnings)
-  })
-}
 
 const closing =
   "You can turn this morning mail off or on under Your account.\nhttps://app.example/account\n"

@@ -1,41 +1,16 @@
-import calls { Edit }
 import tasks
 import test_tabs { css }
-import server/scenarios { TestClient, wait }
-import ../share/days
-import ./account
+import server/scenarios { wait }
 import ./helpers/accounts { joined, moved_in, signed_in }
 import ./helpers/actions { proposed, proposed_rule, reworded, started, write_in }
 import ./helpers/dates { jump_to }
+import ./helpers/houses { Kitchen, dishes_on_trial, first_three }
+import ./helpers/inboxes { headlines, shown_ids }
 import ./main { play }
 import ./proposals
 import ./rules
 import ./trial { Verdict }
 import ./trials
-
-// Sam is the steward, and `trial` is the id of Ann's proposal.
-pub data Kitchen { sam: TestClient, ann: TestClient, bo: TestClient, dishes: Text, trial: Text }
-
-// Leaves the clock at 10:00 on March 1. Dishes tries "Before bed." from the 1st to the 7th.
-pub fn dishes_on_trial() -> Kitchen {
-  (sam, ann, bo) = (signed_in("steward"), moved_in("Ann"), moved_in("Bo"))
-  _ = sam.send(Server.account.rename(Edit.of("Steward", "Sam")))
-  jump_to(1, 10h)
-  dishes = write_in(sam, "Dishes", "Within a day.")
-  trial = started(sam, proposed(ann, dishes, "Before bed."), 1)
-  Kitchen { sam, ann, bo, dishes, trial }
-}
-
-pub fn headlines(reader: TestClient) -> List<Text> {
-  News { today, items: shown } = reader.send(Server.news.latest())
-  shown.map(it => "{days.short_name(it.day)}, {it.title}: {it.event.tell(it.title, today)}")
-}
-
-pub const first_three: List<Text> = [
-  "1 Mar, Dishes: A trial began, planned to run until Sun 7 Mar: “Before bed.”",
-  "1 Mar, Dishes: Ann proposed “Before bed.”",
-  "1 Mar, Dishes: The rule was written in as “Within a day.”",
-]
 
 const lapse = "8 Mar, Dishes: The trial lapsed. Dishes reads “Within a day.”"
 
@@ -166,15 +141,6 @@ test "the News page has each item's rule, date and link" with scenarios, test_ta
 }
 
 // ## Unread items
-
-// Sam's, Ann's and Bo's.
-pub fn Kitchen.unread(self) -> List<Int> {
-  [@sam, @ann, @bo].map(reader => reader.send(Server.news.unread_count()))
-}
-
-pub fn shown_ids(reader: TestClient) -> List<Text> {
-  reader.send(Server.news.latest()).items.map(item => item.id)
-}
 
 test "every item is unread but the making of one's own proposal, even for someone new"
     with scenarios {

@@ -1,9 +1,9 @@
-import test_tabs { BrowserTab, css }
-import server/scenarios { TestClient, wait }
+import test_tabs { css }
+import server/scenarios { wait }
 import ./helpers/accounts { moved_in, signed_in }
 import ./helpers/actions { proposed_rule, started }
 import ./helpers/dates { skip_days }
-import ./household { lived_in }
+import ./helpers/houses { lived_in, open_dishes_trial }
 import ./main { play }
 
 test "notes are left and deleted only on a trial's days, and only by their authors" with scenarios {
@@ -24,12 +24,6 @@ test "notes are left and deleted only on a trial's days, and only by their autho
     expect ann.send(noting) fails e and e.message.contains("its notes are closed")
     expect ann.send(deleting) fails e and e.message.contains("its notes are closed")
   })
-}
-
-pub fn open_dishes_trial(person: TestClient) -> BrowserTab {
-  tab = person.open_tab("/?day=2027-03-10")
-  tab.click("See the trial of Dishes")
-  tab
 }
 
 test "the tally counts each housemate once, by their latest note" with scenarios, test_tabs {

@@ -14,9 +14,8 @@ import ./account
 import ./helpers/accounts { id_of, mailed_code, signed_in }
 import ./helpers/actions { proposed, started }
 import ./helpers/dates { jump_to, march }
+import ./helpers/inboxes { outline, received }
 import ./main { scene_settings }
-import ./more_days { listed }
-import ./morning_mail { outline, received }
 import ./news
 import ./people
 import ./reset
@@ -450,7 +449,8 @@ test "a trial that an earlier build started is given more days, which outlast a 
     scenarios.start([])
     tab = bo.open_tab("/trials/2")
     expect tab.is_visible("Lapses after Sun 14 Mar")
-    expect listed(tab) == ["On Sat 6 Mar, sam moved its last day from Sun 7 Mar to Sun 14 Mar."]
+    expect tab.texts(css(".more-days li"))
+      == ["On Sat 6 Mar, sam moved its last day from Sun 7 Mar to Sun 14 Mar."]
     expect bo.send(Server.news.unread_count()) == 1
   })
 }

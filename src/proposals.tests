@@ -4,9 +4,8 @@ import ./cards
 import ./helpers/accounts { moved_in, signed_in }
 import ./helpers/actions { add_quiet_hours, proposed, proposed_rule, reworded, started, write_in }
 import ./helpers/dates { march, skip_days }
-import ./household { lived_in }
+import ./helpers/houses { lived_in, open_dishes_trial }
 import ./main { play }
-import ./notes { open_dishes_trial }
 import ./rules
 import ./trials
 

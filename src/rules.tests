@@ -6,7 +6,7 @@ import ./book
 import ./helpers/accounts { moved_in, signed_in }
 import ./helpers/actions { add_quiet_hours, proposed_rule, write_in }
 import ./helpers/dates { march, skip_days }
-import ./household { lived_in }
+import ./helpers/houses { lived_in }
 import ./main { play }
 
 // This is the heading that `add_quiet_hours` gives.

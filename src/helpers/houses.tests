@@ -1,17 +1,53 @@
-// A house with some history, for the tests of the screens and for screenshots.
+// The two houses that most scenes start from. In both, Sam is the steward.
 import calls { Edit }
+import test_tabs { BrowserTab }
 import server/scenarios { TestClient }
-import ./account
-import ./helpers/accounts { moved_in, signed_in }
-import ./helpers/actions { proposed, started, write_in }
-import ./helpers/dates { skip_days }
-import ./notes
-import ./proposals
-import ./trials
+import ../account
+import ../news
+import ../notes
+import ../proposals
+import ../trials
+import ./accounts { moved_in, signed_in }
+import ./actions { proposed, started, write_in }
+import ./dates { jump_to, skip_days }
 
 pub data Household { sam: TestClient, ann: TestClient, bo: TestClient }
 
-// Leaves the clock at Wednesday, March 10. Sam is the steward.
+fn household() -> Household {
+  (sam, ann, bo) = (signed_in("steward"), moved_in("Ann"), moved_in("Bo"))
+  _ = sam.send(Server.account.rename(Edit.of("Steward", "Sam")))
+  Household { sam, ann, bo }
+}
+
+// ## One trial, just begun
+
+// `trial` is the id of Ann's proposal.
+pub data Kitchen { sam: TestClient, ann: TestClient, bo: TestClient, dishes: Text, trial: Text }
+
+// Leaves the clock at 10:00 on March 1. Dishes tries "Before bed." from the 1st to the 7th.
+pub fn dishes_on_trial() -> Kitchen {
+  Household { sam, ann, bo } = household()
+  jump_to(1, 10h)
+  dishes = write_in(sam, "Dishes", "Within a day.")
+  trial = started(sam, proposed(ann, dishes, "Before bed."), 1)
+  Kitchen { sam, ann, bo, dishes, trial }
+}
+
+// The headlines that `dishes_on_trial` leaves in the news.
+pub const first_three: List<Text> = [
+  "1 Mar, Dishes: A trial began, planned to run until Sun 7 Mar: “Before bed.”",
+  "1 Mar, Dishes: Ann proposed “Before bed.”",
+  "1 Mar, Dishes: The rule was written in as “Within a day.”",
+]
+
+// Sam's, Ann's and Bo's.
+pub fn Kitchen.unread(self) -> List<Int> {
+  [@sam, @ann, @bo].map(reader => reader.send(Server.news.unread_count()))
+}
+
+// ## Some history, for the tests of the screens and for screenshots
+
+// Leaves the clock at Wednesday, March 10.
 //
 //     Overnight guests   tried from the 1st to the 5th, and lapsed. Another is booked for the 15th
 //                        to the 28th.
@@ -20,8 +56,7 @@ pub data Household { sam: TestClient, ann: TestClient, bo: TestClient }
 //     Dishes             on trial from the 5th to the 11th.
 //     Fridge shelves     one proposal, which was declined on the 5th.
 pub fn lived_in() -> Household {
-  (sam, ann, bo) = (signed_in("steward"), moved_in("Ann"), moved_in("Bo"))
-  _ = sam.send(Server.account.rename(Edit.of("Steward", "Sam")))
+  Household { sam, ann, bo } = household()
   guests = write_in(
     sam,
     "Overnight guests",
@@ -82,4 +117,10 @@ pub fn lived_in() -> Household {
     "We never get to finish a film.",
   )
   Household { sam, ann, bo }
+}
+
+pub fn open_dishes_trial(person: TestClient) -> BrowserTab {
+  tab = person.open_tab("/?day=2027-03-10")
+  tab.click("See the trial of Dishes")
+  tab
 }
