@@ -4,9 +4,9 @@ import ./helpers/accounts { moved_in, signed_in }
 import ./helpers/actions { add_quiet_hours, proposed, reworded, started, write_in }
 import ./helpers/dates { jump_to, march, skip_days }
 import ./helpers/houses { dishes_on_trial, lived_in }
+import ./helpers/samples { tried }
 import ./main { play }
 import ./proposals
-import ./timeline { tried }
 import ./trials
 
 test "a trial is about to lapse on its last three days" {

@@ -1,7 +1,7 @@
 // These break each link on purpose, from each of its ends.
 import ./helpers/dates { march }
-import ./state { by_ann, rule_with, sample_state }
-import ./timeline { tried }
+import ./helpers/samples { by_ann, rule_with, sample_state, tried }
+import ./timeline
 
 // Whether `proposals_fit_rules` and `trials_have_proposals` pass this edit.
 fn verdicts(make_edit: fn(edit State)) -> (Bool, Bool) {

@@ -15,6 +15,7 @@ import ./helpers/accounts { id_of, mailed_code, signed_in }
 import ./helpers/actions { proposed, started }
 import ./helpers/dates { jump_to, march }
 import ./helpers/inboxes { outline, received }
+import ./helpers/samples { tried }
 import ./main { scene_settings }
 import ./news
 import ./people
@@ -23,7 +24,7 @@ import ./roles { Role }
 import ./rows { Heading, House, Mark, Note, NoteIndexes, Proposal, ProposalIndexes, Rule, Terms }
 import ./rules
 import ./state
-import ./timeline { Original, Timeline, tried }
+import ./timeline { Original, Timeline }
 import ./trial { Decision, Trial }
 import ./trials
 

@@ -1,37 +1,12 @@
 // These tests break each rule in `State.rules` on purpose. The mutations never do, so nothing else
 // would notice if a rule were weakened or removed.
 import ./helpers/dates { march }
-import ./rows { Heading, Terms }
-import ./timeline { Original, Timeline, decided, sample, tried }
+import ./helpers/samples {
+  by_ann, decided, note_by, rule_with, sample_state, sample_timeline, tried,
+}
+import ./rows
+import ./timeline { Original, Timeline }
 import ./trial { Extension, Trial }
-
-// It's March 5, and the rule "quiet" is trying "a" from the 4th to the 6th. Ann's proposal
-// "b" is waiting, and Cy backs it. Ann has left a note.
-pub fn sample_state() -> State {
-  var db = State {}
-  db.book.insert("quiet", rule_with(sample()))
-  db.proposals.insert("a", Proposal { ..by_ann("a"), status: :started })
-  db.proposals.insert("b", Proposal { ..by_ann("b"), backer_ids: ["cy"] })
-  db.notes.insert(("a", "1"), note_by("ann"))
-  db
-}
-
-fn note_by(author_id: Str) -> Private<Note> {
-  Private(author_id, Note { day: march(5), mood: :mixed, text: "Hm." })
-}
-
-pub fn by_ann(wording: Str) -> Proposal {
-  Proposal {
-    rule_id: "quiet",
-    author_id: "ann",
-    made_on: march(3),
-    terms: Terms { wording, length: 3 },
-  }
-}
-
-pub fn rule_with(timeline: Timeline, title: Str = "Quiet hours") -> Rule {
-  Rule { heading: Heading { title, topic: :noise }, timeline }
-}
 
 table role_of(user_id: Str) -> Role {
   "sam" or "kim" => :steward
@@ -54,7 +29,7 @@ fn first_broken(before: State, after: State, edit tx: saved_state.Tx) -> Text {
 }
 
 fn broken_in_timeline(user_id: Str, make_edit: fn(edit Timeline)) -> Text {
-  var timeline = sample()
+  var timeline = sample_timeline()
   make_edit(edit timeline)
   broken_by(user_id, db => db.book.put("quiet", rule_with(timeline)))
 }
@@ -107,7 +82,7 @@ test "the past is never rewritten" {
   expect broken_in_timeline("sam", it => it.trials.push(tried("b", 2, 3))) == rule
   expect broken_in_timeline("sam", it => { it.trials[0].decision = decided(:called_off, 3) })
     == rule
-  expect broken_by("sam", db => db.book.put("more", rule_with(sample()))) == rule
+  expect broken_by("sam", db => db.book.put("more", rule_with(sample_timeline()))) == rule
   expect broken_by("sam", db => { db.house.time_zone = "America/Denver" }) == rule
 }
 
@@ -126,8 +101,8 @@ fn extended(take trial: Trial, day: Int, new_last_day: time.Date) -> Trial {
 
 fn broken_by_replacing(was: Trial, now: Trial, today: Int = 5, user_id: Str = "sam") -> Text {
   var before = sample_state(), after = sample_state()
-  before.book.put("quiet", rule_with(Timeline { ..sample(), trials: [was] }))
-  after.book.put("quiet", rule_with(Timeline { ..sample(), trials: [now] }))
+  before.book.put("quiet", rule_with(Timeline { ..sample_timeline(), trials: [was] }))
+  after.book.put("quiet", rule_with(Timeline { ..sample_timeline(), trials: [now] }))
   var tx = saved_state.fake_tx(user_id, march(today).start_of_day(), role_of(user_id).rank())
   first_broken(before, after, edit tx)
 }
@@ -191,7 +166,7 @@ test "a rule is written in only from today, and only if that replaces no wording
   }
 
   kept = Timeline { trials: [Trial { ..trial, decision: decided(:kept, 5) }] }
-  for was in [kept, sample(), Timeline { retired_on: march(7) }] {
+  for was in [kept, sample_timeline(), Timeline { retired_on: march(7) }] {
     expect broken_by_writing_in(was, 8, 8) == rule
   }
 }
@@ -388,7 +363,7 @@ test "no new name of a person or a rule has a direction control" {
     each(("nnA", ""), ("\u{202e}nnA", "no new name of a person or a rule has a direction control"))
   expect broken_by("ann", db => db.names.put("ann", name)) == broken
   expect broken_by("ann", db => db.book.put("more", rule_with(Timeline {}, name))) == broken
-  expect broken_by("sam", db => db.book.put("quiet", rule_with(sample(), name))) == broken
+  expect broken_by("sam", db => db.book.put("quiet", rule_with(sample_timeline(), name))) == broken
 }
 
 test "nobody floods the house with proposals or notes" {

@@ -1,8 +1,9 @@
 import ./helpers/dates { march }
-import ./timeline { decided, sample, tried }
+import ./helpers/samples { decided, sample_timeline, tried }
+import ./timeline
 
 test "trials that touch leave no gap, and one that's called off leaves no mark" {
-  var timeline = sample()
+  var timeline = sample_timeline()
   for trial in [tried("off", 12, 13), tried("b", 7, 9)] { timeline.start(trial, march(2)) }
   timeline.decide("off", decided(:called_off, 2))
   timeline.decide("b", decided(:kept, 8))

@@ -1,18 +1,6 @@
 import ./helpers/dates { march }
+import ./helpers/samples { decided, sample_timeline, tried }
 import ./trial { Verdict }
-
-pub fn tried(wording: Wording, first: Int, last: Int) -> Trial {
-  Trial { id: wording, wording, first_day: march(first), planned_last_day: march(last) }
-}
-
-pub fn decided(verdict: Verdict, day: Int) -> Decision {
-  Decision { verdict, day: march(day), steward_id: "sam", remark: "" }
-}
-
-// The rule has said "o" since the 2nd, and tries "a" from the 4th to the 6th.
-pub fn sample() -> Timeline {
-  Timeline { original: Original { wording: "o", since: march(2) }, trials: [tried("a", 4, 6)] }
-}
 
 // A letter for the wording on each of the first days of March, or a dash for none.
 fn letters(timeline: Timeline, days: Int = 10) -> Text {
@@ -20,22 +8,22 @@ fn letters(timeline: Timeline, days: Int = 10) -> Text {
 }
 
 test "the previous wording returns the day after a trial's last" {
-  expect letters(sample()) == "-ooaaaoooo"
+  expect letters(sample_timeline()) == "-ooaaaoooo"
 }
 
 test "a trial that's kept stays, even if that's done on its first day or its last" {
-  var timeline = sample()
+  var timeline = sample_timeline()
   timeline.decide("a", decided(:kept, each(4, 5, 6)))
   expect letters(timeline) == "-ooaaaaaaa"
 }
 
 test "a trial can't be kept before it begins or once it has lapsed" {
-  var timeline = sample()
+  var timeline = sample_timeline()
   expect timeline.decide("a", decided(:kept, each(3, 7))) fails :cannot_decide(_)
 }
 
 test "a trial that's ended early still covers that day, and frees the rest" {
-  var timeline = sample()
+  var timeline = sample_timeline()
   timeline.decide("a", decided(:ended_early, 4))
   expect letters(timeline) == "-ooaoooooo"
   expect timeline.decide("a", decided(:kept, 4)) fails :cannot_decide(_)
@@ -45,14 +33,14 @@ test "a trial that's ended early still covers that day, and frees the rest" {
 }
 
 test "a trial that's called off never applies, and blocks nothing" {
-  var timeline = sample()
+  var timeline = sample_timeline()
   timeline.decide("a", decided(:called_off, 3))
   expect letters(timeline) == "-ooooooooo"
   timeline.start(tried("b", 3, 7), march(3))
 }
 
 test "trials may touch, but may not share a day" {
-  var timeline = sample()
+  var timeline = sample_timeline()
   (first, last) = each((3, 4), (6, 7), (5, 5), (3, 9), (4, 6))
   expect timeline.start(tried("x", first, last), march(2)) fails :overlap(_)
   timeline.start(tried("b", 7, 8), march(2))
@@ -61,14 +49,14 @@ test "trials may touch, but may not share a day" {
 }
 
 test "a trial falls back to one that was kept after it was booked" {
-  var timeline = sample()
+  var timeline = sample_timeline()
   timeline.start(tried("b", 2, 3), march(2))
   timeline.decide("b", decided(:kept, 2))
   expect letters(timeline) == "-bbaaabbbb"
 }
 
 test "the wording that was kept last stands, even if its trial was booked first" {
-  var timeline = sample()
+  var timeline = sample_timeline()
   timeline.start(tried("b", 2, 3), march(2))
   timeline.decide("b", decided(:kept, 2))
   timeline.decide("a", decided(:kept, 5))
@@ -83,7 +71,7 @@ test "a new rule whose trial lapses is no rule at all" {
 }
 
 test "a rule is retired only once its trials are over" {
-  var timeline = sample()
+  var timeline = sample_timeline()
   expect timeline.retire(march(each(3, 6))) fails :still_on_trial
   timeline.retire(march(8))
   expect letters(timeline) == "-ooaaao---"
@@ -91,7 +79,7 @@ test "a rule is retired only once its trials are over" {
 }
 
 test "a trial that's given more days covers them, and keeps a record of each time" {
-  var timeline = sample()
+  var timeline = sample_timeline()
   timeline.extend("a", march(7), march(4), "sam")
   timeline.extend("a", march(9), march(7), "kim")
   expect letters(timeline) == "-ooaaaaaao"
@@ -102,7 +90,7 @@ test "a trial that's given more days covers them, and keeps a record of each tim
 }
 
 test "more days may touch a booked trial, but may not reach it or pass over it" {
-  var timeline = sample()
+  var timeline = sample_timeline()
   timeline.start(tried("b", 8, 9), march(4))
   expect timeline.extend("a", march(each(8, 9, 10)), march(5), "sam") fails :overlap(_)
   timeline.extend("a", march(7), march(5), "sam")
@@ -113,7 +101,7 @@ test "more days may touch a booked trial, but may not reach it or pass over it" 
 }
 
 test "a retired rule's trial gets no more days, even if the clock is set back" {
-  var timeline = sample()
+  var timeline = sample_timeline()
   timeline.retire(march(8))
   expect timeline.extend("a", march(9), march(6), "sam") fails :retired
 }
