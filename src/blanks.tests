@@ -2,10 +2,11 @@ import test_tabs { css }
 import server/scenarios
 import ./helpers/accounts { signed_in }
 import ./helpers/actions { add_quiet_hours, proposed, proposed_rule, started }
-import ./helpers/houses { lived_in, open_dishes_trial }
+import ./helpers/houses { dishes_on_trial, lived_in, open_dishes_trial }
 import ./main { play }
 import ./proposals { Offer }
 import ./rows { Terms }
+import ./people
 
 test "each form says that a zero-width space is blank, as it does of a space"
     with scenarios, test_tabs {
@@ -191,5 +192,43 @@ test "each form for a person's or a rule's name says to remove the hidden charac
       tab.click(form.button)
       expect tab.texts(css(".field-error, .form-error")) == [hidden]
     }
+  })
+}
+
+// ## Two faults at once
+
+test "a new rule's form gives just one of its faults" with scenarios, test_tabs {
+  play(() => {
+    (address, wording_label, button, for_taken_name) = each(
+      ("/rules/new", "Wording", "Add to the book", no_wording),
+      (
+        "/rules/propose",
+        "Wording to try",
+        "Propose it",
+        "There's already a rule called “Dishes”. Propose new wording for it, or choose another name.",
+      ),
+    )
+    tab = dishes_on_trial().sam.open_tab(address)
+    tab.type(wording_label, "\u{200b}")
+    for (name, message) in [
+      ("\u{200b}", no_title),
+      ("\u{202e}sehsiD", hidden),
+      ("dishes", for_taken_name),
+    ] {
+      tab.type("Name", name)
+      tab.click(button)
+      expect tab.texts(css(".field-error, .form-error")) == [message]
+    }
+  })
+}
+
+test "an invitation is refused for a blank name, then its address, then a direction control"
+    with scenarios {
+  play(() => {
+    (sam, address) = (dishes_on_trial().sam, each("nowhere", "ann@example.com"))
+    for_address = sam.post_call(Server.people.invite("Uma", address)).text_at("message")
+    expect sam.send(Server.people.invite("\u{200b}", address)) fails e and e.message == no_name
+    expect sam.send(Server.people.invite("\u{202e}amU", address)) fails e
+      and e.message == for_address
   })
 }

@@ -3,8 +3,8 @@ import test_tabs { css }
 import server/scenarios
 import ./helpers/accounts { signed_in }
 import ./helpers/actions { add_quiet_hours, proposed, proposed_rule, started }
-import ./helpers/dates { march, skip_days }
-import ./helpers/houses { lived_in }
+import ./helpers/dates { jump_to, march, skip_days }
+import ./helpers/houses { Kitchen, dishes_on_trial, lived_in }
 import ./main { play }
 import ./proposals
 import ./rows { Terms }
@@ -92,6 +92,23 @@ test "a trial that's ended early is on the board until midnight, and then in the
     skip_days(1)
     expect sam.open_tab("/trials").is_visible("Nothing is on trial")
     expect sam.open_tab("/history").texts(css("td .badge")) == ["Ended early"]
+  })
+}
+
+test "a new rule has never applied until its trial starts, and leaves when that's ended early"
+    with scenarios, test_tabs {
+  play(() => {
+    Kitchen { sam, bo, .. } = dishes_on_trial()
+    offer = proposed_rule(bo, "Pets", "No snakes.", length: 7)
+    tab = bo.open_tab("/trials/{offer.value.id}")
+    tab.click("This rule's history")
+    expect tab.is_visible("This rule has only been proposed. It has never applied.")
+    id = started(sam, offer, 1)
+    expect bo.open_tab("/").is_visible("This is a new rule.")
+    jump_to(3, 10h)
+    sam.send(Server.trials.decide(id, :ended_early, ""))
+    expect bo.open_tab("/trials/{id}")
+      .is_visible("Day 3 of 3. This rule leaves the book on Thu 4 Mar.")
   })
 }
 

@@ -4,6 +4,7 @@ import server/scenarios { TestClient }
 import ./account
 import ./helpers/accounts { id_of, invited, joined, moved_in, signed_in }
 import ./helpers/actions { proposed_rule, started }
+import ./helpers/houses { dishes_on_trial }
 import ./helpers/races { race }
 import ./main { play }
 import ./notes
@@ -37,6 +38,21 @@ test "a name in Hebrew or Arabic is saved as it's typed" with scenarios {
   play(() => {
     name = each("דנה", "ليلى")
     expect moved_in("Bo").send(Server.account.rename(Edit.of("Bo", name))) == name
+  })
+}
+
+test "a direction mark or a Hangul filler counts as nothing, and a name may have one"
+    with scenarios {
+  play(() => {
+    bo = dishes_on_trial().bo
+    expect bo.send(Server.account.rename(Edit.of("Bo", "\u{3164}"))) fails e
+      and e.message == "Enter a name of up to 100 characters."
+    (typed, saved) = each(
+      ("Ann\u{200f}", "Ann\u{200f} (2)"),
+      ("Ann\u{3164}", "Ann\u{3164} (2)"),
+      ("דנה\u{200f}", "דנה\u{200f}"),
+    )
+    expect bo.send(Server.account.rename(Edit.of("Bo", typed))) == saved
   })
 }
 

@@ -3,7 +3,7 @@ import server/scenarios { wait }
 import ./helpers/accounts { moved_in, signed_in }
 import ./helpers/actions { proposed_rule, started }
 import ./helpers/dates { skip_days }
-import ./helpers/houses { lived_in, open_dishes_trial }
+import ./helpers/houses { Kitchen, dishes_on_trial, lived_in, open_dishes_trial }
 import ./main { play }
 
 test "notes are left and deleted only on a trial's days, and only by their authors" with scenarios {
@@ -23,6 +23,16 @@ test "notes are left and deleted only on a trial's days, and only by their autho
     skip_days(1)
     expect ann.send(noting) fails e and e.message.contains("its notes are closed")
     expect ann.send(deleting) fails e and e.message.contains("its notes are closed")
+  })
+}
+
+test "a note can't be deleted twice" with scenarios {
+  play(() => {
+    Kitchen { bo, trial, .. } = dishes_on_trial()
+    bo.send(Server.notes.add(trial, :working, "Fine."))
+    deleting = Server.notes.delete(trial, bo.send(Server.notes.on_trial(trial))[0].id)
+    bo.send(deleting)
+    expect bo.send(deleting) fails e and e.message == "That note has been deleted."
   })
 }
 

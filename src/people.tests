@@ -5,6 +5,7 @@ import ./account
 import ./cards
 import ./helpers/accounts { id_of, invited, join_by_form, mailed_code, moved_in, signed_in }
 import ./helpers/actions { proposed_rule, started }
+import ./helpers/houses { dishes_on_trial }
 import ./helpers/races { first_wins }
 import ./main { play }
 import ./notes
@@ -60,6 +61,19 @@ test "a second invitation sends a new link, and doesn't demote a steward" with s
     scenarios.wait(1m)  // The first links are mailed.
     expect moved_in("Tess").send(Server.account.me()).is_steward
     expect not moved_in("Uma").send(Server.account.me()).is_steward
+  })
+}
+
+test "withdrawing an invitation ends its link, and frees its name" with scenarios, test_tabs {
+  play(() => {
+    (sam, since) = (dishes_on_trial().sam, checkpoint())
+    sam.send(Server.people.invite("Uma", "uma@example.com"))
+    (link, office) = (mailed_code("uma", since), sam.open_tab("/house"))
+    for step in ["Change uma@example.com", "Withdraw the invitation"] { office.click(step) }
+    expect not office.has_text(css(".list"), "Uma")
+    expect anonymous().send(Server.reset.set_password(link, "a-password")) fails _
+    sam.send(Server.people.invite("Uma", "uma@example.org"))
+    expect sam.send(Server.people.list()).map(it => it.name) == ["Sam", "Ann", "Bo", "Uma"]
   })
 }
 

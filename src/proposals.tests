@@ -1,10 +1,11 @@
 import test_tabs { BrowserTab, css }
 import server/scenarios { wait }
+import ../share/words { Title }
 import ./cards
 import ./helpers/accounts { moved_in, signed_in }
 import ./helpers/actions { add_quiet_hours, proposed, proposed_rule, reworded, started, write_in }
 import ./helpers/dates { march, skip_days }
-import ./helpers/houses { lived_in, open_dishes_trial }
+import ./helpers/houses { Kitchen, dishes_on_trial, lived_in, open_dishes_trial }
 import ./main { play }
 import ./rules
 import ./trials
@@ -191,6 +192,25 @@ test "someone who is editing when the trial starts is refused, and keeps their t
   })
 }
 
+test "Edit warns of losing backers, until the proposal is declined while it's open"
+    with scenarios, test_tabs {
+  play(() => {
+    Kitchen { sam, ann, bo, dishes, .. } = dishes_on_trial()
+    offer = proposed(bo, dishes, "At once.")
+    ann.send(Server.proposals.set_backing(offer, true))
+    tab = bo.open_tab("/trials/{offer.value.id}/edit")
+    expect tab.texts(css("form .alert"))
+      == ["If you change this, its backers will have to back it again."]
+    sam.send(Server.proposals.decline(offer, ""))
+    wait(5s)
+    expect tab.texts(css("form .alert"))
+      == ["This proposal is no longer waiting, so it can't be changed."]
+    tab.type("Wording to try", "Soon.")
+    tab.click("Save")
+    expect tab.is_visible("This proposal has been declined.")
+  })
+}
+
 // ## Wording that has been proposed before
 
 fn remarks_on(tab: BrowserTab, wording: Str) -> List<Text> {
@@ -234,6 +254,17 @@ test "a new rule's form says so too, of the rule that its name would carry on"
     expect tab.value("Wording to try") == "No pets." and tab.is_visible(said)
     tab.click("Propose it")
     expect tab.is_visible("Waiting since Mon 1 Mar")
+  })
+}
+
+test "a new rule's form is sent no earlier tries under a name that would be refused"
+    with scenarios {
+  play(() => {
+    Kitchen { sam, bo, .. } = dishes_on_trial()
+    sam.send(Server.proposals.decline(proposed_rule(bo, "Pets", "No pets."), ""))
+    for (name, count) in [("Pets", 1), ("\u{202e}Pets", 0), ("\u{200b}", 0), ("Dishes", 0)] {
+      expect bo.send(Server.cards.for_new_rule(Title.of(name))).size == count
+    }
   })
 }
 

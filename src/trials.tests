@@ -4,7 +4,8 @@ import ./helpers/accounts { invited, moved_in, signed_in }
 import ./helpers/actions {
   add_quiet_hours, move_to, proposed, reworded, started, wordings, write_in,
 }
-import ./helpers/dates { march, skip_days }
+import ./helpers/dates { jump_to, march, skip_days }
+import ./helpers/houses { Kitchen, dishes_on_trial }
 import ./helpers/races { first_wins, race }
 import ./main { play }
 import ./proposals
@@ -144,6 +145,24 @@ test "a proposal can't be started while its wording stands, but one that's booke
     }
 
     expect sam.send(Server.cards.one(booked)).card.stage == :booked
+  })
+}
+
+test "a trial that has begun can't be called off" with scenarios {
+  play(() => {
+    Kitchen { sam, trial: id, .. } = dishes_on_trial()
+    expect sam.send(Server.trials.decide(id, :called_off, "")) fails e
+      and e.message == "This trial has already begun. You can end it early instead."
+  })
+}
+
+test "a start is refused for its standing wording, even if its day has passed too" with scenarios {
+  play(() => {
+    Kitchen { sam, bo, dishes, trial: anns, .. } = dishes_on_trial()
+    bos = proposed(bo, dishes, "Before bed.")
+    jump_to(2, 10h)
+    sam.send(Server.trials.decide(anns, :kept, ""))
+    expect started(sam, bos, 1) fails e and e.message == "That's what the rule already says."
   })
 }
 
