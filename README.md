@@ -94,7 +94,7 @@ That nobody in the house has their name set to another's is checked before every
 - All that the screens show.
 
 ## Reading the code
-Start with src/trial.stet and src/timeline.stet, which work out the wording. src/rows.stet and src/state.stet have what's saved, and src/access.stet says who may see it. src/names.stet keeps people's names apart, and src/blanks.stet refuses the invisible text that share/words.stet defines. src/items.stet works out the news, src/digest.stet writes a morning mail, and src/morning_mail.stet sends it. src/routes.stet lists the files whose queries and mutations the screens in site/src/ call. Both sides use share/. src/helpers/houses.tests builds the lived-in house that most page tests open, and src/model.tests compares the server with a plain diary over random weeks.
+Start with src/trial.stet and src/timeline.stet, which work out the wording. src/rows.stet and src/state.stet have what's saved, and src/access.stet says who may see it. src/names.stet keeps people's names apart, and src/typed_text.stet checks what people type. src/items.stet works out the news, src/digest.stet writes a morning mail, and src/morning_mail.stet sends it. src/routes.stet lists the files whose queries and mutations the screens in site/src/ call. Both sides use share/. src/helpers/houses.tests builds the lived-in house that most page tests open, and src/model.tests compares the server with a plain diary over random weeks.
 
 The page uses Stet's look, data table, prose diff, dialogs, menus, toasts, tooltips and combobox. It leaves out tabs, since each view has its own address; shortcuts, since a visit is only a few taps; and relative times, since everything goes by the house's date. The calendar of trials is drawn by hand, as Stet has no part for one.
 

@@ -1,5 +1,5 @@
 // The things that people type. A form shows the message that follows each `where`. A mutation
-// also has to refuse invisible text, by src/blanks.stet.
+// also has to check what was typed, by src/typed_text.stet.
 import unicode
 
 pub type UserName = Text where is_within(it, 100), "Enter a name of up to 100 characters."

@@ -4,9 +4,9 @@ import server/backend { Password, Session, Tx, User }
 import ../share/words
 import ./access
 import ./account_mail
-import ./blanks
 import ./names
 import ./state { database, State }
+import ./typed_text
 
 pub type UserName = words.UserName
 
@@ -21,9 +21,7 @@ export query me(user: User, db: State) -> Me {
 }
 
 export mutation rename(user: User, edit db: State, edit tx: Tx, name: Edit<UserName>) -> UserName {
-  wanted = name.over(names.of(db, user.id))
-  blanks.refuse(wanted, :user_name, "name")
-  names.choose(edit db, tx, user.id, wanted)
+  names.rename(edit db, tx, user.id, name.over(names.of(db, user.id)))
 }
 
 export mutation set_morning_mail(user: User, edit db: State, is_on: Bool) {
@@ -43,8 +41,7 @@ export mutation join(
 ) by anyone {
   safe to repeat
 
-  blanks.refuse(name, :user_name, "name")
-  blanks.refuse_direction_controls(name, "name")
+  typed_text.check_user_name(name)
   account_mail.check_can_send()
   backend.sign_up_with_code(edit session, email, password, code, database, (draft, user) => {
     draft.state.names.insert(user.id, name)

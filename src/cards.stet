@@ -14,6 +14,7 @@ import ./rules
 import ./state { State }
 import ./timeline { Timeline }
 import ./trial { Trial }
+import ./typed_text
 
 // A trial's days. `is_followed` says that another trial of its rule begins the very next day.
 pub data Run { first_day: Date, last_day: Date, is_followed: Bool }
@@ -77,7 +78,7 @@ export query for_rule(user: User, db: State, now: Now, rule_id: Text) -> List<Ca
 export query for_new_rule(user: User, db: State, now: Now, typed: Title?) -> List<Card> {
   me = access.housemate(user)
   title = typed else return []
-  if words.is_blank(title) or words.has_direction_control(title) { return [] }
+  typed_text.check_title(title, "heading.title") catch _ { return [] }
   rule_id = rules.id_to_reuse(db, me, title, db.today(now)) catch _ { return [] }  // It's in use.
   for_rule(user, db, now, rule_id else return [])
 }

@@ -5,9 +5,9 @@ import tzdata
 import server/backend { Now, User }
 import ../share/words { HouseName }
 import ./access
-import ./blanks
 import ./rows { House }
 import ./state { State }
+import ./typed_text
 
 // The time zone is none while its field is blank.
 pub data Details { name: HouseName, time_zone: Text? }
@@ -30,7 +30,7 @@ export query time_zones(user: User) -> List<Text> {
 export mutation set_up(user: User, edit db: State, now: Now, change: Edit<Details>) -> Details {
   me = access.steward(user)
   chosen = change.over(Details(access.house(db, me)))
-  blanks.refuse(chosen.name, :house_name, "change.name")
+  typed_text.check_house_name(chosen.name, "change.name")
   house = House { name: chosen.name, time_zone: chosen.time_zone else "" }
   if tzdata.load(house.time_zone) is none {
     fail calls.invalid("Choose a time zone from the list.")

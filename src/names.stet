@@ -2,20 +2,25 @@
 import server/backend { Staff, Tx }
 import server/members
 import ../share/words { UserName, has_direction_control, is_blank, name_key }
-import ./blanks
 import ./roles { Role, was_let_in }
 import ./state { database, State }
+import ./typed_text
 
 pub fn of(db: State, id: Str) -> UserName {
   db.names.get(id) else panic("every account is given a name")
 }
 
-// Gives a name that someone has typed. One that isn't changed stays as it is, even if an earlier
-// build let through a namesake or a direction control.
-pub fn choose(edit db: State, tx: Tx, id: Str, wanted: UserName) -> UserName {
-  if db.names.get(id) == wanted { return wanted }
-  blanks.refuse_direction_controls(wanted, "name")
-  give(edit db, tx, id, wanted)
+// Gives someone a name that was typed, with a number if it's taken, and returns it. One that isn't
+// changed stays as it is, even if an earlier build let through a namesake.
+pub fn rename(edit db: State, tx: Tx, id: Str, wanted: UserName) -> UserName {
+  saved = of(db, id)
+  typed_text.check_user_name(wanted, saved: saved)
+  if wanted == saved { wanted } else { put_free_name(edit db, tx, id, wanted) }
+}
+
+// For a steward whom the settings have just added.
+pub fn name_new_steward(edit db: State, tx: Tx, id: Str) {
+  _ = put_free_name(edit db, tx, id, "Steward")
 }
 
 // Two names can also come to clash by someone's being let in. `State.rules` can't tell that from
@@ -27,7 +32,7 @@ pub fn set_role(edit db: State, edit tx: Tx, staff: Staff, id: Str, role: Role) 
 
   was_newcomer = not was_let_in(tx, id)
   members.set_role(edit tx, id, role.rank(), members.as_staff(staff), database)
-  if was_newcomer { _ = give(edit db, tx, id, of(db, id)) }
+  if was_newcomer { _ = put_free_name(edit db, tx, id, of(db, id)) }
 }
 
 spec fn is_free(db: State, tx: Tx, id: Str, name: Str) -> Bool {
@@ -40,7 +45,7 @@ spec fn is_free(db: State, tx: Tx, id: Str, name: Str) -> Bool {
 
 // Saves the name, with a number if it's taken, and returns it.
 // A newcomer keeps whatever they ask for, or they could find out who lives here.
-pub fn give(edit db: State, tx: Tx, id: Str, wanted: UserName) -> UserName {
+fn put_free_name(edit db: State, tx: Tx, id: Str, wanted: UserName) -> UserName {
   claim db.names.row(id) == result
   claim if was_let_in(tx, id) { is_free(db, tx, id, result) }
 

@@ -6,10 +6,10 @@ import server/private_rows { Private }
 import ../share/words { NoteText }
 import ./access
 import ./access { Housemate }
-import ./blanks
 import ./roles { Role }
 import ./rows { Mood, Note }
 import ./state { State }
+import ./typed_text
 
 pub data SignedNote {
   key id: Text,
@@ -63,7 +63,7 @@ export mutation add(
       and (old db).notes.count_by(it => it.trial_and_author, (trial_id, user.id)) < 300)
 
   (me, today) = (access.housemate(user), db.today(tx.now))
-  blanks.refuse(text, :note, "text")
+  typed_text.check_note(text, "text")
   check_is_running(db, trial_id, today)
   if db.notes.count_by(it => it.trial_and_author, (trial_id, me.id)) >= max_notes_per_trial {
     fail calls.invalid(

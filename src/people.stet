@@ -8,11 +8,11 @@ import server/members
 import server/password_reset
 import ../share/words { UserName }
 import ./account_mail
-import ./blanks
 import ./names
 import ./roles
 import ./roles { Role }
 import ./state { database, State }
+import ./typed_text
 
 // If the role went to whoever joined first, a stranger could take over a new server. If no steward
 // can sign in, a new ADMIN_EMAIL adds another, who can then disable the old ones.
@@ -22,9 +22,7 @@ pub fn add_first_steward() {
     "ADMIN_PASSWORD",
     database,
     Role.steward.rank(),
-    (draft, steward) => {
-      _ = names.give(edit draft.state, draft.tx, steward.id, "Steward")
-    },
+    (draft, steward) => names.name_new_steward(edit draft.state, draft.tx, steward.id),
   )
 }
 
@@ -62,12 +60,15 @@ data Invitation { name: UserName, email: Text }
 
 Invitation is backend.Change {
   fn save(self, staff: Staff, edit db: State, edit tx: Tx) {
-    blanks.refuse(@name, :user_name, "name")
-    member = password_reset.invite(edit tx, @email, members.as_staff(staff), database)
-    is_new = not db.names.has(member.id)  // Every account is given a name as it's made.
-    _ = names.choose(edit db, tx, member.id, @name)
-    if is_new {
-      names.set_role(edit db, edit tx, staff, member.id, :housemate)
+    // A blank name is refused ahead of a bad address. The whole check needs the account.
+    typed_text.refuse_blank_user_name(@name)
+    id = password_reset.invite(edit tx, @email, members.as_staff(staff), database).id
+    if db.names.has(id) {  // They've been invited before.
+      _ = names.rename(edit db, tx, id, @name)
+    } else {
+      typed_text.check_user_name(@name)
+      db.names.insert(id, @name)
+      names.set_role(edit db, edit tx, staff, id, :housemate)  // This numbers a name that's taken.
     }
   }
 }

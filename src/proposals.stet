@@ -5,13 +5,13 @@ import server/backend { Now, Tx, User }
 import ../share/days
 import ../share/words { Remark }
 import ./access
-import ./blanks
 import ./refusals
 import ./roles { Role }
 import ./rows { Answer, Heading, Proposal, Rule, Terms }
 import ./rules
 import ./state { State }
 import ./timeline { Timeline }
+import ./typed_text
 
 // A proposal as someone saw it when they chose to act on it. Its author may have reworded it since.
 pub data Offer { id: Text, terms: Terms }
@@ -41,7 +41,7 @@ export mutation propose(
   terms: Terms,
 ) -> Text {
   (me, today) = (access.housemate(user), db.today(tx.now))
-  blanks.refuse(terms.wording, :wording, "terms.wording")
+  typed_text.check_wording(terms.wording, "terms.wording")
   check_terms(terms, access.rule(db, me, rule_id).timeline, today)
   if db.proposals.count_by(it => it.author_and_day, (me.id, today)) >= max_daily_proposals {
     fail calls.invalid(
@@ -73,8 +73,7 @@ export mutation propose_rule(
       and (old db).proposals.count_by(it => it.author_and_day, (user.id, today)) < 50)
 
   me = access.housemate(user)
-  blanks.refuse(heading.title, :title, "heading.title")
-  blanks.refuse_direction_controls(heading.title, "heading.title")
+  typed_text.check_title(heading.title, "heading.title")
   if rules.id_to_reuse(db, me, heading.title, db.today(tx.now)) is some(rule_id) {
     // That rule has no wording, so any is a change.
     prove db.book.row(rule_id) is some(rule)
@@ -98,7 +97,7 @@ export mutation reword(
   me = access.housemate(user)
   proposal = access.own_waiting_proposal(db, me, id)
   terms = change.over(proposal.terms)
-  blanks.refuse(terms.wording, :wording, "change.wording")
+  typed_text.check_wording(terms.wording, "change.wording")
   if terms != proposal.terms {
     check_terms(terms, access.rule(db, me, proposal.rule_id).timeline, db.today(now))
     db.proposals.put(id, Proposal { ..proposal, terms, backer_ids: [] })

@@ -5,13 +5,13 @@ import server/backend { Now, Tx, User }
 import ../share/words { Wording }
 import ./access
 import ./access { Housemate }
-import ./blanks
 import ./changes
 import ./refusals
 import ./roles { Role }
 import ./rows { Heading, Rule }
 import ./state { State }
 import ./timeline { Original, Timeline }
+import ./typed_text
 
 // Writes down a rule that the house has already agreed on, and returns its id.
 export mutation add(
@@ -34,9 +34,8 @@ export mutation add(
   }
 
   (me, today) = (access.steward(user), db.today(tx.now))
-  blanks.refuse(heading.title, :title, "heading.title")
-  blanks.refuse_direction_controls(heading.title, "heading.title")
-  blanks.refuse(wording, :wording, "wording")
+  typed_text.check_title(heading.title, "heading.title")
+  typed_text.check_wording(wording, "wording")
   var original = Original { wording, since: today }
   if id_to_reuse(db, me, heading.title, today) is some(id) {
     original.last_try_id = access.proposals_for(db, me, id).last().map(((key, _)) => key)
@@ -57,12 +56,8 @@ export mutation rename(user: User, edit db: State, id: Text, change: Edit<Headin
   me = access.steward(user)
   rule = access.rule(db, me, id)
   heading = change.over(rule.heading)
-  blanks.refuse(heading.title, :title, "change.title")
-  if heading.title != rule.heading.title {
-    blanks.refuse_direction_controls(heading.title, "change.title")
-    check_title_is_free(db, me, id, heading.title)
-  }
-
+  typed_text.check_title(heading.title, "change.title", saved: rule.heading.title)
+  if heading.title != rule.heading.title { check_title_is_free(db, me, id, heading.title) }
   db.book.put(id, Rule { ..rule, heading })
   heading
 }
