@@ -3,13 +3,14 @@
 import time { Date }
 import server/backend { Now, User }
 import ../share/days
+import ../share/moods { Mood }
 import ../share/stages { Stage }
 import ../share/words { Title }
 import ./access
 import ./access { Housemate }
 import ./links
 import ./notes
-import ./rows { Answer, Heading, Mood, Proposal, Terms }
+import ./rows { Answer, Heading, Proposal, Terms }
 import ./rules
 import ./state { State }
 import ./timeline { Timeline }

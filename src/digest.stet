@@ -1,13 +1,13 @@
 // What someone's morning mail says.
 import time { Date }
 import ../share/days
+import ../share/moods { Mood, no_notes, tally }
 import ./access
 import ./access { Housemate }
 import ./cards
 import ./cards { Card }
 import ./items
 import ./items { Item }
-import ./rows { Mood }
 import ./state { State }
 
 // A card has a trial's tally, and none of the words of its notes.
@@ -68,21 +68,14 @@ fn warning_text(card: Card, today: Date, site_url: Href) -> Text {
   """
     About to lapse: {card.heading.title}
     “{card.terms.wording}”
-    Its last day is {days.name(run.last_day, today)}. How it's going: {tally(card.moods)}.
+    Its last day is {days.name(run.last_day, today)}. How it's going: {tally_text(card.moods)}.
     {link}
     """
 }
 
-fn tally(moods: [Mood]) -> Text {
-  if moods.is_empty() { return "no notes" }
-  felt = Mood.all.filter(mood => moods.has(mood))
-  felt.map(mood => "{moods.count(it => it == mood)} {mood_words(mood)}").join(", ")
-}
-
-table mood_words(mood: Mood) -> Str {
-  :working     => "working"
-  :mixed       => "mixed"
-  :not_working => "not working"
+fn tally_text(moods: [Mood]) -> Text {
+  if moods.is_empty() { return no_notes.lower_ascii() }
+  tally(moods).map(((_, counted)) => counted).join(", ")
 }
 
 fn item_text(item: Item, today: Date, site_url: Href) -> Text {

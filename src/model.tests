@@ -6,6 +6,7 @@ import random
 import time { Date }
 import server/scenarios { TestClient, checkpoint, kill, wait }
 import ../share/events { Aftermath, Event }
+import ../share/moods { Mood }
 import ../share/stages { Stage }
 import ./book
 import ./cards { Card, Closing, MoreDays, Run }
@@ -17,7 +18,7 @@ import ./main { play }
 import ./news
 import ./notes
 import ./proposals { Offer }
-import ./rows { Heading, Mood }
+import ./rows { Heading }
 import ./trial { Verdict }
 import ./trials
 

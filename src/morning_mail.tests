@@ -1,5 +1,6 @@
 // The morning mail, while nothing goes wrong. late_mail.tests has the faults.
 import server/scenarios { checkpoint }
+import ../share/moods { Mood }
 import ./account
 import ./helpers/accounts { joined, mailed_code }
 import ./helpers/actions { move_to, proposed, started }
@@ -10,7 +11,6 @@ import ./main { play }
 import ./news
 import ./notes
 import ./people
-import ./rows { Mood }
 import ./trials
 
 const closing =

@@ -3,11 +3,12 @@ import calls
 import time { Date }
 import server/backend { Now, Tx, User }
 import server/private_rows { Private }
+import ../share/moods { Mood }
 import ../share/words { NoteText }
 import ./access
 import ./access { Housemate }
 import ./roles { Role }
-import ./rows { Mood, Note }
+import ./rows { Note }
 import ./state { State }
 import ./typed_text
 

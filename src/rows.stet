@@ -5,6 +5,7 @@ import zone { LocalTime }
 import server/private_rows { Private }
 import server/store
 import ../share/days { Length }
+import ../share/moods { Mood }
 import ../share/topics { Topic }
 import ../share/words { HouseName, NoteText, Remark, Title, Wording, name_key }
 import ./timeline { Timeline }
@@ -57,8 +58,6 @@ pub ProposalIndexes is store.Indexes<Text, Proposal> {
     @author_and_day.add((proposal.author_id, proposal.made_on))
   }
 }
-
-pub type Mood = working | mixed | not_working
 
 // A note is saved as a private row, whose owner is its author.
 pub data Note { day: Date, mood: Mood, text: NoteText }

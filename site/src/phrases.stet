@@ -3,7 +3,6 @@ import time { Date }
 import ../../share/days
 import ../../share/stages { Stage }
 import ../../src/cards { Card, Run }
-import ../../src/rows { Mood }
 
 pub table stage_name(stage: Stage) -> Str {
   :waiting        => "Proposed"
@@ -17,12 +16,6 @@ pub table stage_name(stage: Stage) -> Str {
   :lapsed         => "Lapsed"
   :ended_early    => "Ended early"
   :kept           => "Made permanent"
-}
-
-pub table mood_name(mood: Mood) -> Str {
-  :working     => "Working"
-  :mixed       => "Mixed"
-  :not_working => "Not working"
 }
 
 // What happens next, or what happened in the end. A screen that shows some other day turns off

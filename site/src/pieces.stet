@@ -3,10 +3,10 @@ import icons { Icon }
 import time { Date }
 import extra/diff_view
 import extra/prose_diff
+import ../../share/moods { Mood, no_notes, tally }
 import ../../share/stages { Stage }
 import ../../share/topics { Topic }
 import ../../src/cards { Run }
-import ../../src/rows { Mood }
 import ./phrases
 
 pub view TopicIcon(topic: Topic) {
@@ -51,16 +51,14 @@ table mood_tone(mood: Mood) -> Literal {
 }
 
 pub view MoodLabel(mood: Mood) {
-  <span class="status {mood_tone(mood)}">{phrases.mood_name(mood)}</span>
+  <span class="status {mood_tone(mood)}">{mood.label()}</span>
 }
 
 pub view MoodTally(moods: [Mood]) {
   <div class="row tally">
-    if moods.is_empty() { <span class="muted">"No notes"</span> }
-    for mood in Mood.all if moods.has(mood) {
-      <span class="status {mood_tone(mood)}">
-        "{moods.count(it => it == mood)} {phrases.mood_name(mood).lower_ascii()}"
-      </span>
+    if moods.is_empty() { <span class="muted">{no_notes}</span> }
+    for (mood, counted) in tally(moods) key mood {
+      <span class="status {mood_tone(mood)}">{counted}</span>
     }
   </div>
 }

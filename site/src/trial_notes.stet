@@ -4,10 +4,9 @@ import icons { Icon }
 import time { Date }
 import widgets/dialog
 import ../../share/days
+import ../../share/moods { Mood }
 import ../../src/cards { Card }
 import ../../src/notes { SignedNote }
-import ../../src/rows { Mood }
-import ./phrases
 import ./pieces { MoodLabel, MoodTally }
 
 pub view TrialNotes(card: Card, written: [SignedNote], today: Date, is_open: Bool) {
@@ -50,7 +49,7 @@ view NoteForm(trial_id: Str) {
       <fieldset name="mood" class="moods" aria-label="How it's going for you">
         for mood in Mood.all {
           <label>
-            <input type="radio" name="mood" value={mood.name} required/>{phrases.mood_name(mood)}
+            <input type="radio" name="mood" value={mood.name} required/>{mood.label()}
           </label>
         }
       </fieldset>
