@@ -4,17 +4,29 @@
 //   set it to log. `stet run` does that by itself if none of these is set.
 // - SMTP_LOGIN: user:password@HOST, if the relay needs a login.
 // - MAIL_FROM: the sender's address.
-// - SITE_URL: where links lead, if a mail has any, such as https://app.example.com. To use it in
-//   place of HOSTS as well, pass it as `public_url` in `http.Config`.
-//
-// To have the server refuse to start without them, call `mailer` in main too.
+// - SITE_URL: where a mail's links lead, such as https://app.example.com.
 import error
 import settings
 import smtp
 import web
 import server/mail
 
-pub type Mailer { pub readonly relay: mail.Relay, pub readonly sender: smtp.Address }
+pub type Mailer {
+  pub readonly relay: mail.Relay,
+  pub readonly sender: smtp.Address,
+
+  // Start a link with this, as in "{site_url}/trials/{id}", which escapes the values.
+  pub readonly site_url: Href,
+}
+
+pub fn Mailer.mail_to(self, address: smtp.Address, subject: Str, text: Str) -> smtp.Mail {
+  smtp.Mail {
+    sender: smtp.Mailbox { name: "", address: @sender },
+    to: [smtp.Mailbox { name: "", address }],
+    subject,
+    text,
+  }
+}
 
 // Fails if a setting is missing or wrong, with a message that names it.
 pub fn mailer() -> Mailer {
@@ -23,11 +35,10 @@ pub fn mailer() -> Mailer {
   address = smtp.Address.parse(sender)
     else fail error.new(500, "mail: set MAIL_FROM to the sender's address, such as app@example.com")
 
-  Mailer { relay, sender: address }
+  Mailer { relay, sender: address, site_url: site_url() }
 }
 
-// Start a link with this, as in "{site_url}/trials/{id}", which escapes the values.
-pub fn site_url() -> Href {
+fn site_url() -> Href {
   url = settings.url("SITE_URL") catch invalid { fail error.other("mail: {invalid}") }
   if url is some(public_url) { return "{public_url}" }
   if not prints_mail() {

@@ -39,7 +39,7 @@ const round_hour = 8
 
 // This runs until the server stops. `jobs.daily` won't do, since the house's time zone can change.
 pub fn hold_rounds() {
-  _ = read_settings() catch _ { return }
+  _ = mail_settings.mailer() catch _ { return }
   loop {
     if is_round_due(database.state(), Clock.now()) {
       database.change(rules.no_caller(), (db, tx) => hold_round(edit db, edit tx))
@@ -105,28 +105,20 @@ fn current_letter(errand: Errand) -> Letter? {
   letter_for(errand, database.state(), database.members(), Clock.now())
 }
 
-fn read_settings() -> (Mailer, Href) { (mail_settings.mailer(), mail_settings.site_url()) }
-
 // This runs until the server stops.
 pub fn send_letters() {
-  (mailer, site_url) = read_settings() catch e {
+  mailer = mail_settings.mailer() catch e {
     logging.warn("there's no morning mail, since mail can't be sent: {e}")
     return
   }
 
   // The waits stay short, so that a relay that's back just before midnight is still tried.
   options = jobs.Options { waits: jobs.doubling(1s, 1m) }
-  Errands {}.run(
-    database,
-    :one_peer,
-    job => send(mailer, site_url, job.value),
-    cover,
-    options: options,
-  )
+  Errands {}.run(database, :one_peer, job => send(mailer, job.value), cover, options: options)
 }
 
 // Returns the ids of the items that the mail covered. If this fails, it's called again.
-fn send(mailer: Mailer, site_url: Href, errand: Errand) -> List<Text> {
+fn send(mailer: Mailer, errand: Errand) -> List<Text> {
   claim before mail.try_send_smtp_if(_, _, sending) {
     sending.to.size == 1 and sending.cc.is_empty() and sending.bcc.is_empty()
   }
@@ -143,13 +135,7 @@ fn send(mailer: Mailer, site_url: Href, errand: Errand) -> List<Text> {
   address = smtp.Address.parse_international(letter.address)
     else fail jobs.give_up(error.other("mail can't be sent to this account's address"))
 
-  message = smtp.Mail {
-    sender: smtp.Mailbox { name: "", address: mailer.sender },
-    to: [smtp.Mailbox { name: "", address }],
-    subject: letter.digest.subject(),
-    text: letter.digest.text(site_url),
-  }
-
+  message = mailer.mail_to(address, letter.digest.subject(), letter.digest.text(mailer.site_url))
   var was_let_go = false
   verdict = mail.try_send_smtp_if(mailer.relay, "", message, () => {
     was_let_go = database.change(rules.no_caller(), (db, tx) => let_go(edit db, tx, errand, letter))
