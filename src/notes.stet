@@ -7,6 +7,7 @@ import ../share/moods { Mood }
 import ../share/words { NoteText }
 import ./access
 import ./access { Housemate }
+import ./refusals
 import ./roles { Role }
 import ./rows { Note }
 import ./state { State }
@@ -82,10 +83,10 @@ export mutation delete(user: User, edit db: State, now: Now, trial_id: Text, id:
 }
 
 fn check_is_running(db: State, trial_id: Str, today: Date) {
-  trial = db.trial(trial_id) else fail calls.invalid("That trial hasn't been started.")
+  trial = db.trial(trial_id) else fail calls.invalid(refusals.not_started)
   if trial.last_day() < today {
     fail calls.invalid("This trial is over, so its notes are closed.")
   }
 
-  if today < trial.first_day { fail calls.invalid("This trial hasn't begun yet.") }
+  if today < trial.first_day { fail calls.invalid(refusals.not_begun) }
 }
