@@ -26,7 +26,7 @@ const news_days = 30
 fn is_news(day: Date, today: Date) -> Bool { 0 <= time.days_between(day, today) < news_days }
 
 // These are oldest first. Times of day aren't saved, but ids sort by when they were made. So a day
-// has the trials that ended overnight, and then the rest by the id that each follows.
+// has the trials that ended overnight, and then the rest by `Subject.sort_id`.
 pub fn recent(db: State, me: Housemate, today: Date) -> List<Item> {
   claim every item in result { is_faithful(item, db) }
 
@@ -41,7 +41,8 @@ pub fn recent(db: State, me: Housemate, today: Date) -> List<Item> {
       invariant every it in placed { is_faithful(it.1, db) and is_news(it.1.day, today) }
 
       if is_news(happening.day, today) {
-        placed.push((happening.follows_id, item_of(db, me, rule_id, rule.heading.title, happening)))
+        item = item_of(db, me, rule_id, rule.heading.title, happening)
+        placed.push((happening.subject.sort_id(), item))
       }
     }
   }
@@ -65,13 +66,23 @@ spec fn agrees_with(timeline: Timeline, day: Date, event: Event) -> Bool {
   }
 }
 
-// One thing that has happened to a rule, or will if nothing more is decided. It follows its own
-// proposal, or if it has none, the rule's latest until then, or else the rule itself.
-data Happening { day: Date, follows_id: Text, event: Event, is_my_proposal: Bool = false }
+// One thing that has happened to a rule, or will if nothing more is decided.
+data Happening { day: Date, subject: Subject, event: Event, is_my_proposal: Bool = false }
+
+// What happens to the rule itself comes after its latest proposal until then. If it had none,
+// `after_id` is the rule's own.
+type Subject = proposal(id: Text) | rule(after_id: Text)
+
+fn Subject.sort_id(self) -> Text {
+  match self {
+    :proposal(id) => id
+    :rule(after_id) => after_id
+  }
+}
 
 fn item_of(db: State, me: Housemate, rule_id: Str, title: Str, happening: Happening) -> Item {
-  Happening { day, follows_id, event, is_my_proposal } = happening
-  proposal_id: Text? = if event is :written_in(_) | :retired { none } else { follows_id }
+  Happening { day, subject, event, is_my_proposal } = happening
+  proposal_id: Text? = if subject is :proposal(its_id) { its_id } else { none }
   id: Text = "{kind_of(event)}-{proposal_id else rule_id}"
   is_unread = not is_my_proposal and access.mark(db, me, id) != :read
   Item { id, day, rule_id, title, proposal_id, event, is_unread }
@@ -86,7 +97,7 @@ fn happenings(db: State, me: Housemate, rule_id: Str, timeline: Timeline) -> Lis
   if timeline.original is some(Original { wording, since, last_try_id }) {
     all.push(Happening {
       day: since,
-      follows_id: last_try_id else rule_id,
+      subject: :rule(last_try_id else rule_id),
       event: :written_in(wording),
     })
   }
@@ -94,7 +105,7 @@ fn happenings(db: State, me: Housemate, rule_id: Str, timeline: Timeline) -> Lis
   if timeline.retired_on is some(day) {
     all.push(Happening {
       day,
-      follows_id: proposals.last().map(((id, _)) => id) else rule_id,
+      subject: :rule(proposals.last().map(((id, _)) => id) else rule_id),
       event: :retired,
     })
   }
@@ -122,13 +133,16 @@ fn of_proposal(db: State, me: Housemate, id: Str, proposal: Proposal) -> List<Ha
   author = access.name_of(db, me, proposal.author_id)
   made = Happening {
     day: proposal.made_on,
-    follows_id: id,
+    subject: :proposal(id),
     event: :proposed(author, proposal.terms.wording),
     is_my_proposal: proposal.author_id == me.id,
   }
 
   :declined(answer) = proposal.status else return [made]
-  [made, Happening { day: answer.day, follows_id: id, event: :declined(author, answer.remark) }]
+  [
+    made,
+    Happening { day: answer.day, subject: :proposal(id), event: :declined(author, answer.remark) },
+  ]
 }
 
 fn of_trial(trial: Trial, timeline: Timeline) -> List<Happening> {
@@ -142,15 +156,15 @@ fn of_trial(trial: Trial, timeline: Timeline) -> List<Happening> {
 
   begun = Event.begun(trial.wording, trial.first_planned_last_day())
   var all: List<Happening> = [
-    Happening { day: trial.first_day, follows_id: trial.id, event: begun },
+    Happening { day: trial.first_day, subject: :proposal(trial.id), event: begun },
   ]
   all.append(trial.extensions.map(it => Happening {
     day: it.day,
-    follows_id: trial.id,
+    subject: :proposal(trial.id),
     event: :extended(trial.wording, it.new_last_day),
   }))
 
-  all.push(Happening { day, follows_id: trial.id, event })
+  all.push(Happening { day, subject: :proposal(trial.id), event })
   all
 }
 
