@@ -10,7 +10,7 @@ import ./access
 import ./access { Housemate }
 import ./links
 import ./notes
-import ./rows { Answer, Heading, Proposal, Terms }
+import ./rows { Heading, Proposal, Terms }
 import ./rules
 import ./state { State }
 import ./timeline { Timeline }

@@ -2,7 +2,6 @@
 import server/scenarios
 import ./helpers/houses { lived_in }  // so that stet eval has it
 
-// Put any settings that the server needs here, as in "LIMIT=5".
 pub fn scene_settings() -> List<Text> {
   [
     "ADMIN_EMAIL=steward@example.com",

@@ -41,6 +41,9 @@ export mutation start(user: User, edit db: State, now: Now, seen: Seen<Offer>, f
   }
 
   proposals.check_first_day(first_day, today)
+
+  // The calendar ends with this year, and a trial that ran past its end would get a single day.
+  // Only a server whose clock is that far wrong gets here, but the claims cover every date.
   if first_day.year == 9999 {
     fail calls.invalid("That's too near the end of the calendar.")
   }

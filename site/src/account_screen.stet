@@ -38,6 +38,7 @@ view MailSwitch(is_on: Bool) {
 view NameForm(name: UserName) {
   var draft = Draft.of(name)
 
+  // The key says that this is always for their own name, so what's typed comes back after a reload.
   <form
     class="card"
     edits={edit @draft}

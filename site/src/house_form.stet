@@ -12,6 +12,7 @@ pub view HouseForm(details: Details, time_zones: [Text]) {
   live matches =
     time_zones.map(zone_option).filter(option => text_search.contains(option.label, @search))
 
+  // The key says that this is always for the one house, so what's typed comes back after a reload.
   <form
     class="card"
     edits={edit @draft}

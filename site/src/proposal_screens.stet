@@ -61,6 +61,7 @@ view ProposeRuleScreen() at "/rules/propose" in Shell {
     <p>"It's in the book while it's on trial, and stays only if it's made permanent."</p>
   </hgroup>
   <div class="with-aside">
+    // The key says that this is always the same form, so what's typed comes back after a reload.
     <form
       class="card"
       edits={edit @draft}

@@ -68,7 +68,7 @@ view WithdrawButton(id: Str) {
 }
 
 // For a steward, while a trial is booked or running.
-pub view VerdictButtons(detail: Detail) {
+pub view TrialActions(detail: Detail) {
   var asking: Verdict? = none
   var is_extending = false
 

@@ -8,7 +8,7 @@ import ../../src/notes
 import ./layout { Shell }
 import ./phrases
 import ./pieces { Changes, DayMarks, StageBadge }
-import ./trial_actions { ProposalActions, VerdictButtons }
+import ./trial_actions { ProposalActions, TrialActions }
 import ./trial_notes { TrialNotes }
 
 view TrialScreen(id: Text) at "/trials/{id}" in Shell {
@@ -33,7 +33,7 @@ view TrialScreen(id: Text) at "/trials/{id}" in Shell {
       if @card.stage is :waiting {
         <ProposalActions detail={@detail} is_steward={@me.is_steward}/>
       } else if @card.stage.is_open() and @card.closing is none and @me.is_steward {
-        <VerdictButtons detail={@detail}/>
+        <TrialActions detail={@detail}/>
       } else if not (@card.stage.is_open() or @card.stage is :kept or @detail.is_retired) {
         <a class="button" href="/rules/{@card.rule_id}/propose?again={id}">"Propose it again"</a>
       }

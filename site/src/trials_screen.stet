@@ -1,6 +1,6 @@
 // Everything that's running, booked or waiting, with the most pressing first.
 import icons { Icon }
-import ../../src/cards { Cards }
+import ../../src/cards
 import ./calendar { Calendar }
 import ./card_link { CardGroup }
 import ./layout { Shell }
