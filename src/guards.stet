@@ -1,5 +1,5 @@
-// The tests behind `State.rules`, which names each of them. They compare the State before and after
-// a change, and look only at the rows that it touched.
+// The tests behind `State.rules`, which names each of them, in the same groups. They compare the
+// State before and after a change, and look only at the rows that it touched.
 import time
 import server/saved_state { Tx }
 import ../share/words { has_direction_control, is_blank, is_same_wording, name_key }
@@ -12,6 +12,8 @@ import ./trial { Trial }
 
 fn is_housemate(tx: Tx) -> Bool { tx.role >= Role.housemate.rank() }
 fn is_steward(tx: Tx) -> Bool { tx.role >= Role.steward.rank() }
+
+// ## People's names
 
 pub fn own_name(before: State, after: State, tx: Tx) -> Bool {
   is_steward(tx) or after.names.all_changes(before.names, (id, _, _) => id == tx.user_id)
@@ -238,7 +240,54 @@ pub fn notes_in_time(before: State, after: State, tx: Tx) -> Bool {
   })
 }
 
-// ## News
+// ## What people type
+
+// Notes are private, so `notes.add` has a claim.
+pub fn nothing_blank(before: State, after: State) -> Bool {
+  not is_newly(before.house.name, after.house.name, is_blank)
+    and after.names.all_changes(before.names, (_, was, now) => not is_newly(was, now, is_blank))
+    and after.book.all_changes(before.book, (_, was, now) => {
+      not is_newly(was?.heading.title, now?.heading.title, is_blank)
+        and not is_newly(was?.timeline.original?.wording, now?.timeline.original?.wording, is_blank)
+    })
+    and after.proposals.all_changes(before.proposals, (_, was, now) => {
+      not is_newly(was?.terms.wording, now?.terms.wording, is_blank)
+    })
+}
+
+pub fn names_read_as_typed(before: State, after: State) -> Bool {
+  after.names.all_changes(
+    before.names,
+    (_, was, now) => not is_newly(was, now, has_direction_control),
+  )
+    and after.book.all_changes(before.book, (_, was, now) => {
+      not is_newly(was?.heading.title, now?.heading.title, has_direction_control)
+    })
+}
+
+// Whether the text has just been given this fault. What an earlier build saved may keep it.
+fn is_newly(old_text: Str?, new_text: Str?, has_fault: fn(Str) -> Bool) -> Bool {
+  text = new_text else return false
+  old_text != text and has_fault(text)
+}
+
+// ## How much one person adds
+
+// The limits are written out, so that a slip in a mutation's constant can't move them.
+pub fn no_flood(before: State, after: State) -> Bool {
+  has_few_proposals = after.proposals.all_new_values(
+    before.proposals,
+    proposal => (proposal.author_id, proposal.made_on),
+    key => after.proposals.count_by(it => it.author_and_day, key) <= 50,
+  )
+
+  has_few_proposals and after.notes.all_changes(before.notes, ((trial_id, _), _, new_note) => {
+    note = new_note else return true
+    after.notes.count_by(it => it.trial_and_author, (trial_id, note.owner)) <= 300
+  })
+}
+
+// ## News and mail
 
 pub fn own_reading(before: State, after: State, tx: Tx) -> Bool {
   after.marks.all_changes(before.marks, ((user_id, _), was, now) => {
@@ -256,53 +305,4 @@ pub fn own_mail_choice(before: State, after: State, tx: Tx) -> Bool {
 
 pub fn one_round(before: State, after: State) -> Bool {
   after.rounds.all_changes(before.rounds, (_, was, now) => was is none or now == was)
-}
-
-// ## What people type
-
-// Blank text that an earlier build saved may stay. Notes are private, so `notes.add` has a claim.
-pub fn nothing_blank(before: State, after: State) -> Bool {
-  is_filled_in(before.house.name, after.house.name)
-    and after.names.all_changes(before.names, (_, was, now) => is_filled_in(was, now))
-    and after.book.all_changes(before.book, (_, was, now) => {
-      is_filled_in(was?.heading.title, now?.heading.title)
-        and is_filled_in(was?.timeline.original?.wording, now?.timeline.original?.wording)
-    })
-    and after.proposals.all_changes(before.proposals, (_, was, now) => {
-      is_filled_in(was?.terms.wording, now?.terms.wording)
-    })
-}
-
-fn is_filled_in(old_text: Str?, new_text: Str?) -> Bool {
-  text = new_text else return true
-  old_text == text or not is_blank(text)
-}
-
-// Such a name that an earlier build saved may stay too.
-pub fn names_read_as_typed(before: State, after: State) -> Bool {
-  after.names.all_changes(before.names, (_, was, now) => reads_as_typed(was, now))
-    and after.book.all_changes(before.book, (_, was, now) => {
-      reads_as_typed(was?.heading.title, now?.heading.title)
-    })
-}
-
-fn reads_as_typed(old_name: Str?, new_name: Str?) -> Bool {
-  name = new_name else return true
-  old_name == name or not has_direction_control(name)
-}
-
-// ## How much one person adds
-
-// The limits are written out, so that a slip in a mutation's constant can't move them.
-pub fn no_flood(before: State, after: State) -> Bool {
-  has_few_proposals = after.proposals.all_new_values(
-    before.proposals,
-    proposal => (proposal.author_id, proposal.made_on),
-    key => after.proposals.count_by(it => it.author_and_day, key) <= 50,
-  )
-
-  has_few_proposals and after.notes.all_changes(before.notes, ((trial_id, _), _, new_note) => {
-    note = new_note else return true
-    after.notes.count_by(it => it.trial_and_author, (trial_id, note.owner)) <= 300
-  })
 }

@@ -67,8 +67,9 @@ pub State is saved_state.Stored {
   keeps_jobs = true
   staff_role = Role.steward.rank()  // The lowest rank for an export that takes `Staff`.
 
-  // This runs after every change, and nothing is saved if a rule is broken. `stet prove` shows that
-  // no mutation breaks one, including any that's added later. state.tests breaks each on purpose.
+  // This runs after every change, and nothing is saved if a rule is broken. The rules are below, by
+  // subject. For each `keeps_rule`, `stet prove` shows that no mutation breaks it, including any
+  // that's added later. state.tests breaks each rule on purpose.
   fn rules(before: State, after: State, edit tx: saved_state.Tx) {
     // A new table won't compile until it's listed here, as a reminder to give it a rule.
     State {
@@ -83,138 +84,14 @@ pub State is saved_state.Stored {
       copies: _,
     } = after
 
-    own_name = tx.keeps_rule(
-      "only a steward can set someone else's name",
-      guards.own_name(before, after, tx),
-    )
-    proved require own_name
-
-    // This one is only checked as it runs.
-    tx.guard_rule("no two housemates have the same name", guards.names_differ(before, after, tx))
-
-    by_steward = tx.keeps_rule(
-      "only a steward changes the book or the house",
-      guards.by_steward(before, after, tx),
-    )
-    proved require by_steward
-
-    trials_fixed = tx.keeps_rule(
-      "a trial is never reworded, moved or erased, and any more days are on record",
-      guards.trials_fixed(before, after),
-    )
-    proved require trials_fixed
-
-    past_fixed = tx.keeps_rule("the past is never rewritten", guards.past_fixed(before, after, tx))
-    proved require past_fixed
-
-    more_days_fair = tx.keeps_rule(
-      "more days go only to an undecided, running trial, up to 90, dated and signed",
-      guards.more_days_fair(before, after, tx),
-    )
-    proved require more_days_fair
-
-    nothing_lapses =
-      tx.keeps_rule("no change makes a trial lapse", guards.nothing_lapses(before, after, tx))
-    proved require nothing_lapses
-
-    titles_differ =
-      tx.keeps_rule("no two rules have the same name", guards.titles_differ(before, after))
-    proved require titles_differ
-
-    own_proposal = tx.keeps_rule(
-      "only its author makes, rewords or withdraws a proposal",
-      guards.own_proposal(before, after, tx),
-    )
-    proved require own_proposal
-
-    answered_once = tx.keeps_rule(
-      "only a steward answers a proposal, and then it's fixed",
-      guards.answered_once(before, after, tx),
-    )
-    proved require answered_once
-
-    own_backing = tx.keeps_rule(
-      "nobody backs a proposal in someone else's name",
-      guards.own_backing(before, after, tx),
-    )
-    proved require own_backing
-
-    backing_stays = tx.keeps_rule(
-      "only a rewording takes away someone else's backing",
-      guards.backing_stays(before, after, tx),
-    )
-    proved require backing_stays
-
-    no_self_backing =
-      tx.keeps_rule("nobody backs their own proposal", guards.no_self_backing(before, after))
-    proved require no_self_backing
-
-    proposes_change = tx.keeps_rule(
-      "no proposal is made, changed or started with the wording that stands",
-      guards.proposes_change(before, after, tx),
-    )
-    proved require proposes_change
-
-    as_proposed =
-      tx.keeps_rule("a trial tries just what was proposed", guards.as_proposed(before, after))
-    proved require as_proposed
-
-    dated_today = tx.keeps_rule(
-      "what happens to a proposal is dated that day",
-      guards.dated_today(before, after, tx),
-    )
-    proved require dated_today
-
-    own_decision = tx.keeps_rule(
-      "nobody declines or decides in someone else's name",
-      guards.own_decision(before, after, tx),
-    )
-    proved require own_decision
-
-    own_note =
-      tx.keeps_rule("only its author leaves or deletes a note", guards.own_note(before, after, tx))
-    proved require own_note
-
-    notes_in_time = tx.keeps_rule(
-      "notes change only on their trial's days",
-      guards.notes_in_time(before, after, tx),
-    )
-    proved require notes_in_time
-
-    nothing_blank =
-      tx.keeps_rule("no new name or wording is blank", guards.nothing_blank(before, after))
-    proved require nothing_blank
-
-    names_read_as_typed = tx.keeps_rule(
-      "no new name of a person or a rule has a direction control",
-      guards.names_read_as_typed(before, after),
-    )
-    proved require names_read_as_typed
-
-    no_flood = tx.keeps_rule(
-      "nobody floods the house with proposals or notes",
-      guards.no_flood(before, after),
-    )
-    proved require no_flood
-
-    own_reading = tx.keeps_rule(
-      "nobody marks news as read for someone else",
-      guards.own_reading(before, after, tx),
-    )
-    proved require own_reading
-
-    marks_stay =
-      tx.keeps_rule("what was read or mailed is never forgotten", guards.marks_stay(before, after))
-    proved require marks_stay
-
-    own_mail_choice = tx.keeps_rule(
-      "nobody turns someone else's mail off or on",
-      guards.own_mail_choice(before, after, tx),
-    )
-    proved require own_mail_choice
-
-    one_round = tx.keeps_rule("a date has only one round of mail", guards.one_round(before, after))
-    proved require one_round
+    rules_for_names(before, after, edit tx)
+    rules_for_book(before, after, edit tx)
+    rules_for_proposals(before, after, edit tx)
+    rules_for_record(before, after, edit tx)
+    rules_for_notes(before, after, edit tx)
+    rules_for_typing(before, after, edit tx)
+    rules_for_amounts(before, after, edit tx)
+    rules_for_news(before, after, edit tx)
 
     // No mutation breaks a link, even without the guards in `invariants`.
     if not tx.skips_proof {
@@ -235,4 +112,167 @@ pub State is saved_state.Stored {
 
     proved require if links.are_sound(before) and checks.have_passed() { links.are_sound(after) }
   }
+}
+
+// ## People's names
+
+fn rules_for_names(before: State, after: State, edit tx: saved_state.Tx) {
+  own_name =
+    tx.keeps_rule("only a steward can set someone else's name", guards.own_name(before, after, tx))
+  proved require own_name
+
+  // This one is only checked as it runs.
+  tx.guard_rule("no housemate's name is set to another's", guards.names_differ(before, after, tx))
+}
+
+// ## The book
+
+fn rules_for_book(before: State, after: State, edit tx: saved_state.Tx) {
+  by_steward = tx.keeps_rule(
+    "only a steward changes a rule or the house, or writes a rule in",
+    guards.by_steward(before, after, tx),
+  )
+  proved require by_steward
+
+  trials_fixed = tx.keeps_rule(
+    "a trial is never reworded, moved or erased, and any more days are on record",
+    guards.trials_fixed(before, after),
+  )
+  proved require trials_fixed
+
+  past_fixed = tx.keeps_rule("the past is never rewritten", guards.past_fixed(before, after, tx))
+  proved require past_fixed
+
+  more_days_fair = tx.keeps_rule(
+    "more days go only to an undecided, running trial, up to 90, dated and signed",
+    guards.more_days_fair(before, after, tx),
+  )
+  proved require more_days_fair
+
+  nothing_lapses =
+    tx.keeps_rule("no change makes a trial lapse", guards.nothing_lapses(before, after, tx))
+  proved require nothing_lapses
+
+  titles_differ = tx.keeps_rule(
+    "no rule is given another's name, unless that one is retired",
+    guards.titles_differ(before, after),
+  )
+  proved require titles_differ
+}
+
+// ## Proposals
+
+fn rules_for_proposals(before: State, after: State, edit tx: saved_state.Tx) {
+  own_proposal = tx.keeps_rule(
+    "only its author makes, changes or withdraws a proposal",
+    guards.own_proposal(before, after, tx),
+  )
+  proved require own_proposal
+
+  answered_once = tx.keeps_rule(
+    "only a steward answers a proposal, and then it's fixed",
+    guards.answered_once(before, after, tx),
+  )
+  proved require answered_once
+
+  own_backing = tx.keeps_rule(
+    "nobody backs a proposal in someone else's name",
+    guards.own_backing(before, after, tx),
+  )
+  proved require own_backing
+
+  backing_stays = tx.keeps_rule(
+    "only a change of terms takes away someone else's backing",
+    guards.backing_stays(before, after, tx),
+  )
+  proved require backing_stays
+
+  no_self_backing =
+    tx.keeps_rule("nobody backs their own proposal", guards.no_self_backing(before, after))
+  proved require no_self_backing
+
+  proposes_change = tx.keeps_rule(
+    "no proposal is made, changed or started with the wording that stands",
+    guards.proposes_change(before, after, tx),
+  )
+  proved require proposes_change
+
+  as_proposed =
+    tx.keeps_rule("a trial tries just what was proposed", guards.as_proposed(before, after))
+  proved require as_proposed
+}
+
+// ## When things happened, and who did them
+
+fn rules_for_record(before: State, after: State, edit tx: saved_state.Tx) {
+  dated_today = tx.keeps_rule(
+    "what happens to a proposal is dated that day",
+    guards.dated_today(before, after, tx),
+  )
+  proved require dated_today
+
+  own_decision = tx.keeps_rule(
+    "nobody declines or decides in someone else's name",
+    guards.own_decision(before, after, tx),
+  )
+  proved require own_decision
+}
+
+// ## Notes
+
+fn rules_for_notes(before: State, after: State, edit tx: saved_state.Tx) {
+  own_note =
+    tx.keeps_rule("only its author leaves or deletes a note", guards.own_note(before, after, tx))
+  proved require own_note
+
+  notes_in_time = tx.keeps_rule(
+    "notes change only on their trial's days",
+    guards.notes_in_time(before, after, tx),
+  )
+  proved require notes_in_time
+}
+
+// ## What people type
+
+fn rules_for_typing(before: State, after: State, edit tx: saved_state.Tx) {
+  nothing_blank =
+    tx.keeps_rule("no new name or wording is blank", guards.nothing_blank(before, after))
+  proved require nothing_blank
+
+  names_read_as_typed = tx.keeps_rule(
+    "no new name of a person or a rule has a direction control",
+    guards.names_read_as_typed(before, after),
+  )
+  proved require names_read_as_typed
+}
+
+// ## How much one person adds
+
+fn rules_for_amounts(before: State, after: State, edit tx: saved_state.Tx) {
+  no_flood =
+    tx.keeps_rule("nobody floods the house with proposals or notes", guards.no_flood(before, after))
+  proved require no_flood
+}
+
+// ## News and mail
+
+fn rules_for_news(before: State, after: State, edit tx: saved_state.Tx) {
+  own_reading = tx.keeps_rule(
+    "nobody marks news as read for someone else",
+    guards.own_reading(before, after, tx),
+  )
+  proved require own_reading
+
+  marks_stay =
+    tx.keeps_rule("what was read or mailed is never forgotten", guards.marks_stay(before, after))
+  proved require marks_stay
+
+  own_mail_choice = tx.keeps_rule(
+    "nobody turns someone else's mail off or on",
+    guards.own_mail_choice(before, after, tx),
+  )
+  proved require own_mail_choice
+
+  one_round = tx.keeps_rule("a date has only one round of mail", guards.one_round(before, after))
+  proved require one_round
 }

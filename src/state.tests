@@ -39,9 +39,9 @@ test "only a steward can set someone else's name" {
   expect broken_by("bo", db => db.names.put("ann", "Ann")).contains("someone else's name")
 }
 
-test "no two housemates have the same name" {
+test "no housemate's name is set to another's" {
   (role, broken) =
-    each((Role.newcomer, ""), (Role.housemate, "no two housemates have the same name"))
+    each((Role.newcomer, ""), (Role.housemate, "no housemate's name is set to another's"))
   var after = State {}
   var tx = saved_state.fake_tx("sam", march(5).start_of_day(), Role.steward.rank())
   for (name, given) in [("ann", Role.housemate), ("bo", role)] {
@@ -53,8 +53,8 @@ test "no two housemates have the same name" {
   expect first_broken(State {}, after, edit tx) == broken
 }
 
-test "only a steward changes the book or the house" {
-  rule = "only a steward changes the book or the house"
+test "only a steward changes a rule or the house, or writes a rule in" {
+  rule = "only a steward changes a rule or the house, or writes a rule in"
   expect broken_in_timeline("sam", it => { it.trials[0].decision = decided(:kept, 5) }) == ""
   expect broken_in_timeline("ann", it => { it.trials[0].decision = decided(:kept, 5) }) == rule
   expect broken_by("ann", db => { db.house.name = "Ann's" }) == rule
@@ -180,17 +180,17 @@ test "no change makes a trial lapse" {
   expect first_broken(sample_state(), after, edit tx) == broken
 }
 
-test "no two rules have the same name" {
+test "no rule is given another's name, unless that one is retired" {
   expect broken_by("ann", db => db.book.put("more", rule_with(Timeline {}, " QUIET hours")))
-    == "no two rules have the same name"
+    == "no rule is given another's name, unless that one is retired"
 }
 
 fn broken_in_proposal(user_id: Str, id: Str, make_edit: fn(edit Proposal)) -> Text {
   broken_by(user_id, db => { _ = db.proposals.update(id, make_edit) })
 }
 
-test "only its author makes, rewords or withdraws a proposal" {
-  rule = "only its author makes, rewords or withdraws a proposal"
+test "only its author makes, changes or withdraws a proposal" {
+  rule = "only its author makes, changes or withdraws a proposal"
   expect broken_by("ann", day: 3, db => db.proposals.put(each("b", "c"), by_ann("c"))) == ""
   expect broken_by("sam", db => db.proposals.put(each("b", "c"), by_ann("c"))) == rule
   expect broken_by("new", db => db.proposals.put("c", Proposal { ..by_ann("c"), author_id: "new" }))
@@ -213,8 +213,8 @@ test "nobody backs a proposal in someone else's name" {
   expect broken_in_proposal("ann", "b", it => { it.terms.wording = "c" }) == rule
 }
 
-test "only a rewording takes away someone else's backing" {
-  rule = "only a rewording takes away someone else's backing"
+test "only a change of terms takes away someone else's backing" {
+  rule = "only a change of terms takes away someone else's backing"
   expect broken_in_proposal("cy", "b", it => it.backer_ids.clear()) == ""
   expect broken_in_proposal(each("ann", "bo", "sam"), "b", it => it.backer_ids.clear()) == rule
   expect broken_in_proposal("bo", "b", it => { it.backer_ids = ["bo"] }) == rule
