@@ -4,9 +4,9 @@ import ./helpers/accounts { signed_in }
 import ./helpers/actions { add_quiet_hours, proposed, proposed_rule, started }
 import ./helpers/houses { dishes_on_trial, lived_in, open_dishes_trial }
 import ./main { play }
+import ./people
 import ./proposals { Offer }
 import ./rows { Terms }
-import ./people
 
 test "each form says that a zero-width space is blank, as it does of a space"
     with scenarios, test_tabs {
