@@ -16,6 +16,28 @@ test "a new house has an empty book, and signing out hides it" with scenarios, t
   })
 }
 
+test "README.md's first trial goes as it says" with scenarios, test_tabs {
+  play(() => {
+    tab = signed_in("steward").open_tab("/")
+    tab.click("Write in an agreed rule")
+    tab.type("Name", "Dishes")
+    tab.type("Topic", "Kitchen")
+    tab.type("Wording", "Within a day.")
+    for step in ["Add to the book", "Propose a change to Dishes"] { tab.click(step) }
+    tab.type("Wording to try", "Before bed.")
+    tab.type("Days on trial", "2")
+    for step in ["Propose it", "Start the trial…", "Start it today", "Rule book"] {
+      tab.click(step)
+    }
+
+    expect tab.is_visible("Day 1 of 2 · Lapses tomorrow night")
+    for wording in ["Before bed.", "Before bed.", "Within a day."] {
+      expect tab.texts(css(".rule .wording")) == [wording]
+      tab.click("Day after")
+    }
+  })
+}
+
 test "a rule that the steward writes in shows up on a housemate's open page"
     with scenarios, test_tabs {
   play(() => {

@@ -1,6 +1,6 @@
 // Scenes run the real main on a simulated network, disk and clock.
 import server/scenarios
-import ./helpers/houses { lived_in }  // so that stet eval has it
+import ./helpers/houses { dishes_on_trial, lived_in }  // so that stet eval has them
 
 pub fn scene_settings() -> List<Text> {
   [
